@@ -1,0 +1,108 @@
+// The rules of smoldering, for one small square of paper and the air between it and the glass.
+// Everything here is a whole number, so a GPU gets exactly the same answers as the proofs.
+// Other modules can read a Cell, but can only change one through these functions.
+must not panic
+
+// How much oxygen a cell holds when its air is fresh.
+pub const fresh_air = 65_536
+
+// Burning one unit of paper takes this much oxygen, and gives this much heat. A cell has about a
+// thousand units, so its own air can only burn half of it, and the rest has to come from around it.
+pub const oxygen_per_unit = 128
+const heat_per_unit = 124
+
+// Paper that goes out with less fuel than this is char.
+pub const char_fuel = 500
+
+pub const most_fuel = 1200
+pub const most_heat = 65_536
+pub const lowest_kindling_point = 5000
+
+// In a step, a draft of speed 1 moves 1/1024 of each cell's air on to the next.
+pub const top_speed = 128
+
+pub type Fuel = i32 where 0 <= it <= most_fuel
+pub type Oxygen = i32 where 0 <= it <= fresh_air
+pub type Heat = i32 where 0 <= it <= most_heat
+pub type KindlingPoint = i32 where lowest_kindling_point <= it <= 12_000
+
+// A draft's speed along a row or a column. It's positive if it blows to the right, or downward.
+pub type Wind = i32 where -top_speed <= it <= top_speed
+
+// `glow` is how many units of paper burned in the last step. The paper only burns while it's hotter
+// than its `kindling_point`, which varies with its fibers.
+pub type Cell {
+  pub readonly fuel: Fuel,
+  pub readonly kindling_point: KindlingPoint,
+  pub readonly oxygen: Oxygen = fresh_air,
+  pub readonly heat: Heat = 0,
+  pub readonly glow: Fuel = 0,
+}
+
+pub fn Cell.new(fuel: Fuel, kindling_point: KindlingPoint) -> Cell { Cell { fuel, kindling_point } }
+
+pub fn Cell.is_glowing(self) -> Bool { @glow > 0 }
+
+pub fn Cell.is_char(self) -> Bool { @fuel < char_fuel and @glow == 0 }
+
+// ## Burning
+
+pub fn Cell.burn(edit self) {
+  // Each unit of paper that burns uses the same amount of oxygen, and the glow is what burned.
+  claim old @fuel - @fuel == @glow and old @oxygen - @oxygen == @glow * oxygen_per_unit
+
+  // It glows just when it has fuel, air and enough heat together, and isn't char.
+  claim @is_glowing()
+    == old (@fuel > 0 and @oxygen >= oxygen_per_unit and @heat > @kindling_point and not @is_char())
+
+  // Char never burns again.
+  claim if old @is_char() { @is_char() and @fuel == old @fuel }
+
+  @glow = @units_to_burn()
+  @fuel -= @glow
+  @oxygen -= @glow * oxygen_per_unit
+  @heat = min(@heat + @glow * heat_per_unit, most_heat)
+}
+
+// Paper burns faster the hotter it is, until it's using an eighth of its oxygen in each step. A
+// rate that jumped straight to that would make the embers follow the rows and columns.
+fn Cell.units_to_burn(self) -> Fuel {
+  if @is_char() or @heat <= @kindling_point { return 0 }
+  eagerness = min((@heat - @kindling_point) / 256 + 1, 64)
+  affordable = @oxygen / oxygen_per_unit
+  min((affordable * eagerness + 511) / 512, @fuel)
+}
+
+// The glass draws heat away, which is what keeps each ember small.
+pub fn Cell.cool(edit self) { @heat -= (@heat + 31) / 32 }
+
+pub fn Cell.warm(edit self, heat: Heat) { @heat = min(@heat + heat, most_heat) }
+
+// ## Trading
+
+// Trades oxygen and heat with the cells on either side, in a row or in a column. A neighbor is none
+// at the edge of the sheet.
+pub fn Cell.trade(edit self, before: Cell?, after: Cell?, wind: Wind) {
+  // The fuel stays put.
+  claim identical(self, Cell { ..old self, oxygen: @oxygen, heat: @heat })
+
+  oxygen = @oxygen + oxygen_flow(before, self, wind) - oxygen_flow(self, after, wind)
+  heat = @heat + heat_flow(before, self) - heat_flow(self, after)
+  (@oxygen, @heat) = (oxygen, heat)
+}
+
+// How much oxygen crosses from one cell to the next. Both cells work out this same number, so what
+// one loses, the other gains. Only the draft crosses the sheet's edge, and what blows in is fresh.
+pub fn oxygen_flow(first: Cell?, second: Cell?, wind: Wind) -> i32 {
+  upwind = if wind > 0 { first } else { second }
+  blown = (upwind?.oxygen else fresh_air) * wind / 1024
+  (some(a), some(b)) = (first, second) else return blown
+  blown + (a.oxygen - b.oxygen) * 5 / 16
+}
+
+// Heat spreads far more slowly than oxygen. So a tip that pokes out gathers air from all around
+// while it stays hot, and it starves its neighbors. That's what splits a front into fingers.
+pub fn heat_flow(first: Cell?, second: Cell?) -> i32 {
+  (some(a), some(b)) = (first, second) else return 0
+  (a.heat - b.heat) / 24
+}

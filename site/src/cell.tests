@@ -1,0 +1,53 @@
+fn hot_paper() -> Cell { Cell { fuel: 1000, kindling_point: 8000, heat: 30_000 } }
+
+test "hot paper in fresh air burns 64 units, with an eighth of its oxygen" {
+  var cell = hot_paper()
+  cell.burn()
+  expect (cell.glow, cell.fuel, cell.oxygen, cell.heat) == (64, 936, 57_344, 37_936)
+}
+
+test "nothing burns if fuel, air or heat is missing" {
+  var cell = each(
+    Cell { ..hot_paper(), fuel: 0, glow: 5 },
+    Cell { ..hot_paper(), oxygen: 127 },
+    Cell { ..hot_paper(), heat: 8000 },
+  )
+  before = cell
+  cell.burn()
+  expect cell == Cell { ..before, glow: 0 }
+}
+
+test "a cell's own air burns about half of it, and then it goes out" {
+  var cell = hot_paper()
+  for _ in 0..200 { cell.burn() }
+  expect (cell.fuel, cell.oxygen, cell.is_glowing()) == (488, 0, false)
+}
+
+test "paper that went out half burned is char, but paper that was only scorched can be lit again" {
+  var char = Cell { ..hot_paper(), fuel: 499 }, scorched = Cell { ..hot_paper(), fuel: 500 }
+  char.burn()
+  scorched.burn()
+  expect char.is_char() and char.fuel == 499
+  expect scorched.is_glowing()
+}
+
+test "a cell cools all the way" {
+  var cell = hot_paper()
+  for _ in 0..400 { cell.cool() }
+  expect cell.heat == 0
+}
+
+test "oxygen flows toward stale air, and heat toward cold paper" {
+  fresh_and_cold = Cell(1000, 8000)
+  var cell = Cell { ..hot_paper(), oxygen: 0, heat: 24_000 }
+  cell.trade(fresh_and_cold, none, 0)
+  expect (cell.oxygen, cell.heat) == (20_480, 23_000)
+}
+
+test "a draft brings fresh air in at the upwind edge, and not at the downwind one" {
+  stale = Cell { ..hot_paper(), oxygen: 0 }
+  var upwind = copy stale, downwind = copy stale
+  upwind.trade(none, stale, 16)
+  downwind.trade(none, stale, -16)
+  expect (upwind.oxygen, downwind.oxygen) == (1024, 0)
+}
