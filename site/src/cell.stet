@@ -9,7 +9,7 @@ pub const fresh_air = 65_536
 // Burning one unit of paper takes this much oxygen, and gives this much heat. A cell has about a
 // thousand units, so its own air can only burn half of it, and the rest has to come from around it.
 pub const oxygen_per_unit = 128
-const heat_per_unit = 124
+const heat_per_unit = 112
 
 // Paper that goes out with less fuel than this is char.
 pub const char_fuel = 500
@@ -18,8 +18,8 @@ pub const most_fuel = 1200
 pub const most_heat = 65_536
 pub const lowest_kindling_point = 5000
 
-// In a step, a draft of speed 1 moves 1/1024 of each cell's air on to the next.
-pub const top_speed = 128
+// In a step, a draft of speed 1 moves 1/4096 of each cell's air on to the next.
+pub const top_speed = 512
 
 pub type Fuel = i32 where 0 <= it <= most_fuel
 pub type Oxygen = i32 where 0 <= it <= fresh_air
@@ -44,6 +44,10 @@ pub fn Cell.new(fuel: Fuel, kindling_point: KindlingPoint) -> Cell { Cell { fuel
 pub fn Cell.is_glowing(self) -> Bool { @glow > 0 }
 
 pub fn Cell.is_char(self) -> Bool { @fuel < char_fuel and @glow == 0 }
+
+pub spec fn Cell.has_same_paper_as(self, other: Cell) -> Bool {
+  @fuel == other.fuel and @glow == other.glow
+}
 
 // ## Burning
 
@@ -74,7 +78,7 @@ fn Cell.units_to_burn(self) -> Fuel {
 }
 
 // The glass draws heat away, which is what keeps each ember small.
-pub fn Cell.cool(edit self) { @heat -= (@heat + 31) / 32 }
+pub fn Cell.cool(edit self) { @heat -= (@heat + 39) / 40 }
 
 pub fn Cell.warm(edit self, heat: Heat) { @heat = min(@heat + heat, most_heat) }
 
@@ -95,7 +99,7 @@ pub fn Cell.trade(edit self, before: Cell?, after: Cell?, wind: Wind) {
 // one loses, the other gains. Only the draft crosses the sheet's edge, and what blows in is fresh.
 pub fn oxygen_flow(first: Cell?, second: Cell?, wind: Wind) -> i32 {
   upwind = if wind > 0 { first } else { second }
-  blown = (upwind?.oxygen else fresh_air) * wind / 1024
+  blown = (upwind?.oxygen else fresh_air) * wind / 4096
   (some(a), some(b)) = (first, second) else return blown
   blown + (a.oxygen - b.oxygen) * 5 / 16
 }

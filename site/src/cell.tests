@@ -3,7 +3,7 @@ fn hot_paper() -> Cell { Cell { fuel: 1000, kindling_point: 8000, heat: 30_000 }
 test "hot paper in fresh air burns 64 units, with an eighth of its oxygen" {
   var cell = hot_paper()
   cell.burn()
-  expect (cell.glow, cell.fuel, cell.oxygen, cell.heat) == (64, 936, 57_344, 37_936)
+  expect (cell.glow, cell.fuel, cell.oxygen, cell.heat) == (64, 936, 57_344, 37_168)
 }
 
 test "nothing burns if fuel, air or heat is missing" {
@@ -47,7 +47,7 @@ test "oxygen flows toward stale air, and heat toward cold paper" {
 test "a draft brings fresh air in at the upwind edge, and not at the downwind one" {
   stale = Cell { ..hot_paper(), oxygen: 0 }
   var upwind = copy stale, downwind = copy stale
-  upwind.trade(none, stale, 16)
-  downwind.trade(none, stale, -16)
+  upwind.trade(none, stale, 64)
+  downwind.trade(none, stale, -64)
   expect (upwind.oxygen, downwind.oxygen) == (1024, 0)
 }

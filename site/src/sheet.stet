@@ -1,0 +1,111 @@
+// A sheet of paper under glass: a grid of cells, which stays on the GPU and is stepped there.
+must only panic explicitly
+
+import graphics { Extent, Grid }
+import shading { Vec2, noise, random, smoothstep, vec2 }
+import ./cell { Cell, Wind, oxygen_per_unit }
+import ./draft { Draft }
+import ./ledger { cells_of, surplus }
+
+// A step works out new cells from old ones, so it passes them to `spare` and back.
+pub type Sheet { pub readonly grid: Grid<Cell>, spare: Grid<Cell> }
+  where spare.width == grid.width and spare.height == grid.height
+
+pub fn Sheet.new(width: Extent, height: Extent, seed: u16) -> Sheet {
+  var grid = Grid.filled(width, height, Cell(0, cell.lowest_kindling_point))
+  grid.update((x, y, edit here) => { here = fresh_paper(x, y, seed) })
+  Sheet { grid, spare: grid }
+}
+
+// Real paper is uneven, and it's the unevenness that makes a tip wander and fork.
+fn fresh_paper(x: Int, y: Int, seed: u16) -> Cell {
+  at = vec2(F32(x), F32(y)) + vec2(random(seed), random(seed + 1)) * 999
+  thickness = noise(at * 0.35) * 0.7 + noise(at * 0.1) * 0.3
+  toughness = noise(at * 1.7) + noise(at * 0.3)
+  fuel = (800 + thickness * 350).to_int_clamped(cell.char_fuel, cell.most_fuel)
+  kindling_point = (5600 + toughness * 2600).to_int_clamped(cell.lowest_kindling_point, 12_000)
+  Cell(i32(fuel), i32(kindling_point))
+}
+
+// The cells, in rows from the top. On a page, only shaders can read them.
+pub fn Sheet.cells(self) -> [Cell] { @grid.cells.items() }
+
+pub fn Sheet.size(self) -> Vec2 { vec2(F32(@grid.width), F32(@grid.height)) }
+
+// Places on the sheet are measured in cells, from its top left corner.
+pub fn center_of(x: Int, y: Int) -> Vec2 { vec2(F32(x), F32(y)) + 0.5 }
+
+// Adds heat to a small spot, and most of all to its middle.
+pub fn Sheet.warm(edit self, spot: Vec2, heat: F32) {
+  @grid.update((x, y, edit here) => {
+    share = smoothstep(5, 2.5, (center_of(x, y) - spot).length())
+    here.warm(i32((heat * share).to_int_clamped(0, cell.most_heat)))
+  })
+}
+
+// ## Stepping
+
+pub fn Sheet.step(edit self, draft: Draft) {
+  // Fuel stays put, so a cell only loses what it burns.
+  claim every k, was in old @cells() { @cells()[k].fuel == was.fuel - @cells()[k].glow }
+
+  // Char never burns again.
+  claim every k, was in old @cells() {
+    if was.is_char() { @cells()[k].is_char() }
+  }
+
+  // In still air, the sheet loses exactly the oxygen that its paper burns with.
+  claim if draft == Draft {} { @cells().sum(surplus) == old @cells().sum(surplus) }
+
+  trade_along_rows(edit @spare, @grid, draft.across)
+  trade_along_columns_and_burn(edit @grid, @spare, draft.down)
+}
+
+fn trade_along_rows(edit next: Grid<Cell>, grid: Grid<Cell>, wind: Wind) {
+  proved require next.width == grid.width and next.height == grid.height
+  claim next.width == grid.width and next.height == grid.height
+  claim every k, now in cells_of(next) { now.has_same_paper_as(cells_of(grid)[k]) }
+
+  claim if wind == 0 { cells_of(next).sum(surplus) == cells_of(grid).sum(surplus) }
+
+  next.update((x, y, edit here) => {
+    here = grid.at(x, y)
+    here.trade(neighbor(grid, x - 1, y), neighbor(grid, x + 1, y), wind)
+  })
+
+  proof if wind == 0 {
+    ledger.trades_cancel(cells_of(grid), cells_of(next), 1, k => ledger.passed_right(grid, k))
+  }
+}
+
+// Burning shares this pass, since each pass has to read and write the whole sheet.
+fn trade_along_columns_and_burn(edit next: Grid<Cell>, grid: Grid<Cell>, wind: Wind) {
+  proved require next.width == grid.width and next.height == grid.height
+  claim next.width == grid.width and next.height == grid.height
+  claim every k, now in cells_of(next) { now.fuel == cells_of(grid)[k].fuel - now.glow }
+  claim every k, now in cells_of(next) {
+    if cells_of(grid)[k].is_char() { now.is_char() }
+  }
+
+  claim if wind == 0 { cells_of(next).sum(surplus) == cells_of(grid).sum(surplus) }
+
+  next.update((x, y, edit here) => {
+    here = grid.at(x, y)
+    here.trade(neighbor(grid, x, y - 1), neighbor(grid, x, y + 1), wind)
+    here.burn()
+    here.cool()
+  })
+
+  proof if wind == 0 {
+    ledger.trades_cancel(
+      cells_of(grid),
+      cells_of(next),
+      grid.width,
+      k => ledger.passed_down(grid, k),
+    )
+  }
+}
+
+fn neighbor(grid: Grid<Cell>, x: Int, y: Int) -> Cell? {
+  if 0 <= x < grid.width and 0 <= y < grid.height { grid.at(x, y) } else { none }
+}

@@ -1,0 +1,74 @@
+import math { pi }
+
+fn light(edit sheet: Sheet, x: F32, y: F32) { sheet.warm(vec2(x, y), 30_000) }
+
+fn run(edit sheet: Sheet, draft: Draft, steps: Int) {
+  for _ in 0..steps { sheet.step(draft) }
+}
+
+// The length of each run of burned cells down a column.
+fn trails_across(sheet: Sheet, x: Int) -> List<Int> {
+  column = List.filled_by(sheet.grid.height, y => sheet.grid.at(x, y).fuel < cell.char_fuel)
+  column.chunks_by(is_burned => is_burned).filter(trail => trail[0]).map(trail => Int(trail.size))
+}
+
+// Lights the whole right edge in a gale, which then eases to `strength`, and lets it burn until it
+// has nearly crossed.
+fn burn_across(strength: F32) -> Sheet {
+  var sheet = Sheet(80, 160, 1)
+  for y in 0..=160 by 4 { light(edit sheet, 78, F32(y)) }
+  for round in 0..80 {
+    draft = Draft.of(max(strength, 1 - F32(round) * 0.07), 0)
+    if trails_across(sheet, 16).is_empty() { run(edit sheet, draft, 50) }
+  }
+
+  sheet
+}
+
+test "a strong draft gives one broad front" {
+  set_time_limit(120s)
+  expect trails_across(burn_across(1), 30) == [160]
+}
+
+test "a weak draft splits the same front into narrow fingers" {
+  set_time_limit(120s)
+  trails = trails_across(burn_across(0.3), 30)
+
+  // A finger is about 12 cells wide, and twice that where it forks.
+  expect trails.size >= 3 and trails.all(width => width < 30)
+  expect 30 < trails.sum() < 100
+}
+
+test "an ember crawls into the draft, whichever way that blows" {
+  set_time_limit(120s)
+  angle = F32(each(0..4)) * pi / 2
+  var sheet = Sheet(48, 48, 2)
+  light(edit sheet, 24, 24)
+  run(edit sheet, Draft.of(0.8, angle), 350)
+
+  var upwind = 0, downwind = 0
+  for k, here in sheet.cells() {
+    along = (center_of(k % 48, k / 48) - vec2(24, 24)).dot(shading.direction(angle))
+    if here.is_glowing() and along < -8 { upwind += 1 }
+    if here.is_glowing() and along > 5 { downwind += 1 }
+  }
+
+  expect upwind > 20 and downwind == 0
+}
+
+test "in still air an ember suffocates, and the oxygen that's gone matches the paper that's gone" {
+  var sheet = Sheet(32, 24, 3)
+  fuel_before = sheet.cells().sum(here => Int(here.fuel))
+  light(edit sheet, 16, 12)
+  run(edit sheet, Draft {}, 1500)
+
+  burned = fuel_before - sheet.cells().sum(here => Int(here.fuel))
+  expect burned > 50_000 and not sheet.cells().any(here => here.is_glowing())
+  expect 32 * 24 * 65_536 - sheet.cells().sum(here => Int(here.oxygen)) == burned * 128
+}
+
+test "a draft leaves fresh air fresh, and cold paper whole" (draft: Draft, seed: u16) {
+  var sheet = Sheet(5, 4, seed)
+  run(edit sheet, draft, 3)
+  expect sheet.cells() == Sheet(5, 4, seed).cells()
+}
