@@ -7,6 +7,9 @@ import ./cell { Cell, Wind, oxygen_per_unit }
 import ./draft { Draft }
 import ./ledger { cells_of, surplus }
 
+// The least fuel that a cell of a new sheet has.
+pub const thinnest_paper = 800
+
 // A step works out new cells from old ones, so it passes them to `spare` and back.
 pub type Sheet { pub readonly grid: Grid<Cell>, spare: Grid<Cell> }
   where spare.width == grid.width and spare.height == grid.height
@@ -22,7 +25,7 @@ fn fresh_paper(x: Int, y: Int, seed: u16) -> Cell {
   at = vec2(F32(x), F32(y)) + vec2(random(seed), random(seed + 1)) * 999
   thickness = noise(at * 0.35) * 0.7 + noise(at * 0.1) * 0.3
   toughness = noise(at * 1.7) + noise(at * 0.3)
-  fuel = (800 + thickness * 350).to_int_clamped(cell.char_fuel, cell.most_fuel)
+  fuel = (thinnest_paper + thickness * 350).to_int_clamped(cell.char_fuel, cell.most_fuel)
   kindling_point = (5600 + toughness * 2600).to_int_clamped(cell.lowest_kindling_point, 12_000)
   Cell(i32(fuel), i32(kindling_point))
 }

@@ -1,0 +1,58 @@
+// What the shaders know of the sheet. Its cells are copied into textures, which a GPU can smooth
+// and blur cheaply. Nothing here feeds back into the burning.
+import graphics { Frame, Sampler, Texture }
+import shading { Rgba, Vec2, direction, rgb, rgba, smoothstep, sqrt, transparent, vec2 }
+import ./cell { Cell }
+import ./sheet { Sheet, thinnest_paper }
+
+// `marks` holds what each cell is like, and `halos` holds blurred copies of that.
+pub type Layers { size: Vec2, marks: Texture, halos: Texture }
+
+// What there is to see at one place. Each number is 0 where there's none of it, and about 1 where
+// there's plenty. `scorch` surrounds char, `bloom` is an ember's glare, and `firelight` reaches
+// farther.
+pub data Spot { charred: F32, glow: F32, scorch: F32, bloom: F32, firelight: F32 }
+
+pub fn Layers.render(edit frame: Frame, sheet: Sheet) -> Layers {
+  (grid, size) = (sheet.grid, sheet.size())
+  marks = frame.render_to_texture(
+    grid.width,
+    grid.height,
+    transparent,
+    sampler: Sampler { repeats: false, srgb: false, most_mipmaps: 5 },
+    (edit pass) => pass.fill_with_alpha(:replace, pixel => marks_of(grid.at(pixel.column(), pixel.row()))),
+  )
+  halos = frame.render_to_texture(grid.width, grid.height, transparent, (edit pass) => pass.fill(pixel => {
+    near = blur(marks, pixel.uv, size, radius: 6, mip_level: 1.3)
+    far = blur(marks, pixel.uv, size, radius: 44, mip_level: 3.7)
+    rgb(near.r, near.g, far.g)
+  }))
+
+  Layers { size, marks, halos }
+}
+
+// Only paper that has lost enough fuel to be char is drawn black.
+fn marks_of(here: Cell) -> Rgba {
+  charred = smoothstep(thinnest_paper, cell.char_fuel, F32(here.fuel))
+  rgba(charred, sqrt(F32(here.glow) / 20), 0, 0)
+}
+
+const blur_samples = 16
+
+// Turning by this angle each time spreads the samples evenly around a point.
+const golden_angle: F32 = 2.4
+
+fn blur(texture: Texture, uv: Vec2, size: Vec2, radius: F32, mip_level: F32) -> Rgba {
+  var sum = transparent
+  for k in 0..blur_samples {
+    offset = direction(F32(k) * golden_angle) * (radius * F32(k) / blur_samples)
+    sum += texture.sample(uv + offset / size, mip_level)
+  }
+
+  sum / blur_samples
+}
+
+pub fn Layers.spot(self, at: Vec2) -> Spot {
+  (marks, halos) = (@marks.sample(at / @size), @halos.sample(at / @size))
+  Spot { charred: marks.r, glow: marks.g, scorch: halos.r, bloom: halos.g, firelight: halos.b }
+}
