@@ -16,7 +16,7 @@ main {
   user-select: none;
 }
 
-canvas { position: fixed; inset: 0; z-index: -1; width: 100%; height: 100%; max-width: none; touch-action: none; }
+canvas { position: fixed; inset: 0; z-index: -1; width: 100%; height: 100%; max-width: none; touch-action: none; cursor: crosshair; }
 #room { display: grid; place-items: center; pointer-events: none; }
 
 h1 { margin: 0; font-size: 1.45rem; font-weight: 500; color: #f3dfc1; white-space: nowrap; }

@@ -5,6 +5,8 @@ import graphics
 import page
 import shading { Vec2, vec2 }
 import ./bench { Layout }
+import ./controls
+import ./hand { Touch }
 import ./picture
 import ./world { World, tick_seconds }
 
@@ -32,6 +34,11 @@ task play {
   loop {
     now = await Window.next_frame()
 
+    layout = measure(canvas)
+    for touch in controls.take_touches() {
+      world.touch(Touch { ..touch, at: layout.to_sheet(touch.at, world.sheet.size()) })
+    }
+
     // Ticks are all the same length. On a slow GPU the fire slows down, and doesn't fall behind.
     unspent = min(unspent + F32(now - last_frame) / 1000, 4.25 * tick_seconds)
     last_frame = now
@@ -41,7 +48,7 @@ task play {
     }
 
     graphics.resize_to_display(canvas, most_pixels: 3_000_000)
-    picture.draw(world, measure(canvas), canvas)
+    picture.draw(world, layout, canvas)
   }
 }
 
@@ -61,6 +68,10 @@ view Page() {
       role="img"
       aria-label="A sheet of paper under glass, where embers leave branching trails of char."
       on.mount={@screen = element}
+      on.pointerdown={controls.press(event)}
+      on.pointermove={controls.follow(event)}
+      on.pointerup={controls.lift(event)}
+      on.pointercancel={controls.lift(event)}
     ></canvas>
     <header><h1>"Embers Short of Air"</h1></header>
     <div id="room">

@@ -11,12 +11,19 @@ test "the paper lies on a bench, under glass that's held by brass screws" {
   expect bench.look_at(0.5, -0.12) == :wood
 }
 
-test "an ember glows, and leaves char behind it" {
+test "the drill appears where it's pressed, and starts an ember that leaves char behind it" {
   set_time_limit(120s)
   bench = open_bench()
-  bench.skip(2s)
-  expect bench.look_at(0.85, 0.5) == :char
-  expect bench.sees_near(:ember, 0.85, 0.5)
+  bench.press_at(0.6, 0.7)
+  bench.skip(300ms)
+  expect bench.look_at(0.706, 0.396) == :stone  // This is the cap on top of the spindle.
+  expect not bench.sees_near(:ember, 0.6, 0.7)
+
+  bench.skip(1500ms)
+  bench.tab.pointer_up()
+  bench.skip(1s)
+  expect bench.look_at(0.706, 0.396) == :paper
+  expect bench.look_at(0.6, 0.7) == :char and bench.sees_near(:ember, 0.6, 0.7)
 }
 
 test "a browser that has no GPU is told so" {

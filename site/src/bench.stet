@@ -25,6 +25,12 @@ pub fn Layout.camera(self, sheet_size: Vec2) -> Camera2d {
   }
 }
 
+// The place on the sheet that's under a point of the window.
+pub fn Layout.to_sheet(self, point: Vec2, sheet_size: Vec2) -> Vec2 {
+  camera = @camera(sheet_size)
+  camera.top_left + point / @window.max(vec2(1, 1)) * camera.size
+}
+
 // What every shader needs to know. `size` is the sheet's, and `pixel` is how wide a pixel is.
 pub data Bench { size: Vec2, pixel: F32, time: F32 }
 

@@ -31,16 +31,26 @@ pub fn OpenBench.skip(self, time: Duration) {
   wait(40ms)
 }
 
+pub fn OpenBench.point_at(self, x: F64, y: F64) {
+  @tab.point_at(css("canvas"), @paper.x + x * @paper.width, @paper.y + y * @paper.height)
+}
+
+pub fn OpenBench.press_at(self, x: F64, y: F64) {
+  @point_at(x, y)
+  @tab.pointer_down()
+}
+
 pub fn OpenBench.color_at(self, x: F64, y: F64) -> TestColor {
   @tab.color_at(css("canvas"), @paper.x + x * @paper.width, @paper.y + y * @paper.height)
 }
 
-pub type Look = ember | char | paper | brass | wood | other
+pub type Look = ember | char | paper | brass | stone | wood | other
 
 pub fn OpenBench.look_at(self, x: F64, y: F64) -> Look {
   TestColor { r, g, b, .. } = @color_at(x, y)
   if r > 225 and b < 130 { return :ember }
   if r < 70 and g < 55 and b < 55 and b * 2 > r { return :char }
+  if 70 < r < 160 and 0 <= r - b < 28 { return :stone }
   if r > 110 and r > g > b and b * 10 > r * 6 { return :paper }
   if r > 60 and g * 10 > r * 7 and b * 2 < r { return :brass }
   if r < 90 and r > g > b { return :wood }

@@ -1,8 +1,11 @@
 // Draws the world, from the bench upward.
 import browser
-import graphics { Frame }
+import gpu
+import graphics { Frame, RenderPass }
 import shading { Rgb, Vec2, black, exp, noise, rgb, smoothstep }
 import ./bench { Bench, Layout }
+import ./drill { Drill }
+import ./drill_shape
 import ./layers { Layers }
 import ./paper
 import ./world { World }
@@ -25,6 +28,16 @@ pub fn draw(world: World, layout: Layout, canvas: HTMLCanvasElement) {
   frame.render_to_screen(black, (edit pass) => {
     pass.camera = camera
     pass.fill(pixel => develop(light_from(pixel.position_2d(), bench, layers)))
+    draw_drills(edit pass, [world.viewer.drill], bench, layers)
+  })
+}
+
+fn draw_drills(edit pass: RenderPass, drills: [Drill], bench: Bench, layers: Layers) {
+  pass.draw_quads(gpu.Buffer.of(drills.filter(drill => drill.presence > 0)), :alpha, drill => drill_shape.quad(drill), (pixel, drill) => {
+    at = pixel.position_2d()
+    paint = drill_shape.color(drill, at, bench)
+    light = bench.lamplight(at) * 1.3 + firelight_color * (layers.spot(at).firelight * 8)
+    develop(paint.rgb() / max(paint.a, 0.001) * light).with_alpha(paint.a)
   })
 }
 

@@ -1,6 +1,7 @@
 // Everything that happens on the bench. The page ticks it 60 times a second.
 import shading { Vec2, vec2 }
 import ./draft { Draft }
+import ./hand { Hand, Touch }
 import ./sheet { Sheet }
 
 pub const tick_seconds: F32 = 1.0 / 60.0
@@ -10,17 +11,22 @@ const steps_per_tick = 4
 const smallest_cell: F32 = 1.8
 const most_cells: F32 = 190_000
 
-pub type World { pub readonly sheet: Sheet, pub readonly time: F64 = 0.0 }
+pub type World {
+  pub readonly sheet: Sheet,
+  pub readonly viewer: Hand = Hand(),
+  pub readonly time: F64 = 0.0,
+}
 
 // Cuts a sheet to suit the `room` that there is for it on the screen, in CSS pixels.
 pub fn World.new(room: Vec2, seed: u16) -> World {
   size = room / max(smallest_cell, (max(room.x * room.y, 0) / most_cells).sqrt())
-  var sheet = Sheet(size.x.to_int_clamped(48, 2000), size.y.to_int_clamped(48, 2000), seed)
-  sheet.warm(sheet.size() * vec2(0.85, 0.5), 30_000)
-  World { sheet }
+  World { sheet: Sheet(size.x.to_int_clamped(48, 2000), size.y.to_int_clamped(48, 2000), seed) }
 }
+
+pub fn World.touch(edit self, touch: Touch) { @viewer.move(touch) }
 
 pub fn World.tick(edit self) {
   @time += tick_seconds
+  @viewer.tick(tick_seconds, edit @sheet)
   for _ in 0..steps_per_tick { @sheet.step(Draft.of(0.3, 0)) }
 }

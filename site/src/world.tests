@@ -1,0 +1,40 @@
+import shading { vec2 }
+import ./cell
+
+fn small_world(seed: u16 = 1) -> World { World(vec2(100, 100), seed) }
+
+fn World.run(edit self, seconds: F32) {
+  for _ in 0..(seconds * 60).round().to_int_clamped() { @tick() }
+}
+
+fn World.is_glowing(self) -> Bool { @sheet.cells().any(here => here.is_glowing()) }
+
+test "a drill that's only held lights the paper in a second or two" {
+  var world = small_world(u16(each(1..6)))
+  world.touch(Touch { at: vec2(28, 28), is_pressed: true })
+  world.run(0.7)
+  expect not world.is_glowing()
+  world.run(1.1)
+  expect world.is_glowing()
+}
+
+test "rubbing lights it in half a second, where the drill was planted" {
+  var world = small_world()
+  for k in 0..30 {
+    world.touch(Touch { at: vec2(20 + F32(k % 2) * 5, 28), is_pressed: true })
+    world.tick()
+  }
+
+  expect world.sheet.grid.at(17, 28).fuel < cell.char_fuel
+  expect world.sheet.grid.at(35, 28).fuel > cell.char_fuel
+}
+
+test "hovering and tapping light nothing" {
+  var world = small_world()
+  for k in 0..120 {
+    world.touch(Touch { at: vec2(28, 28), is_pressed: k % 20 < 5 })
+    world.tick()
+  }
+
+  expect world.sheet.cells().all(here => here.fuel >= sheet.thinnest_paper)
+}
