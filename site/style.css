@@ -20,3 +20,21 @@ canvas { position: fixed; inset: 0; z-index: -1; width: 100%; height: 100%; max-
 #room { display: grid; place-items: center; pointer-events: none; }
 
 h1 { margin: 0; font-size: 1.45rem; font-weight: 500; color: #f3dfc1; white-space: nowrap; }
+
+footer { display: flex; flex-wrap: wrap; justify-content: center; align-items: center; gap: 0.4rem 1.6rem; }
+
+.draft { display: flex; align-items: center; gap: 0.7rem; }
+.draft label { gap: 0; width: 10rem; font-weight: 400; color: var(--muted-foreground); }
+.draft b { font-weight: 500; color: var(--foreground); }
+
+.dial {
+  width: 2.8rem;
+  height: 2.8rem;
+  border: 2px solid #a87a3a;
+  border-radius: 50%;
+  background: radial-gradient(#2b2119, #14100c);
+  cursor: grab;
+  touch-action: none;
+}
+
+.dial svg { display: block; fill: none; stroke: #a9d4ee; stroke-width: 1.1; stroke-linecap: round; stroke-linejoin: round; }

@@ -6,6 +6,7 @@ import page
 import shading { Vec2, vec2 }
 import ./bench { Layout }
 import ./controls
+import ./draft_controls { DraftControls }
 import ./hand { Touch }
 import ./picture
 import ./world { World, tick_seconds }
@@ -43,7 +44,7 @@ task play {
     unspent = min(unspent + F32(now - last_frame) / 1000, 4.25 * tick_seconds)
     last_frame = now
     while unspent >= tick_seconds {
-      world.tick()
+      world.tick(controls.breeze)
       unspent -= tick_seconds
     }
 
@@ -79,5 +80,6 @@ view Page() {
         <p role="alert">"This page needs a browser that has WebGPU."</p>
       }
     </div>
+    <footer><DraftControls/></footer>
   </main>
 }

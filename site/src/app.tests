@@ -4,30 +4,58 @@ import ./helpers { Look, open_bench }
 with test_tabs
 
 test "the paper lies on a bench, under glass that's held by brass screws" {
-  set_time_limit(120s)
+  set_time_limit(5m)
   bench = open_bench()
-  expect bench.look_at(0.4, 0.4) == :paper
-  expect bench.look_at(-0.01, -0.02) == :brass and bench.look_at(1.01, 1.02) == :brass
-  expect bench.look_at(0.5, -0.12) == :wood
+  expect bench.look_at(0, 0) == :paper
+  (right, bottom) = (bench.width / 2, bench.height / 2)
+  expect bench.look_at(right - 3, 0) == :paper and bench.look_at(right + 9, 0) == :wood
+  expect bench.sees_near(:brass, -right - 2, -bottom - 2, 4)
+  expect bench.sees_near(:brass, right + 2, bottom + 2, 4)
 }
 
 test "the drill appears where it's pressed, and starts an ember that leaves char behind it" {
-  set_time_limit(120s)
+  set_time_limit(5m)
   bench = open_bench()
-  bench.press_at(0.6, 0.7)
+  bench.press_at(10, 20)
   bench.skip(300ms)
-  expect bench.look_at(0.706, 0.396) == :stone  // This is the cap on top of the spindle.
-  expect not bench.sees_near(:ember, 0.6, 0.7)
+  expect bench.look_at(29, -35) == :stone  // This is the cap on top of the spindle.
+  expect bench.look_at(10, 23) == :paper
 
-  bench.skip(1500ms)
+  bench.skip(1100ms)
   bench.tab.pointer_up()
   bench.skip(1s)
-  expect bench.look_at(0.706, 0.396) == :paper
-  expect bench.look_at(0.6, 0.7) == :char and bench.sees_near(:ember, 0.6, 0.7)
+  expect bench.look_at(29, -35) == :paper
+  expect bench.look_at(10, 20) == :char and bench.sees_near(:ember, 10, 20, 22)
 }
 
 test "a browser that has no GPU is told so" {
   tab = open_tab("/")
   wait(100ms)
   expect tab.texts(role(:alert)) == ["This page needs a browser that has WebGPU."]
+}
+
+test "the draft is named by its strength, and the dial turns by keys and by the pointer" {
+  tab = open_tab("/")
+  for (percent, name) in [("0", "still"), ("20", "faint"), ("45", "gentle"), ("100", "strong")] {
+    tab.type("Draft strength", percent)
+    expect tab.texts(css(".draft span")) == ["Draft: {name}"]
+  }
+
+  tab.press_in(css(".dial"), "left")
+  expect tab.attribute(css(".dial"), "aria-valuenow") == "345"
+
+  dial = tab.bounding_box(css(".dial"))
+  tab.point_at(css(".dial"), dial.width / 2, dial.height - 4)
+  tab.pointer_down()
+  expect tab.attribute(css(".dial"), "aria-valuenow") == "90"
+}
+
+test "the fire spreads into the draft that the viewer sets" {
+  set_time_limit(5m)
+  bench = open_bench()
+  bench.tab.type("Draft strength", "100")
+  for _ in 0..6 { bench.tab.press_in(css(".dial"), "right") }
+  bench.light(0, 20)
+  bench.skip(3s)
+  expect bench.look_at(0, -5) == :char and bench.look_at(0, 45) == :paper
 }

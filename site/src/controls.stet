@@ -1,9 +1,17 @@
 // What the viewer has asked for. The views change these, and the page's loop passes them to the
 // world on each frame.
 import shading { vec2 }
+import ./draft { Breeze }
 import ./hand { Touch }
 
-// Every move since the last frame is kept, so that a quick tap isn't missed. These are in CSS pixels.
+pub var breeze = Breeze { strength: 0.3 }
+
+pub fn set_breeze(wanted: Breeze) { @breeze = wanted }
+
+// ## The pointer
+
+// Every move since the last frame is kept, so that a quick tap isn't missed. These are in CSS
+// pixels.
 var touches: List<Touch> = []
 
 // The finger or mouse that's pressing. Any others are ignored until it lifts.
@@ -21,7 +29,10 @@ pub fn lift(event: PointerEvent) {
 
 pub fn follow(event: PointerEvent) {
   if @pressing_id is some(id) and id != event.id { return }
-  @touches.push(Touch { at: vec2(F32(event.x), F32(event.y)), is_pressed: @pressing_id is not none })
+  @touches.push(Touch {
+    at: vec2(F32(event.x), F32(event.y)),
+    is_pressed: @pressing_id is not none,
+  })
 }
 
 pub fn take_touches() -> List<Touch> { replace(edit @touches, []) }

@@ -5,7 +5,8 @@ import shading { Vec2, modulo, saturate }
 const fastest_spin: F32 = 1.5
 
 // `spin` settles at 1 if the drill is only held, and goes higher if it's rubbed. `stroke` is the
-// angle that the bow has reached in its cycle, and `presence` falls to 0 as the drill is lifted away.
+// angle that the bow has reached in its cycle, and `presence` falls to 0 as the drill is lifted
+// away.
 pub data Drill { tip: Vec2 = Vec2.zero(), spin: F32 = 0, stroke: F32 = 0, presence: F32 = 0 }
 
 // Each fresh start loses the speed that the drill had.

@@ -1,5 +1,8 @@
 // How a drill looks: a leaning spindle with a stone cap, and a bow whose cord is wound around it.
-import shading { Quad, Rgb, Rgba, Vec2, black, clamp, fract, noise, rgb, saturate, sin, smoothstep, transparent, vec2 }
+import shading {
+  Quad, Rgb, Rgba, Vec2, black, clamp, fract, noise, rgb, saturate, sin, smoothstep, transparent,
+  vec2,
+}
 import ./bench { Bench, shadow_direction }
 import ./drill { Drill }
 
@@ -25,7 +28,8 @@ pub fn color(drill: Drill, at: Vec2, bench: Bench) -> Rgba {
   height = max(from_tip.dot(lean), 0)
   shaded = from_tip - lift * 0.5 - shadow_direction * (height * 0.32)
   shadow = parts(drill, upright(shaded), blur: 1 + height * 0.09).a * 0.5
-  over(black.with_alpha(shadow), parts(drill, upright(from_tip - lift), bench.pixel)) * drill.presence
+  over(black.with_alpha(shadow), parts(drill, upright(from_tip - lift), bench.pixel))
+    * drill.presence
 }
 
 // Measures a place across the spindle, and up it.
@@ -41,7 +45,9 @@ fn parts(drill: Drill, at: Vec2, blur: F32) -> Rgba {
 fn over(below: Rgba, above: Rgba) -> Rgba { below * (1 - above.a) + above }
 
 // A part's color at a pixel that's this far outside it.
-fn shape(paint: Rgb, outside: F32, blur: F32) -> Rgba { paint.opaque() * saturate(0.5 - outside / blur) }
+fn shape(paint: Rgb, outside: F32, blur: F32) -> Rgba {
+  paint.opaque() * saturate(0.5 - outside / blur)
+}
 
 // How brightly a round part is lit, as `side` goes from -1 on the lamp's side to 1 on the other.
 fn rounded(side: F32) -> F32 { 0.25 + saturate(1 - (side + 0.35).powi(2) * 0.6) }
@@ -60,7 +66,9 @@ fn bow(at: Vec2, blur: F32) -> Rgba {
   along = at.x / half_bow
   radius = 1.9 + along * 0.4
   off_center = at.y - (1 - along * along) * 13
-  paint = hazel * (rounded(clamp(-off_center / radius, -1, 1)) * (0.7 + noise(vec2(at.x * 0.2, off_center)) * 0.7))
+  paint = hazel * (
+    rounded(clamp(-off_center / radius, -1, 1)) * (0.7 + noise(vec2(at.x * 0.2, off_center)) * 0.7)
+  )
   shape(paint, max(off_center.abs() * 0.9 - radius, at.x.abs() - half_bow - 4), blur)
 }
 

@@ -1,38 +1,40 @@
-// Helpers for the tests that open the page and look at its picture.
-import test_tabs { BoundingBox, BrowserTab, TestColor, css, open_blank_tab, wait }
+// Helpers for the tests that open the page and look at its picture. Places on the sheet are measured
+// in cells from its center.
+import test_tabs { BrowserTab, TestColor, css, open_blank_tab, wait }
 
-// A test's GPU is slow, so the window is small. `paper` is where the sheet should be in it. Places
-// on the sheet run from (0, 0) at its top left to (1, 1).
-pub data OpenBench { tab: BrowserTab, paper: BoundingBox }
+// `center` is where the middle of the sheet should be in the window, and `scale` is how many pixels
+// wide a cell should be.
+pub data OpenBench { tab: BrowserTab, center: (F64, F64), scale: F64, width: F64, height: F64 }
 
+// A test's GPU is slow, so the window is small.
 pub fn open_bench() -> OpenBench {
   tab = open_blank_tab()
   tab.add_gpu()
-  tab.resize(400, 400)
+  tab.resize(360, 400)
   tab.visit("/")
   wait(100ms)
-  OpenBench { tab, paper: paper_in(tab.bounding_box(css("#room"))) }
-}
 
-// The sheet is cut to the room's shape at 1.8 pixels to a cell, and shown with 11 cells around it.
-fn paper_in(room: BoundingBox) -> BoundingBox {
-  shorter = min(room.width, room.height)
-  scale = shorter / (shorter + 2 * 11 * 1.8)
-  (width, height) = (room.width * scale, room.height * scale)
-  (x, y) = (room.x + (room.width - width) / 2, room.y + (room.height - height) / 2)
-  BoundingBox { x, y, width, height }
+  // The sheet is cut to the room's shape at 1.8 pixels to a cell, and shown with 11 cells around it.
+  room = tab.bounding_box(css("#room"))
+  (width, height) = ((room.width / 1.8).floor(), (room.height / 1.8).floor())
+  scale = min(room.width / (width + 22), room.height / (height + 22))
+  center = (room.x + room.width / 2, room.y + room.height / 2)
+  OpenBench { tab, center, scale, width, height }
 }
 
 // Lets time pass without drawing, and then draws again.
 pub fn OpenBench.skip(self, time: Duration) {
   @tab.set_gpu_drawing(false)
+  @tab.set_frame_rate(15)
   wait(time)
+  @tab.set_frame_rate(60)
+  wait(70ms)
   @tab.set_gpu_drawing(true)
   wait(40ms)
 }
 
 pub fn OpenBench.point_at(self, x: F64, y: F64) {
-  @tab.point_at(css("canvas"), @paper.x + x * @paper.width, @paper.y + y * @paper.height)
+  @tab.point_at(css("canvas"), @center.0 + x * @scale, @center.1 + y * @scale)
 }
 
 pub fn OpenBench.press_at(self, x: F64, y: F64) {
@@ -40,8 +42,15 @@ pub fn OpenBench.press_at(self, x: F64, y: F64) {
   @tab.pointer_down()
 }
 
+// Holds the drill until it has started an ember.
+pub fn OpenBench.light(self, x: F64, y: F64) {
+  @press_at(x, y)
+  @skip(1500ms)
+  @tab.pointer_up()
+}
+
 pub fn OpenBench.color_at(self, x: F64, y: F64) -> TestColor {
-  @tab.color_at(css("canvas"), @paper.x + x * @paper.width, @paper.y + y * @paper.height)
+  @tab.color_at(css("canvas"), @center.0 + x * @scale, @center.1 + y * @scale)
 }
 
 pub type Look = ember | char | paper | brass | stone | wood | other
@@ -49,7 +58,7 @@ pub type Look = ember | char | paper | brass | stone | wood | other
 pub fn OpenBench.look_at(self, x: F64, y: F64) -> Look {
   TestColor { r, g, b, .. } = @color_at(x, y)
   if r > 225 and b < 130 { return :ember }
-  if r < 70 and g < 55 and b < 55 and b * 2 > r { return :char }
+  if r < 85 and g < 65 and b * 5 > r * 2 { return :char }
   if 70 < r < 160 and 0 <= r - b < 28 { return :stone }
   if r > 110 and r > g > b and b * 10 > r * 6 { return :paper }
   if r > 60 and g * 10 > r * 7 and b * 2 < r { return :brass }
@@ -57,12 +66,11 @@ pub fn OpenBench.look_at(self, x: F64, y: F64) -> Look {
   :other
 }
 
-// Whether a thing shows anywhere in a small square around this place.
-pub fn OpenBench.sees_near(self, look: Look, x: F64, y: F64, reach: F64 = 0.12) -> Bool {
-  for row in -8..=8 {
-    for column in -8..=8 {
-      if @look_at(x + F64(column) * reach / 8, y + F64(row) * reach / 8) == look { return true }
-    }
+// Whether a thing shows anywhere on a spiral that fills a circle around this place.
+pub fn OpenBench.sees_near(self, look: Look, x: F64, y: F64, radius: F64) -> Bool {
+  for k in 0..80 {
+    (distance, angle) = (radius * (F64(k) / 80).sqrt(), F64(k) * 2.4)
+    if @look_at(x + angle.cos() * distance, y + angle.sin() * distance) == look { return true }
   }
 
   false

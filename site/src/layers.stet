@@ -20,13 +20,21 @@ pub fn Layers.render(edit frame: Frame, sheet: Sheet) -> Layers {
     grid.height,
     transparent,
     sampler: Sampler { repeats: false, srgb: false, most_mipmaps: 5 },
-    (edit pass) => pass.fill_with_alpha(:replace, pixel => marks_of(grid.at(pixel.column(), pixel.row()))),
+    (edit pass) => pass.fill_with_alpha(
+      :replace,
+      pixel => marks_of(grid.at(pixel.column(), pixel.row())),
+    ),
   )
-  halos = frame.render_to_texture(grid.width, grid.height, transparent, (edit pass) => pass.fill(pixel => {
-    near = blur(marks, pixel.uv, size, radius: 6, mip_level: 1.3)
-    far = blur(marks, pixel.uv, size, radius: 44, mip_level: 3.7)
-    rgb(near.r, near.g, far.g)
-  }))
+  halos = frame.render_to_texture(
+    grid.width,
+    grid.height,
+    transparent,
+    (edit pass) => pass.fill(pixel => {
+      near = blur(marks, pixel.uv, size, radius: 6, mip_level: 1.3)
+      far = blur(marks, pixel.uv, size, radius: 44, mip_level: 3.7)
+      rgb(near.r, near.g, far.g)
+    }),
+  )
 
   Layers { size, marks, halos }
 }

@@ -36,7 +36,8 @@ pub fn color(spot: Spot, at: Vec2) -> Rgb {
     .mix(umber, smoothstep(0.05, 0.6, spot.charred))
 
   // Ash gathers along the middle of a trail.
-  ashen = smoothstep(0.7, 1, spot.scorch) * smoothstep(0.25, 0.9, noise(at * 0.17) + grain * 0.2) * (1 - cracks(at))
+  ashen = smoothstep(0.7, 1, spot.scorch) * smoothstep(0.25, 0.9, noise(at * 0.17) + grain * 0.2)
+    * (1 - cracks(at))
   paper.mix(soot.mix(ash, ashen), smoothstep(0.55, 0.95, spot.charred))
 }
 

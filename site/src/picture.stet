@@ -33,12 +33,17 @@ pub fn draw(world: World, layout: Layout, canvas: HTMLCanvasElement) {
 }
 
 fn draw_drills(edit pass: RenderPass, drills: [Drill], bench: Bench, layers: Layers) {
-  pass.draw_quads(gpu.Buffer.of(drills.filter(drill => drill.presence > 0)), :alpha, drill => drill_shape.quad(drill), (pixel, drill) => {
-    at = pixel.position_2d()
-    paint = drill_shape.color(drill, at, bench)
-    light = bench.lamplight(at) * 1.3 + firelight_color * (layers.spot(at).firelight * 8)
-    develop(paint.rgb() / max(paint.a, 0.001) * light).with_alpha(paint.a)
-  })
+  pass.draw_quads(
+    gpu.Buffer.of(drills.filter(drill => drill.presence > 0)),
+    :alpha,
+    drill => drill_shape.quad(drill),
+    (pixel, drill) => {
+      at = pixel.position_2d()
+      paint = drill_shape.color(drill, at, bench)
+      light = bench.lamplight(at) * 1.3 + firelight_color * (layers.spot(at).firelight * 8)
+      develop(paint.rgb() / max(paint.a, 0.001) * light).with_alpha(paint.a)
+    },
+  )
 }
 
 // All the light that comes up from one place on the bench.

@@ -18,7 +18,7 @@ fn burn_across(strength: F32) -> Sheet {
   var sheet = Sheet(80, 160, 1)
   for y in 0..=160 by 4 { light(edit sheet, 78, F32(y)) }
   for round in 0..80 {
-    draft = Draft.of(max(strength, 1 - F32(round) * 0.07), 0)
+    draft = Draft.of(vec2(max(strength, 1 - F32(round) * 0.07), 0))
     if trails_across(sheet, 16).is_empty() { run(edit sheet, draft, 50) }
   }
 
@@ -44,7 +44,7 @@ test "an ember crawls into the draft, whichever way that blows" {
   angle = F32(each(0..4)) * pi / 2
   var sheet = Sheet(48, 48, 2)
   light(edit sheet, 24, 24)
-  run(edit sheet, Draft.of(0.8, angle), 350)
+  run(edit sheet, Draft.of(shading.direction(angle) * 0.8), 350)
 
   var upwind = 0, downwind = 0
   for k, here in sheet.cells() {

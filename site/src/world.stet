@@ -1,6 +1,6 @@
 // Everything that happens on the bench. The page ticks it 60 times a second.
 import shading { Vec2, vec2 }
-import ./draft { Draft }
+import ./draft { Breeze, Draft }
 import ./hand { Hand, Touch }
 import ./sheet { Sheet }
 
@@ -11,9 +11,11 @@ const steps_per_tick = 4
 const smallest_cell: F32 = 1.8
 const most_cells: F32 = 190_000
 
+// `breeze` is the draft that's blowing now, as a vector no longer than 1.
 pub type World {
   pub readonly sheet: Sheet,
   pub readonly viewer: Hand = Hand(),
+  pub readonly breeze: Vec2 = Vec2.zero(),
   pub readonly time: F64 = 0.0,
 }
 
@@ -25,8 +27,12 @@ pub fn World.new(room: Vec2, seed: u16) -> World {
 
 pub fn World.touch(edit self, touch: Touch) { @viewer.move(touch) }
 
-pub fn World.tick(edit self) {
+pub fn World.tick(edit self, wanted: Breeze) {
   @time += tick_seconds
+
+  // The air takes a second or so to follow the dial. A broad front that lost its draft all at once
+  // would suffocate before it could split.
+  @breeze = @breeze.mix(wanted.vector(), tick_seconds * 0.7)
   @viewer.tick(tick_seconds, edit @sheet)
-  for _ in 0..steps_per_tick { @sheet.step(Draft.of(0.3, 0)) }
+  for _ in 0..steps_per_tick { @sheet.step(Draft.of(@breeze)) }
 }

@@ -3,8 +3,8 @@ import ./cell
 
 fn small_world(seed: u16 = 1) -> World { World(vec2(100, 100), seed) }
 
-fn World.run(edit self, seconds: F32) {
-  for _ in 0..(seconds * 60).round().to_int_clamped() { @tick() }
+fn World.run(edit self, seconds: F32, breeze: Breeze = Breeze {}) {
+  for _ in 0..(seconds * 60).round().to_int_clamped() { @tick(breeze) }
 }
 
 fn World.is_glowing(self) -> Bool { @sheet.cells().any(here => here.is_glowing()) }
@@ -22,7 +22,7 @@ test "rubbing lights it in half a second, where the drill was planted" {
   var world = small_world()
   for k in 0..30 {
     world.touch(Touch { at: vec2(20 + F32(k % 2) * 5, 28), is_pressed: true })
-    world.tick()
+    world.tick(Breeze {})
   }
 
   expect world.sheet.grid.at(17, 28).fuel < cell.char_fuel
@@ -33,8 +33,18 @@ test "hovering and tapping light nothing" {
   var world = small_world()
   for k in 0..120 {
     world.touch(Touch { at: vec2(28, 28), is_pressed: k % 20 < 5 })
-    world.tick()
+    world.tick(Breeze {})
   }
 
   expect world.sheet.cells().all(here => here.fuel >= sheet.thinnest_paper)
+}
+
+test "the draft eases toward the dial, and comes to a complete stop" {
+  var world = small_world()
+  world.run(0.25, Breeze { strength: 1 })
+  expect 0 < Draft.of(world.breeze).across < 50
+  world.run(9, Breeze { strength: 1 })
+  expect Draft.of(world.breeze).across > 500 and Draft.of(world.breeze).down == 0
+  world.run(8)
+  expect Draft.of(world.breeze) == Draft {}
 }

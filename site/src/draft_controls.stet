@@ -1,0 +1,65 @@
+// The slider that sets the draft's strength, and the dial that turns it.
+import math { tau }
+import ./controls
+import ./draft { Breeze }
+
+// The arrow keys turn the dial by this many degrees.
+const notch = 15
+
+live degrees = (controls.breeze.angle * 360 / tau).round().to_int_clamped().floor_mod(360)
+live percent = (controls.breeze.strength * 100).round().to_int_clamped()
+
+fn turn_to(angle: F32) { controls.set_breeze(Breeze { ..controls.breeze, angle }) }
+
+fn turn_by(change: Int) { turn_to(F32(@degrees + change) * tau / 360) }
+
+fn turn_toward(event: PointerEvent) {
+  turn_to(F32((event.y - event.height / 2).atan2(event.x - event.width / 2)))
+}
+
+pub view DraftControls() {
+  <div class="draft">
+    <Dial/>
+    <label>
+      <span>"Draft: " <b>{controls.breeze.name()}</b></span>
+      <input
+        type="range"
+        aria-label="Draft strength"
+        min="0"
+        max="100"
+        value={@percent}
+        on.input={controls.set_breeze(Breeze { ..controls.breeze, strength: F32(value) / 100 })}
+      />
+    </label>
+  </div>
+}
+
+view Dial() {
+  var is_held = false
+
+  <div
+    class="dial"
+    role="slider"
+    tabindex="0"
+    aria-label="Draft direction"
+    aria-valuemin="0"
+    aria-valuemax="359"
+    aria-valuenow={@degrees}
+    on.pointerdown={
+      @is_held = true
+      turn_toward(event)
+    }
+    on.pointermove={if @is_held { turn_toward(event) }}
+    on.pointerup={@is_held = false}
+    on.pointercancel={@is_held = false}
+    on.keydown.left={turn_by(-notch)}
+    on.keydown.right={turn_by(notch)}
+  >
+    <svg viewBox="-10 -10 20 20" aria-hidden="true">
+      <path
+        transform="rotate({@degrees})"
+        d="M-6.5 0H6.5M2.5 -3.5L6.5 0L2.5 3.5M-5 -3.5H-1M-5 3.5H-1"
+      />
+    </svg>
+  </div>
+}
