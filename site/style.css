@@ -38,3 +38,12 @@ footer { display: flex; flex-wrap: wrap; justify-content: center; align-items: c
 }
 
 .dial svg { display: block; fill: none; stroke: #a9d4ee; stroke-width: 1.1; stroke-linecap: round; stroke-linejoin: round; }
+
+/* The hint's height is fixed, so that the sheet doesn't move when its words change. */
+.hint { flex-basis: 100%; height: 1lh; margin: 0; text-align: center; font-size: 0.85rem; color: #c9b394; }
+
+@media (width < 40rem) {
+  footer { column-gap: 0.6rem; }
+  .hint { height: 2lh; font-size: 0.8rem; line-height: 1.25; }
+  .draft label { width: 6.5rem; }
+}

@@ -9,6 +9,7 @@ import ./controls
 import ./draft_controls { DraftControls }
 import ./hand { Touch }
 import ./picture
+import ./tool_picker { ToolPicker }
 import ./world { World, tick_seconds }
 
 var screen: HTMLCanvasElement? = none
@@ -80,6 +81,10 @@ view Page() {
         <p role="alert">"This page needs a browser that has WebGPU."</p>
       }
     </div>
-    <footer><DraftControls/></footer>
+    <footer>
+      <p class="hint">{controls.tool.hint}</p>
+      <ToolPicker/>
+      <DraftControls/>
+    </footer>
   </main>
 }

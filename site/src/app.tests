@@ -59,3 +59,13 @@ test "the fire spreads into the draft that the viewer sets" {
   bench.skip(3s)
   expect bench.look_at(0, -5) == :char and bench.look_at(0, 45) == :paper
 }
+
+test "water leaves a blue stain along the stroke" {
+  set_time_limit(5m)
+  bench = open_bench()
+  bench.tab.click("Water")
+  expect bench.tab.has_text(css(".hint"), "Paint damp patches.")
+  bench.drag(from: (-40, -20), to: (10, -20))
+  expect bench.look_at(-15, -20) == :damp
+  expect bench.look_at(-15, 20) == :paper and bench.look_at(30, -20) == :paper
+}

@@ -18,12 +18,19 @@ pub const most_fuel = 1200
 pub const most_heat = 65_536
 pub const lowest_kindling_point = 5000
 
+// Soaked paper holds this much water, and loses one unit in each step. Any heat above the boiling
+// point goes into boiling more of it away.
+pub const most_water = 60_000
+const boiling_point = 2000
+const heat_per_drop = 8
+
 // In a step, a draft of speed 1 moves 1/4096 of each cell's air on to the next.
 pub const top_speed = 512
 
 pub type Fuel = i32 where 0 <= it <= most_fuel
 pub type Oxygen = i32 where 0 <= it <= fresh_air
 pub type Heat = i32 where 0 <= it <= most_heat
+pub type Water = i32 where 0 <= it <= most_water
 pub type KindlingPoint = i32 where lowest_kindling_point <= it <= 12_000
 
 // A draft's speed along a row or a column. It's positive if it blows to the right, or downward.
@@ -36,6 +43,7 @@ pub type Cell {
   pub readonly kindling_point: KindlingPoint,
   pub readonly oxygen: Oxygen = fresh_air,
   pub readonly heat: Heat = 0,
+  pub readonly water: Water = 0,
   pub readonly glow: Fuel = 0,
 }
 
@@ -80,7 +88,20 @@ fn Cell.units_to_burn(self) -> Fuel {
 // The glass draws heat away, which is what keeps each ember small.
 pub fn Cell.cool(edit self) { @heat -= (@heat + 39) / 40 }
 
-pub fn Cell.warm(edit self, heat: Heat) { @heat = min(@heat + heat, most_heat) }
+pub fn Cell.warm(edit self, heat: u16) { @heat = min(@heat + heat, most_heat) }
+
+// ## Water
+
+pub fn Cell.soak(edit self, water: u16) { @water = max(@water, min(i32(water), most_water)) }
+
+pub fn Cell.evaporate(edit self) {
+  // Paper that's still damp is too cool to burn.
+  claim @water == 0 or @heat <= @kindling_point
+
+  boiled = min(max(@heat - boiling_point, 0) / heat_per_drop, @water)
+  @heat -= boiled * heat_per_drop
+  @water = max(@water - boiled - 1, 0)
+}
 
 // ## Trading
 

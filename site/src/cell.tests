@@ -51,3 +51,13 @@ test "a draft brings fresh air in at the upwind edge, and not at the downwind on
   downwind.trade(none, stale, -64)
   expect (upwind.oxygen, downwind.oxygen) == (1024, 0)
 }
+
+test "heat boils water away, and soaked paper dries by itself in 60,000 steps" {
+  var hot = Cell { ..hot_paper(), water: 5000 }, cold = Cell(1000, 8000)
+  hot.evaporate()
+  expect (hot.heat, hot.water) == (2000, 1499)
+
+  cold.soak(most_water)
+  for _ in 1..60_000 { cold.evaporate() }
+  expect cold.water == 1
+}

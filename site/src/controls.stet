@@ -2,9 +2,12 @@
 // world on each frame.
 import shading { vec2 }
 import ./draft { Breeze }
-import ./hand { Touch }
+import ./hand { Tool, Touch }
 
+pub var tool = Tool.drill
 pub var breeze = Breeze { strength: 0.3 }
+
+pub fn pick(wanted: Tool) { @tool = wanted }
 
 pub fn set_breeze(wanted: Breeze) { @breeze = wanted }
 
@@ -31,6 +34,7 @@ pub fn follow(event: PointerEvent) {
   if @pressing_id is some(id) and id != event.id { return }
   @touches.push(Touch {
     at: vec2(F32(event.x), F32(event.y)),
+    tool: @tool,
     is_pressed: @pressing_id is not none,
   })
 }

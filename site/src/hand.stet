@@ -1,27 +1,43 @@
-// A hand that works on the sheet.
+// A hand that works on the sheet, and the tools that it can hold.
 import shading { Vec2 }
 import ./drill { Drill }
 import ./sheet { Sheet }
+import ./stroke { Stroke }
 
-// Where a hand is on the sheet, and whether it's pressing.
-pub data Touch { at: Vec2, is_pressed: Bool }
+// `reach` is the radius that a tool works on, in cells.
+pub table Tool | label: Str | reach: F32 | hint: Str {
+  drill        | "Drill"    | 5          | "Hold the drill on the paper, and rub to and fro to twirl it faster."
+  water        | "Water"    | 9          | "Paint damp patches. Embers have to go around them until they dry."
+}
+
+// Where a hand is on the sheet, what it holds, and whether it's pressing.
+pub data Touch { at: Vec2, tool: Tool, is_pressed: Bool }
 
 pub type Hand { pub readonly last: Touch? = none, pub readonly drill: Drill = Drill {} }
 
 pub fn Hand.new() -> Hand { Hand {} }
 
-pub fn Hand.move(edit self, touch: Touch) {
-  if @last is some(last) and last.is_pressed {
-    @drill.rub((touch.at - last.at).length())
-  } else if touch.is_pressed {
-    @drill.plant(touch.at)
-  }
-
+pub fn Hand.move(edit self, touch: Touch, edit sheet: Sheet) {
+  dragged_from = if @is_using(touch.tool) { @last?.at } else { none }
   @last = touch
+  if not touch.is_pressed { return }
+
+  stroke = Stroke { from: dragged_from else touch.at, to: touch.at }
+  match touch.tool {
+    :drill if dragged_from is none => @drill.plant(touch.at)
+    :drill => @drill.rub(stroke.length())
+    :water => sheet.dampen(stroke, touch.tool.reach)
+  }
+}
+
+fn Hand.is_using(self, tool: Tool) -> Bool {
+  @last is some(last) and last.is_pressed and last.tool == tool
 }
 
 pub fn Hand.tick(edit self, seconds: F32, edit sheet: Sheet) {
-  is_drilling = @last?.is_pressed == true
+  is_drilling = @is_using(:drill)
   @drill.tick(seconds, is_drilling)
-  if is_drilling { sheet.warm(@drill.tip, @drill.friction() * seconds) }
+  if is_drilling {
+    sheet.warm(@drill.tip, Tool.drill.reach, @drill.friction() * seconds)
+  }
 }

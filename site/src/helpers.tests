@@ -1,5 +1,5 @@
-// Helpers for the tests that open the page and look at its picture. Places on the sheet are measured
-// in cells from its center.
+// Helpers for the tests that open the page and look at its picture. Places on the sheet are
+// measured in cells from its center.
 import test_tabs { BrowserTab, TestColor, css, open_blank_tab, wait }
 
 // `center` is where the middle of the sheet should be in the window, and `scale` is how many pixels
@@ -14,7 +14,8 @@ pub fn open_bench() -> OpenBench {
   tab.visit("/")
   wait(100ms)
 
-  // The sheet is cut to the room's shape at 1.8 pixels to a cell, and shown with 11 cells around it.
+  // The sheet is cut to the room's shape at 1.8 pixels to a cell, and shown with 11 cells around
+  // it.
   room = tab.bounding_box(css("#room"))
   (width, height) = ((room.width / 1.8).floor(), (room.height / 1.8).floor())
   scale = min(room.width / (width + 22), room.height / (height + 22))
@@ -42,6 +43,13 @@ pub fn OpenBench.press_at(self, x: F64, y: F64) {
   @tab.pointer_down()
 }
 
+pub fn OpenBench.drag(self, from: (F64, F64), to: (F64, F64)) {
+  @press_at(from.0, from.1)
+  @point_at(to.0, to.1)
+  @tab.pointer_up()
+  wait(40ms)
+}
+
 // Holds the drill until it has started an ember.
 pub fn OpenBench.light(self, x: F64, y: F64) {
   @press_at(x, y)
@@ -53,12 +61,13 @@ pub fn OpenBench.color_at(self, x: F64, y: F64) -> TestColor {
   @tab.color_at(css("canvas"), @center.0 + x * @scale, @center.1 + y * @scale)
 }
 
-pub type Look = ember | char | paper | brass | stone | wood | other
+pub type Look = ember | char | paper | damp | brass | stone | wood | other
 
 pub fn OpenBench.look_at(self, x: F64, y: F64) -> Look {
   TestColor { r, g, b, .. } = @color_at(x, y)
   if r > 225 and b < 130 { return :ember }
   if r < 85 and g < 65 and b * 5 > r * 2 { return :char }
+  if b > 90 and g > r { return :damp }
   if 70 < r < 160 and 0 <= r - b < 28 { return :stone }
   if r > 110 and r > g > b and b * 10 > r * 6 { return :paper }
   if r > 60 and g * 10 > r * 7 and b * 2 < r { return :brass }

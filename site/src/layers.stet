@@ -11,7 +11,7 @@ pub type Layers { size: Vec2, marks: Texture, halos: Texture }
 // What there is to see at one place. Each number is 0 where there's none of it, and about 1 where
 // there's plenty. `scorch` surrounds char, `bloom` is an ember's glare, and `firelight` reaches
 // farther.
-pub data Spot { charred: F32, glow: F32, scorch: F32, bloom: F32, firelight: F32 }
+pub data Spot { charred: F32, glow: F32, damp: F32, scorch: F32, bloom: F32, firelight: F32 }
 
 pub fn Layers.render(edit frame: Frame, sheet: Sheet) -> Layers {
   (grid, size) = (sheet.grid, sheet.size())
@@ -42,25 +42,32 @@ pub fn Layers.render(edit frame: Frame, sheet: Sheet) -> Layers {
 // Only paper that has lost enough fuel to be char is drawn black.
 fn marks_of(here: Cell) -> Rgba {
   charred = smoothstep(thinnest_paper, cell.char_fuel, F32(here.fuel))
-  rgba(charred, sqrt(F32(here.glow) / 20), 0, 0)
+  rgba(charred, sqrt(F32(here.glow) / 20), sqrt(F32(here.water) / cell.most_water), 0)
 }
 
-const blur_samples = 16
+const blur_pairs = 10
 
 // Turning by this angle each time spreads the samples evenly around a point.
 const golden_angle: F32 = 2.4
 
 fn blur(texture: Texture, uv: Vec2, size: Vec2, radius: F32, mip_level: F32) -> Rgba {
   var sum = transparent
-  for k in 0..blur_samples {
-    offset = direction(F32(k) * golden_angle) * (radius * F32(k) / blur_samples)
-    sum += texture.sample(uv + offset / size, mip_level)
+  for k in 0..blur_pairs {
+    offset = direction(F32(k) * golden_angle) * (radius * (F32(k) + 0.7) / blur_pairs) / size
+    sum += texture.sample(uv + offset, mip_level) + texture.sample(uv - offset, mip_level)
   }
 
-  sum / blur_samples
+  sum / (blur_pairs * 2)
 }
 
 pub fn Layers.spot(self, at: Vec2) -> Spot {
   (marks, halos) = (@marks.sample(at / @size), @halos.sample(at / @size))
-  Spot { charred: marks.r, glow: marks.g, scorch: halos.r, bloom: halos.g, firelight: halos.b }
+  Spot {
+    charred: marks.r,
+    glow: marks.g,
+    damp: marks.b,
+    scorch: halos.r,
+    bloom: halos.g,
+    firelight: halos.b,
+  }
 }

@@ -1,9 +1,10 @@
 // How the sheet looks: paper, char, and the embers between them.
-import shading { Rgb, Vec2, noise, rgb, saturate, smoothstep, vec2 }
+import shading { Rgb, Vec2, noise, rgb, saturate, smoothstep, vec2, white }
 import ./bench { Bench }
 import ./layers { Spot }
 
 const cream = rgb(0.88, 0.8, 0.66)
+const wet = rgb(0.3, 0.52, 0.85)
 const toast = rgb(0.5, 0.24, 0.06)
 const umber = rgb(0.075, 0.025, 0.008)
 const soot = rgb(0.008, 0.007, 0.007)
@@ -31,7 +32,7 @@ fn cracks(at: Vec2) -> F32 {
 pub fn color(spot: Spot, at: Vec2) -> Rgb {
   grain = fibers(at)
   browning = saturate(spot.scorch * (0.9 + grain * 0.9))
-  paper = (cream * (0.86 + grain * 0.26))
+  paper = (cream * (0.86 + grain * 0.26) * stain(spot.damp, grain))
     .mix(toast, smoothstep(0, 0.7, browning))
     .mix(umber, smoothstep(0.05, 0.6, spot.charred))
 
@@ -39,6 +40,12 @@ pub fn color(spot: Spot, at: Vec2) -> Rgb {
   ashen = smoothstep(0.7, 1, spot.scorch) * smoothstep(0.25, 0.9, noise(at * 0.17) + grain * 0.2)
     * (1 - cracks(at))
   paper.mix(soot.mix(ash, ashen), smoothstep(0.55, 0.95, spot.charred))
+}
+
+// Damp paper is darker and bluer, and darkest along the tide line where the water stopped.
+fn stain(damp: F32, grain: F32) -> Rgb {
+  tide_line = smoothstep(0.45, 0.1, damp) * 0.35
+  white.mix(wet, smoothstep(0, 0.14, damp) * (0.35 + damp * 0.35 + grain * 0.4 + tide_line))
 }
 
 // The light that the embers give off.

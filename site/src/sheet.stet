@@ -6,18 +6,21 @@ import shading { Vec2, noise, random, smoothstep, vec2 }
 import ./cell { Cell, Wind, oxygen_per_unit }
 import ./draft { Draft }
 import ./ledger { cells_of, surplus }
+import ./stroke { Stroke }
 
 // The least fuel that a cell of a new sheet has.
 pub const thinnest_paper = 800
 
-// A step works out new cells from old ones, so it passes them to `spare` and back.
-pub type Sheet { pub readonly grid: Grid<Cell>, spare: Grid<Cell> }
+// A step works out new cells from old ones, so it passes them to `spare` and back. A tool works out
+// its `dose` for each cell in floats, and then applies it in whole numbers, which proofs can
+// follow.
+pub type Sheet { pub readonly grid: Grid<Cell>, spare: Grid<Cell>, dose: Grid<u16> }
   where spare.width == grid.width and spare.height == grid.height
 
 pub fn Sheet.new(width: Extent, height: Extent, seed: u16) -> Sheet {
   var grid = Grid.filled(width, height, Cell(0, cell.lowest_kindling_point))
   grid.update((x, y, edit here) => { here = fresh_paper(x, y, seed) })
-  Sheet { grid, spare: grid }
+  Sheet { grid, spare: grid, dose: Grid.filled(width, height, u16(0)) }
 }
 
 // Real paper is uneven, and it's the unevenness that makes a tip wander and fork.
@@ -38,12 +41,37 @@ pub fn Sheet.size(self) -> Vec2 { vec2(F32(@grid.width), F32(@grid.height)) }
 // Places on the sheet are measured in cells, from its top left corner.
 pub fn center_of(x: Int, y: Int) -> Vec2 { vec2(F32(x), F32(y)) + 0.5 }
 
-// Adds heat to a small spot, and most of all to its middle.
-pub fn Sheet.warm(edit self, spot: Vec2, heat: F32) {
-  @grid.update((x, y, edit here) => {
-    share = smoothstep(5, 2.5, (center_of(x, y) - spot).length())
-    here.warm(i32((heat * share).to_int_clamped(0, cell.most_heat)))
+// ## What the tools do
+// None of them adds or takes any paper, or turns char back into something that can burn.
+
+spec fn has_same_paper(now: Sheet, was: Sheet) -> Bool {
+  every k, here in was.cells() { now.cells()[k].has_same_paper_as(here) }
+}
+
+// Adds heat to a round spot, and most of all to its middle.
+pub fn Sheet.warm(edit self, spot: Vec2, radius: F32, heat: F32) {
+  claim has_same_paper(self, old self)
+
+  @dose.update((x, y, edit dose) => {
+    share = smoothstep(radius, radius / 2, (center_of(x, y) - spot).length())
+    dose = u16((heat * share).to_int_clamped(0, 65_535))
   })
+
+  @grid.update((x, y, edit here) => here.warm(@dose.at(x, y)))
+}
+
+// Water wicks unevenly into the paper. It's thinnest at the edges, so a patch shrinks as it dries.
+pub fn Sheet.dampen(edit self, stroke: Stroke, radius: F32) {
+  claim has_same_paper(self, old self)
+
+  @dose.update((x, y, edit dose) => {
+    at = center_of(x, y)
+    reach = radius * (0.85 + noise(at * 0.13) * 0.4 + noise(at * 0.5) * 0.12)
+    share = smoothstep(reach, reach * 0.4, stroke.distance_to(at))
+    dose = u16((share * cell.most_water).to_int_clamped(0, cell.most_water))
+  })
+
+  @grid.update((x, y, edit here) => here.soak(@dose.at(x, y)))
 }
 
 // ## Stepping
@@ -56,6 +84,9 @@ pub fn Sheet.step(edit self, draft: Draft) {
   claim every k, was in old @cells() {
     if was.is_char() { @cells()[k].is_char() }
   }
+
+  // Damp paper never glows.
+  claim every now in @cells() { now.water == 0 or not now.is_glowing() }
 
   // In still air, the sheet loses exactly the oxygen that its paper burns with.
   claim if draft == Draft {} { @cells().sum(surplus) == old @cells().sum(surplus) }
@@ -90,11 +121,14 @@ fn trade_along_columns_and_burn(edit next: Grid<Cell>, grid: Grid<Cell>, wind: W
     if cells_of(grid)[k].is_char() { now.is_char() }
   }
 
+  claim every now in cells_of(next) { now.water == 0 or not now.is_glowing() }
+
   claim if wind == 0 { cells_of(next).sum(surplus) == cells_of(grid).sum(surplus) }
 
   next.update((x, y, edit here) => {
     here = grid.at(x, y)
     here.trade(neighbor(grid, x, y - 1), neighbor(grid, x, y + 1), wind)
+    here.evaporate()
     here.burn()
     here.cool()
   })

@@ -1,6 +1,6 @@
 import math { pi }
 
-fn light(edit sheet: Sheet, x: F32, y: F32) { sheet.warm(vec2(x, y), 30_000) }
+fn light(edit sheet: Sheet, x: F32, y: F32) { sheet.warm(vec2(x, y), 5, 30_000) }
 
 fn run(edit sheet: Sheet, draft: Draft, steps: Int) {
   for _ in 0..steps { sheet.step(draft) }
@@ -71,4 +71,24 @@ test "a draft leaves fresh air fresh, and cold paper whole" (draft: Draft, seed:
   var sheet = Sheet(5, 4, seed)
   run(edit sheet, draft, 3)
   expect sheet.cells() == Sheet(5, 4, seed).cells()
+}
+
+test "a damp line stops even a broad front" {
+  set_time_limit(120s)
+  var sheet = Sheet(64, 32, 4)
+  sheet.dampen(Stroke { from: vec2(25, 0), to: vec2(25, 32) }, 9)
+  light(edit sheet, 56, 16)
+  run(edit sheet, Draft { across: cell.top_speed }, 1200)
+  expect trails_across(sheet, 37) == [32] and trails_across(sheet, 25) == []
+  expect not sheet.cells().any(here => here.is_glowing())
+}
+
+test "water puts out an ember at once" {
+  var sheet = Sheet(20, 20, 5)
+  light(edit sheet, 10, 10)
+  run(edit sheet, Draft {}, 5)
+  expect sheet.grid.at(10, 10).is_glowing()
+  sheet.dampen(Stroke { from: vec2(10, 10), to: vec2(10, 10) }, 9)
+  run(edit sheet, Draft {}, 1)
+  expect not sheet.cells().any(here => here.is_glowing())
 }

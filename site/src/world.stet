@@ -25,7 +25,7 @@ pub fn World.new(room: Vec2, seed: u16) -> World {
   World { sheet: Sheet(size.x.to_int_clamped(48, 2000), size.y.to_int_clamped(48, 2000), seed) }
 }
 
-pub fn World.touch(edit self, touch: Touch) { @viewer.move(touch) }
+pub fn World.touch(edit self, touch: Touch) { @viewer.move(touch, edit @sheet) }
 
 pub fn World.tick(edit self, wanted: Breeze) {
   @time += tick_seconds

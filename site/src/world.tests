@@ -11,7 +11,7 @@ fn World.is_glowing(self) -> Bool { @sheet.cells().any(here => here.is_glowing()
 
 test "a drill that's only held lights the paper in a second or two" {
   var world = small_world(u16(each(1..6)))
-  world.touch(Touch { at: vec2(28, 28), is_pressed: true })
+  world.touch(Touch { at: vec2(28, 28), tool: :drill, is_pressed: true })
   world.run(0.7)
   expect not world.is_glowing()
   world.run(1.1)
@@ -21,7 +21,7 @@ test "a drill that's only held lights the paper in a second or two" {
 test "rubbing lights it in half a second, where the drill was planted" {
   var world = small_world()
   for k in 0..30 {
-    world.touch(Touch { at: vec2(20 + F32(k % 2) * 5, 28), is_pressed: true })
+    world.touch(Touch { at: vec2(20 + F32(k % 2) * 5, 28), tool: :drill, is_pressed: true })
     world.tick(Breeze {})
   }
 
@@ -32,7 +32,7 @@ test "rubbing lights it in half a second, where the drill was planted" {
 test "hovering and tapping light nothing" {
   var world = small_world()
   for k in 0..120 {
-    world.touch(Touch { at: vec2(28, 28), is_pressed: k % 20 < 5 })
+    world.touch(Touch { at: vec2(28, 28), tool: :drill, is_pressed: k % 20 < 5 })
     world.tick(Breeze {})
   }
 
@@ -47,4 +47,14 @@ test "the draft eases toward the dial, and comes to a complete stop" {
   expect Draft.of(world.breeze).across > 500 and Draft.of(world.breeze).down == 0
   world.run(8)
   expect Draft.of(world.breeze) == Draft {}
+}
+
+test "a drag wets the whole way between two touches, but a hop between two presses doesn't" {
+  var world = small_world()
+  world.touch(Touch { at: vec2(5, 10), tool: :water, is_pressed: true })
+  world.touch(Touch { at: vec2(50, 10), tool: :water, is_pressed: true })
+  world.touch(Touch { at: vec2(50, 10), tool: :water, is_pressed: false })
+  world.touch(Touch { at: vec2(50, 50), tool: :water, is_pressed: true })
+  water_at = [(28, 10), (50, 30), (50, 50)].map(((x, y)) => world.sheet.grid.at(x, y).water)
+  expect water_at == [60_000, 0, 60_000]
 }
