@@ -8,7 +8,7 @@ import ./bench { Layout }
 import ./controls
 import ./draft_controls { DraftControls }
 import ./hand { Touch }
-import ./picture
+import ./picture { Viewing }
 import ./tool_picker { ToolPicker }
 import ./world { World, tick_seconds }
 
@@ -50,7 +50,7 @@ task play {
     }
 
     graphics.resize_to_display(canvas, most_pixels: 3_000_000)
-    picture.draw(world, layout, canvas)
+    picture.draw(world, layout, Viewing { shows_brush: controls.is_pointing }, canvas)
   }
 }
 
@@ -73,6 +73,7 @@ view Page() {
       on.pointerdown={controls.press(event)}
       on.pointermove={controls.follow(event)}
       on.pointerup={controls.lift(event)}
+      on.pointerleave={controls.leave()}
       on.pointercancel={controls.lift(event)}
     ></canvas>
     <header><h1>"Embers Short of Air"</h1></header>

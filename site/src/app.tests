@@ -69,3 +69,33 @@ test "water leaves a blue stain along the stroke" {
   expect bench.look_at(-15, -20) == :damp
   expect bench.look_at(-15, 20) == :paper and bench.look_at(30, -20) == :paper
 }
+
+test "air holes show along a stroke, and the cloth takes away holes and water" {
+  set_time_limit(5m)
+  bench = open_bench()
+  bench.tab.click("Air holes")
+  bench.drag(from: (-40, 0), to: (40, 0))
+  expect bench.sees_near(:hole, -24, 0, 5) and bench.sees_near(:hole, 24, 0, 5)
+  expect not bench.sees_near(:hole, 0, 20, 5)
+
+  bench.tab.click("Water")
+  bench.drag(from: (-40, -25), to: (40, -25))
+  bench.tab.click("Cloth")
+  bench.drag(from: (-24, -40), to: (-24, 20))
+  expect not bench.sees_near(:hole, -24, 0, 5) and bench.sees_near(:hole, 24, 0, 5)
+  expect bench.look_at(-24, -25) == :paper and bench.look_at(24, -25) == :damp
+}
+
+test "the cloth's outline follows the pointer, and goes when the pointer leaves" {
+  set_time_limit(5m)
+  bench = open_bench()
+  bench.tab.click("Cloth")
+  plain = bench.darkest_between(10, 16, y: 0)
+  bench.point_at(0, 0)
+  wait(40ms)
+  expect bench.darkest_between(10, 16, y: 0) < plain - 20
+
+  bench.tab.hover("Water")
+  wait(40ms)
+  expect bench.darkest_between(10, 16, y: 0) > plain - 5
+}

@@ -45,6 +45,7 @@ pub type Cell {
   pub readonly heat: Heat = 0,
   pub readonly water: Water = 0,
   pub readonly glow: Fuel = 0,
+  pub readonly is_under_hole: Bool = false,
 }
 
 pub fn Cell.new(fuel: Fuel, kindling_point: KindlingPoint) -> Cell { Cell { fuel, kindling_point } }
@@ -94,6 +95,8 @@ pub fn Cell.warm(edit self, heat: u16) { @heat = min(@heat + heat, most_heat) }
 
 pub fn Cell.soak(edit self, water: u16) { @water = max(@water, min(i32(water), most_water)) }
 
+pub fn Cell.blot(edit self) { @water = 0 }
+
 pub fn Cell.evaporate(edit self) {
   // Paper that's still damp is too cool to burn.
   claim @water == 0 or @heat <= @kindling_point
@@ -101,6 +104,14 @@ pub fn Cell.evaporate(edit self) {
   boiled = min(max(@heat - boiling_point, 0) / heat_per_drop, @water)
   @heat -= boiled * heat_per_drop
   @water = max(@water - boiled - 1, 0)
+}
+
+// ## Air holes
+
+pub fn Cell.set_hole(edit self, is_open: Bool) { @is_under_hole = is_open }
+
+pub fn Cell.breathe(edit self) {
+  if @is_under_hole { @oxygen = fresh_air }
 }
 
 // ## Trading

@@ -17,6 +17,8 @@ pub fn set_breeze(wanted: Breeze) { @breeze = wanted }
 // pixels.
 var touches: List<Touch> = []
 
+pub var is_pointing = false
+
 // The finger or mouse that's pressing. Any others are ignored until it lifts.
 var pressing_id: Int? = none
 
@@ -32,11 +34,14 @@ pub fn lift(event: PointerEvent) {
 
 pub fn follow(event: PointerEvent) {
   if @pressing_id is some(id) and id != event.id { return }
+  @is_pointing = true
   @touches.push(Touch {
     at: vec2(F32(event.x), F32(event.y)),
     tool: @tool,
     is_pressed: @pressing_id is not none,
   })
 }
+
+pub fn leave() { @is_pointing = false }
 
 pub fn take_touches() -> List<Touch> { replace(edit @touches, []) }

@@ -5,9 +5,11 @@ import ./sheet { Sheet }
 import ./stroke { Stroke }
 
 // `reach` is the radius that a tool works on, in cells.
-pub table Tool | label: Str | reach: F32 | hint: Str {
-  drill        | "Drill"    | 5          | "Hold the drill on the paper, and rub to and fro to twirl it faster."
-  water        | "Water"    | 9          | "Paint damp patches. Embers have to go around them until they dry."
+pub table Tool | label: Str  | reach: F32 | hint: Str {
+  drill        | "Drill"     | 5          | "Hold the drill on the paper, and rub to and fro to twirl it faster."
+  water        | "Water"     | 9          | "Paint damp patches. Embers have to go around them until they dry."
+  awl          | "Air holes" | 3          | "Prick air holes in the glass. Embers will follow a trail of them."
+  cloth        | "Cloth"     | 13         | "Blot up water and plug holes. Nothing mends char."
 }
 
 // Where a hand is on the sheet, what it holds, and whether it's pressing.
@@ -27,6 +29,10 @@ pub fn Hand.move(edit self, touch: Touch, edit sheet: Sheet) {
     :drill if dragged_from is none => @drill.plant(touch.at)
     :drill => @drill.rub(stroke.length())
     :water => sheet.dampen(stroke, touch.tool.reach)
+    :awl => {
+      for point in stroke.points() { sheet.pierce(point) }
+    }
+    :cloth => sheet.wipe(stroke, touch.tool.reach)
   }
 }
 

@@ -61,12 +61,13 @@ pub fn OpenBench.color_at(self, x: F64, y: F64) -> TestColor {
   @tab.color_at(css("canvas"), @center.0 + x * @scale, @center.1 + y * @scale)
 }
 
-pub type Look = ember | char | paper | damp | brass | stone | wood | other
+pub type Look = ember | char | paper | damp | hole | brass | stone | wood | other
 
 pub fn OpenBench.look_at(self, x: F64, y: F64) -> Look {
   TestColor { r, g, b, .. } = @color_at(x, y)
   if r > 225 and b < 130 { return :ember }
   if r < 85 and g < 65 and b * 5 > r * 2 { return :char }
+  if g > r + 25 and g > 150 { return :hole }
   if b > 90 and g > r { return :damp }
   if 70 < r < 160 and 0 <= r - b < 28 { return :stone }
   if r > 110 and r > g > b and b * 10 > r * 6 { return :paper }
@@ -83,4 +84,10 @@ pub fn OpenBench.sees_near(self, look: Look, x: F64, y: F64, radius: F64) -> Boo
   }
 
   false
+}
+
+// The least red that there is along part of a row.
+pub fn OpenBench.darkest_between(self, left: F64, right: F64, y: F64) -> Int {
+  reds = List.filled_by(16, k => @color_at(left + (right - left) * F64(k) / 15, y).r)
+  reds.min() else panic("there are 16 of them")
 }

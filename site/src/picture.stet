@@ -6,8 +6,10 @@ import shading { Rgb, Vec2, black, exp, noise, rgb, smoothstep }
 import ./bench { Bench, Layout }
 import ./drill { Drill }
 import ./drill_shape
+import ./hand { Hand }
 import ./layers { Layers }
 import ./paper
+import ./rings { Brush }
 import ./world { World }
 
 const firelight_color = rgb(1, 0.27, 0.04)
@@ -15,7 +17,10 @@ const firelight_color = rgb(1, 0.27, 0.04)
 // Shaders' floats lose their precision as they grow, so their clock starts again this often.
 const clock_seconds = 3600.0
 
-pub fn draw(world: World, layout: Layout, canvas: HTMLCanvasElement) {
+// The viewer's choices that only change the picture.
+pub data Viewing { shows_brush: Bool }
+
+pub fn draw(world: World, layout: Layout, viewing: Viewing, canvas: HTMLCanvasElement) {
   var frame = Frame.new(canvas)
   camera = layout.camera(world.sheet.size())
   bench = Bench {
@@ -28,8 +33,34 @@ pub fn draw(world: World, layout: Layout, canvas: HTMLCanvasElement) {
   frame.render_to_screen(black, (edit pass) => {
     pass.camera = camera
     pass.fill(pixel => develop(light_from(pixel.position_2d(), bench, layers)))
+    draw_holes(edit pass, world.sheet.holes, bench)
+    if viewing.shows_brush { draw_brush(edit pass, world.viewer, bench) }
     draw_drills(edit pass, [world.viewer.drill], bench, layers)
   })
+}
+
+fn draw_holes(edit pass: RenderPass, holes: [Vec2], bench: Bench) {
+  pass.draw_quads(
+    gpu.Buffer.of(holes),
+    :alpha,
+    hole => rings.hole_quad(hole),
+    (pixel, hole) => {
+      paint = rings.hole_color(pixel.position_2d() - hole, bench)
+      develop(paint.rgb() * bench.lamplight(hole)).with_alpha(paint.a)
+    },
+  )
+}
+
+// The wide tools show how far they reach.
+fn draw_brush(edit pass: RenderPass, hand: Hand, bench: Bench) {
+  touch = hand.last else return
+  if touch.tool is :drill | :awl { return }
+  pass.draw_quads(
+    gpu.Buffer.of([Brush { center: touch.at, radius: touch.tool.reach }]),
+    :alpha,
+    brush => brush.quad(),
+    (pixel, brush) => brush.color(pixel.position_2d(), bench),
+  )
 }
 
 fn draw_drills(edit pass: RenderPass, drills: [Drill], bench: Bench, layers: Layers) {

@@ -11,11 +11,19 @@ import ./stroke { Stroke }
 // The least fuel that a cell of a new sheet has.
 pub const thinnest_paper = 800
 
+// Glass would crack if its holes were closer than this.
+const hole_spacing: F32 = 8
+
+// `holes` lists the centers of the cells that are under air holes, since the CPU can't read those.
 // A step works out new cells from old ones, so it passes them to `spare` and back. A tool works out
 // its `dose` for each cell in floats, and then applies it in whole numbers, which proofs can
 // follow.
-pub type Sheet { pub readonly grid: Grid<Cell>, spare: Grid<Cell>, dose: Grid<u16> }
-  where spare.width == grid.width and spare.height == grid.height
+pub type Sheet {
+  pub readonly grid: Grid<Cell>,
+  pub readonly holes: List<Vec2> = [],
+  spare: Grid<Cell>,
+  dose: Grid<u16>,
+} where spare.width == grid.width and spare.height == grid.height
 
 pub fn Sheet.new(width: Extent, height: Extent, seed: u16) -> Sheet {
   var grid = Grid.filled(width, height, Cell(0, cell.lowest_kindling_point))
@@ -74,6 +82,47 @@ pub fn Sheet.dampen(edit self, stroke: Stroke, radius: F32) {
   @grid.update((x, y, edit here) => here.soak(@dose.at(x, y)))
 }
 
+// Makes an air hole in the glass, unless that's off the paper or too near another.
+pub fn Sheet.pierce(edit self, at: Vec2) {
+  claim has_same_paper(self, old self)
+
+  (column, row) = (at.x.floor().to_int_clamped(), at.y.floor().to_int_clamped())
+  if not (0 <= column < @grid.width and 0 <= row < @grid.height) { return }
+  center = center_of(column, row)
+  if @holes.any(hole => (hole - center).length() < hole_spacing) { return }
+  @holes.push(center)
+  set_hole(edit @grid, center, true)
+}
+
+// Blots up the water and plugs the holes along a stroke.
+pub fn Sheet.wipe(edit self, stroke: Stroke, radius: F32) {
+  claim has_same_paper(self, old self)
+
+  @dose.update((x, y, edit dose) => {
+    dose = if stroke.distance_to(center_of(x, y)) < radius { 1 } else { 0 }
+  })
+
+  @grid.update((x, y, edit here) => {
+    if @dose.at(x, y) > 0 { here.blot() }
+  })
+
+  // The CPU alone decides which holes are plugged, since a GPU may round a distance another way.
+  for hole in @holes.filter(hole => stroke.distance_to(hole) < radius) {
+    invariant has_same_paper(self, old self)
+
+    set_hole(edit @grid, hole, false)
+  }
+
+  @holes.retain(hole => not (stroke.distance_to(hole) < radius))
+}
+
+fn set_hole(edit grid: Grid<Cell>, center: Vec2, is_open: Bool) {
+  (column, row) = (center.x.to_int_clamped(0, 16_384), center.y.to_int_clamped(0, 16_384))
+  grid.update((x, y, edit here) => {
+    if x == column and y == row { here.set_hole(is_open) }
+  })
+}
+
 // ## Stepping
 
 pub fn Sheet.step(edit self, draft: Draft) {
@@ -88,11 +137,17 @@ pub fn Sheet.step(edit self, draft: Draft) {
   // Damp paper never glows.
   claim every now in @cells() { now.water == 0 or not now.is_glowing() }
 
-  // In still air, the sheet loses exactly the oxygen that its paper burns with.
-  claim if draft == Draft {} { @cells().sum(surplus) == old @cells().sum(surplus) }
+  // With no draft and no holes, the sheet loses exactly the oxygen that its paper burns with.
+  claim if draft == Draft {} and has_no_holes(old @grid) {
+    @cells().sum(surplus) == old @cells().sum(surplus)
+  }
 
   trade_along_rows(edit @spare, @grid, draft.across)
   trade_along_columns_and_burn(edit @grid, @spare, draft.down)
+}
+
+spec fn has_no_holes(grid: Grid<Cell>) -> Bool {
+  every here in cells_of(grid) { not here.is_under_hole }
 }
 
 fn trade_along_rows(edit next: Grid<Cell>, grid: Grid<Cell>, wind: Wind) {
@@ -100,6 +155,7 @@ fn trade_along_rows(edit next: Grid<Cell>, grid: Grid<Cell>, wind: Wind) {
   claim next.width == grid.width and next.height == grid.height
   claim every k, now in cells_of(next) { now.has_same_paper_as(cells_of(grid)[k]) }
 
+  claim if has_no_holes(grid) { has_no_holes(next) }
   claim if wind == 0 { cells_of(next).sum(surplus) == cells_of(grid).sum(surplus) }
 
   next.update((x, y, edit here) => {
@@ -123,17 +179,20 @@ fn trade_along_columns_and_burn(edit next: Grid<Cell>, grid: Grid<Cell>, wind: W
 
   claim every now in cells_of(next) { now.water == 0 or not now.is_glowing() }
 
-  claim if wind == 0 { cells_of(next).sum(surplus) == cells_of(grid).sum(surplus) }
+  claim if wind == 0 and has_no_holes(grid) {
+    cells_of(next).sum(surplus) == cells_of(grid).sum(surplus)
+  }
 
   next.update((x, y, edit here) => {
     here = grid.at(x, y)
     here.trade(neighbor(grid, x, y - 1), neighbor(grid, x, y + 1), wind)
+    here.breathe()
     here.evaporate()
     here.burn()
     here.cool()
   })
 
-  proof if wind == 0 {
+  proof if wind == 0 and has_no_holes(grid) {
     ledger.trades_cancel(
       cells_of(grid),
       cells_of(next),

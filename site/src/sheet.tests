@@ -92,3 +92,36 @@ test "water puts out an ember at once" {
   run(edit sheet, Draft {}, 1)
   expect not sheet.cells().any(here => here.is_glowing())
 }
+
+test "air holes keep an ember alive on a sheet where it would have suffocated" {
+  set_time_limit(120s)
+  var sealed = Sheet(96, 16, 6), pierced = Sheet(96, 16, 6)
+  for x in 4..92 { pierced.pierce(vec2(F32(x), 8)) }
+  expect pierced.holes.size == 11
+
+  light(edit sealed, 88, 8)
+  light(edit pierced, 88, 8)
+  run(edit sealed, Draft {}, 2500)
+  run(edit pierced, Draft {}, 2500)
+  expect pierced.grid.at(5, 8).is_char()
+  expect sealed.grid.at(80, 8).is_char() and trails_across(sealed, 5) == []
+}
+
+type Chore = pierce(x: i8, y: i8) | wipe(x: i8, y: i8)
+
+test "the list of holes always matches the cells, and the holes keep apart" (chores: List<Chore>) {
+  var sheet = Sheet(20, 20, 7)
+  for chore in chores {
+    match chore {
+      :pierce(x, y) => sheet.pierce(vec2(F32(x % 24), F32(y % 24)))
+      :wipe(x, y) => sheet.wipe(Stroke { from: vec2(F32(x % 24), F32(y % 24)), to: vec2(0, 0) }, 3)
+    }
+  }
+
+  for k, here in sheet.cells() {
+    expect here.is_under_hole == sheet.holes.has(center_of(k % 20, k / 20))
+  }
+
+  expect sheet.holes.size == sheet.cells().count(here => here.is_under_hole)
+  expect sheet.holes.all(a => sheet.holes.all(b => a == b or (a - b).length() >= 8))
+}

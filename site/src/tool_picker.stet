@@ -14,6 +14,8 @@ pub view ToolPicker() {
         match tool {
           :drill => <Icon name={icons.flame}/>
           :water => <Icon name={icons.droplets}/>
+          :awl => <Icon name={icons.circle_dot}/>
+          :cloth => <Icon name={icons.eraser}/>
         }
         <span class="wide-only">{tool.label}</span>
       </button>
