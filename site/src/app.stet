@@ -8,7 +8,7 @@ import ./bench { Layout }
 import ./controls
 import ./draft_controls { DraftControls }
 import ./hand { Touch }
-import ./picture { Viewing }
+import ./picture { Picture, Viewing }
 import ./tool_picker { ToolPicker }
 import ./world { World, tick_seconds }
 
@@ -32,7 +32,7 @@ task play {
   run while @has_gpu == true and @screen is some(canvas)
 
   var last_frame = await Window.next_frame(), unspent = tick_seconds / 4
-  var world = World(measure(canvas).room, 1)
+  var world = World(measure(canvas).room, 1), picture = Picture(world)
   loop {
     now = await Window.next_frame()
 

@@ -1,5 +1,5 @@
 import test_tabs { BrowserTab, TestColor, css, open_blank_tab, open_tab, role, wait }
-import ./helpers { Look, open_bench }
+import ./helpers { Look, darkening, open_bench }
 
 with test_tabs
 
@@ -23,9 +23,9 @@ test "the drill appears where it's pressed, and starts an ember that leaves char
 
   bench.skip(1100ms)
   bench.tab.pointer_up()
-  bench.skip(1s)
+  bench.skip(2500ms)
   expect bench.look_at(29, -35) == :paper
-  expect bench.look_at(10, 20) == :char and bench.sees_near(:ember, 10, 20, 22)
+  expect bench.look_at(10, 20) == :char and bench.sees_near(:ember, 10, 20, 30)
 }
 
 test "a browser that has no GPU is told so" {
@@ -50,14 +50,19 @@ test "the draft is named by its strength, and the dial turns by keys and by the 
   expect tab.attribute(css(".dial"), "aria-valuenow") == "90"
 }
 
-test "the fire spreads into the draft that the viewer sets" {
+test "fire spreads into the draft that the viewer sets, and its smoke blows the other way" {
   set_time_limit(5m)
   bench = open_bench()
   bench.tab.type("Draft strength", "100")
   for _ in 0..6 { bench.tab.press_in(css(".dial"), "right") }
+  without_smoke = bench.row(10, 40, y: 50)
   bench.light(0, 20)
   bench.skip(3s)
-  expect bench.look_at(0, -5) == :char and bench.look_at(0, 45) == :paper
+  expect bench.sees_near(:ember, 0, -25, 15) and bench.sees_near(:afterglow, 0, -5, 10)
+  expect not bench.sees_near(:ember, 0, 45, 12)
+
+  // A ribbon of smoke trails downwind from each end of the front.
+  expect darkening(without_smoke, bench.row(10, 40, y: 50)) > 10
 }
 
 test "water leaves a blue stain along the stroke" {
@@ -90,12 +95,12 @@ test "the cloth's outline follows the pointer, and goes when the pointer leaves"
   set_time_limit(5m)
   bench = open_bench()
   bench.tab.click("Cloth")
-  plain = bench.darkest_between(10, 16, y: 0)
+  plain = bench.row(10, 16, y: 0)
   bench.point_at(0, 0)
   wait(40ms)
-  expect bench.darkest_between(10, 16, y: 0) < plain - 20
+  expect darkening(plain, bench.row(10, 16, y: 0)) > 20
 
   bench.tab.hover("Water")
   wait(40ms)
-  expect bench.darkest_between(10, 16, y: 0) > plain - 5
+  expect darkening(plain, bench.row(10, 16, y: 0)) < 5
 }

@@ -6,7 +6,7 @@ import shading { Camera2d, Rgb, Vec2, exp, fract, floor, noise, rgb, saturate, s
 const overhang: F32 = 6
 const margin: F32 = 11
 
-const lamp_color = rgb(1, 0.8, 0.56)
+const lamp_color = rgb(1, 0.77, 0.5)
 const brass = rgb(0.75, 0.48, 0.16)
 
 // The lamp stands beyond the top left corner, so shadows fall this way.

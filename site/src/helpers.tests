@@ -61,11 +61,12 @@ pub fn OpenBench.color_at(self, x: F64, y: F64) -> TestColor {
   @tab.color_at(css("canvas"), @center.0 + x * @scale, @center.1 + y * @scale)
 }
 
-pub type Look = ember | char | paper | damp | hole | brass | stone | wood | other
+pub type Look = ember | afterglow | char | paper | damp | hole | brass | stone | wood | other
 
 pub fn OpenBench.look_at(self, x: F64, y: F64) -> Look {
   TestColor { r, g, b, .. } = @color_at(x, y)
   if r > 225 and b < 130 { return :ember }
+  if r > 130 and g * 2 < r { return :afterglow }
   if r < 85 and g < 65 and b * 5 > r * 2 { return :char }
   if g > r + 25 and g > 150 { return :hole }
   if b > 90 and g > r { return :damp }
@@ -86,8 +87,12 @@ pub fn OpenBench.sees_near(self, look: Look, x: F64, y: F64, radius: F64) -> Boo
   false
 }
 
-// The least red that there is along part of a row.
-pub fn OpenBench.darkest_between(self, left: F64, right: F64, y: F64) -> Int {
-  reds = List.filled_by(16, k => @color_at(left + (right - left) * F64(k) / 15, y).r)
-  reds.min() else panic("there are 16 of them")
+// Colors from along part of a row.
+pub fn OpenBench.row(self, left: F64, right: F64, y: F64) -> List<TestColor> {
+  List.filled_by(16, k => @color_at(left + (right - left) * F64(k) / 15, y))
+}
+
+// The most red that any place in a row has lost.
+pub fn darkening(before: [TestColor], after: [TestColor]) -> Int {
+  List.filled_by(before.size, k => before[k].r - after[k].r).max() else panic("a row isn't empty")
 }

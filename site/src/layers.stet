@@ -1,19 +1,31 @@
 // What the shaders know of the sheet. Its cells are copied into textures, which a GPU can smooth
 // and blur cheaply. Nothing here feeds back into the burning.
 import graphics { Frame, Sampler, Texture }
-import shading { Rgba, Vec2, direction, rgb, rgba, smoothstep, sqrt, transparent, vec2 }
+import shading {
+  Rgba, Vec2, direction, noise, vec2, rgb, rgba, smoothstep, sqrt, transparent, vec2,
+}
 import ./cell { Cell }
+import ./haze { Haze }
 import ./sheet { Sheet, thinnest_paper }
 
 // `marks` holds what each cell is like, and `halos` holds blurred copies of that.
-pub type Layers { size: Vec2, marks: Texture, halos: Texture }
+pub type Layers { size: Vec2, marks: Texture, halos: Texture, haze: Texture }
 
 // What there is to see at one place. Each number is 0 where there's none of it, and about 1 where
 // there's plenty. `scorch` surrounds char, `bloom` is an ember's glare, and `firelight` reaches
 // farther.
-pub data Spot { charred: F32, glow: F32, damp: F32, scorch: F32, bloom: F32, firelight: F32 }
+pub data Spot {
+  charred: F32,
+  glow: F32,
+  damp: F32,
+  scorch: F32,
+  bloom: F32,
+  firelight: F32,
+  afterglow: F32,
+  smoke: F32,
+}
 
-pub fn Layers.render(edit frame: Frame, sheet: Sheet) -> Layers {
+pub fn Layers.render(edit frame: Frame, sheet: Sheet, haze: Haze) -> Layers {
   (grid, size) = (sheet.grid, sheet.size())
   marks = frame.render_to_texture(
     grid.width,
@@ -36,7 +48,7 @@ pub fn Layers.render(edit frame: Frame, sheet: Sheet) -> Layers {
     }),
   )
 
-  Layers { size, marks, halos }
+  Layers { size, marks, halos, haze: haze.texture }
 }
 
 // Only paper that has lost enough fuel to be char is drawn black.
@@ -61,7 +73,9 @@ fn blur(texture: Texture, uv: Vec2, size: Vec2, radius: F32, mip_level: F32) -> 
 }
 
 pub fn Layers.spot(self, at: Vec2) -> Spot {
-  (marks, halos) = (@marks.sample(at / @size), @halos.sample(at / @size))
+  // The sheet is sampled a little way off, which makes edges ragged and hides the cells' squares.
+  frayed = (at + (vec2(noise(at * 1.1), noise(at * 1.1 + 71)) - 0.5) * 1.1) / @size
+  (marks, halos) = (@marks.sample(frayed), @halos.sample(at / @size))
   Spot {
     charred: marks.r,
     glow: marks.g,
@@ -69,5 +83,7 @@ pub fn Layers.spot(self, at: Vec2) -> Spot {
     scorch: halos.r,
     bloom: halos.g,
     firelight: halos.b,
+    afterglow: @haze.sample(frayed).r,
+    smoke: @haze.sample(at / @size).g,
   }
 }

@@ -1,19 +1,15 @@
 // How the sheet looks: paper, char, and the embers between them.
-import shading { Rgb, Vec2, noise, rgb, saturate, smoothstep, vec2, white }
+import shading { Rgb, Vec2, fract, noise, rgb, saturate, smoothstep, vec2, white }
 import ./bench { Bench }
 import ./layers { Spot }
 
 const cream = rgb(0.88, 0.8, 0.66)
+const ink = rgb(0.3, 0.2, 0.14)
 const wet = rgb(0.3, 0.52, 0.85)
 const toast = rgb(0.5, 0.24, 0.06)
 const umber = rgb(0.075, 0.025, 0.008)
 const soot = rgb(0.008, 0.007, 0.007)
 const ash = rgb(0.05, 0.052, 0.06)
-
-// Looking up each place a little way off makes the edges ragged, and hides the cells' squares.
-pub fn frayed(at: Vec2) -> Vec2 {
-  at + (vec2(noise(at * 1.1), noise(at * 1.1 + 71)) - 0.5) * 1.1
-}
 
 // Fibers lie every way in the paper. Rotating by a short vector also scales.
 fn fibers(at: Vec2) -> F32 {
@@ -23,16 +19,27 @@ fn fibers(at: Vec2) -> F32 {
   ) / 2.6
 }
 
+// It's squared paper from a laboratory notebook, with every fifth line a little bolder.
+fn ruling(at: Vec2, bench: Bench) -> F32 {
+  from_center = at - bench.size / 2
+  max(grid_lines(from_center, 8, bench) * 0.13, grid_lines(from_center, 40, bench) * 0.3)
+}
+
+fn grid_lines(at: Vec2, spacing: F32, bench: Bench) -> F32 {
+  from_line = ((at / spacing + 0.5).map(fract) - 0.5).abs() * spacing
+  bench.coverage(min(from_line.x, from_line.y) - bench.pixel * 0.5)
+}
+
 // Char shrinks into scales. This is 1 in the cracks between them.
 fn cracks(at: Vec2) -> F32 {
   (1 - (noise(at * 0.55) - noise(at.rotate(vec2(0.45, 0.4)) + 31)).abs()).powi(12)
 }
 
 // The color of the sheet under a white light.
-pub fn color(spot: Spot, at: Vec2) -> Rgb {
+pub fn color(spot: Spot, at: Vec2, bench: Bench) -> Rgb {
   grain = fibers(at)
   browning = saturate(spot.scorch * (0.9 + grain * 0.9))
-  paper = (cream * (0.86 + grain * 0.26) * stain(spot.damp, grain))
+  paper = (cream.mix(ink, ruling(at, bench)) * (0.82 + grain * 0.34) * stain(spot.damp, grain))
     .mix(toast, smoothstep(0, 0.7, browning))
     .mix(umber, smoothstep(0.05, 0.6, spot.charred))
 
@@ -52,7 +59,11 @@ fn stain(damp: F32, grain: F32) -> Rgb {
 pub fn embers(spot: Spot, at: Vec2, bench: Bench) -> Rgb {
   flicker =
     noise(at * 0.8 + vec2(bench.time * 1.7, 0)) + noise(at * 0.3 - vec2(0, bench.time * 2.3))
-  fire_color(spot.glow * (0.55 + flicker * 0.5))
+
+  // The afterglow stays longest in the cracks.
+  lingering =
+    spot.afterglow * (0.1 + spot.afterglow.powi(2) * 0.35 + cracks(at) * 0.5) * spot.charred
+  fire_color(max(spot.glow * 1.25, lingering) * (0.55 + flicker * 0.5))
 }
 
 // As something gets hotter, it goes from dull red through orange to a pale yellow.

@@ -34,6 +34,7 @@ pub fn trade_along_columns_and_burn(edit next: Grid<Cell>, grid: Grid<Cell>, win
   claim every k, now in cells_of(next) {
     if cells_of(grid)[k].is_char() { now.is_char() }
   }
+
   claim every now in cells_of(next) { now.water == 0 or not now.is_glowing() }
   claim if wind == 0 and has_no_holes(grid) {
     cells_of(next).sum(surplus) == cells_of(grid).sum(surplus)
