@@ -19,6 +19,8 @@ main {
 canvas { position: fixed; inset: 0; z-index: -1; width: 100%; height: 100%; max-width: none; touch-action: none; cursor: crosshair; }
 #room { display: grid; place-items: center; pointer-events: none; }
 
+header { display: flex; align-items: center; gap: 0.2rem 1.2rem; }
+.switches { display: flex; gap: 0.2rem; margin-inline-start: auto; }
 h1 { margin: 0; font-size: 1.45rem; font-weight: 500; color: #f3dfc1; white-space: nowrap; }
 
 footer { display: flex; flex-wrap: wrap; justify-content: center; align-items: center; gap: 0.4rem 1.6rem; }

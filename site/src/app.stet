@@ -8,6 +8,7 @@ import ./bench { Layout }
 import ./controls
 import ./draft_controls { DraftControls }
 import ./hand { Touch }
+import ./heading { Heading }
 import ./picture { Picture, Viewing }
 import ./tool_picker { ToolPicker }
 import ./world { World, tick_seconds }
@@ -32,7 +33,7 @@ task play {
   run while @has_gpu == true and @screen is some(canvas)
 
   var last_frame = await Window.next_frame(), unspent = tick_seconds / 4
-  var world = World(measure(canvas).room, 1), picture = Picture(world)
+  var world = World(measure(canvas).room, 1), picture = Picture(world, viewing())
   loop {
     now = await Window.next_frame()
 
@@ -50,7 +51,15 @@ task play {
     }
 
     graphics.resize_to_display(canvas, most_pixels: 3_000_000)
-    picture.draw(world, layout, Viewing { shows_brush: controls.is_pointing }, canvas)
+    picture.draw(world, layout, viewing(), canvas)
+  }
+}
+
+fn viewing() -> Viewing {
+  Viewing {
+    shows_brush: controls.is_pointing,
+    shows_oxygen: controls.shows_oxygen,
+    is_lamp_low: controls.is_lamp_low,
   }
 }
 
@@ -76,7 +85,7 @@ view Page() {
       on.pointerleave={controls.leave()}
       on.pointercancel={controls.lift(event)}
     ></canvas>
-    <header><h1>"Embers Short of Air"</h1></header>
+    <Heading/>
     <div id="room">
       if @has_gpu == false {
         <p role="alert">"This page needs a browser that has WebGPU."</p>

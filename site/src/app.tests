@@ -104,3 +104,24 @@ test "the cloth's outline follows the pointer, and goes when the pointer leaves"
   wait(40ms)
   expect darkening(plain, bench.row(10, 16, y: 0)) < 5
 }
+
+test "the oxygen shows as a blue tint, which is missing where an ember has used it" {
+  set_time_limit(5m)
+  bench = open_bench()
+  bench.tab.type("Draft strength", "0")
+  bench.tab.click("Show the oxygen")
+  bench.light(40, 0)
+  bench.skip(1s)
+  (fresh, stale) = (bench.color_at(-44, 4), bench.color_at(20, 4))
+  expect fresh.b - fresh.r > 35 and stale.b - stale.r < 10
+}
+
+test "pale motes drift in fresh air, and the lamp can be dimmed" {
+  set_time_limit(5m)
+  bench = open_bench()
+  bench.tab.type("Draft strength", "100")
+  bench.tab.click("Dim the lamp")
+  bench.skip(1s)
+  expect bench.color_at(0, 0).r < 60
+  expect any y in -15..15 { bench.row(-60, 60, y: F64(y * 3)).any(color => color.b > 75) }
+}

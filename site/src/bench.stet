@@ -32,7 +32,8 @@ pub fn Layout.to_sheet(self, point: Vec2, sheet_size: Vec2) -> Vec2 {
 }
 
 // What every shader needs to know. `size` is the sheet's, and `pixel` is how wide a pixel is.
-pub data Bench { size: Vec2, pixel: F32, time: F32 }
+// `lamp` runs from 0, at its lowest, to 1.
+pub data Bench { size: Vec2, pixel: F32, time: F32, lamp: F32 }
 
 // How much of a pixel a shape covers, if the pixel is this far outside it.
 pub fn Bench.coverage(self, distance: F32) -> F32 { saturate(0.5 - distance / @pixel) }
@@ -52,7 +53,8 @@ fn Bench.outside_glass(self, at: Vec2) -> F32 {
 // The lamp is kept low, so that the embers outshine the paper.
 pub fn Bench.lamplight(self, at: Vec2) -> Rgb {
   from_pool = (at - @size * vec2(0.44, 0.4)) / @size
-  lamp_color * (0.66 * exp(from_pool.length_squared() * -3.2)) + rgb(0.012, 0.016, 0.028)
+  lamp_color * (0.6 * (0.014 + @lamp.powi(2)) * exp(from_pool.length_squared() * -3.2))
+    + rgb(0.008, 0.013, 0.028)
 }
 
 // Walnut planks, with the shadows of the paper and the glass on them.

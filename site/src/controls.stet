@@ -6,10 +6,16 @@ import ./hand { Tool, Touch }
 
 pub var tool = Tool.drill
 pub var breeze = Breeze { strength: 0.3 }
+pub var shows_oxygen = false
+pub var is_lamp_low = false
 
 pub fn pick(wanted: Tool) { @tool = wanted }
 
 pub fn set_breeze(wanted: Breeze) { @breeze = wanted }
+
+pub fn toggle_oxygen() { @shows_oxygen = not @shows_oxygen }
+
+pub fn toggle_lamp() { @is_lamp_low = not @is_lamp_low }
 
 // ## The pointer
 

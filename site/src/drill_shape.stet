@@ -19,7 +19,7 @@ const slate = rgb(0.13, 0.15, 0.17)
 
 pub fn quad(drill: Drill) -> Quad { Quad.square(drill.tip + vec2(22, -12), 105) }
 
-// The drill and its shadow, under a white light. The color is scaled by its alpha.
+// The drill and its shadow, under a white light.
 pub fn color(drill: Drill, at: Vec2, bench: Bench) -> Rgba {
   lift = lean * ((1 - drill.presence).powi(2) * 26)
   from_tip = at - drill.tip
@@ -28,13 +28,14 @@ pub fn color(drill: Drill, at: Vec2, bench: Bench) -> Rgba {
   height = max(from_tip.dot(lean), 0)
   shaded = from_tip - lift * 0.5 - shadow_direction * (height * 0.32)
   shadow = parts(drill, upright(shaded), blur: 1 + height * 0.09).a * 0.5
-  over(black.with_alpha(shadow), parts(drill, upright(from_tip - lift), bench.pixel))
-    * drill.presence
+  both = over(black.with_alpha(shadow), parts(drill, upright(from_tip - lift), bench.pixel))
+  (both.rgb() / max(both.a, 0.001)).with_alpha(both.a * drill.presence)
 }
 
 // Measures a place across the spindle, and up it.
 fn upright(from_tip: Vec2) -> Vec2 { vec2(from_tip.dot(lean.perpendicular()), from_tip.dot(lean)) }
 
+// From here on, colors are scaled by their alpha, which makes them simple to lay over each other.
 fn parts(drill: Drill, at: Vec2, blur: F32) -> Rgba {
   slide = sin(drill.stroke) * 22
   on_bow = vec2(at.x - slide, at.y - cord_height)

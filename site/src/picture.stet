@@ -2,40 +2,61 @@
 import browser
 import gpu
 import graphics { Frame, RenderPass }
-import shading { Rgb, Vec2, black, exp, noise, rgb, smoothstep, sqrt }
+import shading { Vec2, black, exp, fract, mix }
+import ./air { Mote }
 import ./bench { Bench, Layout }
 import ./drill { Drill }
 import ./drill_shape
 import ./hand { Hand }
-import ./haze { Haze }
+import ./haze { Haze, drift_speed }
 import ./layers { Layers }
-import ./paper
+import ./lighting { develop, develop_paint }
 import ./rings { Brush }
 import ./sparks { Spark }
 import ./world { World }
-
-const firelight_color = rgb(1, 0.24, 0.03)
-const smoke_color = rgb(0.16, 0.21, 0.32)
 
 // Shaders' floats lose their precision as they grow, so their clock starts again this often.
 const clock_seconds = 3600.0
 
 // The viewer's choices that only change the picture.
-pub data Viewing { shows_brush: Bool }
+pub data Viewing { shows_brush: Bool, shows_oxygen: Bool, is_lamp_low: Bool }
 
-// What's kept from frame to frame only for the sake of the picture.
-pub type Picture { haze: Haze, sparks: gpu.Buffer<Spark>, drawn_at: F64 }
+// What's kept from frame to frame only for the sake of the picture. `lamp` and `oxygen_map` fade
+// between 0 and 1, and `drift` is how far the motes have been blown.
+pub type Picture {
+  haze: Haze,
+  sparks: gpu.Buffer<Spark>,
+  motes: gpu.Buffer<Mote>,
+  drift: Vec2 = Vec2.zero(),
+  lamp: F32,
+  oxygen_map: F32,
+  drawn_at: F64,
+}
 
-pub fn Picture.new(world: World) -> Picture {
-  Picture { haze: Haze(world.sheet), sparks: sparks.new(world.sheet), drawn_at: world.time }
+pub fn Picture.new(world: World, viewing: Viewing) -> Picture {
+  Picture {
+    haze: Haze(world.sheet),
+    sparks: sparks.new(world.sheet),
+    motes: air.motes(world.sheet),
+    lamp: level(not viewing.is_lamp_low),
+    oxygen_map: level(viewing.shows_oxygen),
+    drawn_at: world.time,
+  }
+}
+
+fn level(is_on: Bool) -> F32 {
+  if is_on { 1 } else { 0 }
 }
 
 // Moves on by the time that has passed in the world since the last frame.
-fn Picture.catch_up(edit self, world: World, time: F32) {
+fn Picture.catch_up(edit self, world: World, viewing: Viewing, time: F32) {
   seconds = F32(world.time - replace(edit @drawn_at, world.time))
   if seconds == 0 { return }
   @haze.advance(world.sheet, world.breeze, time, seconds)
   sparks.advance(edit @sparks, world.sheet, world.breeze, seconds)
+  @drift = (@drift + world.breeze * (drift_speed * seconds) / world.sheet.size()).map(fract)
+  @lamp = mix(level(not viewing.is_lamp_low), @lamp, exp(seconds * -6))
+  @oxygen_map = mix(level(viewing.shows_oxygen), @oxygen_map, exp(seconds * -6))
 }
 
 pub fn Picture.draw(
@@ -45,46 +66,60 @@ pub fn Picture.draw(
   viewing: Viewing,
   canvas: HTMLCanvasElement,
 ) {
-  var frame = Frame.new(canvas)
-  camera = layout.camera(world.sheet.size())
-  bench = Bench {
-    size: world.sheet.size(),
-    pixel: camera.size.y / F32(frame.height),
-    time: F32(world.time % clock_seconds),
-  }
+  time = F32(world.time % clock_seconds)
+  @catch_up(world, viewing, time)
 
-  @catch_up(world, bench.time)
+  var frame = Frame.new(canvas)
+  size = world.sheet.size()
+  camera = layout.camera(size)
+  bench = Bench { size, pixel: camera.size.y / F32(frame.height), time, lamp: @lamp }
   layers = Layers.render(edit frame, world.sheet, @haze)
   frame.render_to_screen(black, (edit pass) => {
     pass.camera = camera
-    pass.fill(pixel => develop(light_from(pixel.position_2d(), bench, layers)))
-    draw_sparks(edit pass, @sparks)
-    draw_holes(edit pass, world.sheet.holes, bench)
+    @draw_bench(edit pass, bench, layers)
+    @draw_specks(edit pass, bench, layers, world.breeze)
+    draw_holes(edit pass, world.sheet.holes, bench, layers)
     if viewing.shows_brush { draw_brush(edit pass, world.viewer, bench) }
     draw_drills(edit pass, [world.viewer.drill], bench, layers)
   })
 }
 
-fn draw_sparks(edit pass: RenderPass, flying: gpu.Buffer<Spark>) {
+fn Picture.draw_bench(self, edit pass: RenderPass, bench: Bench, layers: Layers) {
+  oxygen_map = @oxygen_map
+  pass.fill(pixel => {
+    oxygen_slope = pixel.derivative(nearby => layers.oxygen_at(nearby.position_2d())).length()
+    develop(lighting.light_from(pixel.position_2d(), bench, layers, oxygen_map, oxygen_slope))
+  })
+}
+
+fn Picture.draw_specks(self, edit pass: RenderPass, bench: Bench, layers: Layers, breeze: Vec2) {
+  drift = @drift
   pass.draw_quads(
-    flying,
+    @motes,
+    :alpha,
+    mote => mote.quad(bench, drift, breeze),
+    (pixel, mote) => {
+      at = pixel.position_2d()
+      develop_paint(mote.color(pixel.uv, bench, layers.oxygen_at(at)), bench.lamplight(at) + 0.06)
+    },
+  )
+
+  pass.draw_quads(
+    @sparks,
     :alpha,
     spark => spark.quad(),
-    (pixel, spark) => {
-      paint = spark.color(pixel.uv)
-      develop(paint.rgb()).with_alpha(paint.a)
-    },
+    (pixel, spark) => develop_paint(spark.color(pixel.uv)),
   )
 }
 
-fn draw_holes(edit pass: RenderPass, holes: [Vec2], bench: Bench) {
+fn draw_holes(edit pass: RenderPass, holes: [Vec2], bench: Bench, layers: Layers) {
   pass.draw_quads(
     gpu.Buffer.of(holes),
     :alpha,
     hole => rings.hole_quad(hole),
     (pixel, hole) => {
       paint = rings.hole_color(pixel.position_2d() - hole, bench)
-      develop(paint.rgb() * bench.lamplight(hole)).with_alpha(paint.a)
+      develop_paint(paint, lighting.light_on_top(hole, bench, layers))
     },
   )
 }
@@ -102,36 +137,14 @@ fn draw_brush(edit pass: RenderPass, hand: Hand, bench: Bench) {
 }
 
 fn draw_drills(edit pass: RenderPass, drills: [Drill], bench: Bench, layers: Layers) {
+  present = gpu.Buffer.of(drills.filter(drill => drill.presence > 0))
   pass.draw_quads(
-    gpu.Buffer.of(drills.filter(drill => drill.presence > 0)),
+    present,
     :alpha,
     drill => drill_shape.quad(drill),
     (pixel, drill) => {
       at = pixel.position_2d()
-      paint = drill_shape.color(drill, at, bench)
-      light = bench.lamplight(at) * 1.3 + firelight_color * (layers.spot(at).firelight * 8)
-      develop(paint.rgb() / max(paint.a, 0.001) * light).with_alpha(paint.a)
+      develop_paint(drill_shape.color(drill, at, bench), lighting.light_on_top(at, bench, layers))
     },
   )
 }
-
-// All the light that comes up from one place on the bench.
-fn light_from(at: Vec2, bench: Bench, layers: Layers) -> Rgb {
-  spot = layers.spot(at)
-  outside = bench.outside_paper(at)
-  on_paper = bench.coverage(outside + noise(at * 0.6) * 0.7)
-  near_paper = smoothstep(14, 0, outside)
-  fire = firelight_color
-    * ((sqrt(max(spot.firelight, 0) + 0.01) * 2.4 - 0.24 + spot.bloom * 2.2) * near_paper)
-  light = bench.lamplight(at) + fire
-
-  lit = bench.wood(at).mix(paper.color(spot, at, bench), on_paper) * light
-  // Smoke is thinned over char, which it would otherwise turn milky.
-  veil = (1 - exp(spot.smoke * -1.3)) * on_paper * (0.75 - spot.charred * 0.55)
-  smoky = lit.mix(smoke_color * light, veil)
-  glowing = paper.embers(spot, at, bench) * on_paper + fire * 0.035
-  bench.through_glass(smoky + glowing, at, light)
-}
-
-// Lets bright colors fade gently to white, as they do on film.
-fn develop(light: Rgb) -> Rgb { light.map(amount => 1 - exp(amount * -1.25)) }

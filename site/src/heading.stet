@@ -1,0 +1,31 @@
+// The bar along the top of the page.
+import icons { Icon }
+import widgets/tooltips { Tooltips }
+import ./controls
+
+pub view Heading() {
+  <header>
+    <h1>"Embers Short of Air"</h1>
+    <div class="switches">
+      <button
+        class="ghost icon"
+        aria-label="Show the oxygen"
+        data-tip="Show the oxygen"
+        aria-pressed={controls.shows_oxygen}
+        on.click={controls.toggle_oxygen()}
+      >
+        <Icon name={icons.wind}/>
+      </button>
+      <button
+        class="ghost icon"
+        aria-label="Dim the lamp"
+        data-tip="Dim the lamp"
+        aria-pressed={controls.is_lamp_low}
+        on.click={controls.toggle_lamp()}
+      >
+        <Icon name={icons.moon}/>
+      </button>
+    </div>
+    <Tooltips/>
+  </header>
+}
