@@ -17,11 +17,17 @@ main {
 }
 
 canvas { position: fixed; inset: 0; z-index: -1; width: 100%; height: 100%; max-width: none; touch-action: none; cursor: crosshair; }
+canvas { transition: opacity 0.4s; }
+canvas.changing { opacity: 0; }
 #room { display: grid; place-items: center; pointer-events: none; }
 
 header { display: flex; align-items: center; gap: 0.2rem 1.2rem; }
 .switches { display: flex; gap: 0.2rem; margin-inline-start: auto; }
 h1 { margin: 0; font-size: 1.45rem; font-weight: 500; color: #f3dfc1; white-space: nowrap; }
+
+.caption { margin: 0; overflow: hidden; white-space: nowrap; text-overflow: ellipsis; color: #c9b394; }
+.caption b { margin-inline-end: 0.6rem; font-weight: 500; color: #f0a860; }
+.sheets small { display: block; }
 
 footer { display: flex; flex-wrap: wrap; justify-content: center; align-items: center; gap: 0.4rem 1.6rem; }
 

@@ -10,6 +10,7 @@ import ./draft_controls { DraftControls }
 import ./hand { Touch }
 import ./heading { Heading }
 import ./picture { Picture, Viewing }
+import ./sheet_menu { SheetMenu }
 import ./tool_picker { ToolPicker }
 import ./world { World, tick_seconds }
 
@@ -31,9 +32,11 @@ task find_gpu {
 
 task play {
   run while @has_gpu == true and @screen is some(canvas)
+  restart on controls.sheets_laid
 
   var last_frame = await Window.next_frame(), unspent = tick_seconds / 4
-  var world = World(measure(canvas).room, 1), picture = Picture(world, viewing())
+  var world = World(measure(canvas).room, controls.study, u16.wrap(Random.below(65_536)))
+  var picture = Picture(world, viewing())
   loop {
     now = await Window.next_frame()
 
@@ -41,6 +44,8 @@ task play {
     for touch in controls.take_touches() {
       world.touch(Touch { ..touch, at: layout.to_sheet(touch.at, world.sheet.size()) })
     }
+
+    controls.suggest_breeze(world.planned_breeze())
 
     // Ticks are all the same length. On a slow GPU the fire slows down, and doesn't fall behind.
     unspent = min(unspent + F32(now - last_frame) / 1000, 4.25 * tick_seconds)
@@ -78,6 +83,7 @@ view Page() {
     <canvas
       role="img"
       aria-label="A sheet of paper under glass, where embers leave branching trails of char."
+      class.changing={controls.lay.running}
       on.mount={@screen = element}
       on.pointerdown={controls.press(event)}
       on.pointermove={controls.follow(event)}
@@ -95,6 +101,7 @@ view Page() {
       <p class="hint">{controls.tool.hint}</p>
       <ToolPicker/>
       <DraftControls/>
+      <SheetMenu/>
     </footer>
   </main>
 }

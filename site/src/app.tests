@@ -125,3 +125,28 @@ test "pale motes drift in fresh air, and the lamp can be dimmed" {
   expect bench.color_at(0, 0).r < 60
   expect any y in -15..15 { bench.row(-60, 60, y: F64(y * 3)).any(color => color.b > 75) }
 }
+
+test "the first sheet lights itself, and a fresh one is clean" {
+  set_time_limit(5m)
+  bench = open_bench(study: none)
+  expect bench.tab.texts(css(".caption b")) == ["Lace"]
+  bench.skip(500ms)
+  expect bench.look_at(bench.width * 0.3 + 19, -55) == :stone
+  bench.skip(1s)
+  expect bench.sees_near(:ember, bench.width * 0.3, 0, 14)
+
+  bench.tab.click("Fresh sheet")
+  bench.tab.click("Blank sheet")
+  bench.skip(1s)
+  expect bench.tab.texts(css(".caption b")) == ["Blank sheet"]
+  expect bench.look_at(bench.width * 0.3, 0) == :paper
+}
+
+test "a study works the dial until the viewer takes it over" {
+  set_time_limit(5m)
+  bench = open_bench(study: "Dying wind")
+  expect bench.tab.texts(css(".draft b")) == ["strong"]
+  bench.tab.type("Draft strength", "0")
+  bench.skip(200ms)
+  expect bench.tab.texts(css(".draft b")) == ["still"]
+}

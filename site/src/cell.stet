@@ -110,8 +110,9 @@ pub fn Cell.evaporate(edit self) {
 
 pub fn Cell.set_hole(edit self, is_open: Bool) { @is_under_hole = is_open }
 
+// In each step, a hole makes up half of the oxygen that's missing under it.
 pub fn Cell.breathe(edit self) {
-  if @is_under_hole { @oxygen = fresh_air }
+  if @is_under_hole { @oxygen += (fresh_air - @oxygen + 1) / 2 }
 }
 
 // ## Trading

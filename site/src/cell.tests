@@ -61,3 +61,13 @@ test "heat boils water away, and soaked paper dries by itself in 60,000 steps" {
   for _ in 1..60_000 { cold.evaporate() }
   expect cold.water == 1
 }
+
+test "an air hole freshens its own cell, until it's plugged" {
+  var cell = Cell { ..hot_paper(), oxygen: 0 }
+  cell.set_hole(true)
+  cell.breathe()
+  expect cell.oxygen == 32_768
+  cell.set_hole(false)
+  cell.breathe()
+  expect cell.oxygen == 32_768
+}

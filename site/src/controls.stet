@@ -3,19 +3,46 @@
 import shading { vec2 }
 import ./draft { Breeze }
 import ./hand { Tool, Touch }
+import ./study { Study }
 
 pub var tool = Tool.drill
-pub var breeze = Breeze { strength: 0.3 }
 pub var shows_oxygen = false
 pub var is_lamp_low = false
 
 pub fn pick(wanted: Tool) { @tool = wanted }
 
-pub fn set_breeze(wanted: Breeze) { @breeze = wanted }
-
 pub fn toggle_oxygen() { @shows_oxygen = not @shows_oxygen }
 
 pub fn toggle_lamp() { @is_lamp_low = not @is_lamp_low }
+
+// ## The sheet
+
+// `sheets_laid` goes up each time, so that the same study can be laid again.
+pub var study = Study.lace
+pub var sheets_laid = 0
+
+// The bench fades out while its sheet is changed.
+pub action lay(wanted: Study) {
+  restart if running
+
+  await sleep(400ms)
+  @study = wanted
+  @sheets_laid += 1
+  @is_breeze_chosen = false
+}
+
+// ## The draft
+
+pub var breeze = Breeze {}
+
+// The study works the dial until the viewer takes it over.
+var is_breeze_chosen = false
+
+pub fn set_breeze(wanted: Breeze) { (@breeze, @is_breeze_chosen) = (wanted, true) }
+
+pub fn suggest_breeze(planned: Breeze) {
+  if not @is_breeze_chosen { @breeze = planned }
+}
 
 // ## The pointer
 

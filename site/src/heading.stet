@@ -6,6 +6,9 @@ import ./controls
 pub view Heading() {
   <header>
     <h1>"Embers Short of Air"</h1>
+    <p class="caption">
+      <b>{controls.study.title}</b> <span class="wide-only">{controls.study.caption}</span>
+    </p>
     <div class="switches">
       <button
         class="ghost icon"

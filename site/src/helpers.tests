@@ -6,13 +6,21 @@ import test_tabs { BrowserTab, TestColor, css, open_blank_tab, wait }
 // wide a cell should be.
 pub data OpenBench { tab: BrowserTab, center: (F64, F64), scale: F64, width: F64, height: F64 }
 
-// A test's GPU is slow, so the window is small.
-pub fn open_bench() -> OpenBench {
+// A test's GPU is slow, so the window is small. With no study, it keeps the page's first.
+pub fn open_bench(study: Str? = "Blank sheet") -> OpenBench {
   tab = open_blank_tab()
   tab.add_gpu()
   tab.resize(360, 400)
   tab.visit("/")
-  wait(100ms)
+  tab.set_gpu_drawing(false)
+  if study is some(title) {
+    tab.click("Fresh sheet")
+    tab.click(title)
+    wait(900ms)
+  }
+
+  tab.set_gpu_drawing(true)
+  wait(70ms)
 
   // The sheet is cut to the room's shape at 1.8 pixels to a cell, and shown with 11 cells around
   // it.
@@ -70,7 +78,7 @@ pub fn OpenBench.look_at(self, x: F64, y: F64) -> Look {
   if r < 85 and g < 65 and b * 5 > r * 2 { return :char }
   if g > r + 25 and g > 150 { return :hole }
   if b > 90 and g > r { return :damp }
-  if 70 < r < 160 and 0 <= r - b < 28 { return :stone }
+  if 60 < r < 160 and r - g < 14 and 0 <= r - b < 28 { return :stone }
   if r > 110 and r > g > b and b * 10 > r * 6 { return :paper }
   if r > 60 and g * 10 > r * 7 and b * 2 < r { return :brass }
   if r < 90 and r > g > b { return :wood }

@@ -51,16 +51,21 @@ fn blur(edit frame: Frame, texture: Texture, spacing: Vec2) -> Texture {
 
 // Averages each pixel with those up to eight strides away, giving the nearest the most weight.
 fn smear(edit frame: Frame, texture: Texture, stride: Vec2) -> Texture {
-  frame.render_to_texture(texture.width, texture.height, transparent, (edit pass) => pass.fill(pixel => {
-    var sum = black, total_weight: F32 = 0
-    for k in -8..=8 {
-      weight = exp(F32(k * k) * -0.055)
-      sum += texture.sample(pixel.uv + stride * F32(k)).rgb() * weight
-      total_weight += weight
-    }
+  frame.render_to_texture(
+    texture.width,
+    texture.height,
+    transparent,
+    (edit pass) => pass.fill(pixel => {
+      var sum = black, total_weight: F32 = 0
+      for k in -8..=8 {
+        weight = exp(F32(k * k) * -0.055)
+        sum += texture.sample(pixel.uv + stride * F32(k)).rgb() * weight
+        total_weight += weight
+      }
 
-    sum / total_weight
-  }))
+      sum / total_weight
+    }),
+  )
 }
 
 pub fn Layers.spot(self, at: Vec2) -> Spot {

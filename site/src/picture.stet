@@ -80,7 +80,7 @@ pub fn Picture.draw(
     @draw_specks(edit pass, bench, layers, world.breeze)
     draw_holes(edit pass, world.sheet.holes, bench, layers)
     if viewing.shows_brush { draw_brush(edit pass, world.viewer, bench) }
-    draw_drills(edit pass, [world.viewer.drill], bench, layers)
+    draw_drills(edit pass, [world.attendant.hand.drill, world.viewer.drill], bench, layers)
   })
 }
 

@@ -1,8 +1,10 @@
 // Everything that happens on the bench. The page ticks it 60 times a second.
 import shading { Vec2, vec2 }
+import ./attendant { Attendant }
 import ./draft { Breeze, Draft }
 import ./hand { Hand, Touch }
 import ./sheet { Sheet }
+import ./study { Study }
 
 pub const tick_seconds: F32 = 1.0 / 60.0
 const steps_per_tick = 4
@@ -14,16 +16,24 @@ const most_cells: F32 = 190_000
 // `breeze` is the draft that's blowing now, as a vector no longer than 1.
 pub type World {
   pub readonly sheet: Sheet,
+  pub readonly study: Study,
+  pub readonly attendant: Attendant,
   pub readonly viewer: Hand = Hand(),
-  pub readonly breeze: Vec2 = Vec2.zero(),
+  pub readonly breeze: Vec2,
   pub readonly time: F64 = 0.0,
 }
 
 // Cuts a sheet to suit the `room` that there is for it on the screen, in CSS pixels.
-pub fn World.new(room: Vec2, seed: u16) -> World {
+pub fn World.new(room: Vec2, study: Study, seed: u16) -> World {
   size = room / max(smallest_cell, (max(room.x * room.y, 0) / most_cells).sqrt())
-  World { sheet: Sheet(size.x.to_int_clamped(48, 2000), size.y.to_int_clamped(48, 2000), seed) }
+  sheet = Sheet(size.x.to_int_clamped(48, 2000), size.y.to_int_clamped(48, 2000), seed)
+  attendant = Attendant(study.gestures(sheet.size(), seed))
+  breeze = study.breeze(sheet.size(), 0).vector()
+  World { sheet, study, attendant, breeze }
 }
+
+// The draft that the study calls for now.
+pub fn World.planned_breeze(self) -> Breeze { @study.breeze(@sheet.size(), F32(@time)) }
 
 pub fn World.touch(edit self, touch: Touch) { @viewer.move(touch, edit @sheet) }
 
@@ -33,6 +43,7 @@ pub fn World.tick(edit self, wanted: Breeze) {
   // The air takes a second or so to follow the dial. A broad front that lost its draft all at once
   // would suffocate before it could split.
   @breeze = @breeze.mix(wanted.vector(), tick_seconds * 0.7)
+  @attendant.tick(tick_seconds, edit @sheet)
   @viewer.tick(tick_seconds, edit @sheet)
   for _ in 0..steps_per_tick { @sheet.step(Draft.of(@breeze)) }
 }

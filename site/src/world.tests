@@ -1,7 +1,7 @@
 import shading { vec2 }
 import ./cell
 
-fn small_world(seed: u16 = 1) -> World { World(vec2(100, 100), seed) }
+fn small_world(seed: u16 = 1) -> World { World(vec2(100, 100), :blank, seed) }
 
 fn World.run(edit self, seconds: F32, breeze: Breeze = Breeze {}) {
   for _ in 0..(seconds * 60).round().to_int_clamped() { @tick(breeze) }
@@ -57,4 +57,19 @@ test "a drag wets the whole way between two touches, but a hop between two press
   world.touch(Touch { at: vec2(50, 50), tool: :water, is_pressed: true })
   water_at = [(28, 10), (50, 30), (50, 50)].map(((x, y)) => world.sheet.grid.at(x, y).water)
   expect water_at == [60_000, 0, 60_000]
+}
+
+test "the attendant lights every sheet but the blank one, and then leaves" {
+  set_time_limit(120s)
+  study = each(Study.all)
+  var world = World(vec2(200, 130), study, 1), was_lit = false
+  while not world.attendant.is_done() {
+    world.tick(world.planned_breeze())
+    was_lit = was_lit or world.is_glowing()
+  }
+
+  expect was_lit == (study != :blank)
+  expect world.time < 8 and world.attendant.hand.last?.is_pressed != true
+  expect world.sheet.holes.is_empty() == (study != :spiral)
+  expect world.sheet.cells().any(here => here.water > 0) == (study is :islands | :maze)
 }

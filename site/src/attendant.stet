@@ -1,0 +1,38 @@
+// An unseen hand that prepares each sheet and lights it. It has only the viewer's own tools.
+import shading { Vec2 }
+import ./hand { Hand, Tool, Touch }
+import ./sheet { Sheet }
+
+// One press of a tool, which passes the points of its path at even intervals.
+pub data Gesture { tool: Tool, path: List<Vec2>, seconds: F32 } where path.size >= 2
+
+// `elapsed` is the time that has been spent on the first gesture that's left.
+pub type Attendant { pub readonly hand: Hand = Hand(), to_do: List<Gesture>, elapsed: F32 = 0 }
+
+// The hand rests this long after each gesture, which gives the drill time to lift away.
+const pause_seconds: F32 = 0.25
+
+pub fn Attendant.new(gestures: List<Gesture>) -> Attendant { Attendant { to_do: gestures } }
+
+pub fn Attendant.is_done(self) -> Bool { @to_do.is_empty() }
+
+pub fn Attendant.tick(edit self, seconds: F32, edit sheet: Sheet) {
+  if @to_do.first() is some(gesture) {
+    @hand.move(gesture.touch_at(@elapsed), edit sheet)
+    @elapsed += seconds
+    if @elapsed > gesture.seconds + pause_seconds {
+      _ = @to_do.remove(0)
+      @elapsed = 0
+    }
+  }
+
+  @hand.tick(seconds, edit sheet)
+}
+
+// The hand stays down for a moment at the end, so that it's sure to reach the last point.
+fn Gesture.touch_at(self, elapsed: F32) -> Touch {
+  progress = min(elapsed / @seconds, 1) * F32(@path.size - 1)
+  k = progress.to_int_clamped(0, @path.size - 2)
+  at = @path[k].mix(@path[k + 1], progress - F32(k))
+  Touch { at, tool: @tool, is_pressed: elapsed < @seconds + 0.05 }
+}
