@@ -22,11 +22,12 @@ canvas.changing { opacity: 0; }
 #room { display: grid; place-items: center; pointer-events: none; }
 
 header { display: flex; align-items: center; gap: 0.2rem 1.2rem; }
-.switches { display: flex; gap: 0.2rem; margin-inline-start: auto; }
+.switches { display: flex; gap: 0.2rem; }
 h1 { margin: 0; font-size: 1.45rem; font-weight: 500; color: #f3dfc1; white-space: nowrap; }
 
-.caption { margin: 0; overflow: hidden; white-space: nowrap; text-overflow: ellipsis; color: #c9b394; }
+.caption { flex: 1; margin: 0; overflow: hidden; white-space: nowrap; text-overflow: ellipsis; color: #c9b394; }
 .caption b { margin-inline-end: 0.6rem; font-weight: 500; color: #f0a860; }
+.tally { margin: 0; white-space: nowrap; font-size: 0.85rem; font-variant-numeric: tabular-nums; color: #c9b394; }
 .sheets small { display: block; }
 
 footer { display: flex; flex-wrap: wrap; justify-content: center; align-items: center; gap: 0.4rem 1.6rem; }

@@ -11,8 +11,12 @@ import ./hand { Touch }
 import ./heading { Heading }
 import ./picture { Picture, Viewing }
 import ./sheet_menu { SheetMenu }
+import ./tally { Count }
 import ./tool_picker { ToolPicker }
+import ./tour
 import ./world { World, tick_seconds }
+
+const tally_seconds = 0.5
 
 var screen: HTMLCanvasElement? = none
 var has_gpu: Bool? = none
@@ -34,18 +38,13 @@ task play {
   run while @has_gpu == true and @screen is some(canvas)
   restart on controls.sheets_laid
 
-  var last_frame = await Window.next_frame(), unspent = tick_seconds / 4
+  var last_frame = await Window.next_frame(), unspent = tick_seconds / 4, next_tally = 0.0
   var world = World(measure(canvas).room, controls.study, u16.wrap(Random.below(65_536)))
   var picture = Picture(world, viewing())
   loop {
     now = await Window.next_frame()
-
     layout = measure(canvas)
-    for touch in controls.take_touches() {
-      world.touch(Touch { ..touch, at: layout.to_sheet(touch.at, world.sheet.size()) })
-    }
-
-    controls.suggest_breeze(world.planned_breeze())
+    pass_input(edit world, layout)
 
     // Ticks are all the same length. On a slow GPU the fire slows down, and doesn't fall behind.
     unspent = min(unspent + F32(now - last_frame) / 1000, 4.25 * tick_seconds)
@@ -55,8 +54,20 @@ task play {
       unspent -= tick_seconds
     }
 
+    if world.time >= next_tally {
+      tour.take_tally(Count(world))
+      next_tally = world.time + tally_seconds
+    }
+
     graphics.resize_to_display(canvas, most_pixels: 3_000_000)
     picture.draw(world, layout, viewing(), canvas)
+  }
+}
+
+fn pass_input(edit world: World, layout: Layout) {
+  controls.suggest_breeze(world.planned_breeze())
+  for touch in controls.take_touches() {
+    world.touch(Touch { ..touch, at: layout.to_sheet(touch.at, world.sheet.size()) })
   }
 }
 
@@ -76,6 +87,14 @@ fn measure(canvas: HTMLCanvasElement) -> Layout {
     room_at: vec2(F32(room.x), F32(room.y)),
     room: vec2(F32(room.width), F32(room.height)),
   }
+}
+
+live hint = if tour.is_moving_on {
+  "The fire is out. The next sheet is on its way."
+} else if tour.is_out and controls.tool == :drill {
+  "The fire is out. Drill again where there's fresh air, or take a fresh sheet."
+} else {
+  controls.tool.hint
 }
 
 view Page() {
@@ -98,7 +117,7 @@ view Page() {
       }
     </div>
     <footer>
-      <p class="hint">{controls.tool.hint}</p>
+      <p class="hint">{@hint}</p>
       <ToolPicker/>
       <DraftControls/>
       <SheetMenu/>

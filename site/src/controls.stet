@@ -20,6 +20,7 @@ pub fn toggle_lamp() { @is_lamp_low = not @is_lamp_low }
 // `sheets_laid` goes up each time, so that the same study can be laid again.
 pub var study = Study.lace
 pub var sheets_laid = 0
+pub var is_sheet_touched = false
 
 // The bench fades out while its sheet is changed.
 pub action lay(wanted: Study) {
@@ -28,7 +29,7 @@ pub action lay(wanted: Study) {
   await sleep(400ms)
   @study = wanted
   @sheets_laid += 1
-  @is_breeze_chosen = false
+  (@is_sheet_touched, @is_breeze_chosen) = (false, false)
 }
 
 // ## The draft
@@ -56,7 +57,7 @@ pub var is_pointing = false
 var pressing_id: Int? = none
 
 pub fn press(event: PointerEvent) {
-  if @pressing_id is none and event.button == 0 { @pressing_id = event.id }
+  if @pressing_id is none and event.button == 0 { (@pressing_id, @is_sheet_touched) = (event.id, true) }
   follow(event)
 }
 

@@ -7,10 +7,10 @@ import test_tabs { BrowserTab, TestColor, css, open_blank_tab, wait }
 pub data OpenBench { tab: BrowserTab, center: (F64, F64), scale: F64, width: F64, height: F64 }
 
 // A test's GPU is slow, so the window is small. With no study, it keeps the page's first.
-pub fn open_bench(study: Str? = "Blank sheet") -> OpenBench {
+pub fn open_bench(study: Str? = "Blank sheet", window: (Int, Int) = (360, 400)) -> OpenBench {
   tab = open_blank_tab()
   tab.add_gpu()
-  tab.resize(360, 400)
+  tab.resize(window.0, window.1)
   tab.visit("/")
   tab.set_gpu_drawing(false)
   if study is some(title) {

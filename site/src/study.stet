@@ -16,6 +16,12 @@ pub table Study | title: Str       | caption: Str {
   blank         | "Blank sheet"    | "This one is all yours."
 }
 
+// The studies come round in order, leaving out the blank sheet.
+pub fn Study.next(self) -> Study {
+  shown = Study.all.filter(study => study != :blank)
+  shown.first_where(study => Int(study) > Int(self)) else :lace
+}
+
 // ## The draft
 
 // The draft that's set this many seconds after the sheet was laid. The fire has farther to go on a

@@ -18,3 +18,8 @@ test "the dying wind begins strong and ends faint" {
   names = [F32(0), 60].map(seconds => Study.dying_wind.breeze(vec2(600, 320), seconds).name())
   expect names == ["strong", "faint"]
 }
+
+test "the tour goes round every study but the blank one" {
+  expect Study.all.map(study => study.next().name)
+    == ["dying_wind", "spiral", "islands", "weathervane", "still_air", "maze", "lace", "lace"]
+}

@@ -1,0 +1,25 @@
+// Keeps the tally of the sheet that's on the bench, and lays the next study when it has burned out.
+import ./controls
+import ./tally { Count, Tally }
+
+// There's this long to look at the finished lace.
+const pause = 7s
+
+pub var tally: Tally? = none
+pub live is_out = @tally?.is_out == true
+
+// A sheet that the viewer has worked on is theirs, and is never taken away.
+pub live is_moving_on = @is_out and not controls.is_sheet_touched
+
+pub action take_tally(count: Count) {
+  skip if running
+
+  @tally = await count.read()
+}
+
+task move_on {
+  run while @is_moving_on
+
+  await sleep(pause)
+  controls.lay(controls.study.next())
+}

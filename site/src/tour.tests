@@ -1,0 +1,48 @@
+import test_tabs { becomes_true, css, wait }
+import ./helpers { OpenBench, open_bench }
+
+with test_tabs
+
+// The window is a wide slot, whose thin sheet soon burns out.
+const slot = (820, 190)
+
+fn skip_until_out(bench: OpenBench) {
+  bench.tab.set_gpu_drawing(false)
+  bench.tab.set_frame_rate(15)
+  expect becomes_true(40s, () => bench.tab.has_text(css(".hint"), "The fire is out."))
+}
+
+test "a sheet that burns out is tallied, and is followed by the next study" {
+  set_time_limit(5m)
+  bench = open_bench(study: "Still air", window: slot)
+  expect bench.tab.texts(css(".tally")) == ["Char 0% · Fresh air 100%"]
+
+  skip_until_out(bench)
+  expect bench.tab.texts(css(".hint")) == ["The fire is out. The next sheet is on its way."]
+
+  // Burning a cell takes about two cells' air.
+  percents = bench.tab.texts(css(".tally"))[0]
+    .words()
+    .list()
+    .filter_map(word => (try word.strip_suffix("%")).to_int())
+  expect percents[0] > 5 and (100 - percents[0] * 2 - percents[1]).abs() < 15
+
+  wait(6s)
+  expect bench.tab.texts(css(".caption b")) == ["Still air"]
+  wait(2s)
+  expect bench.tab.texts(css(".caption b")) == ["Wet maze"]
+}
+
+test "a sheet that the viewer has worked on is left on the bench" {
+  set_time_limit(5m)
+  bench = open_bench(window: slot)
+  bench.light(0, 0)
+  bench.tab.click("Water")
+  for y in [-10.0, 0.0, 10.0] { bench.drag(from: (-30, y), to: (30, y)) }
+  bench.tab.click("Drill")
+
+  skip_until_out(bench)
+  wait(9s)
+  expect bench.tab.has_text(css(".hint"), "Drill again")
+  expect bench.tab.texts(css(".caption b")) == ["Blank sheet"]
+}
