@@ -28,9 +28,11 @@ h1 { margin: 0; font-size: 1.45rem; font-weight: 500; color: #f3dfc1; white-spac
 .caption { flex: 1; margin: 0; overflow: hidden; white-space: nowrap; text-overflow: ellipsis; color: #c9b394; }
 .caption b { margin-inline-end: 0.6rem; font-weight: 500; color: #f0a860; }
 .tally { margin: 0; white-space: nowrap; font-size: 0.85rem; font-variant-numeric: tabular-nums; color: #c9b394; }
+.sheets [role=menuitem] { padding-block: 0.35rem; line-height: 1.3; }
 .sheets small { display: block; }
+.help p { color: var(--foreground); }
 
-footer { display: flex; flex-wrap: wrap; justify-content: center; align-items: center; gap: 0.4rem 1.6rem; }
+main > footer { display: flex; flex-wrap: wrap; justify-content: center; align-items: center; gap: 0.4rem 1.6rem; }
 
 .draft { display: flex; align-items: center; gap: 0.7rem; }
 .draft label { gap: 0; width: 10rem; font-weight: 400; color: var(--muted-foreground); }
@@ -52,7 +54,12 @@ footer { display: flex; flex-wrap: wrap; justify-content: center; align-items: c
 .hint { flex-basis: 100%; height: 1lh; margin: 0; text-align: center; font-size: 0.85rem; color: #c9b394; }
 
 @media (width < 40rem) {
-  footer { column-gap: 0.6rem; }
+  main > footer { column-gap: 0.4rem; }
+  h1 { font-size: 1.1rem; }
+  header { gap: 0.6rem; }
+  .caption { font-size: 0.85rem; }
+  .switches { gap: 0; }
   .hint { height: 2lh; font-size: 0.8rem; line-height: 1.25; }
-  .draft label { width: 6.5rem; }
+  .draft { gap: 0.4rem; }
+  .draft label { width: 5.6rem; font-size: 0.8rem; white-space: nowrap; }
 }

@@ -5,10 +5,12 @@ import graphics
 import page
 import shading { Vec2, vec2 }
 import ./bench { Layout }
+import ./commands
 import ./controls
 import ./draft_controls { DraftControls }
 import ./hand { Touch }
 import ./heading { Heading }
+import ./help { Help }
 import ./picture { Picture, Viewing }
 import ./sheet_menu { SheetMenu }
 import ./tally { Count }
@@ -66,6 +68,10 @@ task play {
 
 fn pass_input(edit world: World, layout: Layout) {
   controls.suggest_breeze(world.planned_breeze())
+  if controls.take_wish_for_ember() {
+    world.light(vec2(F32(Random.below(80) + 10), F32(Random.below(80) + 10)) / 100)
+  }
+
   for touch in controls.take_touches() {
     world.touch(Touch { ..touch, at: layout.to_sheet(touch.at, world.sheet.size()) })
   }
@@ -98,7 +104,7 @@ live hint = if tour.is_moving_on {
 }
 
 view Page() {
-  <main class="dark">
+  <main class="dark" on.keydown={commands.hear(event)}>
     <canvas
       role="img"
       aria-label="A sheet of paper under glass, where embers leave branching trails of char."
@@ -122,5 +128,6 @@ view Page() {
       <DraftControls/>
       <SheetMenu/>
     </footer>
+    if controls.shows_help { <Help/> }
   </main>
 }

@@ -1,10 +1,16 @@
 // An unseen hand that prepares each sheet and lights it. It has only the viewer's own tools.
-import shading { Vec2 }
+import shading { Vec2, vec2 }
 import ./hand { Hand, Tool, Touch }
 import ./sheet { Sheet }
 
 // One press of a tool, which passes the points of its path at even intervals.
 pub data Gesture { tool: Tool, path: List<Vec2>, seconds: F32 } where path.size >= 2
+
+// Plants the drill, and rubs it to and fro for long enough to start an ember.
+pub fn drill(at: Vec2) -> Gesture {
+  path = List.filled_by(10, k => at + vec2(F32(k % 2) * 9, 0))
+  Gesture { tool: :drill, path, seconds: 1.1 }
+}
 
 // `elapsed` is the time that has been spent on the first gesture that's left.
 pub type Attendant { pub readonly hand: Hand = Hand(), to_do: List<Gesture>, elapsed: F32 = 0 }
@@ -13,6 +19,8 @@ pub type Attendant { pub readonly hand: Hand = Hand(), to_do: List<Gesture>, ela
 const pause_seconds: F32 = 0.25
 
 pub fn Attendant.new(gestures: List<Gesture>) -> Attendant { Attendant { to_do: gestures } }
+
+pub fn Attendant.add(edit self, gesture: Gesture) { @to_do.push(gesture) }
 
 pub fn Attendant.is_done(self) -> Bool { @to_do.is_empty() }
 

@@ -8,12 +8,15 @@ import ./study { Study }
 pub var tool = Tool.drill
 pub var shows_oxygen = false
 pub var is_lamp_low = false
+pub var shows_help = false
 
 pub fn pick(wanted: Tool) { @tool = wanted }
 
 pub fn toggle_oxygen() { @shows_oxygen = not @shows_oxygen }
 
 pub fn toggle_lamp() { @is_lamp_low = not @is_lamp_low }
+
+pub fn show_help(is_shown: Bool) { @shows_help = is_shown }
 
 // ## The sheet
 
@@ -31,6 +34,13 @@ pub action lay(wanted: Study) {
   @sheets_laid += 1
   (@is_sheet_touched, @is_breeze_chosen) = (false, false)
 }
+
+// Someone who has no pointer can ask the attendant to do the drilling.
+var wants_ember = false
+
+pub fn ask_for_ember() { (@wants_ember, @is_sheet_touched) = (true, true) }
+
+pub fn take_wish_for_ember() -> Bool { replace(edit @wants_ember, false) }
 
 // ## The draft
 

@@ -2,7 +2,7 @@
 // tall, and is turned on its side for one that isn't.
 import math { pi, tau }
 import shading { Vec2, direction, mix, random, sin, smoothstep, vec2 }
-import ./attendant { Gesture }
+import ./attendant { Gesture, drill }
 import ./draft { Breeze }
 
 pub table Study | title: Str       | caption: Str {
@@ -66,14 +66,6 @@ fn Study.planned_gestures(self, size: Vec2, seed: u16) -> List<Gesture> {
     :still_air => [drill(size / 2)]
     :maze => [drill(downwind)] + List.filled_by(3, k => wall(size, k))
     :blank => []
-  }
-}
-
-fn drill(at: Vec2) -> Gesture {
-  Gesture {
-    tool: :drill,
-    path: List.filled_by(10, k => at + vec2(F32(k % 2) * 9, 0)),
-    seconds: 1.1,
   }
 }
 

@@ -8,6 +8,7 @@ pub view ToolPicker() {
     for tool in Tool.all {
       <button
         aria-label={tool.label}
+        data-tip={tool.label}
         aria-pressed={tool == controls.tool}
         on.click={controls.pick(tool)}
       >

@@ -1,0 +1,46 @@
+import test_tabs { css, open_tab, role, wait }
+import ./helpers { open_bench }
+
+with test_tabs
+
+test "the number keys pick the tools, each with its own hint" {
+  tab = open_tab("/")
+  for k, tool in Tool.all {
+    tab.press("{k + 1}")
+    expect tab.attribute(tool.label, "aria-pressed") == "true"
+    expect tab.texts(css(".hint")) == [tool.hint]
+  }
+}
+
+test "keys work the switches and change the sheet" {
+  tab = open_tab("/")
+  tab.press("o")
+  expect tab.attribute("Show the oxygen", "aria-pressed") == "true"
+  expect tab.attribute("Dim the lamp", "aria-pressed") == "false"
+  tab.press("l")
+  expect tab.attribute("Dim the lamp", "aria-pressed") == "true"
+
+  for key in ["n", "r"] {
+    tab.press(key)
+    wait(1s)
+    expect tab.texts(css(".caption b")) == ["Dying wind"]
+  }
+}
+
+test "the help explains the fingers, and lists the keys" {
+  tab = open_tab("/")
+  tab.click("Help")
+  expect tab.has_text(role(:dialog), "Why does it branch?")
+  expect tab.has_text(role(:dialog), "Light an ember somewhere")
+  tab.click("Back to the fire")
+  expect tab.count(role(:dialog)) == 0
+}
+
+test "an ember can be lit without a pointer" {
+  set_time_limit(5m)
+  bench = open_bench(window: (820, 190))
+  bench.tab.press("e")
+  bench.skip(4s)
+  expect not bench.tab.has_text(css(".tally"), "Char 0%")
+    and bench.tab.has_text(css(".tally"), "Char")
+}
