@@ -131,15 +131,15 @@ test "the first sheet lights itself, and a fresh one is clean" {
   bench = open_bench(study: none)
   expect bench.tab.texts(css(".caption b")) == ["Lace"]
   bench.skip(500ms)
-  expect bench.look_at(bench.width * 0.3 + 19, -55) == :stone
+  expect bench.look_at(bench.width * 0.26 + 19, -55) == :stone
   bench.skip(1s)
-  expect bench.sees_near(:ember, bench.width * 0.3, 0, 14)
+  expect bench.sees_near(:ember, bench.width * 0.26, 0, 14)
 
   bench.tab.click("Fresh sheet")
   bench.tab.click("Blank sheet")
   bench.skip(1s)
   expect bench.tab.texts(css(".caption b")) == ["Blank sheet"]
-  expect bench.look_at(bench.width * 0.3, 0) == :paper
+  expect bench.look_at(bench.width * 0.26, 0) == :paper
 }
 
 test "a study works the dial until the viewer takes it over" {

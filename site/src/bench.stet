@@ -54,7 +54,7 @@ fn Bench.outside_glass(self, at: Vec2) -> F32 {
 pub fn Bench.lamplight(self, at: Vec2) -> Rgb {
   from_pool = (at - @size * vec2(0.44, 0.4)) / @size
   lamp_color * (0.6 * (0.014 + @lamp.powi(2)) * exp(from_pool.length_squared() * -3.2))
-    + rgb(0.008, 0.013, 0.028)
+    + rgb(0.014, 0.02, 0.04)
 }
 
 // Walnut planks, with the shadows of the paper and the glass on them.
@@ -66,7 +66,7 @@ pub fn Bench.wood(self, at: Vec2) -> Rgb {
   seam = smoothstep(0, 0.012, fract(at.y / 61))
   under_paper = smoothstep(2.5, -1, @outside_paper(at - shadow_direction))
   under_rim = smoothstep(3.5, 0, (@outside_glass(at - shadow_direction * 2.5) + 1).abs())
-  rgb(0.045, 0.022, 0.012).mix(rgb(0.15, 0.075, 0.035), grain)
+  rgb(0.075, 0.04, 0.024).mix(rgb(0.2, 0.11, 0.055), grain)
     * ((0.4 + seam * 0.6) * (1 - under_paper * 0.7) * (1 - under_rim * 0.6))
 }
 

@@ -67,7 +67,10 @@ pub var is_pointing = false
 var pressing_id: Int? = none
 
 pub fn press(event: PointerEvent) {
-  if @pressing_id is none and event.button == 0 { (@pressing_id, @is_sheet_touched) = (event.id, true) }
+  if @pressing_id is none and event.button == 0 {
+    (@pressing_id, @is_sheet_touched) = (event.id, true)
+  }
+
   follow(event)
 }
 

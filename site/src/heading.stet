@@ -32,7 +32,12 @@ pub view Heading() {
       >
         <Icon name={icons.moon}/>
       </button>
-      <button class="ghost icon" aria-label="Help" data-tip="Help" on.click={controls.show_help(true)}>
+      <button
+        class="ghost icon"
+        aria-label="Help"
+        data-tip="Help"
+        on.click={controls.show_help(true)}
+      >
         <Icon name={icons.info}/>
       </button>
     </div>

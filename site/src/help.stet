@@ -17,6 +17,8 @@ pub view Help() {
       "steer them. A strong draft feeds one broad front, and a faint one leaves lace."
     </p>
     <shortcuts.Sheet commands={commands}/>
-    <footer><button class="primary" on.click={controls.show_help(false)}>"Back to the fire"</button></footer>
+    <footer>
+      <button class="primary" on.click={controls.show_help(false)}>"Back to the fire"</button>
+    </footer>
   </Dialog>
 }

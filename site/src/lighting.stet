@@ -5,7 +5,7 @@ import ./bench { Bench }
 import ./layers { Layers, Spot }
 import ./paper
 
-const firelight_color = rgb(1, 0.27, 0.03)
+const firelight_color = rgb(1, 0.3, 0.02)
 const smoke_color = rgb(0.16, 0.21, 0.32)
 
 // All the light that comes up from one place on the bench. `oxygen_map` is how strongly to show the
@@ -34,7 +34,7 @@ pub fn light_from(
 
 // The square root lets a lone ember light its surroundings, without a broad front being blinding.
 fn firelight(spot: Spot, at: Vec2, bench: Bench) -> Rgb {
-  amount = (sqrt(max(spot.firelight, 0) + 0.01) - 0.1) * 3.2 + spot.bloom * 2.2
+  amount = (sqrt(max(spot.firelight, 0) + 0.04) - 0.2) * 3.8 + spot.bloom * 1.6
   firelight_color * (amount * smoothstep(14, 0, bench.outside_paper(at)))
 }
 
@@ -43,8 +43,10 @@ pub fn light_on_top(at: Vec2, bench: Bench, layers: Layers) -> Rgb {
   bench.lamplight(at) * 1.2 + firelight(layers.spot(at), at, bench) * 0.6 + 0.03
 }
 
-// Lets bright colors fade gently to white, as they do on film.
-pub fn develop(light: Rgb) -> Rgb { light.map(amount => 1 - exp(amount * -1.25)) }
+// Deepens the shadows, and lets bright colors fade gently to white, as they do on film.
+pub fn develop(light: Rgb) -> Rgb {
+  light.map(amount => max(1 - exp(amount * -1.75), 0).pow(1.25))
+}
 
 pub fn develop_paint(paint: Rgba, light: Rgb = white) -> Rgba {
   develop(paint.rgb() * light).with_alpha(paint.a)

@@ -3,7 +3,7 @@ import shading { Rgb, Vec2, fract, noise, rgb, saturate, smoothstep, vec2, white
 import ./bench { Bench }
 import ./layers { Spot }
 
-const cream = rgb(0.88, 0.8, 0.66)
+const cream = rgb(0.92, 0.86, 0.72)
 const ink = rgb(0.3, 0.2, 0.14)
 const wet = rgb(0.3, 0.52, 0.85)
 const toast = rgb(0.5, 0.24, 0.06)
@@ -38,10 +38,12 @@ fn cracks(at: Vec2) -> F32 {
 // The color of the sheet under a white light.
 pub fn color(spot: Spot, at: Vec2, bench: Bench) -> Rgb {
   grain = fibers(at)
-  browning = saturate(spot.scorch * (0.9 + grain * 0.9))
+
+  // Paper browns beside char, and just ahead of an ember.
+  browning = saturate((spot.scorch + spot.bloom * 1.6) * (0.9 + grain * 0.9))
   paper = (cream.mix(ink, ruling(at, bench)) * (0.82 + grain * 0.34) * stain(spot.damp, grain))
     .mix(toast, smoothstep(0, 0.7, browning))
-    .mix(umber, smoothstep(0.05, 0.6, spot.charred))
+    .mix(umber, smoothstep(0.05, 0.6, spot.charred + spot.bloom * 0.9))
 
   // Ash gathers along the middle of a trail.
   ashen = smoothstep(0.7, 1, spot.scorch) * smoothstep(0.25, 0.9, noise(at * 0.17) + grain * 0.2)
@@ -63,7 +65,7 @@ pub fn embers(spot: Spot, at: Vec2, bench: Bench) -> Rgb {
   // The afterglow stays longest in the cracks.
   lingering =
     spot.afterglow * (0.1 + spot.afterglow.powi(2) * 0.35 + cracks(at) * 0.5) * spot.charred
-  fire_color(max(spot.glow * 1.25, lingering) * (0.55 + flicker * 0.5))
+  fire_color(max(spot.glow * 1.4, lingering) * (0.55 + flicker * 0.5))
 }
 
 // As something gets hotter, it goes from dull red through orange to a pale yellow.

@@ -1,7 +1,7 @@
 // The sheets that can be laid on the bench. Each is planned for a sheet that's wider than it's
 // tall, and is turned on its side for one that isn't.
 import math { pi, tau }
-import shading { Vec2, direction, mix, random, sin, smoothstep, vec2 }
+import shading { Vec2, direction, mix, noise, random, sin, smoothstep, vec2 }
 import ./attendant { Gesture, drill }
 import ./draft { Breeze }
 
@@ -58,7 +58,7 @@ fn transposed(point: Vec2) -> Vec2 { vec2(point.y, point.x) }
 fn Study.planned_gestures(self, size: Vec2, seed: u16) -> List<Gesture> {
   downwind = size * vec2(0.9, 0.5)
   match self {
-    :lace => [drill(size * vec2(0.8, 0.5))]
+    :lace => [drill(size * vec2(0.76, 0.5))]
     :dying_wind => [drill(size * vec2(0.95, 0.3)), drill(size * vec2(0.95, 0.7))]
     :spiral => [spiral(size), drill(size / 2)]
     :islands => [drill(downwind)] + List.filled_by(7, k => island(size, k, seed))
@@ -78,15 +78,20 @@ fn spiral(size: Vec2) -> Gesture {
   Gesture { tool: :awl, path, seconds: 2.5 }
 }
 
-// Each island is a ring of water, which keeps the paper inside it dry and whole. They're spread
-// along the sheet, above and below its middle by turns.
+// The islands are spread along the sheet, high and low by turns. Each is painted from its middle
+// outward, in a spiral that bulges here and there.
 fn island(size: Vec2, number: Int, seed: u16) -> Gesture {
   luck = Int(seed) * 32 + number * 2
   center =
     size * vec2(0.7 - F32(number) * 0.095, 0.16 + F32(number * 2 % 3) * 0.29 + random(luck) * 0.1)
-  radius = size.y * (0.025 + random(luck + 1) * 0.055)
-  path = List.filled_by(25, k => center + direction(F32(k) / 24 * tau) * radius)
-  Gesture { tool: :water, path, seconds: 0.4 }
+  radius = size.y * (0.03 + random(luck + 1) * 0.07)
+  path = List.filled_by(49, k => {
+    outward = direction(F32(k) / 12 * tau)
+    bulge = 0.3 + noise(outward * 0.9 + random(luck) * 99)
+    center + outward * (radius * bulge * min(F32(k) / 36, 1))
+  })
+
+  Gesture { tool: :water, path, seconds: 0.6 }
 }
 
 // The walls come from the top and the bottom by turns.

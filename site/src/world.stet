@@ -38,7 +38,9 @@ pub fn World.planned_breeze(self) -> Breeze { @study.breeze(@sheet.size(), F32(@
 pub fn World.touch(edit self, touch: Touch) { @viewer.move(touch, edit @sheet) }
 
 // Has the attendant drill at a place that runs from (0, 0) to (1, 1) across the sheet.
-pub fn World.light(edit self, place: Vec2) { @attendant.add(attendant.drill(place * @sheet.size())) }
+pub fn World.light(edit self, place: Vec2) {
+  @attendant.add(attendant.drill(place * @sheet.size()))
+}
 
 pub fn World.tick(edit self, wanted: Breeze) {
   @time += tick_seconds
