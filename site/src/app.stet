@@ -43,6 +43,9 @@ task play {
   var last_frame = await Window.next_frame(), unspent = tick_seconds / 4, next_tally = 0.0
   var world = World(measure(canvas).room, controls.study, u16.wrap(Random.below(65_536)))
   var picture = Picture(world, viewing())
+
+  // Any touches that are waiting were meant for an earlier sheet.
+  _ = controls.take_touches()
   loop {
     now = await Window.next_frame()
     layout = measure(canvas)

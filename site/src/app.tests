@@ -150,3 +150,57 @@ test "a study works the dial until the viewer takes it over" {
   bench.skip(200ms)
   expect bench.tab.texts(css(".draft b")) == ["still"]
 }
+
+test "sparks fly downwind of a new ember" {
+  set_time_limit(5m)
+  bench = open_bench()
+  bench.tab.type("Draft strength", "100")
+  bench.light(-20, 0)
+  bench.tab.set_gpu_drawing(false)
+  wait(1s)
+  bench.skip(0s)
+
+  // Nothing else is so bright this far from the ember.
+  expect any y in -12..12 { bench.row(-6, 12, y: F64(y)).any(color => color.r > 235) }
+}
+
+test "a second finger doesn't drag the first one's stroke about" {
+  set_time_limit(5m)
+  bench = open_bench()
+  bench.tab.click("Water")
+  (x, y) = bench.center
+  bench.tab.finger_down(css("canvas"), x - 60, y - 40)
+  bench.tab.finger_down(css("canvas"), x + 60, y + 40, finger: 2)
+  bench.tab.finger_move(css("canvas"), x + 50, y + 40, finger: 2)
+  bench.tab.finger_up(finger: 2)
+  bench.tab.finger_move(css("canvas"), x + 60, y - 40)
+  bench.tab.finger_up()
+  wait(40ms)
+  expect bench.look_at(0, -40 / bench.scale) == :damp
+  expect bench.look_at(0, 0) == :paper
+    and bench.look_at(55 / bench.scale, 40 / bench.scale) == :paper
+}
+
+test "a fresh sheet is laid when a lost GPU comes back, without what was painted meanwhile" {
+  set_time_limit(5m)
+  bench = open_bench()
+  bench.tab.click("Water")
+  bench.tab.lose_gpu(missing_for: 3s)
+  wait(2500ms)
+  expect bench.tab.count(role(:alert)) == 1
+  bench.drag(from: (-20, 0), to: (20, 0))
+
+  bench.skip(2s)
+  expect bench.tab.count(role(:alert)) == 0 and bench.look_at(0, 0) == :paper
+  bench.drag(from: (-20, 0), to: (20, 0))
+  expect bench.look_at(0, 0) == :damp
+}
+
+test "the controls fit a phone" {
+  tab = open_tab("/")
+  tab.resize(360, 700)
+  for target in ["Help", "Drill", "Fresh sheet", "Draft strength"] {
+    box = tab.bounding_box(target)
+    expect 0 <= box.x and box.x + box.width <= 360 and box.y + box.height <= 700
+  }
+}

@@ -60,6 +60,7 @@ pub fn suggest_breeze(planned: Breeze) {
 // Every move since the last frame is kept, so that a quick tap isn't missed. These are in CSS
 // pixels.
 var touches: List<Touch> = []
+const most_touches = 500
 
 pub var is_pointing = false
 
@@ -82,6 +83,9 @@ pub fn lift(event: PointerEvent) {
 pub fn follow(event: PointerEvent) {
   if @pressing_id is some(id) and id != event.id { return }
   @is_pointing = true
+
+  // Nothing takes the touches while there's no GPU, so they mustn't pile up.
+  if @touches.size >= most_touches { _ = @touches.remove(0) }
   @touches.push(Touch {
     at: vec2(F32(event.x), F32(event.y)),
     tool: @tool,

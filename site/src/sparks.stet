@@ -8,9 +8,9 @@ import ./sheet { Sheet }
 // `life` is how many seconds a spark has left.
 pub data Spark { at: Vec2 = Vec2.zero(), velocity: Vec2 = Vec2.zero(), life: F32 = 0, seed: u32 }
 
-// There's a spark for every 200 cells, whatever the sheet's size.
+// There's a spark for every 140 cells, whatever the sheet's size.
 pub fn new(sheet: Sheet) -> gpu.Buffer<Spark> {
-  gpu.Buffer.filled_by(sheet.grid.cells.size / 200 + 1, k => Spark {
+  gpu.Buffer.filled_by(sheet.grid.cells.size / 140 + 1, k => Spark {
     seed: u32.wrap(k) *% 7_368_787,
   })
 }
@@ -26,10 +26,10 @@ pub fn advance(edit sparks: gpu.Buffer<Spark>, sheet: Sheet, breeze: Vec2, secon
     if spark.life == 0 {
       spark.seed = spark.seed +% 4
       spark.at = vec2(random(spark.seed), random(spark.seed +% 1)) * size
-      spark.velocity = direction(random(spark.seed +% 2) * 6.3) * 34
+      spark.velocity = direction(random(spark.seed +% 2) * 6.3) * 50
       if grid.at(spark.at.x.to_int_clamped(0, 16_384), spark.at.y.to_int_clamped(0, 16_384)).glow
           > 6 {
-        spark.life = 0.3 + random(spark.seed +% 3).powi(2)
+        spark.life = 0.5 + random(spark.seed +% 3).powi(2) * 1.3
       }
     }
   })
@@ -40,6 +40,6 @@ pub fn Spark.quad(self) -> Quad {
 }
 
 pub fn Spark.color(self, uv: Vec2) -> Rgba {
-  fire_color(0.5 + @life * 1.2)
+  fire_color(0.7 + @life * 0.7)
     .with_alpha(smoothstep(0.5, 0.15, (uv - 0.5).length()) * smoothstep(0, 0.2, @life))
 }

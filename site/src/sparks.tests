@@ -11,6 +11,6 @@ test "sparks start only where the paper glows, and the draft carries them off" {
   lit = sparks.items().filter(spark => spark.life > 0)
   expect lit.size > 10 and lit.all(spark => (spark.at - vec2(20, 20)).length() < 8)
 
-  for _ in 0..14 { advance(edit sparks, Sheet(60, 60, 1), vec2(0, 1), 0.02) }
+  for _ in 0..20 { advance(edit sparks, Sheet(60, 60, 1), vec2(0, 1), 0.02) }
   expect sparks.items().filter(spark => spark.life > 0).all(spark => spark.velocity.y > 0)
 }
