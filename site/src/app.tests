@@ -59,7 +59,12 @@ test "fire spreads into the draft that the viewer sets, and its smoke blows the 
   bench.light(0, 20)
   bench.skip(3s)
   expect bench.sees_near(:ember, 0, -25, 15) and bench.sees_near(:afterglow, 0, -5, 10)
-  expect not bench.sees_near(:ember, 0, 45, 12)
+  expect not bench.sees_near(:char, 0, 45, 12)
+
+  // The front is an unbroken band, where the afterglow behind it only has bright cracks.
+  expect any y in -40..-10 {
+    bench.row(-5, 5, y: F64(y)).all(color => color.r > 245 and color.g > 150)
+  }
 
   // A ribbon of smoke trails downwind from each end of the front.
   expect darkening(without_smoke, bench.row(10, 40, y: 50)) > 10
