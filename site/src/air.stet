@@ -10,7 +10,7 @@ const fresh_tint = rgb(0.26, 0.72, 1.9)
 const contour_ink = rgb(0.03, 0.12, 0.36)
 const mote_color = rgb(0.7, 1.15, 1.9)
 
-pub const contour_count = 12
+const contour_count = 12
 
 // Fresh air is tinted blue, with a contour line at each twelfth of it. The lines crowd together
 // where an ember is drawing breath. `slope` is how much the oxygen changes across a pixel.

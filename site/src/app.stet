@@ -3,7 +3,7 @@ import browser
 import gpu
 import graphics
 import page
-import shading { Vec2, vec2 }
+import shading { vec2 }
 import ./bench { Layout }
 import ./commands
 import ./controls

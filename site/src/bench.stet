@@ -1,6 +1,6 @@
 // The workbench, the pane of glass and the lamp, and where they all are in the window. Lengths are
 // in cells, from the top left corner of the paper.
-import shading { Camera2d, Rgb, Vec2, exp, fract, floor, noise, rgb, saturate, smoothstep, vec2 }
+import shading { Camera2d, Rgb, Vec2, exp, floor, fract, noise, rgb, saturate, smoothstep, vec2 }
 
 // The glass reaches this far past the paper, and its clips a little farther.
 const overhang: F32 = 6

@@ -15,7 +15,7 @@ const heat_per_unit = 112
 pub const char_fuel = 500
 
 pub const most_fuel = 1200
-pub const most_heat = 65_536
+const most_heat = 65_536
 pub const lowest_kindling_point = 5000
 
 // Soaked paper holds this much water, and loses one unit in each step. Any heat above the boiling
@@ -139,7 +139,7 @@ pub fn oxygen_flow(first: Cell?, second: Cell?, wind: Wind) -> i32 {
 
 // Heat spreads far more slowly than oxygen. So a tip that pokes out gathers air from all around
 // while it stays hot, and it starves its neighbors. That's what splits a front into fingers.
-pub fn heat_flow(first: Cell?, second: Cell?) -> i32 {
+fn heat_flow(first: Cell?, second: Cell?) -> i32 {
   (some(a), some(b)) = (first, second) else return 0
   (a.heat - b.heat) / 24
 }

@@ -71,3 +71,11 @@ test "an air hole freshens its own cell, until it's plugged" {
   cell.breathe()
   expect cell.oxygen == 32_768
 }
+
+test "in a sealed pair, what one cell loses the other gains" (left: Cell, right: Cell) {
+  var new_left = copy left, new_right = copy right
+  new_left.trade(none, right, 0)
+  new_right.trade(left, none, 0)
+  expect new_left.heat + new_right.heat == left.heat + right.heat
+  expect new_left.oxygen + new_right.oxygen == left.oxygen + right.oxygen
+}

@@ -1,7 +1,6 @@
 // How a drill looks: a leaning spindle with a stone cap, and a bow whose cord is wound around it.
 import shading {
-  Quad, Rgb, Rgba, Vec2, black, clamp, fract, noise, rgb, saturate, sin, smoothstep, transparent,
-  vec2,
+  Quad, Rgb, Rgba, Vec2, black, clamp, fract, noise, rgb, saturate, sin, smoothstep, vec2,
 }
 import ./bench { Bench, shadow_direction }
 import ./drill { Drill }

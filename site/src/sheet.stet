@@ -3,7 +3,7 @@ must only panic explicitly
 
 import graphics { Extent, Grid }
 import shading { Vec2, noise, random, smoothstep, vec2 }
-import ./cell { Cell, Wind, oxygen_per_unit }
+import ./cell { Cell }
 import ./draft { Draft }
 import ./ledger { surplus }
 import ./passes { has_no_holes, trade_along_columns_and_burn, trade_along_rows }
