@@ -75,9 +75,7 @@ proof fn running_total(was: [Cell], now: [Cell], stride: Int, passed_on: fn(Int)
   decreases end
   claim now[..end].sum(surplus) == was[..end].sum(surplus) - passed_before(passed_on, end, stride)
 
-  if end == 0 {
-    nothing_passed(passed_on, 0, stride)
-  } else {
+  if end > 0 {
     running_total(was, now, stride, passed_on, end - 1)
     window_slides(passed_on, end - 1, stride)
   }
