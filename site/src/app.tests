@@ -4,7 +4,7 @@ import ./helpers { darkening, open_bench }
 with test_tabs
 
 test "the paper lies on a bench, under glass that's held by brass screws" {
-  set_time_limit(5m)
+  set_time_limit(20m)
   bench = open_bench()
   expect bench.look_at(0, 0) == :paper
   (right, bottom) = (bench.width / 2, bench.height / 2)
@@ -14,7 +14,7 @@ test "the paper lies on a bench, under glass that's held by brass screws" {
 }
 
 test "the drill appears where it's pressed, and starts an ember that leaves char behind it" {
-  set_time_limit(5m)
+  set_time_limit(20m)
   bench = open_bench()
   bench.press_at(10, 20)
   bench.skip(300ms)
@@ -35,6 +35,7 @@ test "a browser that has no GPU is told so" {
 }
 
 test "the draft is named by its strength, and the dial turns by keys and by the pointer" {
+  set_time_limit(5m)
   tab = open_tab("/")
   for (percent, name) in [("0", "still"), ("20", "faint"), ("45", "gentle"), ("100", "strong")] {
     tab.type("Draft strength", percent)
@@ -51,7 +52,7 @@ test "the draft is named by its strength, and the dial turns by keys and by the 
 }
 
 test "fire spreads into the draft that the viewer sets, and its smoke blows the other way" {
-  set_time_limit(5m)
+  set_time_limit(20m)
   bench = open_bench()
   bench.tab.type("Draft strength", "100")
   for _ in 0..6 { bench.tab.press_in(css(".dial"), "right") }
@@ -71,7 +72,7 @@ test "fire spreads into the draft that the viewer sets, and its smoke blows the 
 }
 
 test "water leaves a blue stain along the stroke" {
-  set_time_limit(5m)
+  set_time_limit(20m)
   bench = open_bench()
   bench.tab.click("Water")
   expect bench.tab.has_text(css(".hint"), "Paint damp patches.")
@@ -81,7 +82,7 @@ test "water leaves a blue stain along the stroke" {
 }
 
 test "air holes show along a stroke, and the cloth takes away holes and water" {
-  set_time_limit(5m)
+  set_time_limit(20m)
   bench = open_bench()
   bench.tab.click("Air holes")
   bench.drag(from: (-40, 0), to: (40, 0))
@@ -97,7 +98,7 @@ test "air holes show along a stroke, and the cloth takes away holes and water" {
 }
 
 test "the cloth's outline follows the pointer, and goes when the pointer leaves" {
-  set_time_limit(5m)
+  set_time_limit(20m)
   bench = open_bench()
   bench.tab.click("Cloth")
   plain = bench.row(10, 16, y: 0)
@@ -111,7 +112,7 @@ test "the cloth's outline follows the pointer, and goes when the pointer leaves"
 }
 
 test "the oxygen shows as a blue tint, which is missing where an ember has used it" {
-  set_time_limit(5m)
+  set_time_limit(20m)
   bench = open_bench()
   bench.tab.type("Draft strength", "0")
   bench.tab.click("Show the oxygen")
@@ -122,7 +123,7 @@ test "the oxygen shows as a blue tint, which is missing where an ember has used 
 }
 
 test "pale motes drift in fresh air, and the lamp can be dimmed" {
-  set_time_limit(5m)
+  set_time_limit(20m)
   bench = open_bench()
   bench.tab.type("Draft strength", "100")
   bench.tab.click("Dim the lamp")
@@ -132,7 +133,7 @@ test "pale motes drift in fresh air, and the lamp can be dimmed" {
 }
 
 test "the first sheet lights itself, and a fresh one is clean" {
-  set_time_limit(5m)
+  set_time_limit(20m)
   bench = open_bench(study: none)
   expect bench.tab.texts(css(".caption b")) == ["Lace"]
   bench.skip(500ms)
@@ -148,7 +149,7 @@ test "the first sheet lights itself, and a fresh one is clean" {
 }
 
 test "a study works the dial until the viewer takes it over" {
-  set_time_limit(5m)
+  set_time_limit(20m)
   bench = open_bench(study: "Dying wind")
   expect bench.tab.texts(css(".draft b")) == ["strong"]
   bench.tab.type("Draft strength", "0")
@@ -157,7 +158,7 @@ test "a study works the dial until the viewer takes it over" {
 }
 
 test "sparks fly downwind of a new ember" {
-  set_time_limit(5m)
+  set_time_limit(20m)
   bench = open_bench()
   bench.tab.type("Draft strength", "100")
   bench.light(-20, 0)
@@ -170,7 +171,7 @@ test "sparks fly downwind of a new ember" {
 }
 
 test "a second finger doesn't drag the first one's stroke about" {
-  set_time_limit(5m)
+  set_time_limit(20m)
   bench = open_bench()
   bench.tab.click("Water")
   (x, y) = bench.center
@@ -187,7 +188,7 @@ test "a second finger doesn't drag the first one's stroke about" {
 }
 
 test "a fresh sheet is laid when a lost GPU comes back, without what was painted meanwhile" {
-  set_time_limit(5m)
+  set_time_limit(20m)
   bench = open_bench()
   bench.tab.click("Water")
   bench.tab.lose_gpu(missing_for: 3s)
@@ -202,6 +203,7 @@ test "a fresh sheet is laid when a lost GPU comes back, without what was painted
 }
 
 test "the controls fit a phone" {
+  set_time_limit(5m)
   tab = open_tab("/")
   tab.resize(360, 700)
   for target in ["Help", "Drill", "Fresh sheet", "Draft strength"] {

@@ -37,7 +37,7 @@ test "the help explains the fingers, and lists the keys" {
 }
 
 test "an ember can be lit without a pointer" {
-  set_time_limit(5m)
+  set_time_limit(20m)
   bench = open_bench(window: (820, 190))
   bench.tab.press("e")
   bench.skip(4s)

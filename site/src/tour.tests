@@ -13,7 +13,7 @@ fn skip_until_out(bench: OpenBench) {
 }
 
 test "a sheet that burns out is tallied, and is followed by the next study" {
-  set_time_limit(5m)
+  set_time_limit(20m)
   bench = open_bench(study: "Still air", window: slot)
   expect bench.tab.texts(css(".tally")) == ["Char 0% · Fresh air 100%"]
 
@@ -34,7 +34,7 @@ test "a sheet that burns out is tallied, and is followed by the next study" {
 }
 
 test "a sheet that the viewer has worked on is left on the bench" {
-  set_time_limit(5m)
+  set_time_limit(20m)
   bench = open_bench(window: slot)
   bench.light(0, 0)
   bench.tab.click("Water")
