@@ -35,6 +35,13 @@ fn cracks(at: Vec2) -> F32 {
   (1 - (noise(at * 0.55) - noise(at.rotate(vec2(0.45, 0.4)) + 31)).abs()).powi(12)
 }
 
+// Noise at three scales, each turned a different way so that its grid doesn't show.
+fn drifts(at: Vec2) -> F32 {
+  noise(at.rotate(vec2(0.05, 0.03))) * 0.45
+    + noise(at.rotate(vec2(0.06, -0.15))) * 0.3
+    + noise(at.rotate(vec2(0.4, 0.17))) * 0.25
+}
+
 // The color of the sheet under a white light.
 pub fn color(spot: Spot, at: Vec2, bench: Bench) -> Rgb {
   grain = fibers(at)
@@ -46,8 +53,7 @@ pub fn color(spot: Spot, at: Vec2, bench: Bench) -> Rgb {
     .mix(umber, smoothstep(0.05, 0.6, spot.charred + spot.bloom * 0.9))
 
   // Ash gathers along the middle of a trail.
-  ashen = smoothstep(0.7, 1, spot.scorch) * smoothstep(0.25, 0.9, noise(at * 0.17) + grain * 0.2)
-    * (1 - cracks(at))
+  ashen = smoothstep(0.7, 1, spot.scorch) * smoothstep(0.25, 0.8, drifts(at)) * (1 - cracks(at))
   paper.mix(soot.mix(ash, ashen), smoothstep(0.55, 0.95, spot.charred))
 }
 
