@@ -47,6 +47,8 @@ pub type Cell {
   pub readonly glow: Fuel = 0,
   pub readonly is_under_hole: Bool = false,
 }
+  // Only burning changes the paper.
+  claim every method except [burn] { @has_same_paper_as(old self) }
 
 pub fn Cell.new(fuel: Fuel, kindling_point: KindlingPoint) -> Cell { Cell { fuel, kindling_point } }
 
@@ -55,7 +57,7 @@ pub fn Cell.is_glowing(self) -> Bool { @glow > 0 }
 pub fn Cell.is_char(self) -> Bool { @fuel < char_fuel and @glow == 0 }
 
 pub spec fn Cell.has_same_paper_as(self, other: Cell) -> Bool {
-  @fuel == other.fuel and @glow == other.glow
+  @fuel == other.fuel and @glow == other.glow and @kindling_point == other.kindling_point
 }
 
 // ## Burning

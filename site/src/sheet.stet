@@ -25,6 +25,15 @@ pub type Sheet {
   spare: Grid<Cell>,
   dose: Grid<u16>,
 } where spare.width == grid.width and spare.height == grid.height
+  claim every method {
+    @grid.width == old @grid.width and @grid.height == old @grid.height
+  }
+
+  // No tool adds or takes any paper or oxygen, or turns char back into something that can burn.
+  claim every method except [step] { has_same_paper_and_air(self, old self) }
+
+  // Only the drill gives heat.
+  claim every method except [step, warm] { has_same_heat(self, old self) }
 
 pub fn Sheet.new(width: Extent, height: Extent, seed: u16) -> Sheet {
   var grid = Grid.filled(width, height, Cell(0, cell.lowest_kindling_point))
@@ -51,16 +60,20 @@ pub fn Sheet.size(self) -> Vec2 { vec2(F32(@grid.width), F32(@grid.height)) }
 pub fn center_of(x: Int, y: Int) -> Vec2 { vec2(F32(x), F32(y)) + 0.5 }
 
 // ## What the tools do
-// None of them adds or takes any paper, or turns char back into something that can burn.
 
-spec fn has_same_paper(now: Sheet, was: Sheet) -> Bool {
-  every k, here in was.cells() { now.cells()[k].has_same_paper_as(here) }
+pub spec fn has_same_paper_and_air(now: Sheet, was: Sheet) -> Bool {
+  now.cells().size == was.cells().size and every k, here in was.cells() {
+    now.cells()[k].has_same_paper_as(here) and now.cells()[k].oxygen == here.oxygen
+  }
+}
+
+pub spec fn has_same_heat(now: Sheet, was: Sheet) -> Bool {
+  now.cells().size == was.cells().size
+    and every k, here in was.cells() { now.cells()[k].heat == here.heat }
 }
 
 // Adds heat to a round spot, and most of all to its middle.
 pub fn Sheet.warm(edit self, spot: Vec2, radius: F32, heat: F32) {
-  claim has_same_paper(self, old self)
-
   @dose.update((x, y, edit dose) => {
     share = smoothstep(radius, radius / 2, (center_of(x, y) - spot).length())
     dose = u16((heat * share).to_int_clamped(0, 65_535))
@@ -71,8 +84,6 @@ pub fn Sheet.warm(edit self, spot: Vec2, radius: F32, heat: F32) {
 
 // Water wicks unevenly into the paper. It's thinnest at the edges, so a patch shrinks as it dries.
 pub fn Sheet.dampen(edit self, stroke: Stroke, radius: F32) {
-  claim has_same_paper(self, old self)
-
   @dose.update((x, y, edit dose) => {
     at = center_of(x, y)
     reach = radius * (0.85 + noise(at * 0.13) * 0.4 + noise(at * 0.5) * 0.12)
@@ -85,8 +96,6 @@ pub fn Sheet.dampen(edit self, stroke: Stroke, radius: F32) {
 
 // Makes an air hole in the glass, unless that's off the paper or too near another.
 pub fn Sheet.pierce(edit self, at: Vec2) {
-  claim has_same_paper(self, old self)
-
   (column, row) = (at.x.floor().to_int_clamped(), at.y.floor().to_int_clamped())
   if not (0 <= column < @grid.width and 0 <= row < @grid.height) { return }
   center = center_of(column, row)
@@ -97,8 +106,6 @@ pub fn Sheet.pierce(edit self, at: Vec2) {
 
 // Blots up the water and plugs the holes along a stroke.
 pub fn Sheet.wipe(edit self, stroke: Stroke, radius: F32) {
-  claim has_same_paper(self, old self)
-
   @dose.update((x, y, edit dose) => {
     dose = if stroke.distance_to(center_of(x, y)) < radius { 1 } else { 0 }
   })
@@ -109,7 +116,7 @@ pub fn Sheet.wipe(edit self, stroke: Stroke, radius: F32) {
 
   // The CPU alone decides which holes are plugged, since a GPU may round a distance another way.
   for hole in @holes.filter(hole => stroke.distance_to(hole) < radius) {
-    invariant has_same_paper(self, old self)
+    invariant has_same_paper_and_air(self, old self) and has_same_heat(self, old self)
 
     set_hole(edit @grid, hole, false)
   }
