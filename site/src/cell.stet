@@ -133,6 +133,12 @@ pub fn Cell.trade(edit self, before: Cell?, after: Cell?, wind: Wind) {
 // How much oxygen crosses from one cell to the next. Both cells work out this same number, so what
 // one loses, the other gains. Only the draft crosses the sheet's edge, and what blows in is fresh.
 pub fn oxygen_flow(first: Cell?, second: Cell?, wind: Wind) -> i32 {
+  // Oxygen never flows toward fresher air, unless the draft blows it there.
+  claim if (first, second) is (some(a), some(b)) {
+    (if wind >= 0 and a.oxygen >= b.oxygen { result >= 0 })
+      and (if wind <= 0 and a.oxygen <= b.oxygen { result <= 0 })
+  }
+
   upwind = if wind > 0 { first } else { second }
   blown = (upwind?.oxygen else fresh_air) * wind / 4096
   (some(a), some(b)) = (first, second) else return blown

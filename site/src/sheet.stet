@@ -5,9 +5,10 @@ import graphics { Extent, Grid }
 import shading { Vec2, noise, random, smoothstep, vec2 }
 import ./cell { Cell }
 import ./draft { Draft }
-import ./ledger { surplus }
-import ./passes { has_no_holes, trade_along_columns_and_burn, trade_along_rows }
+import ./ledger { gained_along_columns, gained_along_rows, surplus }
+import ./passes { trade_along_columns_and_burn, trade_along_rows }
 import ./stroke { Stroke }
+import ./trio { cells_of, has_no_holes, in_row }
 
 // The least fuel that a cell of a new sheet has.
 pub const thinnest_paper = 800
@@ -145,6 +146,20 @@ pub fn Sheet.step(edit self, draft: Draft) {
   // Damp paper never glows.
   claim every now in @cells() { now.water == 0 or not now.is_glowing() }
 
+  // A step makes no hole, and plugs none.
+  claim every k, was in old @cells() { @cells()[k].is_under_hole == was.is_under_hole }
+
+  // `spare` is left holding the cells as they were between the passes, for the next claims to use.
+  claim every k, halfway in cells_of(@spare) {
+    in_row(old @grid, k).trades_into(halfway, draft.across)
+  }
+
+  // The oxygen changes only by what burns, what crosses the edges and what the holes let in.
+  claim @cells().sum(surplus)
+    == old @cells().sum(surplus)
+      + gained_along_rows(old @grid, draft.across)
+      + gained_along_columns(@spare, draft.down)
+
   // With no draft and no holes, the sheet loses exactly the oxygen that its paper burns with.
   claim if draft == Draft {} and has_no_holes(old @grid) {
     @cells().sum(surplus) == old @cells().sum(surplus)
@@ -152,4 +167,7 @@ pub fn Sheet.step(edit self, draft: Draft) {
 
   trade_along_rows(edit @spare, @grid, draft.across)
   trade_along_columns_and_burn(edit @grid, @spare, draft.down)
+
+  proof ledger.rows_balance(old @grid, cells_of(@spare), draft.across)
+  proof ledger.columns_balance(@spare, @cells(), draft.down)
 }
