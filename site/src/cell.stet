@@ -9,7 +9,7 @@ pub const fresh_air = 65_536
 // Burning one unit of paper takes this much oxygen, and gives this much heat. A cell has about a
 // thousand units, so its own air can only burn half of it, and the rest has to come from around it.
 pub const oxygen_per_unit = 128
-const heat_per_unit = 112
+pub const heat_per_unit = 112
 
 // Paper that goes out with less fuel than this is char.
 pub const char_fuel = 500
@@ -22,7 +22,7 @@ pub const lowest_kindling_point = 5000
 // point goes into boiling more of it away.
 pub const most_water = 60_000
 const boiling_point = 2000
-const heat_per_drop = 8
+pub const heat_per_drop = 8
 
 // In a step, a draft of speed 1 moves 1/4096 of each cell's air on to the next.
 pub const top_speed = 512
@@ -52,9 +52,18 @@ pub type Cell {
 
 pub fn Cell.new(fuel: Fuel, kindling_point: KindlingPoint) -> Cell { Cell { fuel, kindling_point } }
 
-pub fn Cell.is_glowing(self) -> Bool { @glow > 0 }
+// The claims about glow and char all call these two, so each is pinned down by a claim of its own.
+pub fn Cell.is_glowing(self) -> Bool {
+  claim result == (@glow != 0)
 
-pub fn Cell.is_char(self) -> Bool { @fuel < char_fuel and @glow == 0 }
+  @glow > 0
+}
+
+pub fn Cell.is_char(self) -> Bool {
+  claim result == (@fuel < 500 and not @is_glowing())
+
+  @fuel < char_fuel and @glow == 0
+}
 
 pub spec fn Cell.has_same_paper_as(self, other: Cell) -> Bool {
   @fuel == other.fuel and @glow == other.glow and @kindling_point == other.kindling_point
@@ -64,7 +73,7 @@ pub spec fn Cell.has_same_paper_as(self, other: Cell) -> Bool {
 
 pub fn Cell.burn(edit self) {
   // Each unit of paper that burns uses the same amount of oxygen, and the glow is what burned.
-  claim old @fuel - @fuel == @glow and old @oxygen - @oxygen == @glow * oxygen_per_unit
+  claim old @fuel - @fuel == @glow and old @oxygen - @oxygen == @glow * 128
 
   // It glows just when it has fuel, air and enough heat together, and isn't char.
   claim @is_glowing()
@@ -147,7 +156,10 @@ pub fn oxygen_flow(first: Cell?, second: Cell?, wind: Wind) -> i32 {
 
 // Heat spreads far more slowly than oxygen. So a tip that pokes out gathers air from all around
 // while it stays hot, and it starves its neighbors. That's what splits a front into fingers.
-fn heat_flow(first: Cell?, second: Cell?) -> i32 {
+pub fn heat_flow(first: Cell?, second: Cell?) -> i32 {
+  // No heat crosses the sheet's edge.
+  claim if first is none or second is none { result == 0 }
+
   (some(a), some(b)) = (first, second) else return 0
   (a.heat - b.heat) / 24
 }

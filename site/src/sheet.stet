@@ -8,7 +8,7 @@ import ./draft { Draft }
 import ./ledger { gained_along_columns, gained_along_rows, surplus }
 import ./passes { trade_along_columns_and_burn, trade_along_rows }
 import ./stroke { Stroke }
-import ./trio { cells_of, has_no_holes, in_row }
+import ./trio { cells_of, has_no_holes, in_column, in_row, is_cold }
 
 // The least fuel that a cell of a new sheet has.
 pub const thinnest_paper = 800
@@ -154,6 +154,16 @@ pub fn Sheet.step(edit self, draft: Draft) {
     in_row(old @grid, k).trades_into(halfway, draft.across)
   }
 
+  // A cell glows just when it has fuel, air and enough heat together, and isn't char.
+  claim every k, now in @cells() {
+    now.is_glowing() == in_column(@spare, k).can_burn(draft.down)
+  }
+
+  // Nothing catches fire by itself.
+  claim if is_cold(old @grid) {
+    is_cold(@grid) and every now in @cells() { not now.is_glowing() }
+  }
+
   // The oxygen changes only by what burns, what crosses the edges and what the holes let in.
   claim @cells().sum(surplus)
     == old @cells().sum(surplus)
@@ -168,6 +178,8 @@ pub fn Sheet.step(edit self, draft: Draft) {
   trade_along_rows(edit @spare, @grid, draft.across)
   trade_along_columns_and_burn(edit @grid, @spare, draft.down)
 
+  proof trio.rows_stay_cold(old @grid, @spare, draft.across)
+  proof trio.columns_stay_cold(@spare, @grid, draft.down)
   proof ledger.rows_balance(old @grid, cells_of(@spare), draft.across)
   proof ledger.columns_balance(@spare, @cells(), draft.down)
 }

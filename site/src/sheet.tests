@@ -73,6 +73,14 @@ test "a draft leaves fresh air fresh, and cold paper whole" (draft: Draft, seed:
   expect sheet.cells() == Sheet(5, 4, seed).cells()
 }
 
+test "a lone cell catches just above its kindling point" (seed: u16) {
+  extra = each(0, 1)
+  var sheet = Sheet(1, 1, seed)
+  sheet.warm(center_of(0, 0), 5, F32(sheet.grid.at(0, 0).kindling_point + extra))
+  sheet.step(Draft {})
+  expect sheet.grid.at(0, 0).glow == extra
+}
+
 test "a damp line stops even a broad front" {
   set_time_limit(120s)
   var sheet = Sheet(64, 32, 4)

@@ -1,12 +1,19 @@
 // What each pass of a step has to do to one cell, given its two neighbors. The claims about the
 // passes and the sheet are written in these terms. None of this is ever run.
 import graphics { Grid }
-import ./cell { Cell, Wind, fresh_air, oxygen_flow, oxygen_per_unit }
+import ./cell {
+  Cell, Wind, fresh_air, heat_flow, heat_per_drop, heat_per_unit, oxygen_flow, oxygen_per_unit,
+}
 
 pub spec fn cells_of(grid: Grid<Cell>) -> [Cell] { grid.cells.items() }
 
 pub spec fn has_no_holes(grid: Grid<Cell>) -> Bool {
   every here in cells_of(grid) { not here.is_under_hole }
+}
+
+// Whether no cell is hot enough to light any paper.
+pub spec fn is_cold(grid: Grid<Cell>) -> Bool {
+  every here in cells_of(grid) { here.heat <= cell.lowest_kindling_point }
 }
 
 // A cell between its two neighbors in a row or a column. A neighbor is none at the sheet's edge.
@@ -57,20 +64,55 @@ pub spec fn Trio.oxygen_to_burn(self, wind: Wind) -> Int {
   @oxygen_after_trade(wind) + @let_in_by_hole(wind)
 }
 
+// ## Heat
+
+pub spec fn Trio.heat_after_trade(self) -> Int {
+  @here.heat + heat_flow(@before, @here) - heat_flow(@here, @after)
+}
+
+// Whether a cell has fuel, air and enough heat together once it has traded, and isn't char. It has
+// to boil all of its water away, and still be hotter than its kindling point.
+pub spec fn Trio.can_burn(self, wind: Wind) -> Bool {
+  @here.fuel > 0
+    and not @here.is_char()
+    and @oxygen_to_burn(wind) >= oxygen_per_unit
+    and @heat_after_trade() - @here.water * heat_per_drop > @here.kindling_point
+}
+
 // ## The passes
 
 // In the first pass, a cell only trades.
 pub spec fn Trio.trades_into(self, now: Cell, wind: Wind) -> Bool {
   now.has_same_paper_as(@here)
     and now.is_under_hole == @here.is_under_hole
+    and now.water == @here.water
     and now.oxygen == @oxygen_after_trade(wind)
+    and now.heat == @heat_after_trade()
 }
 
 // In the second, it trades and then burns.
 pub spec fn Trio.burns_into(self, now: Cell, wind: Wind) -> Bool {
-  now.fuel == @here.fuel - now.glow
+  now.is_glowing() == @can_burn(wind)
+    and now.fuel == @here.fuel - now.glow
+    and now.kindling_point == @here.kindling_point
+    and now.heat <= @heat_after_trade() + now.glow * heat_per_unit
     and now.is_under_hole == @here.is_under_hole
     and now.oxygen == @oxygen_to_burn(wind) - now.glow * oxygen_per_unit
     and (now.water == 0 or not now.is_glowing())
     and (now.is_char() or not @here.is_char())
+}
+
+// A trade leaves no cell hotter than the hottest of its trio, so a cold sheet stays cold.
+pub proof fn rows_stay_cold(was: Grid<Cell>, now: Grid<Cell>, wind: Wind) {
+  require cells_of(now).size == cells_of(was).size
+  require every k, here in cells_of(now) { in_row(was, k).trades_into(here, wind) }
+  claim if is_cold(was) { is_cold(now) }
+}
+
+pub proof fn columns_stay_cold(was: Grid<Cell>, now: Grid<Cell>, wind: Wind) {
+  require cells_of(now).size == cells_of(was).size
+  require every k, here in cells_of(now) { in_column(was, k).burns_into(here, wind) }
+  claim if is_cold(was) {
+    is_cold(now) and every here in cells_of(now) { not here.is_glowing() }
+  }
 }
