@@ -40,8 +40,16 @@ task play {
   run while @has_gpu == true and @screen is some(canvas)
   restart on controls.sheets_laid
 
-  var last_frame = await Window.next_frame(), unspent = tick_seconds / 4, next_tally = 0.0
+  laid_at = await Window.next_frame()
   var world = World(measure(canvas).room, controls.study, u16.wrap(Random.below(65_536)))
+  await run_frames(edit world, canvas, laid_at)
+}
+
+fn run_frames(edit world: World, canvas: HTMLCanvasElement, laid_at: F64) {
+  // The world is never swapped for another, so its claims hold for as long as it's on the bench.
+  claim never uses World.new
+
+  var last_frame = laid_at, unspent = tick_seconds / 4, next_tally = 0.0
   var picture = Picture(world, viewing())
 
   // Any touches that are waiting were meant for an earlier sheet.

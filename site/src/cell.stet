@@ -69,6 +69,13 @@ pub spec fn Cell.has_same_paper_as(self, other: Cell) -> Bool {
   @fuel == other.fuel and @glow == other.glow and @kindling_point == other.kindling_point
 }
 
+// Whether this could be the same paper as `was`, some time later.
+pub spec fn Cell.follows_from(self, was: Cell) -> Bool {
+  @fuel <= was.fuel
+    and @kindling_point == was.kindling_point
+    and if was.is_char() { @is_char() and @fuel == was.fuel }
+}
+
 // ## Burning
 
 pub fn Cell.burn(edit self) {

@@ -1,7 +1,7 @@
 // A hand that works on the sheet, and the tools that it can hold.
 import shading { Vec2 }
 import ./drill { Drill }
-import ./sheet { Sheet }
+import ./sheet { Sheet, has_same_heat, has_same_paper_and_air }
 import ./stroke { Stroke }
 
 // `reach` is the radius that a tool works on, in cells.
@@ -20,6 +20,9 @@ pub type Hand { pub readonly last: Touch? = none, pub readonly drill: Drill = Dr
 pub fn Hand.new() -> Hand { Hand {} }
 
 pub fn Hand.move(edit self, touch: Touch, edit sheet: Sheet) {
+  claim sheet.follows_from(old sheet)
+  claim has_same_paper_and_air(sheet, old sheet) and has_same_heat(sheet, old sheet)
+
   dragged_from = if @is_using(touch.tool) { @last?.at } else { none }
   @last = touch
   if not touch.is_pressed { return }
@@ -36,11 +39,15 @@ pub fn Hand.move(edit self, touch: Touch, edit sheet: Sheet) {
   }
 }
 
-fn Hand.is_using(self, tool: Tool) -> Bool {
+pub fn Hand.is_using(self, tool: Tool) -> Bool {
   @last is some(last) and last.is_pressed and last.tool == tool
 }
 
 pub fn Hand.tick(edit self, seconds: F32, edit sheet: Sheet) {
+  claim sheet.follows_from(old sheet)
+  claim has_same_paper_and_air(sheet, old sheet)
+  claim if not old @is_using(:drill) { has_same_heat(sheet, old sheet) }
+
   is_drilling = @is_using(:drill)
   @drill.tick(seconds, is_drilling)
   if is_drilling {

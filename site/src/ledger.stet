@@ -8,6 +8,9 @@ import ./trio { cells_of, has_no_holes, in_column, in_row }
 // Burning doesn't change it.
 pub spec fn surplus(here: Cell) -> Int { here.oxygen - here.fuel * oxygen_per_unit }
 
+// A running total, which has no limit.
+pub spec data Total { oxygen: Int }
+
 // What crosses the left and right edges.
 pub spec fn gained_along_rows(grid: Grid<Cell>, wind: Wind) -> Int {
   total(k => gained_in_row(grid, k, wind), cells_of(grid).size)

@@ -5,7 +5,7 @@ import graphics { Extent, Grid }
 import shading { Vec2, noise, random, smoothstep, vec2 }
 import ./cell { Cell }
 import ./draft { Draft }
-import ./ledger { gained_along_columns, gained_along_rows, surplus }
+import ./ledger { Total, gained_along_columns, gained_along_rows, surplus }
 import ./passes { trade_along_columns_and_burn, trade_along_rows }
 import ./stroke { Stroke }
 import ./trio { cells_of, has_no_holes, in_column, in_row, is_cold }
@@ -19,19 +19,21 @@ const hole_spacing: F32 = 8
 // `holes` lists the centers of the cells that are under air holes, since the CPU can't read those.
 // A step works out new cells from old ones, so it passes them to `spare` and back. A tool works out
 // its `dose` for each cell in floats, and then applies it in whole numbers, which proofs can
-// follow.
+// follow. `gained` is only for proofs. It's all the oxygen that has crossed the edges and come
+// through the holes.
 pub type Sheet {
   pub readonly grid: Grid<Cell>,
   pub readonly holes: List<Vec2> = [],
   spare: Grid<Cell>,
   dose: Grid<u16>,
+  gained: ProofOnly<Total> = proof_only(Total { oxygen: 0 }),
 } where spare.width == grid.width and spare.height == grid.height
-  claim every method {
-    @grid.width == old @grid.width and @grid.height == old @grid.height
-  }
+  claim every method { @follows_from(old self) }
 
   // No tool adds or takes any paper or oxygen, or turns char back into something that can burn.
-  claim every method except [step] { has_same_paper_and_air(self, old self) }
+  claim every method except [step] {
+    has_same_paper_and_air(self, old self) and @gained == old @gained
+  }
 
   // Only the drill gives heat.
   claim every method except [step, warm] { has_same_heat(self, old self) }
@@ -59,6 +61,15 @@ pub fn Sheet.size(self) -> Vec2 { vec2(F32(@grid.width), F32(@grid.height)) }
 
 // Places on the sheet are measured in cells, from its top left corner.
 pub fn center_of(x: Int, y: Int) -> Vec2 { vec2(F32(x), F32(y)) + 0.5 }
+
+// Whether this is the same sheet as `was`, some time later. It can only have burned, its char is
+// still char, and all of its oxygen is accounted for.
+pub spec fn Sheet.follows_from(self, was: Sheet) -> Bool {
+  @grid.width == was.grid.width
+    and @grid.height == was.grid.height
+    and (every k, here in was.cells() { @cells()[k].follows_from(here) })
+    and @cells().sum(surplus) - was.cells().sum(surplus) == @gained.oxygen - was.gained.oxygen
+}
 
 // ## What the tools do
 
@@ -170,6 +181,11 @@ pub fn Sheet.step(edit self, draft: Draft) {
       + gained_along_rows(old @grid, draft.across)
       + gained_along_columns(@spare, draft.down)
 
+  claim @gained.oxygen
+    == old @gained.oxygen
+      + gained_along_rows(old @grid, draft.across)
+      + gained_along_columns(@spare, draft.down)
+
   // With no draft and no holes, the sheet loses exactly the oxygen that its paper burns with.
   claim if draft == Draft {} and has_no_holes(old @grid) {
     @cells().sum(surplus) == old @cells().sum(surplus)
@@ -177,6 +193,14 @@ pub fn Sheet.step(edit self, draft: Draft) {
 
   trade_along_rows(edit @spare, @grid, draft.across)
   trade_along_columns_and_burn(edit @grid, @spare, draft.down)
+
+  @gained = proof_only(
+    Total {
+      oxygen: @gained.oxygen
+        + gained_along_rows(old @grid, draft.across)
+        + gained_along_columns(@spare, draft.down),
+    }
+  )
 
   proof trio.rows_stay_cold(old @grid, @spare, draft.across)
   proof trio.columns_stay_cold(@spare, @grid, draft.down)

@@ -3,8 +3,10 @@ import shading { Vec2, vec2 }
 import ./attendant { Attendant }
 import ./draft { Breeze, Draft }
 import ./hand { Hand, Touch }
-import ./sheet { Sheet }
+import ./ledger { surplus }
+import ./sheet { Sheet, has_same_heat, has_same_paper_and_air }
 import ./study { Study }
+import ./trio { has_no_holes, is_cold }
 
 pub const tick_seconds: F32 = 1.0 / 60.0
 const steps_per_tick = 4
@@ -13,8 +15,9 @@ const steps_per_tick = 4
 const smallest_cell: F32 = 1.8
 const most_cells: F32 = 190_000
 
-// `breeze` is the draft that's blowing now, as a vector no longer than 1.
-pub type World {
+// `breeze` is the draft that's blowing now, as a vector no longer than 1. A world is unique, so the
+// page can't keep an earlier one and go back to it.
+pub unique type World {
   pub readonly sheet: Sheet,
   pub readonly study: Study,
   pub readonly attendant: Attendant,
@@ -22,6 +25,14 @@ pub type World {
   pub readonly breeze: Vec2,
   pub readonly time: F64 = 0.0,
 }
+  // Whatever the page calls, paper only ever burns away, char never burns again, and the oxygen
+  // changes only by what burns, what crosses the edges and what the holes let in.
+  claim every method { @sheet.follows_from(old @sheet) }
+
+  // Nothing happens to the paper, the air or the heat but in a tick.
+  claim every method except [tick] {
+    has_same_paper_and_air(@sheet, old @sheet) and has_same_heat(@sheet, old @sheet)
+  }
 
 // Cuts a sheet to suit the `room` that there is for it on the screen, in CSS pixels.
 pub fn World.new(room: Vec2, study: Study, seed: u16) -> World {
@@ -43,6 +54,25 @@ pub fn World.light(edit self, place: Vec2) {
 }
 
 pub fn World.tick(edit self, wanted: Breeze) {
+  // What glows at the end of a tick is dry, and has just lost some of its paper.
+  claim every k, now in @sheet.cells() {
+    if now.is_glowing() { now.water == 0 and now.fuel < (old @sheet).cells()[k].fuel }
+  }
+
+  // In still air and with no holes, the sheet loses exactly the oxygen that its paper burns with.
+  claim if Draft.of(@breeze) == Draft {} and has_no_holes(@sheet.grid) {
+    @sheet.cells().sum(surplus) == old @sheet.cells().sum(surplus)
+  }
+
+  // Only a drill can light a cold sheet.
+  claim if old (is_cold(@sheet.grid)
+      and @attendant.is_done()
+      and not @attendant.hand.is_using(:drill)
+      and not @viewer.is_using(:drill)) {
+    is_cold(@sheet.grid)
+      and every k, now in @sheet.cells() { now.fuel == (old @sheet).cells()[k].fuel }
+  }
+
   @time += tick_seconds
 
   // The air takes a second or so to follow the dial. A broad front that lost its draft all at once
@@ -50,5 +80,11 @@ pub fn World.tick(edit self, wanted: Breeze) {
   @breeze = @breeze.mix(wanted.vector(), tick_seconds * 0.7)
   @attendant.tick(tick_seconds, edit @sheet)
   @viewer.tick(tick_seconds, edit @sheet)
-  for _ in 0..steps_per_tick { @sheet.step(Draft.of(@breeze)) }
+  for done in 0..steps_per_tick {
+    invariant every k, now in @sheet.cells() {
+      now.fuel + (if done > 0 { now.glow } else { 0 }) <= (old @sheet).cells()[k].fuel
+    }
+
+    @sheet.step(Draft.of(@breeze))
+  }
 }
