@@ -11,12 +11,15 @@ import ./draft_controls { DraftControls }
 import ./hand { Touch }
 import ./heading { Heading }
 import ./help { Help }
+import ./inspector { Inspector, NoInspector }
 import ./picture { Picture, Viewing }
 import ./sheet_menu { SheetMenu }
 import ./tally { Count }
 import ./tool_picker { ToolPicker }
 import ./tour
 import ./world { World, tick_seconds }
+
+with Inspector = NoInspector {}
 
 const tally_seconds = 0.5
 
@@ -64,6 +67,7 @@ fn run_frames(edit world: World, canvas: HTMLCanvasElement, laid_at: F64) {
     last_frame = now
     while unspent >= tick_seconds {
       world.tick(controls.breeze)
+      await inspector.report_tick(world)
       unspent -= tick_seconds
     }
 

@@ -1,3 +1,10 @@
+import ./inspector { Reading }
+
+pub fn cell_of(reading: Reading) -> Cell {
+  Reading { fuel, kindling_point, oxygen, heat, water, glow, is_under_hole } = reading
+  Cell { fuel, kindling_point, oxygen, heat, water, glow, is_under_hole }
+}
+
 fn hot_paper() -> Cell { Cell { fuel: 1000, kindling_point: 8000, heat: 30_000 } }
 
 test "hot paper in fresh air burns 64 units, with an eighth of its oxygen" {

@@ -1,5 +1,12 @@
 import math { pi }
 
+// A sheet that has these cells, in rows from the top.
+pub fn sheet_of(width: Extent, cells: [Cell]) -> Sheet {
+  var sheet = Sheet(width, cells.size / width, 0)
+  sheet.grid.update((x, y, edit here) => { here = cells[y * width + x] })
+  sheet
+}
+
 fn light(edit sheet: Sheet, x: F32, y: F32) { sheet.warm(vec2(x, y), 5, 30_000) }
 
 fn run(edit sheet: Sheet, draft: Draft, steps: Int) {
