@@ -68,10 +68,7 @@ pub var is_pointing = false
 var pressing_id: Int? = none
 
 pub fn press(event: PointerEvent) {
-  if @pressing_id is none and event.button == 0 {
-    (@pressing_id, @is_sheet_touched) = (event.id, true)
-  }
-
+  if @pressing_id is none and event.button == 0 { @pressing_id = event.id }
   follow(event)
 }
 
@@ -83,6 +80,9 @@ pub fn lift(event: PointerEvent) {
 pub fn follow(event: PointerEvent) {
   if @pressing_id is some(id) and id != event.id { return }
   @is_pointing = true
+
+  // A press may have begun on an earlier sheet, so each of its moves counts.
+  if @pressing_id is not none { @is_sheet_touched = true }
 
   // Nothing takes the touches while there's no GPU, so they mustn't pile up.
   if @touches.size >= most_touches { _ = @touches.remove(0) }

@@ -46,3 +46,21 @@ test "a sheet that the viewer has worked on is left on the bench" {
   expect bench.tab.has_text(css(".hint"), "Drill again")
   expect bench.tab.texts(css(".caption b")) == ["Blank sheet"]
 }
+
+test "a stroke that carries on from the last sheet makes the new one the viewer's too" {
+  set_time_limit(20m)
+  bench = open_bench(study: "Still air", window: slot)
+  bench.tab.click("Water")
+  bench.press_at(-100, 0)
+  bench.tab.press("r")
+  bench.skip(1s)
+  bench.point_at(-80, 0)
+  bench.tab.pointer_up()
+  wait(40ms)
+  expect bench.look_at(-80, 0) == :damp
+
+  bench.tab.click("Drill")
+  skip_until_out(bench)
+  wait(9s)
+  expect bench.tab.texts(css(".caption b")) == ["Still air"]
+}
