@@ -32,6 +32,14 @@ fn burn_across(strength: F32) -> Sheet {
   sheet
 }
 
+test "a new sheet is cold, dry paper in fresh air, with no char or holes" (seed: u16) {
+  sheet = Sheet(12, 9, seed)
+  for here in sheet.cells() {
+    expect here.fuel >= 800 and not here.is_under_hole
+    expect (here.oxygen, here.heat, here.water, here.glow) == (65_536, 0, 0, 0)
+  }
+}
+
 test "a strong draft gives one broad front" {
   set_time_limit(120s)
   expect trails_across(burn_across(1), 30) == [160]
@@ -120,6 +128,38 @@ test "air holes keep an ember alive on a sheet where it would have suffocated" {
   run(edit pierced, Draft {}, 2500)
   expect pierced.grid.at(5, 8).is_char()
   expect sealed.grid.at(80, 8).is_char() and trails_across(sealed, 5) == []
+}
+
+// The cells whose centers are within `reach` of a stroke from (10, 15) to (30, 15).
+fn is_within(k: Int, reach: F64) -> Bool {
+  (x, y) = (F64(k % 40) + 0.5, F64(k / 40) + 0.5)
+  (x - x.clamp(10, 30)).powi(2) + (y - 15).powi(2) < reach * reach
+}
+
+test "water wets only the cells near its stroke, and the cloth dries just those in its reach" {
+  stroke = Stroke { from: vec2(10, 15), to: vec2(30, 15) }
+  var sheet = Sheet(40, 30, 8)
+  sheet.dampen(stroke, 9)
+  for k, here in sheet.cells() {
+    if is_within(k, 3) { expect here.water == 60_000 }
+    if not is_within(k, 12.4) { expect here.water == 0 }
+  }
+
+  wet = copy sheet
+  sheet.wipe(stroke, 5)
+  for k, here in sheet.cells() {
+    expect here.water == if is_within(k, 5) { 0 } else { wet.cells()[k].water }
+  }
+}
+
+test "the drill's heat goes just to the cells under it" {
+  var sheet = Sheet(20, 20, 9)
+  sheet.warm(vec2(10, 8), 5, 3000)
+  for k, here in sheet.cells() {
+    distance = (center_of(k % 20, k / 20) - vec2(10, 8)).length()
+    if distance < 2.5 { expect here.heat == 3000 }
+    expect (here.heat == 0) == (distance >= 5)
+  }
 }
 
 type Chore = pierce(x: i8, y: i8) | wipe(x: i8, y: i8)

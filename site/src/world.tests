@@ -1,5 +1,6 @@
 import shading { vec2 }
 import ./cell
+import ./hand { Tool }
 
 fn small_world(seed: u16 = 1) -> World { World(vec2(100, 100), :blank, seed) }
 
@@ -72,4 +73,51 @@ test "the attendant lights every sheet but the blank one, and then leaves" {
   expect world.time < 8 and world.attendant.hand.last?.is_pressed != true
   expect world.sheet.holes.is_empty() == (study != :spiral)
   expect world.sheet.cells().any(here => here.water > 0) == (study is :islands | :maze)
+}
+
+test "a sheet has from 48 to 2,000 cells on a side, and at most 190,000, in any window" {
+  set_time_limit(120s)
+  room = each(
+    vec2(0, 0),
+    vec2(-5, -300),
+    vec2(900, 684),
+    vec2(7680, 4100),
+    vec2(30_000, 40),
+    vec2(40, 30_000),
+  )
+  grid = World(room, :blank, 1).sheet.grid
+  expect 48 <= min(grid.width, grid.height) and max(grid.width, grid.height) <= 2000
+  expect grid.width * grid.height <= 190_000
+}
+
+// The sheet is 55 cells on a side, so many of these places are off it.
+type Deed =
+  | touch(x: i8, y: i8, tool: Tool, is_pressed: Bool)
+  | light(x: u8, y: u8)
+  | blow(strength: u8, angle: u8)
+
+type Deeds = List<Deed> where it.size <= 8
+
+// The claims say nothing of a call that panics, or of the list of holes that the picture draws.
+test "nothing that the viewer does panics, or parts the drawn holes from the real ones" (
+  deeds: Deeds,
+) {
+  set_time_limit(120s)
+  var world = small_world(), breeze = Breeze {}
+  for deed in deeds {
+    match deed {
+      :touch(x, y, tool, is_pressed) =>
+        world.touch(Touch { at: vec2(F32(x), F32(y)), tool, is_pressed })
+      :light(x, y) => world.light(vec2(F32(x), F32(y)) / 255)
+      :blow(strength, angle) => breeze = Breeze { strength: F32(strength) / 255, angle: F32(angle) }
+    }
+
+    world.tick(breeze)
+  }
+
+  grid = world.sheet.grid
+  expect world.sheet.holes.size == world.sheet.cells().count(here => here.is_under_hole)
+  expect world.sheet.holes.all(
+    at => grid.at(at.x.to_int_clamped(), at.y.to_int_clamped()).is_under_hole
+  )
 }
