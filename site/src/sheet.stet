@@ -38,6 +38,9 @@ pub type Sheet {
   // Only the drill gives heat.
   claim every method except [step, warm] { has_same_heat(self, old self) }
 
+  // Only the awl makes holes, so nothing else can let oxygen in by that way.
+  claim every method except [pierce] { has_no_new_holes(self, old self) }
+
 pub fn Sheet.new(width: Extent, height: Extent, seed: u16) -> Sheet {
   var grid = Grid.filled(width, height, Cell(0, cell.lowest_kindling_point))
   grid.update((x, y, edit here) => { here = fresh_paper(x, y, seed) })
@@ -82,6 +85,11 @@ pub spec fn has_same_paper_and_air(now: Sheet, was: Sheet) -> Bool {
 pub spec fn has_same_heat(now: Sheet, was: Sheet) -> Bool {
   now.cells().size == was.cells().size
     and every k, here in was.cells() { now.cells()[k].heat == here.heat }
+}
+
+spec fn has_no_new_holes(now: Sheet, was: Sheet) -> Bool {
+  now.cells().size == was.cells().size
+    and every k, here in was.cells() { here.is_under_hole or not now.cells()[k].is_under_hole }
 }
 
 // Adds heat to a round spot, and most of all to its middle.
@@ -129,6 +137,7 @@ pub fn Sheet.wipe(edit self, stroke: Stroke, radius: F32) {
   // The CPU alone decides which holes are plugged, since a GPU may round a distance another way.
   for hole in @holes.filter(hole => stroke.distance_to(hole) < radius) {
     invariant has_same_paper_and_air(self, old self) and has_same_heat(self, old self)
+    invariant has_no_new_holes(self, old self)
 
     set_hole(edit @grid, hole, false)
   }
@@ -181,6 +190,7 @@ pub fn Sheet.step(edit self, draft: Draft) {
       + gained_along_rows(old @grid, draft.across)
       + gained_along_columns(@spare, draft.down)
 
+  // `gained` keeps the running total of the last two, so the world's claims can span many steps.
   claim @gained.oxygen
     == old @gained.oxygen
       + gained_along_rows(old @grid, draft.across)
