@@ -23,23 +23,51 @@ holds whole numbers of fuel, oxygen, heat and water.
 **Proved, for any cell** (cell.stet):
 - Each unit of paper that burns uses exactly 128 units of oxygen.
 - Fuel, oxygen, heat and water never go below zero, and no sum overflows.
-- A cell glows just when it has fuel, enough oxygen for one unit and more heat than its kindling
-  point, and isn't char. Char is paper that has gone out with less than 500 of its 1,000 or so units.
+- Only burning changes the paper. Char is paper that has gone out with less than 500 of its 1,000 or
+  so units.
 
-**Proved, for any sheet,** of the loops that the GPU runs (sheet.stet):
-- Fuel stays put. In a step, a cell loses only what it burns.
-- Char never burns again. No tool adds or takes paper, or turns char back into paper.
+**Proved, for any sheet and any draft,** of the loops that the GPU runs (sheet.stet, passes.stet):
+- A cell glows in a step just when it has fuel, enough oxygen for one unit and more heat than its
+  kindling point, and isn't char. That's the oxygen and heat that it has after trading with its
+  neighbors, breathing through any hole and boiling off its water.
+- Fuel stays put. In a step, a cell loses only what it burns, and char never burns again.
 - A cell that's damp at the end of a step didn't glow in it.
-- With no draft and no air holes, the sheet loses exactly the oxygen that its paper burns with.
+- The sheet's total oxygen changes by exactly what burns, what the draft carries across the edges
+  and what the holes let in. So with no draft and no holes, it loses just what its paper burns with.
+- No tool adds or takes paper or oxygen, or turns char back into paper. Only the drill gives heat,
+  and only the awl makes holes.
 
-The proofs trust Stet's experimental model of a GPU, the browser and the driver. With a draft or a
-hole, the rules for each cell still hold, but nothing is proved about the sheet's total oxygen.
+**Proved, of the world that the page ticks and touches** (world.stet):
+- Through any run of ticks and touches, no cell gains paper, char stays just as it is, and the total
+  oxygen changes only as above. A touch changes no paper, oxygen or heat until the next tick.
+- Whatever glows at the end of a tick is dry, and lost some paper in that tick.
+- A sheet that's too cool everywhere to light any paper stays so, and doesn't burn, while no hand
+  is drilling and the attendant has nothing to do.
+
+The compiler checks that the page's frame loop can't swap its world for a new or an earlier one.
+
+**Where the proofs stop:**
+- They're about the calls that return. Only the code in cell.stet, sheet.stet and passes.stet is
+  proved not to panic.
+- The claims on Cell, Sheet and World cover each of their methods, even one that's added later. A
+  plain function in world.stet could go around World's, so change a world only by its methods.
+- How fast oxygen and heat pass between cells is worked out by two functions that the claims share
+  with the code. It's proved that the oxygen which one cell loses its neighbor gains, but the rates,
+  like those of burning, cooling and drying, are only tested.
+- A hole, to the proofs, is a cell that's marked as one. That those are the holes which are drawn is
+  only tested.
+- They trust Stet's experimental model of a GPU, the browser and the driver.
 
 **Only tested:**
+- That the GPU's cells are exactly the CPU's. A page test replays three seconds of fire, water and
+  holes on the CPU, under a draft that turns right round, and compares every cell. Fresh paper and
+  the tools' reach are worked out in floats, so those may differ a little from one GPU to another.
+- That there are 240 steps a second, how large a sheet is, and that a new one is cold and unburned.
 - That a strong draft gives a broad front and a faint one gives fingers, that embers crawl into the
   draft, and that they suffocate in still air.
-- That two cells trade heat without losing any, and what the draft and the holes let in.
-- Where the tools act, how soon the drill lights, the prepared sheets, the tally and the controls.
+- That two cells trade heat without losing any.
+- Where the tools act, how soon the drill lights, the prepared sheets, the tally and the controls,
+  including when a fresh sheet is laid.
 - The picture. Tests look in it for the paper, wood, screws, embers, afterglow, char, smoke, sparks,
   motes, water, holes, drills, brush outline and oxygen map.
 
@@ -52,6 +80,7 @@ real one hasn't been measured.
 - The draft takes a second or so to follow the dial, since a broad front that lost its air all at
   once would suffocate before it could split.
 - Brown, scorched paper isn't char, and can be lit again.
+- Once the bench has begun to fade for the next sheet, a touch is too late to keep the old one.
 - A sheet is cut to fit the window when it's laid, and is only scaled after that. If the browser
   takes its GPU away, the sheet starts again.
 
@@ -60,10 +89,11 @@ It's all in site/src.
 
 | | |
 |-|-|
-| The rules | cell, sheet, passes and draft. ledger has the lemmas about the total oxygen |
+| The rules | cell, sheet, passes and draft |
+| Their proofs | trio says what a pass has to do to each cell, and ledger adds up the oxygen |
 | What happens | world, hand, drill, stroke, study, attendant and tally |
 | The picture | picture, layers, lighting, paper, bench, haze, air, sparks, rings and drill_shape |
-| The page | app, controls, tour, commands, and the views that app draws |
+| The page | app, controls, tour, commands, and the views that app draws. inspector lets a test read the GPU's cells |
 
 The page uses Stet's look, icons, menus, tooltips, dialog and shortcuts. It leaves out
 extra/zoomable and extra/gestures, since the whole sheet is always in view and a drag belongs to the
