@@ -27,6 +27,17 @@ test "keys work the switches and change the sheet" {
   }
 }
 
+test "each press of N goes one sheet further, even while the bench is fading" {
+  tab = open_tab("/")
+  for key in ["n", "n", "r"] {
+    tab.press(key)
+    wait(200ms)
+  }
+
+  wait(1s)
+  expect tab.texts(css(".caption b")) == ["Pinhole spiral"]
+}
+
 test "the help explains the fingers, and lists the keys" {
   tab = open_tab("/")
   tab.click("Help")

@@ -6,6 +6,9 @@ with test_tabs
 // The window is a wide slot, whose thin sheet soon burns out.
 const slot = (820, 190)
 
+// This one's sheet is smaller still, but it has no room for the tally.
+const nook = (220, 380)
+
 fn skip_until_out(bench: OpenBench) {
   bench.tab.set_gpu_drawing(false)
   bench.tab.set_frame_rate(15)
@@ -63,4 +66,29 @@ test "a stroke that carries on from the last sheet makes the new one the viewer'
   skip_until_out(bench)
   wait(9s)
   expect bench.tab.texts(css(".caption b")) == ["Still air"]
+}
+
+fn is_fading(bench: OpenBench) -> Bool { bench.tab.count(css("canvas.changing")) == 1 }
+
+test "a sheet that's chosen just before the tour moves on is the one that's laid" {
+  set_time_limit(20m)
+  bench = open_bench(study: "Still air", window: nook)
+  skip_until_out(bench)
+  wait(6700ms)
+  expect not is_fading(bench)
+  bench.tab.click("Fresh sheet")
+  bench.tab.click("Blank sheet")
+  wait(1s)
+  expect bench.tab.texts(css(".caption b")) == ["Blank sheet"]
+}
+
+test "a touch keeps a sheet that the tour has begun to fade" {
+  set_time_limit(20m)
+  bench = open_bench(study: "Still air", window: nook)
+  skip_until_out(bench)
+  wait(7100ms)
+  expect is_fading(bench)
+  bench.drag(from: (-10, 0), to: (10, 0))
+  wait(1s)
+  expect bench.tab.texts(css(".caption b")) == ["Still air"] and not is_fading(bench)
 }
