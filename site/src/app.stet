@@ -123,7 +123,7 @@ view Page() {
     <canvas
       role="img"
       aria-label="A sheet of paper under glass, where embers leave branching trails of char."
-      class.changing={controls.lay.running}
+      class.changing={controls.is_changing_sheet}
       on.mount={@screen = element}
       on.pointerdown={controls.press(event)}
       on.pointermove={controls.follow(event)}

@@ -1,5 +1,6 @@
 import test_tabs { css, open_tab, role, wait }
 import ./helpers { open_bench }
+import ./study { Study }
 
 with test_tabs
 
@@ -36,6 +37,23 @@ test "each press of N goes one sheet further, even while the bench is fading" {
 
   wait(1s)
   expect tab.texts(css(".caption b")) == ["Pinhole spiral"]
+}
+
+type Stride = next | again
+
+type Strides = List<(Stride, u8)> where it.size <= 6
+
+test "the same keys lead to the same sheet, however quickly they're pressed" (strides: Strides) {
+  tab = open_tab("/")
+  var expected = Study.lace
+  for (stride, gap) in strides {
+    tab.press(if stride == :next { "n" } else { "r" })
+    if stride == :next { expected = expected.next() }
+    wait(3ms * Int(gap))
+  }
+
+  wait(500ms)
+  expect tab.texts(css(".caption b")) == [expected.title]
 }
 
 test "the help explains the fingers, and lists the keys" {

@@ -1,6 +1,7 @@
 // What the viewer has asked for. The views change these, and the page's loop passes them to the
 // world on each frame.
 import shading { vec2 }
+import ./agenda { Agenda }
 import ./draft { Breeze }
 import ./hand { Tool, Touch }
 import ./study { Study }
@@ -20,25 +21,34 @@ pub fn show_help(is_shown: Bool) { @shows_help = is_shown }
 
 // ## The sheet
 
-// `sheets_laid` goes up each time, so that the same study can be laid again.
-pub var study = Study.lace
-pub var sheets_laid = 0
-pub var is_sheet_touched = false
+var agenda = Agenda()
 
-// The bench fades out while its sheet is changed.
-pub action lay(wanted: Study) {
-  restart if running
+pub live study = @agenda.study
+pub live sheets_laid = @agenda.sheets_laid
+pub live is_sheet_touched = @agenda.is_touched
+pub live is_changing_sheet = @agenda.change is not none
+
+pub fn choose(wanted: Study) { @agenda.choose(wanted) }
+
+pub fn move_on() { @agenda.move_on() }
+
+// The bench fades out before its sheet is changed.
+task change_sheet {
+  run while @is_changing_sheet
+  restart on @agenda.change
 
   await sleep(400ms)
-  @study = wanted
-  @sheets_laid += 1
-  (@is_sheet_touched, @is_breeze_chosen) = (false, false)
+  @agenda.lay()
+  @is_breeze_chosen = false
 }
 
 // Someone who has no pointer can ask the attendant to do the drilling.
 var wants_ember = false
 
-pub fn ask_for_ember() { (@wants_ember, @is_sheet_touched) = (true, true) }
+pub fn ask_for_ember() {
+  @wants_ember = true
+  @agenda.touch()
+}
 
 pub fn take_wish_for_ember() -> Bool { replace(edit @wants_ember, false) }
 
@@ -82,7 +92,7 @@ pub fn follow(event: PointerEvent) {
   @is_pointing = true
 
   // A press may have begun on an earlier sheet, so each of its moves counts.
-  if @pressing_id is not none { @is_sheet_touched = true }
+  if @pressing_id is not none { @agenda.touch() }
 
   // Nothing takes the touches while there's no GPU, so they mustn't pile up.
   if @touches.size >= most_touches { _ = @touches.remove(0) }

@@ -12,7 +12,7 @@ pub view SheetMenu() {
     }
 
     for study in Study.all {
-      <MenuItem aria-label={study.title} on.click={controls.lay(study)}>
+      <MenuItem aria-label={study.title} on.click={controls.choose(study)}>
         <span>{study.title} <small class="muted">{study.caption}</small></span>
       </MenuItem>
     }

@@ -21,5 +21,5 @@ task move_on {
   run while @is_moving_on
 
   await sleep(pause)
-  controls.lay(controls.study.next())
+  controls.move_on()
 }
