@@ -80,7 +80,7 @@ real one hasn't been measured.
 - The draft takes a second or so to follow the dial, since a broad front that lost its air all at
   once would suffocate before it could split.
 - Brown, scorched paper isn't char, and can be lit again.
-- Once the bench has begun to fade for the next sheet, a touch is too late to keep the old one.
+- A touch keeps a sheet even once the tour has begun to fade it, but not if you asked for the change.
 - A sheet is cut to fit the window when it's laid, and is only scaled after that. If the browser
   takes its GPU away, the sheet starts again.
 

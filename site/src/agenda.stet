@@ -29,23 +29,27 @@ fn Agenda.choice(self) -> Study? {
   if @change is some(:chosen(study)) { study } else { none }
 }
 
+// The study that the viewer has asked for, or else the one that they can see.
+pub fn Agenda.wanted(self) -> Study { @choice() else @study }
+
 pub fn Agenda.choose(edit self, study: Study) {
   claim @change == :chosen(study)
 
   @change = :chosen(study)
 }
 
-// The tour asks for the next study.
+// The tour asks for the next study, but gives way to the viewer.
 pub fn Agenda.move_on(edit self) {
   claim if old (@change is none and not @is_touched) { @change == :toured }
 
-  @change = :toured
+  if @change is none and not @is_touched { @change = :toured }
 }
 
 pub fn Agenda.touch(edit self) {
   claim @is_touched
 
   @is_touched = true
+  if @change == :toured { @change = none }
 }
 
 // Makes the change that's waiting, if there is one.

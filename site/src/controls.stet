@@ -24,6 +24,7 @@ pub fn show_help(is_shown: Bool) { @shows_help = is_shown }
 var agenda = Agenda()
 
 pub live study = @agenda.study
+pub live wanted_study = @agenda.wanted()
 pub live sheets_laid = @agenda.sheets_laid
 pub live is_sheet_touched = @agenda.is_touched
 pub live is_changing_sheet = @agenda.change is not none

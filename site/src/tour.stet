@@ -8,7 +8,7 @@ const pause = 7s
 pub var tally: Tally? = none
 pub live is_out = @tally?.is_out == true
 
-// A sheet that the viewer has worked on is theirs, and is never taken away.
+// A sheet that the viewer has worked on is theirs, so the tour stops there.
 pub live is_moving_on = @is_out and not controls.is_sheet_touched
 
 pub action take_tally(count: Count) {
