@@ -92,3 +92,39 @@ test "a touch keeps a sheet that the tour has begun to fade" {
   wait(1s)
   expect bench.tab.texts(css(".caption b")) == ["Still air"] and not is_fading(bench)
 }
+
+test "a sheet that's laid in a hidden tab isn't taken for the burned-out one before it" {
+  set_time_limit(20m)
+  bench = open_bench(study: "Still air", window: nook)
+  skip_until_out(bench)
+  bench.tab.click("Fresh sheet")
+  bench.tab.click("Blank sheet")
+  bench.tab.hide()
+  wait(10s)
+  bench.tab.show()
+  expect bench.tab.texts(css(".caption b")) == ["Blank sheet"]
+}
+
+test "a sheet that starts again after a lost GPU has its own draft, and goes back on the tour" {
+  set_time_limit(20m)
+  bench = open_bench(study: "Still air", window: nook)
+  bench.drag(from: (-20, 0), to: (-19, 0))
+  bench.tab.type("Draft strength", "100")
+  bench.tab.lose_gpu(missing_for: 1s)
+  bench.skip(3s)
+  expect bench.tab.texts(css(".draft b")) == ["still"]
+
+  skip_until_out(bench)
+  expect bench.tab.texts(css(".hint")) == ["The fire is out. The next sheet is on its way."]
+}
+
+test "an ember that was asked for on one sheet isn't lit on the next" {
+  set_time_limit(20m)
+  bench = open_bench(window: slot)
+  bench.tab.lose_gpu(missing_for: 1s)
+  wait(100ms)
+  bench.tab.press("e")
+  bench.tab.press("r")
+  bench.skip(6s)
+  expect bench.tab.texts(css(".tally")) == ["Char 0% · Fresh air 100%"]
+}
