@@ -1,6 +1,21 @@
 // Which sheet is on the bench, and which is to follow it. The viewer and the tour can both ask for
 // a change, and that waits here while the bench fades out.
+import ./hand { Touch }
 import ./study { Study }
+import ./tally { Tally }
+
+// Nothing takes the touches while there's no GPU, so they mustn't pile up.
+const most_touches = 500
+
+// All that the page knows of one sheet. `touches` and `wants_ember` wait here for the next frame,
+// and the study works the dial until `is_breeze_chosen`.
+pub data Sitting {
+  is_touched: Bool = false,
+  is_breeze_chosen: Bool = false,
+  wants_ember: Bool = false,
+  touches: List<Touch> = [],
+  tally: Tally? = none,
+}
 
 pub type Change = chosen(Study) | toured
 
@@ -8,7 +23,7 @@ pub type Change = chosen(Study) | toured
 pub type Agenda {
   pub readonly study: Study = :lace,
   pub readonly sheets_laid: Int = 0,
-  pub readonly is_touched: Bool = false,
+  pub readonly sitting: Sitting = Sitting {},
   pub readonly change: Change? = none,
 }
   // What the viewer chose stays chosen until it's laid, and nothing else chooses for them.
@@ -17,10 +32,18 @@ pub type Agenda {
       or (@change is none and old @choice() == @study and @sheets_laid > old @sheets_laid)
   }
 
-  // A sheet that the viewer has worked on stays until they choose another.
-  claim not (@is_touched and @change == :toured)
+  // A sheet that the viewer has worked on stays until they choose another, or the GPU is lost.
+  claim not (@sitting.is_touched and @change == :toured)
+  claim every method except [start_again] {
+    if old (@sitting.is_touched and @choice() is none) {
+      @sitting.is_touched and @sheets_laid == old @sheets_laid
+    }
+  }
+
+  // A new sheet inherits nothing from the one before it.
   claim every method {
-    if old (@is_touched and @choice() is none) { @is_touched and @sheets_laid == old @sheets_laid }
+    (@sheets_laid == old @sheets_laid and @study == old @study)
+      or (@sheets_laid > old @sheets_laid and identical(@sitting, Sitting {}))
   }
 
 pub fn Agenda.new() -> Agenda { Agenda {} }
@@ -40,16 +63,9 @@ pub fn Agenda.choose(edit self, study: Study) {
 
 // The tour asks for the next study, but gives way to the viewer.
 pub fn Agenda.move_on(edit self) {
-  claim if old (@change is none and not @is_touched) { @change == :toured }
+  claim if old (@change is none and not @sitting.is_touched) { @change == :toured }
 
-  if @change is none and not @is_touched { @change = :toured }
-}
-
-pub fn Agenda.touch(edit self) {
-  claim @is_touched
-
-  @is_touched = true
-  if @change == :toured { @change = none }
+  if @change is none and not @sitting.is_touched { @change = :toured }
 }
 
 // Makes the change that's waiting, if there is one.
@@ -62,5 +78,48 @@ pub fn Agenda.lay(edit self) {
     :toured => @study.next()
   }
 
-  self = Agenda { study, sheets_laid: @sheets_laid + 1 }
+  sitting = Sitting { ..@sitting, is_touched: false, is_breeze_chosen: false }
+  self = Agenda { study, sheets_laid: @sheets_laid + 1, sitting }
+}
+
+// A lost GPU takes its sheet with it, so the same study is laid again.
+pub fn Agenda.start_again(edit self) {
+  claim @study == old @study and @sheets_laid > old @sheets_laid
+
+  @sheets_laid += 1
+}
+
+// ## What happens to the sheet
+
+pub fn Agenda.touch(edit self, touch: Touch) {
+  claim @sitting.is_touched == (touch.is_pressed or old @sitting.is_touched)
+
+  if touch.is_pressed { @keep_sheet() }
+  if @sitting.touches.size >= most_touches { _ = @sitting.touches.remove(0) }
+  @sitting.touches.push(touch)
+}
+
+pub fn Agenda.ask_for_ember(edit self) {
+  claim @sitting.is_touched
+
+  @keep_sheet()
+  @sitting.wants_ember = true
+}
+
+fn Agenda.keep_sheet(edit self) {
+  @sitting.is_touched = true
+  if @change == :toured { @change = none }
+}
+
+pub fn Agenda.take_touches(edit self) -> List<Touch> { replace(edit @sitting.touches, []) }
+
+pub fn Agenda.take_wish_for_ember(edit self) -> Bool { replace(edit @sitting.wants_ember, false) }
+
+pub fn Agenda.take_over_breeze(edit self) { @sitting.is_breeze_chosen = true }
+
+// `counted_at` is what `sheets_laid` was when the GPU began to count.
+pub fn Agenda.note_tally(edit self, tally: Tally, counted_at: Int) {
+  claim @sitting.tally == if counted_at == @sheets_laid { tally } else { old @sitting.tally }
+
+  @sitting.tally = tally
 }

@@ -31,6 +31,7 @@ task find_gpu {
   loop {
     @has_gpu = await gpu.start()
     if @has_gpu == true {
+      controls.start_again()
       await gpu.lost()
       @has_gpu = none
     }

@@ -5,6 +5,7 @@ import ./agenda { Agenda }
 import ./draft { Breeze }
 import ./hand { Tool, Touch }
 import ./study { Study }
+import ./tally { Tally }
 
 pub var tool = Tool.drill
 pub var shows_oxygen = false
@@ -26,12 +27,17 @@ var agenda = Agenda()
 pub live study = @agenda.study
 pub live wanted_study = @agenda.wanted()
 pub live sheets_laid = @agenda.sheets_laid
-pub live is_sheet_touched = @agenda.is_touched
+pub live is_sheet_touched = @agenda.sitting.is_touched
+pub live tally = @agenda.sitting.tally
 pub live is_changing_sheet = @agenda.change is not none
 
 pub fn choose(wanted: Study) { @agenda.choose(wanted) }
 
 pub fn move_on() { @agenda.move_on() }
+
+pub fn start_again() { @agenda.start_again() }
+
+pub fn note_tally(counted: Tally, counted_at: Int) { @agenda.note_tally(counted, counted_at) }
 
 // The bench fades out before its sheet is changed.
 task change_sheet {
@@ -40,38 +46,27 @@ task change_sheet {
 
   await sleep(400ms)
   @agenda.lay()
-  @is_breeze_chosen = false
 }
 
 // Someone who has no pointer can ask the attendant to do the drilling.
-var wants_ember = false
+pub fn ask_for_ember() { @agenda.ask_for_ember() }
 
-pub fn ask_for_ember() {
-  @wants_ember = true
-  @agenda.touch()
-}
-
-pub fn take_wish_for_ember() -> Bool { replace(edit @wants_ember, false) }
+pub fn take_wish_for_ember() -> Bool { @agenda.take_wish_for_ember() }
 
 // ## The draft
 
 pub var breeze = Breeze {}
 
-// The study works the dial until the viewer takes it over.
-var is_breeze_chosen = false
-
-pub fn set_breeze(wanted: Breeze) { (@breeze, @is_breeze_chosen) = (wanted, true) }
+pub fn set_breeze(wanted: Breeze) {
+  @breeze = wanted
+  @agenda.take_over_breeze()
+}
 
 pub fn suggest_breeze(planned: Breeze) {
-  if not @is_breeze_chosen { @breeze = planned }
+  if not @agenda.sitting.is_breeze_chosen { @breeze = planned }
 }
 
 // ## The pointer
-
-// Every move since the last frame is kept, so that a quick tap isn't missed. These are in CSS
-// pixels.
-var touches: List<Touch> = []
-const most_touches = 500
 
 pub var is_pointing = false
 
@@ -92,12 +87,7 @@ pub fn follow(event: PointerEvent) {
   if @pressing_id is some(id) and id != event.id { return }
   @is_pointing = true
 
-  // A press may have begun on an earlier sheet, so each of its moves counts.
-  if @pressing_id is not none { @agenda.touch() }
-
-  // Nothing takes the touches while there's no GPU, so they mustn't pile up.
-  if @touches.size >= most_touches { _ = @touches.remove(0) }
-  @touches.push(Touch {
+  @agenda.touch(Touch {
     at: vec2(F32(event.x), F32(event.y)),
     tool: @tool,
     is_pressed: @pressing_id is not none,
@@ -106,4 +96,6 @@ pub fn follow(event: PointerEvent) {
 
 pub fn leave() { @is_pointing = false }
 
-pub fn take_touches() -> List<Touch> { replace(edit @touches, []) }
+// Every move since the last frame is kept, so that a quick tap isn't missed. These are in CSS
+// pixels.
+pub fn take_touches() -> List<Touch> { @agenda.take_touches() }

@@ -2,7 +2,6 @@
 import icons { Icon }
 import widgets/tooltips { Tooltips }
 import ./controls
-import ./tour
 
 pub view Heading() {
   <header>
@@ -10,7 +9,7 @@ pub view Heading() {
     <p class="caption">
       <b>{controls.study.title}</b> <span class="wide-only">{controls.study.caption}</span>
     </p>
-    if tour.tally is some(tally) {
+    if controls.tally is some(tally) {
       <p class="tally wide-only">"Char {tally.char_percent}% · Fresh air {tally.fresh_percent}%"</p>
     }
     <div class="switches">
