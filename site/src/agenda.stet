@@ -71,6 +71,7 @@ pub fn Agenda.move_on(edit self) {
 // Makes the change that's waiting, if there is one.
 pub fn Agenda.lay(edit self) {
   claim @change is none
+  claim (@sheets_laid > old @sheets_laid) == (old @change is not none)
 
   change = @change else return
   study = match change {
@@ -78,15 +79,14 @@ pub fn Agenda.lay(edit self) {
     :toured => @study.next()
   }
 
-  sitting = Sitting { ..@sitting, is_touched: false, is_breeze_chosen: false }
-  self = Agenda { study, sheets_laid: @sheets_laid + 1, sitting }
+  self = Agenda { study, sheets_laid: @sheets_laid + 1 }
 }
 
 // A lost GPU takes its sheet with it, so the same study is laid again.
 pub fn Agenda.start_again(edit self) {
   claim @study == old @study and @sheets_laid > old @sheets_laid
 
-  @sheets_laid += 1
+  self = Agenda { study: @study, sheets_laid: @sheets_laid + 1, change: @change }
 }
 
 // ## What happens to the sheet
@@ -121,5 +121,5 @@ pub fn Agenda.take_over_breeze(edit self) { @sitting.is_breeze_chosen = true }
 pub fn Agenda.note_tally(edit self, tally: Tally, counted_at: Int) {
   claim @sitting.tally == if counted_at == @sheets_laid { tally } else { old @sitting.tally }
 
-  @sitting.tally = tally
+  if counted_at == @sheets_laid { @sitting.tally = tally }
 }

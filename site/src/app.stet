@@ -55,9 +55,6 @@ fn run_frames(edit world: World, canvas: HTMLCanvasElement, laid_at: F64) {
 
   var last_frame = laid_at, unspent = tick_seconds / 4, next_tally = 0.0
   var picture = Picture(world, viewing())
-
-  // Any touches that are waiting were meant for an earlier sheet.
-  _ = controls.take_touches()
   loop {
     now = await Window.next_frame()
     layout = measure(canvas)
