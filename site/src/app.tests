@@ -187,6 +187,27 @@ test "a second finger doesn't drag the first one's stroke about" {
     and bench.look_at(55 / bench.scale, 40 / bench.scale) == :paper
 }
 
+test "changing from the drill to water in the middle of a press stops the drilling" {
+  set_time_limit(20m)
+  bench = open_bench()
+  bench.press_at(0, 0)
+  wait(40ms)
+  bench.tab.press("2")
+  bench.skip(2s)
+  expect bench.look_at(0, 0) == :damp
+}
+
+test "a drill that's held still while the sheet is changed lights the new one" {
+  set_time_limit(20m)
+  bench = open_bench()
+  bench.tab.press("r")
+  bench.press_at(0, 0)
+  bench.skip(2s)
+  bench.tab.pointer_up()
+  bench.skip(2s)
+  expect bench.sees_near(:ember, 0, 0, 30)
+}
+
 test "a fresh sheet is laid when a lost GPU comes back, without what was painted meanwhile" {
   set_time_limit(20m)
   bench = open_bench()
