@@ -2,6 +2,7 @@
 // them, so they never leave the GPU.
 import ./cell { Cell }
 import ./draft { Draft }
+import ./hand { Touch }
 import ./world { World }
 
 // All that's in a Cell, which can't itself be passed out of the page.
@@ -21,20 +22,21 @@ fn reading_of(here: Cell) -> Reading {
 }
 
 pub port Inspector {
-  // Hears of each tick, and of the draft that blew in it. It returns true to be shown the cells.
-  hear_tick(draft: Draft) -> Bool
+  // Hears of each tick, with its draft and the viewer's hand. It returns true to be shown the
+  // cells.
+  hear_tick(draft: Draft, hand: Touch?) -> Bool
   see(width: Int, cells: List<Reading>)
 }
 
 pub data NoInspector {}
 
 pub NoInspector is Inspector {
-  fn hear_tick(self, _draft: Draft) -> Bool { false }
+  fn hear_tick(self, _draft: Draft, _hand: Touch?) -> Bool { false }
   fn see(self, _width: Int, _cells: List<Reading>) {}
 }
 
 pub fn report_tick(world: World) {
-  if not Inspector.hear_tick(Draft.of(world.breeze)) { return }
+  if not Inspector.hear_tick(Draft.of(world.breeze), world.viewer.last) { return }
   cells = await world.sheet.grid.cells.read()
   Inspector.see(world.sheet.grid.width, cells.map(reading_of))
 }

@@ -1,5 +1,6 @@
 import test_tabs { css, wait }
 import ./cell { cell_of }
+import ./hand { Tool }
 import ./helpers { OpenBench, open_bench }
 import ./sheet { sheet_of }
 
@@ -81,5 +82,46 @@ test "the page ticks 60 times a second, whatever its frame rate" {
     before = Inspector.hear_tick.calls.size
     wait(1s)
     expect Inspector.hear_tick.calls.size - before == 60
+  }
+}
+
+type Step = move | press_or_lift | next_tool | new_sheet | lose_gpu
+
+test "after any two steps, the world's hand is where the viewer's is, and does what theirs does" {
+  set_time_limit(20m)
+  bench = open_bench(window: (220, 380))
+  bench.tab.set_gpu_drawing(false)
+  bench.tab.set_frame_rate(15)
+  var x = 10.0, tool = 0, is_pressed = false
+  bench.point_at(x, 0)
+
+  for step in Step.all.flat_map(first => Step.all.flat_map(second => [first, second])) {
+    match step {
+      :move => {
+        x = -x
+        bench.point_at(x, 0)
+      }
+      :press_or_lift => {
+        is_pressed = not is_pressed
+        if is_pressed { bench.tab.pointer_down() } else { bench.tab.pointer_up() }
+      }
+      :next_tool => {
+        tool = (tool + 1) % 4
+        bench.tab.press("{tool + 1}")
+      }
+      :new_sheet => {
+        bench.tab.press("r")
+        wait(400ms)
+      }
+      :lose_gpu => {
+        bench.tab.lose_gpu(missing_for: 1s)
+        wait(2s)
+      }
+    }
+
+    wait(200ms)
+    hand = Inspector.hear_tick.calls.last()?.args.hand
+    expect hand?.tool == Tool.all[tool] and hand?.is_pressed == is_pressed
+    expect hand is some(touch) and (F64(touch.at.x) - bench.width / 2 - x).abs() < 1
   }
 }
