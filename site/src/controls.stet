@@ -1,6 +1,6 @@
 // What the viewer has asked for. The views change these, and the page's loop passes them to the
 // world on each frame.
-import shading { vec2 }
+import shading { Vec2, vec2 }
 import ./agenda { Agenda }
 import ./draft { Breeze }
 import ./hand { Tool, Touch }
@@ -70,6 +70,9 @@ pub fn suggest_breeze(planned: Breeze) {
 
 pub var is_pointing = false
 
+// This is in CSS pixels, and so are the touches.
+var hand_at: Vec2? = none
+
 // The finger or mouse that's pressing. Any others are ignored until it lifts.
 var pressing_id: Int? = none
 
@@ -86,16 +89,20 @@ pub fn lift(event: PointerEvent) {
 pub fn follow(event: PointerEvent) {
   if @pressing_id is some(id) and id != event.id { return }
   @is_pointing = true
-
-  @agenda.touch(Touch {
-    at: vec2(F32(event.x), F32(event.y)),
-    tool: @tool,
-    is_pressed: @pressing_id is not none,
-  })
+  @hand_at = vec2(F32(event.x), F32(event.y))
+  note_hand()
 }
 
 pub fn leave() { @is_pointing = false }
 
-// Every move since the last frame is kept, so that a quick tap isn't missed. These are in CSS
-// pixels.
-pub fn take_touches() -> List<Touch> { @agenda.take_touches() }
+fn note_hand() {
+  at = @hand_at else return
+  @agenda.touch(Touch { at, tool: @tool, is_pressed: @pressing_id is not none })
+}
+
+// Every move since the last frame is kept, so that a quick tap isn't missed. The last touch is
+// always the hand as it is now, since the tool or the sheet can change while it keeps still.
+pub fn take_touches() -> List<Touch> {
+  note_hand()
+  @agenda.take_touches()
+}

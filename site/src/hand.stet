@@ -23,6 +23,9 @@ pub fn Hand.move(edit self, touch: Touch, edit sheet: Sheet) {
   claim sheet.follows_from(old sheet)
   claim has_same_paper_and_air(sheet, old sheet) and has_same_heat(sheet, old sheet)
 
+  // A hand that keeps still is reported on every frame, and has nothing more to paint.
+  if @last == touch { return }
+
   dragged_from = if @is_using(touch.tool) { @last?.at } else { none }
   @last = touch
   if not touch.is_pressed { return }
