@@ -1,0 +1,43 @@
+import test_tabs { BrowserTab, css, open_tab }
+
+with test_tabs
+
+fn degrees_of(tab: BrowserTab) -> Int {
+  tab.attribute(css(".dial"), "aria-valuenow")?.to_int() else panic("the dial has a number")
+}
+
+// A point of the dial that's this many quarter turns clockwise from its right.
+fn rim(tab: BrowserTab, quarters: Int) -> (F64, F64) {
+  dial = tab.bounding_box(css(".dial"))
+  (x, y) = [(15.0, 0.0), (0.0, 15.0), (-15.0, 0.0), (0.0, -15.0)][quarters % 4]
+  (dial.width / 2 + x, dial.height / 2 + y)
+}
+
+fn put_finger(tab: BrowserTab, finger: Int, quarters: Int) {
+  (x, y) = rim(tab, quarters)
+  tab.finger_down(css(".dial"), x, y, finger: finger)
+}
+
+fn slide_finger(tab: BrowserTab, finger: Int, quarters: Int) {
+  (x, y) = rim(tab, quarters)
+  tab.finger_move(css(".dial"), x, y, finger: finger)
+}
+
+test "a right click doesn't turn the dial" {
+  set_time_limit(5m)
+  tab = open_tab("/")
+  (x, y) = rim(tab, 1)
+  tab.point_at(css(".dial"), x, y)
+  tab.right_click(css(".dial"))
+  expect degrees_of(tab) == 0
+}
+
+test "a second finger that brushes the dial doesn't take it from the first" {
+  set_time_limit(5m)
+  tab = open_tab("/")
+  put_finger(tab, 1, quarters: 1)
+  put_finger(tab, 2, quarters: 3)
+  tab.finger_up(finger: 2)
+  slide_finger(tab, 1, quarters: 2)
+  expect degrees_of(tab) == 180
+}
