@@ -41,3 +41,28 @@ test "a second finger that brushes the dial doesn't take it from the first" {
   slide_finger(tab, 1, quarters: 2)
   expect degrees_of(tab) == 180
 }
+
+type Move = slide_first | put_or_lift_second | slide_second
+
+test "whatever a second finger does, the dial points to the first" {
+  set_time_limit(10m)
+  tab = open_tab("/")
+  var first = 0, has_second = false
+  put_finger(tab, 1, first)
+  for move in Move.all.flat_map(a => Move.all.flat_map(b => [a, b])) {
+    second = first + 2
+    match move {
+      :slide_first => {
+        first += 1
+        slide_finger(tab, 1, first)
+      }
+      :put_or_lift_second => {
+        has_second = not has_second
+        if has_second { put_finger(tab, 2, second) } else { tab.finger_up(finger: 2) }
+      }
+      :slide_second => if has_second { slide_finger(tab, 2, second + 1) }
+    }
+
+    expect degrees_of(tab) == first % 4 * 90
+  }
+}
