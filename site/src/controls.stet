@@ -3,6 +3,7 @@
 import shading { Vec2, vec2 }
 import ./agenda { Agenda }
 import ./draft { Breeze }
+import ./grip { Grip }
 import ./hand { Tool, Touch }
 import ./study { Study }
 import ./tally { Tally }
@@ -72,22 +73,20 @@ pub var is_pointing = false
 
 // This is in CSS pixels, and so are the touches.
 var hand_at: Vec2? = none
-
-// The finger or mouse that's pressing. Any others are ignored until it lifts.
-var pressing_id: Int? = none
+var grip = Grip()
 
 pub fn press(event: PointerEvent) {
-  if @pressing_id is none and event.button == 0 { @pressing_id = event.id }
+  @grip.press(event)
   follow(event)
 }
 
 pub fn lift(event: PointerEvent) {
-  if @pressing_id == event.id { @pressing_id = none }
+  @grip.lift(event)
   follow(event)
 }
 
 pub fn follow(event: PointerEvent) {
-  if @pressing_id is some(id) and id != event.id { return }
+  if @grip.is_held() and not @grip.is_held_by(event) { return }
   @is_pointing = true
   @hand_at = vec2(F32(event.x), F32(event.y))
   note_hand()
@@ -97,7 +96,7 @@ pub fn leave() { @is_pointing = false }
 
 fn note_hand() {
   at = @hand_at else return
-  @agenda.touch(Touch { at, tool: @tool, is_pressed: @pressing_id is not none })
+  @agenda.touch(Touch { at, tool: @tool, is_pressed: @grip.is_held() })
 }
 
 // Every move since the last frame is kept, so that a quick tap isn't missed. The last touch is

@@ -2,6 +2,7 @@
 import math { tau }
 import ./controls
 import ./draft { Breeze }
+import ./grip { Grip }
 
 // The arrow keys turn the dial by this many degrees.
 const notch = 15
@@ -35,7 +36,11 @@ pub view DraftControls() {
 }
 
 view Dial() {
-  var is_held = false
+  var grip = Grip()
+
+  fn follow(event: PointerEvent) {
+    if @grip.is_held_by(event) { turn_toward(event) }
+  }
 
   <div
     class="dial"
@@ -46,12 +51,12 @@ view Dial() {
     aria-valuemax="359"
     aria-valuenow={@degrees}
     on.pointerdown={
-      @is_held = true
-      turn_toward(event)
+      @grip.press(event)
+      follow(event)
     }
-    on.pointermove={if @is_held { turn_toward(event) }}
-    on.pointerup={@is_held = false}
-    on.pointercancel={@is_held = false}
+    on.pointermove={follow(event)}
+    on.pointerup={@grip.lift(event)}
+    on.pointercancel={@grip.lift(event)}
     on.keydown.left={turn_by(-notch)}
     on.keydown.right={turn_by(notch)}
   >
