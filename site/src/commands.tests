@@ -1,4 +1,4 @@
-import test_tabs { css, open_tab, role, wait }
+import test_tabs { BrowserTab, becomes_true, css, open_tab, role, wait }
 import ./helpers { open_bench }
 import ./study { Study }
 
@@ -72,4 +72,25 @@ test "an ember can be lit without a pointer" {
   bench.skip(4s)
   expect not bench.tab.has_text(css(".tally"), "Char 0%")
     and bench.tab.has_text(css(".tally"), "Char")
+}
+
+fn hold(tab: BrowserTab, key: Str, repeats: Int) {
+  tab.key_down(key)
+  for _ in 0..repeats {
+    wait(30ms)
+    tab.key_repeat(key)
+  }
+
+  tab.key_up(key)
+}
+
+// The attendant would take about a minute to drill an ember for each repeat.
+test "holding E down asks for one ember" {
+  set_time_limit(20m)
+  bench = open_bench(window: (220, 380))
+  bench.tab.set_gpu_drawing(false)
+  bench.tab.set_frame_rate(30)
+  bench.tab.type("Draft strength", "0")
+  hold(bench.tab, "e", repeats: 45)
+  expect becomes_true(30s, () => bench.tab.has_text(css(".hint"), "The fire is out."))
 }
