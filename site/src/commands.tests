@@ -94,3 +94,12 @@ test "holding E down asks for one ember" {
   hold(bench.tab, "e", repeats: 45)
   expect becomes_true(30s, () => bench.tab.has_text(css(".hint"), "The fire is out."))
 }
+
+test "holding any key down does the same as pressing it once" {
+  key = each(commands).keys
+  (pressed, held) = (open_tab("/"), open_tab("/"))
+  pressed.press(key)
+  hold(held, key, repeats: each(1, 2))
+  wait(1s)
+  expect held.screen() == pressed.screen()
+}
