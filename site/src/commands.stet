@@ -22,6 +22,7 @@ var listener = Listener()
 
 pub fn hear(event: KeyEvent) {
   order = @listener.press(event, commands) else return
+  if event.repeat { return }
   match order {
     :pick(tool) => controls.pick(tool)
     :light => controls.ask_for_ember()
