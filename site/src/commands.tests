@@ -65,6 +65,14 @@ test "the help explains the fingers, and lists the keys" {
   expect tab.count(role(:dialog)) == 0
 }
 
+test "the help opens at its beginning, in a window of any height" {
+  set_time_limit(5m)
+  tab = open_tab("/")
+  tab.resize(1280, each(320, 600, 1000))
+  tab.click("Help")
+  expect tab.bounding_box(css(".help h2")).y >= tab.bounding_box(role(:dialog)).y
+}
+
 test "an ember can be lit without a pointer" {
   set_time_limit(20m)
   bench = open_bench(window: (820, 190))
