@@ -31,6 +31,7 @@ h1 { margin: 0; font-size: 1.45rem; font-weight: 500; color: #f3dfc1; white-spac
 .sheets [role=menuitem] { padding-block: 0.35rem; line-height: 1.3; }
 .sheets small { display: block; }
 .help p { color: var(--foreground); }
+.help h2 { outline: none; }
 
 main > footer { display: flex; flex-wrap: wrap; justify-content: center; align-items: center; gap: 0.4rem 1.6rem; }
 

@@ -6,7 +6,7 @@ import ./controls
 
 pub view Help() {
   <Dialog class="help" aria-label="Help" on.close={controls.show_help(false)}>
-    <h2>"Why does it branch?"</h2>
+    <h2 tabindex="-1" autofocus>"Why does it branch?"</h2>
     <p>
       "The glass leaves too little air for a flame, so the paper smolders. Any tip that pokes ahead "
       "gets to the oxygen first, and starves the edge on either side of it. When a tip grows too "
