@@ -82,6 +82,20 @@ test "an ember can be lit without a pointer" {
     and bench.tab.has_text(css(".tally"), "Char")
 }
 
+test "water can be painted without a pointer" {
+  set_time_limit(20m)
+  bench = open_bench(study: none)
+  bench.tab.press("2")
+  bench.tab.press("tab")
+  bench.tab.key_down("space")
+  for _ in 0..8 { bench.tab.press("left") }
+  bench.tab.key_up("space")
+  for _ in 0..8 { bench.tab.press("up") }
+  wait(40ms)
+  expect bench.look_at(0, 0) == :damp and bench.look_at(-60 / bench.scale, 0) == :damp
+  expect bench.look_at(-64 / bench.scale, -40 / bench.scale) == :paper
+}
+
 fn hold(tab: BrowserTab, key: Str, repeats: Int) {
   tab.key_down(key)
   for _ in 0..repeats {
