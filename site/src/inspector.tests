@@ -125,3 +125,36 @@ test "after any two steps, the world's hand is where the viewer's is, and does w
     expect hand is some(touch) and (F64(touch.at.x) - bench.width / 2 - x).abs() < 1
   }
 }
+
+fn last_hand() -> Touch {
+  wait(100ms)
+  Inspector.hear_tick.calls.last()?.args.hand else panic("the viewer has a hand on the bench")
+}
+
+test "the keys alone can press any tool in any corner of the sheet" {
+  set_time_limit(20m)
+  bench = open_bench(study: none, window: (220, 380))
+  bench.tab.set_gpu_drawing(false)
+  bench.tab.press("tab")
+  corners = [("left", "up"), ("right", "up"), ("right", "down"), ("left", "down")]
+  for k, tool in Tool.all {
+    (across, along) = corners[k % 4]
+    bench.tab.press("{k + 1}")
+    for _ in 0..30 {
+      bench.tab.press(across)
+      bench.tab.press(along)
+    }
+
+    bench.tab.key_down("space")
+    hand = last_hand()
+    expect hand.tool == tool and hand.is_pressed
+
+    // The hand gets past the paper's edge, but can't be lost far beyond it.
+    past_side = if across == "left" { -F64(hand.at.x) } else { F64(hand.at.x) - bench.width }
+    past_end = if along == "up" { -F64(hand.at.y) } else { F64(hand.at.y) - bench.height }
+    expect 0 <= past_side < 20 and 0 <= past_end < 20
+
+    bench.tab.key_up("space")
+    expect not last_hand().is_pressed
+  }
+}
