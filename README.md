@@ -14,7 +14,9 @@ leaves a lace of char. It's written in Stet, and needs a browser that has WebGPU
 - **Prick air holes,** which feed them. The cloth takes away water and holes.
 - **Show the oxygen** as a contour map, or **dim the lamp** and watch by firelight.
 - **Take a fresh sheet.** One is blank, and seven are prepared and lit for you. When one of those
-  burns out, the next is laid, unless you've worked on it. `?` lists the keys.
+  burns out, the next is laid, unless you've worked on it.
+- **Use only the keys.** Tab to the sheet, move the tool with the arrows, and press it with Space.
+  `?` lists the rest.
 
 ## The rules
 The sheet is a grid of up to 190,000 cells, which are stepped on the GPU 240 times a second. Each

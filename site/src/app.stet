@@ -4,6 +4,7 @@ import gpu
 import graphics
 import page
 import shading { vec2 }
+import ./arrows
 import ./bench { Layout }
 import ./commands
 import ./controls
@@ -90,9 +91,10 @@ fn pass_input(edit world: World, layout: Layout) {
   }
 }
 
+// The wide tools show how far they reach. The keys have no cursor, so with those every tool does.
 fn viewing() -> Viewing {
   Viewing {
-    shows_brush: controls.is_pointing,
+    shows_brush: controls.is_aiming or (controls.is_pointing and controls.tool is :water | :cloth),
     shows_oxygen: controls.shows_oxygen,
     is_lamp_low: controls.is_lamp_low,
   }
@@ -119,7 +121,8 @@ live hint = if tour.is_moving_on {
 view Page() {
   <main class="dark" on.keydown={commands.hear(event)}>
     <canvas
-      role="img"
+      role="application"
+      tabindex="0"
       aria-label="A sheet of paper under glass, where embers leave branching trails of char."
       class.changing={controls.is_changing_sheet}
       on.mount={@screen = element}
@@ -128,6 +131,9 @@ view Page() {
       on.pointerup={controls.lift(event)}
       on.pointerleave={controls.leave()}
       on.pointercancel={controls.lift(event)}
+      on.keydown={arrows.press(event)}
+      on.keyup={arrows.release(event)}
+      on.blur={controls.stop_aiming()}
     ></canvas>
     <Heading/>
     <div id="room">

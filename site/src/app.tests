@@ -111,6 +111,20 @@ test "the cloth's outline follows the pointer, and goes when the pointer leaves"
   expect darkening(plain, bench.row(10, 16, y: 0)) < 5
 }
 
+test "the keys have no cursor, so they show even the awl's outline" {
+  set_time_limit(20m)
+  bench = open_bench()
+  bench.tab.click("Air holes")
+  plain = bench.row(1, 5, y: 0)
+  bench.point_at(0, 0)
+  wait(40ms)
+  expect darkening(plain, bench.row(1, 5, y: 0)) < 5
+
+  for key in ["left", "right"] { bench.tab.press_in(css("canvas"), key) }
+  wait(40ms)
+  expect darkening(plain, bench.row(1, 5, y: 0)) > 20
+}
+
 test "the oxygen shows as a blue tint, which is missing where an ember has used it" {
   set_time_limit(20m)
   bench = open_bench()

@@ -67,16 +67,21 @@ pub fn suggest_breeze(planned: Breeze) {
   if not @agenda.sitting.is_breeze_chosen { @breeze = planned }
 }
 
-// ## The pointer
+// ## The hand
 
+// These say whether the pointer is over the bench, and whether the keys moved the hand last.
 pub var is_pointing = false
+pub var is_aiming = false
 
 // This is in CSS pixels, and so are the touches.
-var hand_at: Vec2? = none
+pub var hand_at: Vec2? = none
+
+// Whichever of a pointer and the space bar presses first has the hand until it lifts.
 var grip = Grip()
+var is_held_by_key = false
 
 pub fn press(event: PointerEvent) {
-  @grip.press(event)
+  if not @is_held_by_key { @grip.press(event) }
   follow(event)
 }
 
@@ -86,17 +91,34 @@ pub fn lift(event: PointerEvent) {
 }
 
 pub fn follow(event: PointerEvent) {
-  if @grip.is_held() and not @grip.is_held_by(event) { return }
-  @is_pointing = true
+  if @is_held_by_key or (@grip.is_held() and not @grip.is_held_by(event)) { return }
+  (@is_pointing, @is_aiming) = (true, false)
   @hand_at = vec2(F32(event.x), F32(event.y))
   note_hand()
 }
 
 pub fn leave() { @is_pointing = false }
 
+pub fn aim(at: Vec2) {
+  if @grip.is_held() { return }
+  (@hand_at, @is_aiming) = (at, true)
+  note_hand()
+}
+
+pub fn hold_by_key(is_down: Bool) {
+  @is_held_by_key = is_down and not @grip.is_held()
+  note_hand()
+}
+
+// A key that's let go once the focus has left is never reported.
+pub fn stop_aiming() {
+  @is_aiming = false
+  hold_by_key(false)
+}
+
 fn note_hand() {
   at = @hand_at else return
-  @agenda.touch(Touch { at, tool: @tool, is_pressed: @grip.is_held() })
+  @agenda.touch(Touch { at, tool: @tool, is_pressed: @grip.is_held() or @is_held_by_key })
 }
 
 // Every move since the last frame is kept, so that a quick tap isn't missed. The last touch is

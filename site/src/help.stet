@@ -16,6 +16,7 @@ pub view Help() {
       "Embers crawl into the draft, since that's where the fresh air comes from. Turn the dial to "
       "steer them. A strong draft feeds one broad front, and a faint one leaves lace."
     </p>
+    <p>"With no pointer, Tab to the sheet. The arrow keys move the tool, and Space presses it."</p>
     <shortcuts.Sheet commands={commands}/>
     <footer>
       <button class="primary" on.click={controls.show_help(false)}>"Back to the fire"</button>

@@ -158,3 +158,20 @@ test "the keys alone can press any tool in any corner of the sheet" {
     expect not last_hand().is_pressed
   }
 }
+
+test "the space bar and the mouse don't take the hand from each other, and leaving the sheet lifts it" {
+  set_time_limit(20m)
+  bench = open_bench(window: (220, 380))
+  bench.tab.set_gpu_drawing(false)
+  bench.press_at(-10, 0)
+  by_mouse = last_hand()
+  for key in ["space", "right"] { bench.tab.press(key) }
+  expect last_hand() == by_mouse and by_mouse.is_pressed
+  bench.tab.pointer_up()
+
+  bench.tab.key_down("space")
+  bench.drag(from: (10, 10), to: (20, 10))
+  expect last_hand() == by_mouse
+  bench.tab.press("tab")
+  expect not last_hand().is_pressed
+}

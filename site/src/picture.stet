@@ -124,10 +124,8 @@ fn draw_holes(edit pass: RenderPass, holes: [Vec2], bench: Bench, layers: Layers
   )
 }
 
-// The wide tools show how far they reach.
 fn draw_brush(edit pass: RenderPass, hand: Hand, bench: Bench) {
   touch = hand.last else return
-  if touch.tool is :drill | :awl { return }
   pass.draw_quads(
     gpu.Buffer.of([Brush { center: touch.at, radius: touch.tool.reach }]),
     :alpha,

@@ -1,0 +1,36 @@
+// While the sheet has the focus, the arrow keys move the viewer's hand, and the space bar presses.
+import page
+import shading { Vec2, vec2 }
+import ./controls
+
+// An arrow moves the hand by this many CSS pixels.
+const stride = 8
+
+pub fn press(event: KeyEvent) {
+  if event.ctrl or event.alt or event.meta { return }
+  match event.key {
+    "ArrowLeft" => move_by(vec2(-stride, 0))
+    "ArrowRight" => move_by(vec2(stride, 0))
+    "ArrowUp" => move_by(vec2(0, -stride))
+    "ArrowDown" => move_by(vec2(0, stride))
+    " " => {
+      move_by(Vec2.zero())
+      controls.hold_by_key(true)
+    }
+    else => return
+  }
+
+  event.prevent_default()
+}
+
+pub fn release(event: KeyEvent) {
+  if event.key == " " { controls.hold_by_key(false) }
+}
+
+// The hand starts in the middle of the sheet's room, and stays inside it.
+fn move_by(step: Vec2) {
+  room = page.rect("#room") else panic("the page always has a room")
+  (corner, size) = (vec2(F32(room.x), F32(room.y)), vec2(F32(room.width), F32(room.height)))
+  from = controls.hand_at else (corner + size / 2)
+  controls.aim((from + step).max(corner).min(corner + size))
+}
