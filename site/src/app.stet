@@ -14,6 +14,7 @@ import ./heading { Heading }
 import ./help { Help }
 import ./inspector { Inspector, NoInspector }
 import ./picture { Picture, Viewing }
+import ./sheet { Sheet }
 import ./sheet_menu { SheetMenu }
 import ./tally { Count }
 import ./tool_picker { ToolPicker }
@@ -51,8 +52,9 @@ task play {
 }
 
 fn run_frames(edit world: World, canvas: HTMLCanvasElement, laid_at: F64) {
-  // The world is never swapped for another, so its claims hold for as long as it's on the bench.
+  // Neither the world nor its sheet is swapped for a new one while it's on the bench.
   claim never uses World.new
+  claim never uses Sheet.new
 
   var last_frame = laid_at, unspent = tick_seconds / 4, next_tally = 0.0
   var picture = Picture(world, viewing())

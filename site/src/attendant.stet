@@ -1,7 +1,7 @@
 // An unseen hand that prepares each sheet and lights it. It has only the viewer's own tools.
 import shading { Vec2, vec2 }
 import ./hand { Hand, Tool, Touch }
-import ./sheet { Sheet, has_same_heat, has_same_paper_and_air }
+import ./sheet { Sheet, has_no_new_holes, has_same_heat, has_same_paper_and_air }
 
 // One press of a tool, which passes the points of its path at even intervals.
 pub data Gesture { tool: Tool, path: List<Vec2>, seconds: F32 } where path.size >= 2
@@ -28,6 +28,7 @@ pub fn Attendant.tick(edit self, seconds: F32, edit sheet: Sheet) {
   claim sheet.follows_from(old sheet)
   claim has_same_paper_and_air(sheet, old sheet)
   claim if old (@is_done() and not @hand.is_using(:drill)) { has_same_heat(sheet, old sheet) }
+  claim if not @hand.is_using(:awl) { has_no_new_holes(sheet, old sheet) }
 
   if @to_do.first() is some(gesture) {
     @hand.move(gesture.touch_at(@elapsed), edit sheet)

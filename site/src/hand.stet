@@ -1,7 +1,7 @@
 // A hand that works on the sheet, and the tools that it can hold.
 import shading { Vec2 }
 import ./drill { Drill }
-import ./sheet { Sheet, has_same_heat, has_same_paper_and_air }
+import ./sheet { Sheet, has_no_new_holes, has_same_heat, has_same_paper_and_air }
 import ./stroke { Stroke }
 
 // `reach` is the radius that a tool works on, in cells.
@@ -22,6 +22,7 @@ pub fn Hand.new() -> Hand { Hand {} }
 pub fn Hand.move(edit self, touch: Touch, edit sheet: Sheet) {
   claim sheet.follows_from(old sheet)
   claim has_same_paper_and_air(sheet, old sheet) and has_same_heat(sheet, old sheet)
+  claim if not (touch.tool == :awl and touch.is_pressed) { has_no_new_holes(sheet, old sheet) }
 
   // A hand that keeps still is reported on every frame, and has nothing more to paint.
   if @last == touch { return }
@@ -42,13 +43,16 @@ pub fn Hand.move(edit self, touch: Touch, edit sheet: Sheet) {
   }
 }
 
+// The claims about heat and holes call this, so it's pinned down by a claim of its own.
 pub fn Hand.is_using(self, tool: Tool) -> Bool {
+  claim result == (@last?.tool == tool and @last?.is_pressed == true)
+
   @last is some(last) and last.is_pressed and last.tool == tool
 }
 
 pub fn Hand.tick(edit self, seconds: F32, edit sheet: Sheet) {
   claim sheet.follows_from(old sheet)
-  claim has_same_paper_and_air(sheet, old sheet)
+  claim has_same_paper_and_air(sheet, old sheet) and has_no_new_holes(sheet, old sheet)
   claim if not old @is_using(:drill) { has_same_heat(sheet, old sheet) }
 
   is_drilling = @is_using(:drill)

@@ -38,7 +38,7 @@ pub type Sheet {
   // Only the drill gives heat.
   claim every method except [step, warm] { has_same_heat(self, old self) }
 
-  // Only the awl makes holes, so nothing else can let oxygen in by that way.
+  // Only piercing makes holes, so nothing else can let oxygen in by that way.
   claim every method except [pierce] { has_no_new_holes(self, old self) }
 
 pub fn Sheet.new(width: Extent, height: Extent, seed: u16) -> Sheet {
@@ -87,7 +87,7 @@ pub spec fn has_same_heat(now: Sheet, was: Sheet) -> Bool {
     and every k, here in was.cells() { now.cells()[k].heat == here.heat }
 }
 
-spec fn has_no_new_holes(now: Sheet, was: Sheet) -> Bool {
+pub spec fn has_no_new_holes(now: Sheet, was: Sheet) -> Bool {
   now.cells().size == was.cells().size
     and every k, here in was.cells() { here.is_under_hole or not now.cells()[k].is_under_hole }
 }

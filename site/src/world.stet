@@ -4,7 +4,7 @@ import ./attendant { Attendant }
 import ./draft { Breeze, Draft }
 import ./hand { Hand, Touch }
 import ./ledger { surplus }
-import ./sheet { Sheet, has_same_heat, has_same_paper_and_air }
+import ./sheet { Sheet, has_no_new_holes, has_same_heat, has_same_paper_and_air }
 import ./study { Study }
 import ./trio { has_no_holes, is_cold }
 
@@ -32,6 +32,11 @@ pub unique type World {
   // Nothing happens to the paper, the air or the heat but in a tick.
   claim every method except [tick] {
     has_same_paper_and_air(@sheet, old @sheet) and has_same_heat(@sheet, old @sheet)
+  }
+
+  // Holes are only made by a hand that's pressing the awl.
+  claim every method {
+    @viewer.is_using(:awl) or @attendant.hand.is_using(:awl) or has_no_new_holes(@sheet, old @sheet)
   }
 
 // Cuts a sheet to suit the `room` that there is for it on the screen, in CSS pixels.
@@ -81,6 +86,7 @@ pub fn World.tick(edit self, wanted: Breeze) {
   @attendant.tick(tick_seconds, edit @sheet)
   @viewer.tick(tick_seconds, edit @sheet)
   for done in 0..steps_per_tick {
+    invariant @attendant.hand.is_using(:awl) or has_no_new_holes(@sheet, old @sheet)
     invariant every k, now in @sheet.cells() {
       now.fuel + (if done > 0 { now.glow } else { 0 }) <= (old @sheet).cells()[k].fuel
     }
