@@ -18,7 +18,7 @@ main {
 
 canvas { position: fixed; inset: 0; z-index: -1; width: 100%; height: 100%; max-width: none; touch-action: none; cursor: crosshair; }
 canvas { transition: opacity 0.4s; }
-canvas:focus-visible { outline-offset: -3px; }
+canvas:focus-visible { outline: 2px solid #a87a3a; outline-offset: -2px; }
 canvas.changing { opacity: 0; }
 #room { display: grid; place-items: center; pointer-events: none; }
 

@@ -33,7 +33,7 @@ task find_gpu {
   loop {
     @has_gpu = await gpu.start()
     if @has_gpu == true {
-      controls.start_again()
+      controls.start_again()  // Nothing that was done without a GPU belongs on its sheet.
       await gpu.lost()
       @has_gpu = none
     }

@@ -49,7 +49,7 @@ task change_sheet {
   @agenda.lay()
 }
 
-// Someone who has no pointer can ask the attendant to do the drilling.
+// The attendant drills it, at a place of its own choosing.
 pub fn ask_for_ember() { @agenda.ask_for_ember() }
 
 pub fn take_wish_for_ember() -> Bool { @agenda.take_wish_for_ember() }
