@@ -7,6 +7,19 @@ leaves a lace of char. It's written in Stet, and needs a browser that has WebGPU
     stet run                # serves it at http://127.0.0.1:8080
     stet prove && stet test # the page's tests use a software GPU, and take a few minutes
 
+## Questions for the owner
+- **Should a sheet that you've worked on be recoverable?** R, N and the menu replace it with no
+  undo. A reload loses it too, and so does a browser that takes its GPU away. Keeping one would mean
+  copying its cells back from the GPU.
+- **Does steering the fire count as working on a sheet?** For now only a press on the bench or the E
+  key does, so the tour takes away a sheet that you've shaped with the draft alone.
+- **May fresh char go on glowing in the picture?** The brief says that a cell only glows with fuel,
+  air and heat, and the cells keep to that. But an afterglow is drawn for a few seconds after they
+  go out, even under water, and at first it's bright orange. Without it, only the burning edge would
+  shine.
+- **Should all that looks black be char?** About 1% of the black cells have just too much paper left
+  to be char, and could be lit again.
+
 ## What you can do
 - **Drill.** Hold the bow drill on the paper, and rub to and fro to light it sooner.
 - **Set the draft** with the slider and the dial. Embers crawl into it, so it steers them.
@@ -36,8 +49,7 @@ holds whole numbers of fuel, oxygen, heat and water.
 - A cell that's damp at the end of a step didn't glow in it.
 - The sheet's total oxygen changes by exactly what burns, what the draft carries across the edges
   and what the holes let in. So with no draft and no holes, it loses just what its paper burns with.
-- No tool adds or takes paper or oxygen, or turns char back into paper. Only the drill gives heat,
-  and only the awl makes holes.
+- No tool adds or takes paper or oxygen, or turns char back into paper. Only the drill gives heat.
 
 **Proved, of the world that the page ticks and touches** (world.stet):
 - Through any run of ticks and touches, no cell gains paper, char stays just as it is, and the total
@@ -45,14 +57,22 @@ holds whole numbers of fuel, oxygen, heat and water.
 - Whatever glows at the end of a tick is dry, and lost some paper in that tick.
 - A sheet that's too cool everywhere to light any paper stays so, and doesn't burn, while no hand
   is drilling and the attendant has nothing to do.
+- A hole is only made while a hand is pressing the awl.
 
-The compiler checks that the page's frame loop can't swap its world for a new or an earlier one.
+The compiler checks that the page's frame loop can't make a new world or sheet, or copy its world.
+
+**Proved, of which sheet is on the bench** (agenda.stet):
+- The tour never takes away a sheet that you've worked on, or overrides one that you've chosen.
+- A new sheet starts with none of the last one's touches or tally, and its study has the dial.
 
 **Where the proofs stop:**
 - They're about the calls that return. Only the code in cell.stet, sheet.stet and passes.stet is
   proved not to panic.
-- The claims on Cell, Sheet and World cover each of their methods, even one that's added later. A
-  plain function in world.stet could go around World's, so change a world only by its methods.
+- The claims on Cell, Sheet, World and Agenda cover each of their methods, even one that's added
+  later. A plain function in the same file could go around them, as by putting back a copy of an
+  earlier sheet, so change these only by their methods.
+- They don't cover what the page passes in. That the draft is the one on the dial, and that the
+  touches are the viewer's, is only tested.
 - How fast oxygen and heat pass between cells is worked out by two functions that the claims share
   with the code. It's proved that the oxygen which one cell loses its neighbor gains, but the rates,
   like those of burning, cooling and drying, are only tested.
@@ -73,8 +93,8 @@ The compiler checks that the page's frame loop can't swap its world for a new or
 - The picture. Tests look in it for the paper, wood, screws, embers, afterglow, char, smoke, sparks,
   motes, water, holes, drills, brush outline and oxygen map.
 
-The dull red afterglow in fresh char, the smoke, the sparks and the motes are only drawn. They use
-no oxygen and light nothing. The page has only been run on a software GPU, so its frame rate on a
+The afterglow in fresh char, the smoke, the sparks and the motes are only drawn. They use no
+oxygen and light nothing. The page has only been run on a software GPU, so its frame rate on a
 real one hasn't been measured.
 
 ## What the brief left open
@@ -82,9 +102,10 @@ real one hasn't been measured.
 - The draft takes a second or so to follow the dial, since a broad front that lost its air all at
   once would suffocate before it could split.
 - Brown, scorched paper isn't char, and can be lit again.
-- A touch keeps a sheet even once the tour has begun to fade it, but not if you asked for the change.
+- A touch keeps a sheet even once the tour has begun to fade it, but not if you chose the change.
+- Holding a shortcut down is the same as pressing it once.
 - A sheet is cut to fit the window when it's laid, and is only scaled after that. If the browser
-  takes its GPU away, the sheet starts again.
+  takes its GPU away, the sheet starts again, just as it does for R.
 
 ## The code
 It's all in site/src.
@@ -95,7 +116,7 @@ It's all in site/src.
 | Their proofs | trio says what a pass has to do to each cell, and ledger adds up the oxygen |
 | What happens | world, hand, drill, stroke, study, attendant and tally |
 | The picture | picture, layers, lighting, paper, bench, haze, air, sparks, rings and drill_shape |
-| The page | app, controls, tour, commands, and the views that app draws. inspector lets a test read the GPU's cells |
+| The page | app, controls, agenda, tour, grip, commands, arrows, and the views that app draws. inspector lets a test read the GPU's cells |
 
 The page uses Stet's look, icons, menus, tooltips, dialog and shortcuts. It leaves out
 extra/zoomable and extra/gestures, since the whole sheet is always in view and a drag belongs to the
