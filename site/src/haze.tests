@@ -1,0 +1,75 @@
+import test_tabs { TestColor, wait }
+import ./helpers { OpenBench, open_bench }
+
+with test_tabs
+
+// Three seconds on, its front is an arc through (-27, 0), with fresh char as far back as x = 0.
+fn open_broad_fire() -> OpenBench {
+  bench = open_bench()
+  bench.tab.type("Draft strength", "100")
+  bench.light(30, 0)
+  bench.skip(3s)
+  bench
+}
+
+// Goes over all of the fire that's above `bottom` with a tool, and lets no time pass.
+fn sweep(bench: OpenBench, tool: Str, bottom: Int = 48) {
+  bench.tab.click(tool)
+  bench.press_at(-50, -48)
+  for y in -48..=bottom by 6 {
+    bench.point_at(-50, F64(y))
+    bench.point_at(50, F64(y))
+  }
+
+  bench.tab.pointer_up()
+}
+
+// This takes in all of fire's colors, from a dull red to a pale yellow.
+fn is_fiery(color: TestColor) -> Bool { color.r > 225 or (color.r > 70 and color.r > color.g * 2) }
+
+// How much of the fresh char between two rows looks as if it's glowing, in percent.
+fn percent_aglow(bench: OpenBench, top: Int, bottom: Int) -> Int {
+  colors = List
+    .filled_by(8, k => F64(top) + F64((bottom - top) * k) / 7)
+    .flat_map(y => bench.row(-16, -1, y))
+  colors.count(is_fiery) * 100 / colors.size
+}
+
+// The sparks that are still in the air cover a little of the char.
+const most_sparks_percent = 5
+
+test "soaked char is dark a tenth of a second later, with the lamp bright or dim" {
+  set_time_limit(20m)
+  bench = open_broad_fire()
+  if each(false, true) {
+    bench.tab.click("Dim the lamp")
+    bench.skip(400ms)
+  }
+
+  expect percent_aglow(bench, -24, 24) > 80
+  sweep(bench, "Water")
+  wait(100ms)
+  expect percent_aglow(bench, -24, 24) <= most_sparks_percent
+}
+
+test "quenched char stays dark when it's wiped dry" {
+  set_time_limit(20m)
+  bench = open_broad_fire()
+  sweep(bench, "Water")
+  wait(200ms)
+  expect bench.look_at(-45, 0) == :damp
+  sweep(bench, "Cloth")
+  wait(40ms)
+  expect bench.look_at(-45, 0) == :paper
+  expect percent_aglow(bench, -24, 24) <= most_sparks_percent
+}
+
+test "soaking half of a fire leaves the other half its burning edge and its afterglow" {
+  set_time_limit(20m)
+  bench = open_broad_fire()
+  sweep(bench, "Water", bottom: -6)
+  wait(100ms)
+  expect bench.row(-36, -21, y: 16).count(color => color.r > 245 and color.g > 150) >= 3
+  expect percent_aglow(bench, 10, 24) > 80
+  expect percent_aglow(bench, -24, -10) <= most_sparks_percent
+}
