@@ -13,17 +13,14 @@ leaves a lace of char. It's written in Stet, and needs a browser that has WebGPU
   copying its cells back from the GPU.
 - **Does steering the fire count as working on a sheet?** For now only a press on the bench or the E
   key does, so the tour takes away a sheet that you've shaped with the draft alone.
-- **May fresh char go on glowing in the picture?** The brief says that a cell only glows with fuel,
-  air and heat, and the cells keep to that. But an afterglow is drawn for a few seconds after they
-  go out, even under water, and at first it's bright orange. Without it, only the burning edge would
-  shine.
 - **Should all that looks black be char?** About 1% of the black cells have just too much paper left
   to be char, and could be lit again.
 
 ## What you can do
 - **Drill.** Hold the bow drill on the paper, and rub to and fro to light it sooner.
 - **Set the draft** with the slider and the dial. Embers crawl into it, so it steers them.
-- **Paint water,** which stops embers until it dries, in about four minutes.
+- **Paint water,** which stops embers until it dries, in about four minutes. Nothing that's damp
+  glows. Water also quenches the afterglow in fresh char, and drying it doesn't bring that back.
 - **Prick air holes,** which feed them. The cloth takes away water and holes.
 - **Show the oxygen** as a contour map, or **dim the lamp** and watch by firelight.
 - **Take a fresh sheet.** One is blank, and seven are prepared and lit for you. When one of those
@@ -92,6 +89,7 @@ The compiler checks that the page's frame loop can't make a new world or sheet, 
   including when a fresh sheet is laid.
 - The picture. Tests look in it for the paper, wood, screws, embers, afterglow, char, smoke, sparks,
   motes, water, holes, drills, brush outline and oxygen map.
+- That what's been wetted is dark in the picture from the next frame on, even if it's wiped at once.
 
 The afterglow in fresh char, the smoke, the sparks and the motes are only drawn. They use no
 oxygen and light nothing. The page has only been run on a software GPU, so its frame rate on a

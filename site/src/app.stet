@@ -61,7 +61,7 @@ fn run_frames(edit world: World, canvas: HTMLCanvasElement, laid_at: F64) {
   loop {
     now = await Window.next_frame()
     layout = measure(canvas)
-    pass_input(edit world, layout)
+    pass_input(edit world, edit picture, layout)
 
     // Ticks are all the same length. On a slow GPU the fire slows down, and doesn't fall behind.
     unspent = min(unspent + F32(now - last_frame) / 1000, 4.25 * tick_seconds)
@@ -82,7 +82,7 @@ fn run_frames(edit world: World, canvas: HTMLCanvasElement, laid_at: F64) {
   }
 }
 
-fn pass_input(edit world: World, layout: Layout) {
+fn pass_input(edit world: World, edit picture: Picture, layout: Layout) {
   controls.suggest_breeze(world.planned_breeze())
   if controls.take_wish_for_ember() {
     world.light(vec2(F32(Random.below(80) + 10), F32(Random.below(80) + 10)) / 100)
@@ -90,6 +90,9 @@ fn pass_input(edit world: World, layout: Layout) {
 
   for touch in controls.take_touches() {
     world.touch(Touch { ..touch, at: layout.to_sheet(touch.at, world.sheet.size()) })
+
+    // The water may be wiped off or boiled away before the next frame is drawn.
+    if world.viewer.is_using(:water) { picture.quench(world) }
   }
 }
 

@@ -1,7 +1,7 @@
 // What lingers after an ember has passed: a dull glow in the char, and smoke that drifts with the
 // draft. They're only for looks, and the cells never feel them.
 import graphics { Texture, create_writable_texture }
-import shading { Vec2, exp, noise, rgba, saturate, smoothstep, vec2 }
+import shading { Rgba, Vec2, exp, noise, rgba, saturate, smoothstep, vec2 }
 import ./cell { Cell }
 import ./sheet { Sheet, center_of }
 
@@ -28,10 +28,26 @@ pub fn Haze.advance(edit self, sheet: Sheet, breeze: Vec2, time: F32, seconds: F
     // The smoke that's here now is what was a little way upwind.
     source = at - (breeze * drift_speed + eddies(at, time)) * seconds
     carried = before.sample(source / size).g * smoothstep(-1, 2, min_edge_distance(source, size))
-    rgba(afterglow, min(carried * exp(seconds * -0.55) + fumes(here) * seconds, 2), 0, 0)
+    haze_over(here, afterglow, min(carried * exp(seconds * -0.55) + fumes(here) * seconds, 2))
   })
 
   swap(edit @texture, edit @spare)
+}
+
+// Puts out the afterglow wherever the sheet is damp, and lets no time pass.
+pub fn Haze.quench(edit self, sheet: Sheet) {
+  (grid, before) = (sheet.grid, @texture)
+  @spare.fill((x, y) => {
+    was = before.load(x, y)
+    haze_over(grid.at(x, y), was.r, was.g)
+  })
+
+  swap(edit @texture, edit @spare)
+}
+
+// A damp cell keeps no afterglow, so there's none to come back when it dries.
+fn haze_over(here: Cell, afterglow: F32, smoke: F32) -> Rgba {
+  rgba(if here.water > 0 { 0 } else { afterglow }, smoke, 0, 0)
 }
 
 fn min_edge_distance(at: Vec2, size: Vec2) -> F32 {

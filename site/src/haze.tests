@@ -5,8 +5,9 @@ import ./inspector { Inspector, NoInspector }
 with test_tabs, Inspector = NoInspector {}
 
 // Three seconds on, its front is an arc through (-27, 0), with fresh char as far back as x = 0.
-fn open_broad_fire() -> OpenBench {
+fn open_broad_fire(is_lamp_low: Bool = false) -> OpenBench {
   bench = open_bench()
+  if is_lamp_low { bench.tab.click("Dim the lamp") }
   bench.tab.type("Draft strength", "100")
   bench.light(30, 0)
   bench.skip(3s)
@@ -47,12 +48,7 @@ const most_sparks_percent = 5
 
 test "soaked char is dark a tenth of a second later, with the lamp bright or dim" {
   set_time_limit(20m)
-  bench = open_broad_fire()
-  if each(false, true) {
-    bench.tab.click("Dim the lamp")
-    bench.skip(400ms)
-  }
-
+  bench = open_broad_fire(is_lamp_low: each(false, true))
   expect percent_aglow(bench, -24, 24) > 80
   sweep(bench, "Water")
   wait(100ms)

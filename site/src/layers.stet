@@ -36,9 +36,11 @@ pub fn Layers.render(edit frame: Frame, sheet: Sheet, haze: Haze) -> Layers {
 
 // Only paper that has lost enough fuel to be char is drawn black.
 fn marks_of(here: Cell) -> Rgba {
+  // A cell that's just been wetted only goes out at the next tick, and a frame may come first.
+  glow = if here.water > 0 { 0 } else { here.glow }
   rgba(
     smoothstep(thinnest_paper, cell.char_fuel, F32(here.fuel)),
-    sqrt(F32(here.glow) / 20),
+    sqrt(F32(glow) / 20),
     sqrt(F32(here.water) / cell.most_water),
     F32(here.oxygen) / cell.fresh_air,
   )

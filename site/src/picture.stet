@@ -59,6 +59,8 @@ fn Picture.catch_up(edit self, world: World, viewing: Viewing, time: F32) {
   @oxygen_map = mix(level(viewing.shows_oxygen), @oxygen_map, exp(seconds * -6))
 }
 
+pub fn Picture.quench(edit self, world: World) { @haze.quench(world.sheet) }
+
 pub fn Picture.draw(
   edit self,
   world: World,
