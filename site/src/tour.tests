@@ -70,6 +70,10 @@ test "a stroke that carries on from the last sheet makes the new one the viewer'
 
 fn is_fading(bench: OpenBench) -> Bool { bench.tab.count(css("canvas.changing")) == 1 }
 
+fn promises_next_sheet(bench: OpenBench) -> Bool {
+  bench.tab.has_text(css(".hint"), "The next sheet is on its way.")
+}
+
 test "a sheet that's chosen just before the tour moves on is the one that's laid" {
   set_time_limit(20m)
   bench = open_bench(study: "Still air", window: nook)
@@ -91,6 +95,64 @@ test "a touch keeps a sheet that the tour has begun to fade" {
   bench.drag(from: (-10, 0), to: (10, 0))
   wait(1s)
   expect bench.tab.texts(css(".caption b")) == ["Still air"] and not is_fading(bench)
+}
+
+test "a sheet that the viewer has steered is left on the bench, but the next one isn't" {
+  set_time_limit(20m)
+  bench = open_bench(study: "Still air", window: nook)
+  if each("slider", "dial") == "slider" {
+    bench.tab.type("Draft strength", "30")
+    bench.skip(2s)
+    bench.tab.type("Draft strength", "0")
+  } else {
+    bench.tab.press_in(css(".dial"), "right")
+  }
+
+  skip_until_out(bench)
+  expect not promises_next_sheet(bench)
+  wait(9s)
+  expect bench.tab.texts(css(".caption b")) == ["Still air"]
+
+  bench.tab.press("r")
+  wait(1s)
+  skip_until_out(bench)
+  expect promises_next_sheet(bench)
+  wait(8s)
+  expect bench.tab.texts(css(".caption b")) == ["Wet maze"]
+}
+
+test "steering keeps a sheet that the tour has begun to fade, but not one that the viewer is leaving" {
+  set_time_limit(20m)
+  bench = open_bench(study: "Still air", window: nook)
+  skip_until_out(bench)
+  wait(7100ms)
+  expect is_fading(bench)
+  bench.tab.type("Draft strength", "10")
+  bench.skip(1s)
+  expect bench.tab.texts(css(".caption b")) == ["Still air"] and not is_fading(bench)
+  expect bench.look_at(0, 0) == :char and bench.tab.has_text(css(".hint"), "Drill again")
+
+  bench.tab.set_gpu_drawing(false)
+  bench.tab.press("n")
+  wait(200ms)
+  expect is_fading(bench)
+  bench.tab.type("Draft strength", "80")
+  wait(1s)
+  expect bench.tab.texts(css(".caption b")) == ["Wet maze"]
+  expect bench.tab.value("Draft strength") == "30"
+}
+
+test "a study goes on working the dial for a viewer who only looks, and the tour goes on" {
+  set_time_limit(20m)
+  bench = open_bench(study: "Dying wind", window: nook)
+  for button in ["Show the oxygen", "Dim the lamp", "Water"] { bench.tab.press_in(button, "enter") }
+  for _ in 0..3 { bench.tab.press("tab") }
+  expect bench.tab.is_focused(css(".dial")) and bench.tab.value("Draft strength") == "90"
+
+  skip_until_out(bench)
+  expect bench.tab.value("Draft strength") == "12"
+  wait(8s)
+  expect bench.tab.texts(css(".caption b")) == ["Pinhole spiral"]
 }
 
 test "a sheet that's laid in a hidden tab isn't taken for the burned-out one before it" {
