@@ -40,6 +40,12 @@ pub type Agenda {
     }
   }
 
+  // Steering a sheet is working on it. Nothing else is, but a press or asking for an ember.
+  claim if @sitting.is_breeze_chosen { @sitting.is_touched }
+  claim every method except [take_over_breeze, touch, ask_for_ember, keep_sheet] {
+    if @sitting.is_touched { old @sitting.is_touched }
+  }
+
   // A new sheet inherits nothing from the one before it.
   claim every method {
     (@sheets_laid == old @sheets_laid and @study == old @study)
@@ -115,7 +121,11 @@ pub fn Agenda.take_touches(edit self) -> List<Touch> { replace(edit @sitting.tou
 
 pub fn Agenda.take_wish_for_ember(edit self) -> Bool { replace(edit @sitting.wants_ember, false) }
 
-pub fn Agenda.take_over_breeze(edit self) { @sitting.is_breeze_chosen = true }
+pub fn Agenda.take_over_breeze(edit self) {
+  claim @sitting.is_breeze_chosen and @sheets_laid == old @sheets_laid
+
+  @sitting.is_breeze_chosen = true
+}
 
 // `counted_at` is what `sheets_laid` was when the GPU began to count.
 pub fn Agenda.note_tally(edit self, tally: Tally, counted_at: Int) {

@@ -155,6 +155,32 @@ test "a study goes on working the dial for a viewer who only looks, and the tour
   expect bench.tab.texts(css(".caption b")) == ["Pinhole spiral"]
 }
 
+// Uses every control that doesn't work on the sheet, and gives each of the others the focus.
+fn look_around(bench: OpenBench) {
+  for key in ["2", "3", "4", "1", "o", "l", "?", "escape"] { bench.tab.press(key) }
+  for target in [css("canvas"), css(".dial"), "Draft strength", "Fresh sheet"] {
+    bench.tab.focus(target)
+  }
+}
+
+test "either of the draft's controls keeps a sheet, by pointer or by key, and looking around doesn't" {
+  set_time_limit(20m)
+  control = each(css(".dial"), "Draft strength")
+  bench = open_bench(study: "Still air", window: nook)
+  skip_until_out(bench)
+  look_around(bench)
+  wait(200ms)
+  expect promises_next_sheet(bench)
+
+  if each("pointer", "key") == "key" {
+    bench.tab.press_in(control, "right")
+  } else {
+    bench.tab.click(control)
+  }
+
+  expect not promises_next_sheet(bench)
+}
+
 test "a sheet that's laid in a hidden tab isn't taken for the burned-out one before it" {
   set_time_limit(20m)
   bench = open_bench(study: "Still air", window: nook)
