@@ -11,8 +11,6 @@ leaves a lace of char. It's written in Stet, and needs a browser that has WebGPU
 - **Should a sheet that you've worked on be recoverable?** R, N and the menu replace it with no
   undo. A reload loses it too, and so does a browser that takes its GPU away. Keeping one would mean
   copying its cells back from the GPU.
-- **Does steering the fire count as working on a sheet?** For now only a press on the bench or the E
-  key does, so the tour takes away a sheet that you've shaped with the draft alone.
 - **Should all that looks black be char?** About 1% of the black cells have just too much paper left
   to be char, and could be lit again.
 
@@ -24,7 +22,8 @@ leaves a lace of char. It's written in Stet, and needs a browser that has WebGPU
 - **Prick air holes,** which feed them. The cloth takes away water and holes.
 - **Show the oxygen** as a contour map, or **dim the lamp** and watch by firelight.
 - **Take a fresh sheet.** One is blank, and seven are prepared and lit for you. When one of those
-  burns out, the next is laid, unless you've worked on it.
+  burns out, the next is laid, unless you've worked on it by pressing on the bench, pressing E, or
+  setting the draft's strength or direction.
 - **Use only the keys.** Tab to the sheet, move the tool with the arrows, and press it with Space.
   `?` lists the rest.
 
@@ -60,6 +59,8 @@ The compiler checks that the page's frame loop can't make a new world or sheet, 
 
 **Proved, of which sheet is on the bench** (agenda.stet):
 - The tour never takes away a sheet that you've worked on, or overrides one that you've chosen.
+- Pressing, asking for an ember and setting the draft each count as working on it, and nothing else
+  does. Which controls do those things is only tested.
 - A new sheet starts with none of the last one's touches or tally, and its study has the dial.
 
 **Where the proofs stop:**
@@ -100,7 +101,10 @@ real one hasn't been measured.
 - The draft takes a second or so to follow the dial, since a broad front that lost its air all at
   once would suffocate before it could split.
 - Brown, scorched paper isn't char, and can be lit again.
-- A touch keeps a sheet even once the tour has begun to fade it, but not if you chose the change.
+- Touching or steering a sheet keeps it even once the tour has begun to fade it, but not if you
+  chose the change. Neither counts for the next sheet, unless you carry on once that's been laid.
+- A study that works the dial doesn't keep its sheet. Nor does giving a control the focus, picking a
+  tool, or using the oxygen map, the lamp or the help.
 - Holding a shortcut down is the same as pressing it once.
 - A sheet is cut to fit the window when it's laid, and is only scaled after that. If the browser
   takes its GPU away, the sheet starts again, just as it does for R.

@@ -124,6 +124,7 @@ pub fn Agenda.take_wish_for_ember(edit self) -> Bool { replace(edit @sitting.wan
 pub fn Agenda.take_over_breeze(edit self) {
   claim @sitting.is_breeze_chosen and @sheets_laid == old @sheets_laid
 
+  @keep_sheet()
   @sitting.is_breeze_chosen = true
 }
 
