@@ -33,6 +33,9 @@ holds whole numbers of fuel, oxygen, heat and water.
 
 **Proved, for any cell** (cell.stet):
 - Each unit of paper that burns uses exactly 128 units of oxygen.
+- A burning cell burns a share of the whole units that its oxygen could pay for. The share is 1/512,
+  plus 1/512 for each full 256 of heat above its kindling point, up to 64/512. That's rounded up,
+  and is never more than its fuel. More heat or more oxygen never makes it burn less.
 - Fuel, oxygen, heat and water never go below zero, and no sum overflows.
 - Only burning changes the paper. Char is paper that has gone out with less than 500 of its 1,000 or
   so units.
@@ -73,7 +76,7 @@ The compiler checks that the page's frame loop can't make a new world or sheet, 
   touches are the viewer's, is only tested.
 - How fast oxygen and heat pass between cells is worked out by two functions that the claims share
   with the code. It's proved that the oxygen which one cell loses its neighbor gains, but the rates,
-  like those of burning, cooling and drying, are only tested.
+  like those of cooling and drying, are only tested. So is how much heat burning gives.
 - A hole, to the proofs, is a cell that's marked as one. That those are the holes which are drawn is
   only tested.
 - They trust Stet's experimental model of a GPU, the browser and the driver.

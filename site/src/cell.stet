@@ -90,6 +90,13 @@ pub fn Cell.burn(edit self) {
   // Char never burns again.
   claim if old @is_char() { @is_char() and @fuel == old @fuel }
 
+  // A burning cell burns a share of the whole units that its oxygen could pay for, rounded up, or
+  // else all of its fuel. `due` is that share, in 512ths of a unit.
+  spec due = old (@oxygen / 128 * min(1 + (@heat - @kindling_point) / 256, 64))
+  claim if @is_glowing() {
+    (@glow - 1) * 512 < due and (due <= @glow * 512 or @fuel == 0)
+  }
+
   @glow = @units_to_burn()
   @fuel -= @glow
   @oxygen -= @glow * oxygen_per_unit
@@ -103,6 +110,12 @@ fn Cell.units_to_burn(self) -> Fuel {
   eagerness = min((@heat - @kindling_point) / 256 + 1, 64)
   affordable = @oxygen / oxygen_per_unit
   min((affordable * eagerness + 511) / 512, @fuel)
+}
+
+// More heat or more air never makes the same paper burn less.
+pub proof fn fanning_never_slows_burning(poor: Cell, rich: Cell) {
+  require rich.has_same_paper_as(poor) and rich.heat >= poor.heat and rich.oxygen >= poor.oxygen
+  claim rich.units_to_burn() >= poor.units_to_burn()
 }
 
 // The glass draws heat away, which is what keeps each ember small.

@@ -13,6 +13,31 @@ test "hot paper in fresh air burns 64 units, with an eighth of its oxygen" {
   expect (cell.glow, cell.fuel, cell.oxygen, cell.heat) == (64, 936, 57_344, 37_168)
 }
 
+fn units_lost(heat: Heat, oxygen: Oxygen) -> Int {
+  var cell = Cell { fuel: 1000, kindling_point: 8000, heat, oxygen }
+  cell.burn()
+  1000 - cell.fuel
+}
+
+test units_lost {
+  8000, 65_536   => 0
+  8001, 65_536   => 1
+  8255, 65_536   => 1
+  8256, 65_536   => 2
+  12_000, 65_536 => 16
+  16_000, 65_536 => 32
+  24_127, 65_536 => 63
+  24_128, 65_536 => 64
+  16_000, 32_768 => 16
+  16_000, 128    => 1
+}
+
+test "a cell that's nearly burned away burns only what it has left" {
+  var cell = Cell { ..hot_paper(), fuel: 10, glow: 64 }
+  cell.burn()
+  expect (cell.glow, cell.fuel) == (10, 0)
+}
+
 test "nothing burns if fuel, air or heat is missing" {
   var cell = each(
     Cell { ..hot_paper(), fuel: 0, glow: 5 },
