@@ -7,13 +7,6 @@ leaves a lace of char. It's written in Stet, and needs a browser that has WebGPU
     stet run                # serves it at http://127.0.0.1:8080
     stet prove && stet test # the page's tests use a software GPU, and take a few minutes
 
-## Questions for the owner
-- **Should a sheet that you've worked on be recoverable?** R, N and the menu replace it with no
-  undo. A reload loses it too, and so does a browser that takes its GPU away. Keeping one would mean
-  copying its cells back from the GPU.
-- **Should all that looks black be char?** About 1% of the black cells have just too much paper left
-  to be char, and could be lit again.
-
 ## What you can do
 - **Drill.** Hold the bow drill on the paper, and rub to and fro to light it sooner.
 - **Set the draft** with the slider and the dial. Embers crawl into it, so it steers them.
@@ -26,6 +19,15 @@ leaves a lace of char. It's written in Stet, and needs a browser that has WebGPU
   setting the draft's strength or direction.
 - **Use only the keys.** Tab to the sheet, move the tool with the arrows, and press it with Space.
   `?` lists the rest.
+
+## Limits
+- R, N, the menu, a reload and a lost GPU discard the sheet, with no undo. When the GPU comes back,
+  the sheet starts again, just as it does for R.
+- The darkest scorched paper looks black, though it isn't char and can be lit again.
+- A sheet is cut to fit the window when it's laid. If the window changes shape, it's scaled, and
+  isn't recut.
+- A plain function in a type's own file could go around its claims, as by putting back a copy of an
+  earlier sheet. So change Cell, Sheet, World and Agenda only by their methods.
 
 ## The rules
 The sheet is a grid of up to 190,000 cells, which are stepped on the GPU 240 times a second. Each
@@ -70,8 +72,7 @@ The compiler checks that the page's frame loop can't make a new world or sheet, 
 - They're about the calls that return. Only the code in cell.stet, sheet.stet and passes.stet is
   proved not to panic.
 - The claims on Cell, Sheet, World and Agenda cover each of their methods, even one that's added
-  later. A plain function in the same file could go around them, as by putting back a copy of an
-  earlier sheet, so change these only by their methods.
+  later, but not plain functions (see Limits).
 - They don't cover what the page passes in. That the draft is the one on the dial, and that the
   touches are the viewer's, is only tested.
 - How fast oxygen and heat pass between cells is worked out by two functions that the claims share
@@ -109,8 +110,6 @@ real one hasn't been measured.
 - A study that works the dial doesn't keep its sheet. Nor does giving a control the focus, picking a
   tool, or using the oxygen map, the lamp or the help.
 - Holding a shortcut down is the same as pressing it once.
-- A sheet is cut to fit the window when it's laid, and is only scaled after that. If the browser
-  takes its GPU away, the sheet starts again, just as it does for R.
 
 ## The code
 It's all in site/src.

@@ -34,7 +34,8 @@ pub fn Layers.render(edit frame: Frame, sheet: Sheet, haze: Haze) -> Layers {
   Layers { size, marks, near, far, haze: haze.texture }
 }
 
-// Only paper that has lost enough fuel to be char is drawn black.
+// Paper darkens as it loses fuel. The darkest scorched paper looks black, though it isn't char and
+// can be lit again.
 fn marks_of(here: Cell) -> Rgba {
   // A cell that's just been wetted only goes out at the next tick, and a frame may come first.
   glow = if here.water > 0 { 0 } else { here.glow }
