@@ -19,6 +19,30 @@ leaves a lace of char. It's written in Stet, and needs a browser that has WebGPU
   setting the draft's strength or direction.
 - **Use only the keys.** Tab to the sheet, move the tool with the arrows, and press it with Space.
   `?` lists the rest.
+- **Play a trial,** from the same menu.
+
+## Trials
+A trial is a square sheet, with the same paper on every try. It's printed with a start mark, rings
+to reach and any flowers to spare, which are only ink. It's laid cold, so you can prepare it.
+
+| Trial | Rings | Flowers | Draft | Drops of water | Holes |
+|-|-|-|-|-|-|
+| Crosswind | 1 | 0 | Yours, and starts the wrong way | 0 | 0 |
+| Firebreak | 1 | 3 | Locked at 100 | 8 | 0 |
+| Stepping stones | 3 | 0 | Locked at 0 | 0 | 12 |
+| Needle's eye | 2 | 4 | Yours | 2 | 4 |
+
+- **The drill** heats only when it's planted in the start mark, and E drills there.
+- **A drop** pays for up to 10 cells of one stroke, on or off the paper, and a stroke stops wetting
+  where its last drop runs out. Each hole that's made costs one. The cloth gives nothing back.
+- **A mark has burned** once any paper inside it has, even slightly.
+- **You win** in the tick when the last ring burns, if no flower has. You lose if a flower burns
+  sooner or in that tick, or if a ring remains when there's char, nothing glows and nobody is
+  drilling. The verdict never changes, and the fire burns on.
+- **The score** is the percentage of the sheet that's char in the winning tick, to the nearest
+  tenth. The browser keeps the lowest for each trial, if it can.
+- **The tour** never lays a trial or takes one away. R, Try again and a lost GPU start it afresh. N
+  and Next trial go to the next, and from the last to the first.
 
 ## Limits
 - R, N, the menu, a reload and a lost GPU discard the sheet, with no undo. When the GPU comes back,
