@@ -31,6 +31,7 @@ h1 { margin: 0; font-size: 1.45rem; font-weight: 500; color: #f3dfc1; white-spac
 .tally { margin: 0; white-space: nowrap; font-size: 0.85rem; font-variant-numeric: tabular-nums; color: #c9b394; }
 .sheets [role=menuitem] { padding-block: 0.35rem; line-height: 1.3; }
 .sheets small { display: block; }
+.sheets h2 { margin: 0.3rem 0 0; padding: 0.5rem 0.5rem 0.2rem; border-top: 1px solid var(--border); font-size: 1rem; font-weight: 500; color: #f0a860; }
 .help p { color: var(--foreground); }
 .help h2 { outline: none; }
 
@@ -50,7 +51,10 @@ main > footer { display: flex; flex-wrap: wrap; justify-content: center; align-i
   touch-action: none;
 }
 
-.dial svg { display: block; fill: none; stroke: #a9d4ee; stroke-width: 1.1; stroke-linecap: round; stroke-linejoin: round; }
+.dial > svg { display: block; fill: none; stroke: #a9d4ee; stroke-width: 1.1; stroke-linecap: round; stroke-linejoin: round; }
+.locked .dial { position: relative; border-color: #5d5348; opacity: 1; cursor: not-allowed; }
+.locked .dial > svg { stroke: #7d7468; }
+.padlock { position: absolute; inset: auto -0.45rem -0.3rem auto; display: grid; padding: 0.2rem; border-radius: 50%; background: #a87a3a; color: #14100c; font-size: 0.7rem; }
 
 /* The hint's height is fixed, so that the sheet doesn't move when its words change. */
 .hint { flex-basis: 100%; height: 1lh; margin: 0; text-align: center; font-size: 0.85rem; color: #c9b394; }

@@ -1,14 +1,14 @@
 // Which sheet is on the bench, and which is to follow it. The viewer and the tour can both ask for
 // a change, and that waits here while the bench fades out.
 import ./hand { Touch }
-import ./study { Study }
+import ./plan { Plan }
 import ./tally { Tally }
 
 // Nothing takes the touches while there's no GPU, so they mustn't pile up.
 const most_touches = 500
 
 // All that the page knows of one sheet. `touches` and `wants_ember` wait here for the next frame,
-// and the study works the dial until `is_breeze_chosen`.
+// and the plan works the dial until `is_breeze_chosen`.
 pub data Sitting {
   is_touched: Bool = false,
   is_breeze_chosen: Bool = false,
@@ -17,11 +17,11 @@ pub data Sitting {
   tally: Tally? = none,
 }
 
-pub type Change = chosen(Study) | toured
+pub type Change = chosen(Plan) | toured
 
-// `sheets_laid` goes up with each sheet, so that the same study can be laid again.
+// `sheets_laid` goes up with each sheet, so that the same plan can be laid again.
 pub type Agenda {
-  pub readonly study: Study = :lace,
+  pub readonly plan: Plan = :study(:lace),
   pub readonly sheets_laid: Int = 0,
   pub readonly sitting: Sitting = Sitting {},
   pub readonly change: Change? = none,
@@ -29,7 +29,7 @@ pub type Agenda {
   // What the viewer chose stays chosen until it's laid, and nothing else chooses for them.
   claim every method except [choose] {
     @choice() == old @choice()
-      or (@change is none and old @choice() == @study and @sheets_laid > old @sheets_laid)
+      or (@change is none and old @choice() == @plan and @sheets_laid > old @sheets_laid)
   }
 
   // A sheet that the viewer has worked on stays until they choose another, or the GPU is lost.
@@ -37,6 +37,14 @@ pub type Agenda {
   claim every method except [start_again] {
     if old (@sitting.is_touched and @choice() is none) {
       @sitting.is_touched and @sheets_laid == old @sheets_laid
+    }
+  }
+
+  // The tour never lays a trial, or takes one away.
+  claim not (@plan is :trial(_) and @change == :toured)
+  claim every method {
+    if old (@choice() is none) and (@plan is :trial(_) or old (@plan is :trial(_))) {
+      @plan == old @plan
     }
   }
 
@@ -48,30 +56,35 @@ pub type Agenda {
 
   // A new sheet inherits nothing from the one before it.
   claim every method {
-    (@sheets_laid == old @sheets_laid and @study == old @study)
+    (@sheets_laid == old @sheets_laid and @plan == old @plan)
       or (@sheets_laid > old @sheets_laid and identical(@sitting, Sitting {}))
   }
 
 pub fn Agenda.new() -> Agenda { Agenda {} }
 
-fn Agenda.choice(self) -> Study? {
-  if @change is some(:chosen(study)) { study } else { none }
+fn Agenda.choice(self) -> Plan? {
+  if @change is some(:chosen(plan)) { plan } else { none }
 }
 
-// The study that the viewer has asked for, or else the one that they can see.
-pub fn Agenda.wanted(self) -> Study { @choice() else @study }
+// The plan that the viewer has asked for, or else the one that they can see.
+pub fn Agenda.wanted(self) -> Plan { @choice() else @plan }
 
-pub fn Agenda.choose(edit self, study: Study) {
-  claim @change == :chosen(study)
+pub fn Agenda.choose(edit self, plan: Plan) {
+  claim @change == :chosen(plan)
 
-  @change = :chosen(study)
+  @change = :chosen(plan)
 }
+
+// A sheet that the viewer has worked on is theirs, and so is any trial.
+pub fn Agenda.is_on_tour(self) -> Bool { @plan is :study(_) and not @sitting.is_touched }
 
 // The tour asks for the next study, but gives way to the viewer.
 pub fn Agenda.move_on(edit self) {
-  claim if old (@change is none and not @sitting.is_touched) { @change == :toured }
+  claim if old (@plan is :study(_) and @change is none and not @sitting.is_touched) {
+    @change == :toured
+  }
 
-  if @change is none and not @sitting.is_touched { @change = :toured }
+  if @change is none and @is_on_tour() { @change = :toured }
 }
 
 // Makes the change that's waiting, if there is one.
@@ -80,19 +93,19 @@ pub fn Agenda.lay(edit self) {
   claim (@sheets_laid > old @sheets_laid) == (old @change is not none)
 
   change = @change else return
-  study = match change {
+  plan = match change {
     :chosen(chosen) => chosen
-    :toured => @study.next()
+    :toured => @plan.next()
   }
 
-  self = Agenda { study, sheets_laid: @sheets_laid + 1 }
+  self = Agenda { plan, sheets_laid: @sheets_laid + 1 }
 }
 
-// A lost GPU takes its sheet with it, so the same study is laid again.
+// A lost GPU takes its sheet with it, so the same plan is laid again.
 pub fn Agenda.start_again(edit self) {
-  claim @study == old @study and @sheets_laid > old @sheets_laid
+  claim @plan == old @plan and @sheets_laid > old @sheets_laid
 
-  self = Agenda { study: @study, sheets_laid: @sheets_laid + 1, change: @change }
+  self = Agenda { plan: @plan, sheets_laid: @sheets_laid + 1, change: @change }
 }
 
 // ## What happens to the sheet

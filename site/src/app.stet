@@ -47,7 +47,7 @@ task play {
   restart on controls.sheets_laid
 
   laid_at = await Window.next_frame()
-  var world = World(measure(canvas).room, controls.study, u16.wrap(Random.below(65_536)))
+  var world = World(measure(canvas).room, controls.plan, u16.wrap(Random.below(65_536)))
   await run_frames(edit world, canvas, laid_at)
 }
 

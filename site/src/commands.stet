@@ -26,8 +26,8 @@ pub fn hear(event: KeyEvent) {
   match order {
     :pick(tool) => controls.pick(tool)
     :light => controls.ask_for_ember()
-    :next_sheet => controls.choose(controls.wanted_study.next())
-    :same_sheet => controls.choose(controls.wanted_study)
+    :next_sheet => controls.choose(controls.wanted_plan.next())
+    :same_sheet => controls.choose(controls.wanted_plan)
     :toggle_oxygen => controls.toggle_oxygen()
     :toggle_lamp => controls.toggle_lamp()
     :help => controls.show_help(true)

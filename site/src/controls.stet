@@ -5,7 +5,7 @@ import ./agenda { Agenda }
 import ./draft { Breeze }
 import ./grip { Grip }
 import ./hand { Tool, Touch }
-import ./study { Study }
+import ./plan { Plan }
 import ./tally { Tally }
 
 pub var tool = Tool.drill
@@ -25,14 +25,14 @@ pub fn show_help(is_shown: Bool) { @shows_help = is_shown }
 
 var agenda = Agenda()
 
-pub live study = @agenda.study
-pub live wanted_study = @agenda.wanted()
+pub live plan = @agenda.plan
+pub live wanted_plan = @agenda.wanted()
 pub live sheets_laid = @agenda.sheets_laid
-pub live is_sheet_touched = @agenda.sitting.is_touched
+pub live is_on_tour = @agenda.is_on_tour()
 pub live tally = @agenda.sitting.tally
 pub live is_changing_sheet = @agenda.change is not none
 
-pub fn choose(wanted: Study) { @agenda.choose(wanted) }
+pub fn choose(wanted: Plan) { @agenda.choose(wanted) }
 
 pub fn move_on() { @agenda.move_on() }
 
@@ -49,7 +49,7 @@ task change_sheet {
   @agenda.lay()
 }
 
-// The attendant drills it, at a place of its own choosing.
+// The attendant drills it, in a trial's start mark, or else at a place of its own choosing.
 pub fn ask_for_ember() { @agenda.ask_for_ember() }
 
 pub fn take_wish_for_ember() -> Bool { @agenda.take_wish_for_ember() }
@@ -58,7 +58,10 @@ pub fn take_wish_for_ember() -> Bool { @agenda.take_wish_for_ember() }
 
 pub var breeze = Breeze {}
 
+pub live is_draft_locked = @plan.is_draft_locked()
+
 pub fn set_breeze(wanted: Breeze) {
+  if @is_draft_locked { return }
   @breeze = wanted
   @agenda.take_over_breeze()
 }

@@ -1,4 +1,5 @@
 // The slider that sets the draft's strength, and the dial that turns it.
+import icons { Icon }
 import math { tau }
 import ./controls
 import ./draft { Breeze }
@@ -19,11 +20,20 @@ fn turn_toward(event: PointerEvent) {
 }
 
 pub view DraftControls() {
-  <div class="draft">
+  <div class="draft" class.locked={controls.is_draft_locked}>
     <Dial/>
     <label>
-      <span>"Draft: " <b>{controls.breeze.name()}</b></span>
+      <span>
+        "Draft: "
+        <b>
+          if controls.is_draft_locked { "locked" } else { {controls.breeze.name()} }
+        </b>
+      </span>
+      // The key replaces a slider that's locked while it has the focus, so the shortcuts still
+      // work.
       <input
+        key={controls.is_draft_locked}
+        disabled={controls.is_draft_locked}
         type="range"
         aria-label="Draft strength"
         min="0"
@@ -50,6 +60,7 @@ view Dial() {
     aria-valuemin="0"
     aria-valuemax="359"
     aria-valuenow={@degrees}
+    aria-disabled={controls.is_draft_locked}
     on.pointerdown={
       @grip.press(event)
       follow(event)
@@ -66,5 +77,6 @@ view Dial() {
         d="M-6.5 0H6.5M2.5 -3.5L6.5 0L2.5 3.5M-5 -3.5H-1M-5 3.5H-1"
       />
     </svg>
+    if controls.is_draft_locked { <span class="padlock"><Icon name={icons.lock}/></span> }
   </div>
 }

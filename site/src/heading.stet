@@ -7,7 +7,8 @@ pub view Heading() {
   <header>
     <h1>"Embers Short of Air"</h1>
     <p class="caption">
-      <b>{controls.study.title}</b> <span class="wide-only">{controls.study.caption}</span>
+      <b>{controls.plan.title()}</b>
+      if controls.plan is :study(study) { <span class="wide-only">{study.caption}</span> }
     </p>
     if controls.tally is some(tally) {
       <p class="tally wide-only">"Char {tally.char_percent}% · Fresh air {tally.fresh_percent}%"</p>

@@ -1,6 +1,6 @@
 // Helpers for the tests that open the page and look at its picture. Places on the sheet are
 // measured in cells from its center.
-import test_tabs { BrowserTab, TestColor, css, open_blank_tab, wait }
+import test_tabs { BoundingBox, BrowserTab, TestColor, css, open_blank_tab, wait }
 
 // `center` is where the middle of the sheet should be in the window, and `scale` is how many pixels
 // wide a cell should be.
@@ -13,11 +13,7 @@ pub fn open_bench(study: Str? = "Blank sheet", window: (Int, Int) = (360, 400)) 
   tab.resize(window.0, window.1)
   tab.visit("/")
   tab.set_gpu_drawing(false)
-  if study is some(title) {
-    tab.click("Fresh sheet")
-    tab.click(title)
-    wait(900ms)
-  }
+  if study is some(title) { choose_sheet(tab, title) }
 
   tab.set_gpu_drawing(true)
   wait(70ms)
@@ -25,7 +21,27 @@ pub fn open_bench(study: Str? = "Blank sheet", window: (Int, Int) = (360, 400)) 
   // The sheet is cut to the room's shape at 1.8 pixels to a cell, and shown with 11 cells around
   // it.
   room = tab.bounding_box(css("#room"))
-  (width, height) = ((room.width / 1.8).floor(), (room.height / 1.8).floor())
+  bench_in(tab, room, (room.width / 1.8).floor(), (room.height / 1.8).floor())
+}
+
+// A trial's sheet is 160 cells on a side. It's left undrawn, until `skip` is called.
+pub fn open_trial(title: Str, window: (Int, Int) = (375, 667)) -> OpenBench {
+  tab = open_blank_tab()
+  tab.add_gpu()
+  tab.resize(window.0, window.1)
+  tab.visit("/")
+  tab.set_gpu_drawing(false)
+  choose_sheet(tab, title)
+  bench_in(tab, tab.bounding_box(css("#room")), 160, 160)
+}
+
+pub fn choose_sheet(tab: BrowserTab, title: Str) {
+  tab.click("Fresh sheet")
+  tab.click(title)
+  wait(900ms)
+}
+
+fn bench_in(tab: BrowserTab, room: BoundingBox, width: F64, height: F64) -> OpenBench {
   scale = min(room.width / (width + 22), room.height / (height + 22))
   center = (room.x + room.width / 2, room.y + room.height / 2)
   OpenBench { tab, center, scale, width, height }

@@ -7,9 +7,9 @@ import ./sheet { sheet_of }
 with test_tabs, Inspector = NoInspector {}
 
 // `ticks` is how many the page had run when it showed these cells.
-data Snapshot { ticks: Int, width: Int, cells: List<Cell> }
+pub data Snapshot { ticks: Int, width: Int, cells: List<Cell> }
 
-fn take_snapshot() -> Snapshot {
+pub fn take_snapshot() -> Snapshot {
   ticks = Inspector.hear_tick.calls.size + 1
   shown = Inspector.see.calls.size
   Inspector.hear_tick.answer_next(true)

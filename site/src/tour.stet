@@ -7,8 +7,7 @@ const pause = 7s
 
 pub live is_out = controls.tally?.is_out == true
 
-// A sheet that the viewer has worked on is theirs, so the tour stops there.
-pub live is_moving_on = @is_out and not controls.is_sheet_touched
+pub live is_moving_on = @is_out and controls.is_on_tour
 
 pub action take_tally(count: Count) {
   skip if running

@@ -4,8 +4,10 @@ import ./attendant { Attendant }
 import ./draft { Breeze, Draft }
 import ./hand { Hand, Touch }
 import ./ledger { surplus }
+import ./plan { Plan }
 import ./sheet { Sheet, has_no_new_holes, has_same_heat, has_same_paper_and_air }
 import ./study { Study }
+import ./trial { Trial, side }
 import ./trio { has_no_holes, is_cold }
 
 pub const tick_seconds: F32 = 1.0 / 60.0
@@ -19,7 +21,7 @@ const most_cells: F32 = 190_000
 // page can't keep an earlier one and go back to it.
 pub unique type World {
   pub readonly sheet: Sheet,
-  pub readonly study: Study,
+  pub readonly plan: Plan,
   pub readonly attendant: Attendant,
   pub readonly viewer: Hand = Hand(),
   pub readonly breeze: Vec2,
@@ -39,23 +41,43 @@ pub unique type World {
     @viewer.is_using(:awl) or @attendant.hand.is_using(:awl) or has_no_new_holes(@sheet, old @sheet)
   }
 
-// Cuts a sheet to suit the `room` that there is for it on the screen, in CSS pixels.
-pub fn World.new(room: Vec2, study: Study, seed: u16) -> World {
+// A study's sheet is cut to suit the `room` that there is for it on the screen, in CSS pixels. A
+// trial's is always the same, whatever the room and the seed.
+pub fn World.new(room: Vec2, plan: Plan, seed: u16) -> World {
+  match plan {
+    :study(study) => for_study(room, study, seed)
+    :trial(trial) => for_trial(trial)
+  }
+}
+
+fn for_study(room: Vec2, study: Study, seed: u16) -> World {
   size = room / max(smallest_cell, (max(room.x * room.y, 0) / most_cells).sqrt())
   sheet = Sheet(size.x.to_int_clamped(48, 2000), size.y.to_int_clamped(48, 2000), seed)
   attendant = Attendant(study.gestures(sheet.size(), seed))
   breeze = study.breeze(sheet.size(), 0).vector()
-  World { sheet, study, attendant, breeze }
+  World { sheet, plan: :study(study), attendant, breeze }
 }
 
-// The draft that the study calls for now.
-pub fn World.planned_breeze(self) -> Breeze { @study.breeze(@sheet.size(), F32(@time)) }
+fn for_trial(trial: Trial) -> World {
+  sheet = Sheet(side, side, trial.seed)
+  World { sheet, plan: :trial(trial), attendant: Attendant([]), breeze: trial.breeze().vector() }
+}
+
+// The draft that the plan calls for now.
+pub fn World.planned_breeze(self) -> Breeze {
+  match @plan {
+    :study(study) => study.breeze(@sheet.size(), F32(@time))
+    :trial(trial) => trial.breeze()
+  }
+}
 
 pub fn World.touch(edit self, touch: Touch) { @viewer.move(touch, edit @sheet) }
 
-// Has the attendant drill at a place that runs from (0, 0) to (1, 1) across the sheet.
+// Has the attendant drill at a place that runs from (0, 0) to (1, 1) across the sheet. On a
+// trial, it drills in the start mark instead.
 pub fn World.light(edit self, place: Vec2) {
-  @attendant.add(attendant.drill(place * @sheet.size()))
+  at = if @plan is :trial(trial) { trial.start().center() } else { place * @sheet.size() }
+  @attendant.add(attendant.drill(at))
 }
 
 pub fn World.tick(edit self, wanted: Breeze) {
@@ -82,7 +104,7 @@ pub fn World.tick(edit self, wanted: Breeze) {
 
   // The air takes a second or so to follow the dial. A broad front that lost its draft all at once
   // would suffocate before it could split.
-  @breeze = @breeze.mix(wanted.vector(), tick_seconds * 0.7)
+  if not @plan.is_draft_locked() { @breeze = @breeze.mix(wanted.vector(), tick_seconds * 0.7) }
   @attendant.tick(tick_seconds, edit @sheet)
   @viewer.tick(tick_seconds, edit @sheet)
   for done in 0..steps_per_tick {

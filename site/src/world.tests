@@ -2,7 +2,7 @@ import shading { vec2 }
 import ./cell
 import ./hand { Tool }
 
-fn small_world(seed: u16 = 1) -> World { World(vec2(100, 100), :blank, seed) }
+fn small_world(seed: u16 = 1) -> World { World(vec2(100, 100), :study(:blank), seed) }
 
 fn World.run(edit self, seconds: F32, breeze: Breeze = Breeze {}) {
   for _ in 0..(seconds * 60).round().to_int_clamped() { @tick(breeze) }
@@ -63,7 +63,7 @@ test "a drag wets the whole way between two touches, but a hop between two press
 test "the attendant lights every sheet but the blank one, and then leaves" {
   set_time_limit(120s)
   study = each(Study.all)
-  var world = World(vec2(200, 130), study, 1), was_lit = false
+  var world = World(vec2(200, 130), :study(study), 1), was_lit = false
   while not world.attendant.is_done() {
     world.tick(world.planned_breeze())
     was_lit = was_lit or world.is_glowing()
@@ -85,7 +85,7 @@ test "a sheet has from 48 to 2,000 cells on a side, and at most 190,000, in any 
     vec2(30_000, 40),
     vec2(40, 30_000),
   )
-  grid = World(room, :blank, 1).sheet.grid
+  grid = World(room, :study(:blank), 1).sheet.grid
   expect 48 <= min(grid.width, grid.height) and max(grid.width, grid.height) <= 2000
   expect grid.width * grid.height <= 190_000
 }
