@@ -1,6 +1,7 @@
 // An unseen hand that prepares each sheet and lights it. It has only the viewer's own tools.
 import shading { Vec2, vec2 }
 import ./hand { Hand, Tool, Touch }
+import ./ration { Ration }
 import ./sheet { Sheet, has_no_new_holes, has_same_heat, has_same_paper_and_air }
 
 // One press of a tool, which passes the points of its path at even intervals.
@@ -13,12 +14,14 @@ pub fn drill(at: Vec2) -> Gesture {
 }
 
 // `elapsed` is the time that has been spent on the first gesture that's left.
-pub type Attendant { pub readonly hand: Hand = Hand(), to_do: List<Gesture>, elapsed: F32 = 0 }
+pub type Attendant { pub readonly hand: Hand, to_do: List<Gesture>, elapsed: F32 = 0 }
 
 // The hand rests this long after each gesture, which gives the drill time to lift away.
 const pause_seconds: F32 = 0.25
 
-pub fn Attendant.new(gestures: List<Gesture>) -> Attendant { Attendant { to_do: gestures } }
+pub fn Attendant.new(gestures: List<Gesture>, ration: Ration? = none) -> Attendant {
+  Attendant { hand: Hand(ration: ration), to_do: gestures }
+}
 
 pub fn Attendant.add(edit self, gesture: Gesture) { @to_do.push(gesture) }
 

@@ -1,6 +1,7 @@
 // A hand that works on the sheet, and the tools that it can hold.
 import shading { Vec2 }
 import ./drill { Drill }
+import ./ration { Ration }
 import ./sheet { Sheet, has_no_new_holes, has_same_heat, has_same_paper_and_air }
 import ./stroke { Stroke }
 
@@ -15,9 +16,14 @@ pub table Tool | label: Str  | reach: F32 | hint: Str {
 // Where a hand is on the sheet, what it holds, and whether it's pressing.
 pub data Touch { at: Vec2, tool: Tool, is_pressed: Bool }
 
-pub type Hand { pub readonly last: Touch? = none, pub readonly drill: Drill = Drill {} }
+// A hand has a `ration` on a trial, and may do as it likes on any other sheet.
+pub type Hand {
+  pub readonly last: Touch? = none,
+  pub readonly drill: Drill = Drill {},
+  pub readonly ration: Ration?,
+}
 
-pub fn Hand.new() -> Hand { Hand {} }
+pub fn Hand.new(ration: Ration? = none) -> Hand { Hand { ration } }
 
 pub fn Hand.move(edit self, touch: Touch, edit sheet: Sheet) {
   claim sheet.follows_from(old sheet)
@@ -35,12 +41,34 @@ pub fn Hand.move(edit self, touch: Touch, edit sheet: Sheet) {
   match touch.tool {
     :drill if dragged_from is none => @drill.plant(touch.at)
     :drill => @drill.rub(stroke.length())
-    :water => sheet.dampen(stroke, touch.tool.reach)
+    :water => if @pay_for_water(stroke, dragged_from is none) is some(paid) {
+      sheet.dampen(paid, touch.tool.reach)
+    }
     :awl => {
-      for point in stroke.points() { sheet.pierce(point) }
+      for point in stroke.points() { @prick(point, edit sheet) }
     }
     :cloth => sheet.wipe(stroke, touch.tool.reach)
   }
+}
+
+// Returns as much of a stroke as may be wetted.
+fn Hand.pay_for_water(edit self, stroke: Stroke, is_beginning: Bool) -> Stroke? {
+  edit ration = @ration else return stroke
+  if not is_beginning { return ration.continue_stroke(stroke) }
+  if ration.begin_stroke() { stroke } else { none }
+}
+
+fn Hand.prick(edit self, at: Vec2, edit sheet: Sheet) {
+  if @ration?.holes == 0 { return }
+  holes_before = sheet.holes.size
+  sheet.pierce(at)
+  if sheet.holes.size > holes_before and edit @ration is some(ration) { ration.spend_hole() }
+}
+
+// On a trial, a drill that's planted outside the start mark only spins.
+pub fn Hand.is_heating(self) -> Bool {
+  if @ration is some(ration) and not ration.start.holds_place(@drill.tip) { return false }
+  @is_using(:drill)
 }
 
 // The claims about heat and holes call this, so it's pinned down by a claim of its own.
@@ -55,9 +83,8 @@ pub fn Hand.tick(edit self, seconds: F32, edit sheet: Sheet) {
   claim has_same_paper_and_air(sheet, old sheet) and has_no_new_holes(sheet, old sheet)
   claim if not old @is_using(:drill) { has_same_heat(sheet, old sheet) }
 
-  is_drilling = @is_using(:drill)
-  @drill.tick(seconds, is_drilling)
-  if is_drilling {
-    sheet.warm(@drill.tip, Tool.drill.reach, @drill.friction() * seconds)
+  @drill.tick(seconds, @is_using(:drill))
+  if @is_heating() {
+    sheet.warm(@drill.tip, Tool.drill.reach, @drill.friction() * seconds, within: @ration?.start)
   }
 }

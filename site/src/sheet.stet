@@ -6,6 +6,7 @@ import shading { Vec2, noise, random, smoothstep, vec2 }
 import ./cell { Cell }
 import ./draft { Draft }
 import ./ledger { Total, gained_along_columns, gained_along_rows, surplus }
+import ./mark { Mark }
 import ./passes { trade_along_columns_and_burn, trade_along_rows }
 import ./stroke { Stroke }
 import ./trio { cells_of, has_no_holes, in_column, in_row, is_cold }
@@ -92,14 +93,18 @@ pub spec fn has_no_new_holes(now: Sheet, was: Sheet) -> Bool {
     and every k, here in was.cells() { here.is_under_hole or not now.cells()[k].is_under_hole }
 }
 
-// Adds heat to a round spot, and most of all to its middle.
-pub fn Sheet.warm(edit self, spot: Vec2, radius: F32, heat: F32) {
+// Adds heat to a round spot, and most of all to its middle. Given a mark, it leaves out any of the
+// spot that isn't `within` that.
+pub fn Sheet.warm(edit self, spot: Vec2, radius: F32, heat: F32, within: Mark? = none) {
   @dose.update((x, y, edit dose) => {
     share = smoothstep(radius, radius / 2, (center_of(x, y) - spot).length())
     dose = u16((heat * share).to_int_clamped(0, 65_535))
   })
 
-  @grid.update((x, y, edit here) => here.warm(@dose.at(x, y)))
+  @grid.update((x, y, edit here) => {
+    if within is some(mark) and not mark.holds(x, y) { return }
+    here.warm(@dose.at(x, y))
+  })
 }
 
 // Water wicks unevenly into the paper. It's thinnest at the edges, so a patch shrinks as it dries.

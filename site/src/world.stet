@@ -5,6 +5,7 @@ import ./draft { Breeze, Draft }
 import ./hand { Hand, Touch }
 import ./ledger { surplus }
 import ./plan { Plan }
+import ./ration { Ration }
 import ./sheet { Sheet, has_no_new_holes, has_same_heat, has_same_paper_and_air }
 import ./study { Study }
 import ./trial { Trial, side }
@@ -59,8 +60,13 @@ fn for_study(room: Vec2, study: Study, seed: u16) -> World {
 }
 
 fn for_trial(trial: Trial) -> World {
-  sheet = Sheet(side, side, trial.seed)
-  World { sheet, plan: :trial(trial), attendant: Attendant([]), breeze: trial.breeze().vector() }
+  World {
+    sheet: Sheet(side, side, trial.seed),
+    plan: :trial(trial),
+    attendant: Attendant([], ration: Ration(trial.start(), 0, 0)),
+    viewer: Hand(ration: Ration(trial.start(), trial.drops, trial.holes)),
+    breeze: trial.breeze().vector(),
+  }
 }
 
 // The draft that the plan calls for now.
