@@ -6,6 +6,7 @@ import ./hand { Hand, Touch }
 import ./ledger { surplus }
 import ./plan { Plan }
 import ./ration { Ration }
+import ./referee { Referee }
 import ./sheet { Sheet, has_no_new_holes, has_same_heat, has_same_paper_and_air }
 import ./study { Study }
 import ./trial { Trial, side }
@@ -25,6 +26,7 @@ pub unique type World {
   pub readonly plan: Plan,
   pub readonly attendant: Attendant,
   pub readonly viewer: Hand = Hand(),
+  pub readonly referee: Referee? = none,
   pub readonly breeze: Vec2,
   pub readonly time: F64 = 0.0,
 }
@@ -60,8 +62,10 @@ fn for_study(room: Vec2, study: Study, seed: u16) -> World {
 }
 
 fn for_trial(trial: Trial) -> World {
+  sheet = Sheet(side, side, trial.seed)
   World {
-    sheet: Sheet(side, side, trial.seed),
+    referee: Referee(trial, sheet),
+    sheet,
     plan: :trial(trial),
     attendant: Attendant([], ration: Ration(trial.start(), 0, 0)),
     viewer: Hand(ration: Ration(trial.start(), trial.drops, trial.holes)),
@@ -121,4 +125,7 @@ pub fn World.tick(edit self, wanted: Breeze) {
 
     @sheet.step(Draft.of(@breeze))
   }
+
+  is_drilled = @viewer.is_heating() or not @attendant.is_done()
+  if edit @referee is some(referee) { referee.tick(@sheet.grid, is_drilled) }
 }
