@@ -20,7 +20,43 @@ canvas { position: fixed; inset: 0; z-index: -1; width: 100%; height: 100%; max-
 canvas { transition: opacity 0.4s; }
 canvas:focus-visible { outline: 2px solid #a87a3a; outline-offset: -2px; }
 canvas.changing { opacity: 0; }
-#room { display: grid; place-items: center; pointer-events: none; }
+.stage { display: grid; grid-template: minmax(0, 1fr) / minmax(0, 1fr); pointer-events: none; }
+#room { display: grid; place-items: center; }
+
+/* A trial's verdict has its space from the start, so the sheet never moves under a pressed tool. */
+.stage.trial { grid-template-rows: auto minmax(0, 1fr) 5.4rem; text-align: center; font-size: 0.85rem; color: #c9b394; }
+.brief, .outcome { display: grid; gap: 0.3rem; pointer-events: auto; }
+.aim { margin: 0; color: #f3dfc1; }
+.counts { display: flex; justify-content: center; gap: 1rem; margin: 0; white-space: nowrap; }
+.counts div, .counts dt { display: flex; align-items: center; gap: 0.3rem; }
+.counts dt { font-weight: 400; }
+.counts dd { min-width: 2ch; margin: 0; text-align: start; font-weight: 600; font-variant-numeric: tabular-nums; color: #f0a860; }
+.outcome { align-content: center; }
+.outcome p { margin: 0; line-height: 1.3; color: #f3dfc1; }
+.outcome b { font-family: var(--font-heading); font-size: 1.15em; color: #f08a78; }
+.outcome b.won { color: #f5c95c; }
+.outcome .row { justify-content: center; }
+
+/* A wide window has room for them beside the square sheet. */
+@media (aspect-ratio >= 6/5) {
+  .stage.trial { grid-template: auto minmax(0, 1fr) / minmax(0, calc(100dvh - 8rem)) min(21rem, 55vw); justify-content: center; column-gap: 1rem; text-align: start; }
+  .trial #room { grid-area: 1 / 1 / span 2; }
+  .counts, .outcome .row { justify-content: start; }
+  .outcome { align-content: start; margin-top: 0.6rem; }
+}
+
+@media (aspect-ratio >= 6/5) and (height >= 36rem) {
+  .stage.trial { grid-template-rows: 1fr 1fr; column-gap: 2rem; font-size: 1rem; }
+  .brief, .outcome { gap: 1rem; max-width: 17rem; }
+  .brief { align-self: end; }
+  .aim { font-family: var(--font-heading); font-size: 1.35rem; line-height: 1.3; }
+  .counts { display: grid; gap: 0; justify-content: stretch; border-top: 1px solid #a87a3a55; }
+  .counts div { justify-content: space-between; padding-block: 0.45rem; border-bottom: 1px solid #a87a3a55; }
+  .counts dt { gap: 0.6rem; }
+  .counts dd { text-align: end; }
+  .outcome { margin-top: 1.4rem; }
+  .outcome b { display: block; margin-bottom: 0.3rem; font-size: 1.7rem; font-weight: 500; }
+}
 
 header { display: flex; align-items: center; gap: 0.2rem 1.2rem; }
 .switches { display: flex; gap: 0.2rem; }
@@ -68,4 +104,8 @@ main > footer { display: flex; flex-wrap: wrap; justify-content: center; align-i
   .hint { height: 2lh; font-size: 0.8rem; line-height: 1.25; }
   .draft { gap: 0.4rem; }
   .draft label { width: 5.6rem; font-size: 0.8rem; white-space: nowrap; }
+}
+
+@media (width < 23rem) {
+  .counts svg { display: none; }
 }

@@ -2,19 +2,24 @@
 // a change, and that waits here while the bench fades out.
 import ./hand { Touch }
 import ./plan { Plan }
+import ./ration { Ration }
+import ./ruling { Ruling, Verdict }
 import ./tally { Tally }
 
 // Nothing takes the touches while there's no GPU, so they mustn't pile up.
 const most_touches = 500
 
 // All that the page knows of one sheet. `touches` and `wants_ember` wait here for the next frame,
-// and the plan works the dial until `is_breeze_chosen`.
+// and the plan works the dial until `is_breeze_chosen`. The rest is only for trials.
 pub data Sitting {
   is_touched: Bool = false,
   is_breeze_chosen: Bool = false,
   wants_ember: Bool = false,
   touches: List<Touch> = [],
   tally: Tally? = none,
+  ration: Ration? = none,
+  rings_left: Int? = none,
+  verdict: Verdict? = none,
 }
 
 pub type Change = chosen(Plan) | toured
@@ -52,6 +57,16 @@ pub type Agenda {
   claim if @sitting.is_breeze_chosen { @sitting.is_touched }
   claim every method except [take_over_breeze, touch, ask_for_ember, keep_sheet] {
     if @sitting.is_touched { old @sitting.is_touched }
+  }
+
+  // A try's verdict never changes, and only the referee gives one.
+  claim every method {
+    if @sheets_laid == old @sheets_laid and old @sitting.verdict is not none {
+      @sitting.verdict == old @sitting.verdict
+    }
+  }
+  claim every method except [note_ruling] {
+    @sitting.verdict is none or @sitting.verdict == old @sitting.verdict
   }
 
   // A new sheet inherits nothing from the one before it.
@@ -146,4 +161,19 @@ pub fn Agenda.note_tally(edit self, tally: Tally, counted_at: Int) {
   claim @sitting.tally == if counted_at == @sheets_laid { tally } else { old @sitting.tally }
 
   if counted_at == @sheets_laid { @sitting.tally = tally }
+}
+
+pub fn Agenda.note_ration(edit self, ration: Ration?) { @sitting.ration = ration }
+
+// `asked_at` is what `sheets_laid` was when the referee was asked.
+pub fn Agenda.note_ruling(edit self, ruling: Ruling, asked_at: Int) {
+  // A ruling belongs to its own try alone.
+  claim if asked_at != @sheets_laid { identical(self, old self) }
+  claim if asked_at == @sheets_laid and old @sitting.verdict is none {
+    @sitting.verdict == ruling.verdict
+  }
+
+  if asked_at != @sheets_laid { return }
+  @sitting.rings_left = ruling.rings_left
+  if @sitting.verdict is none { @sitting.verdict = ruling.verdict }
 }

@@ -5,6 +5,7 @@ import graphics
 import page
 import shading { vec2 }
 import ./arrows
+import ./attempt
 import ./bench { Layout }
 import ./commands
 import ./controls
@@ -19,6 +20,7 @@ import ./sheet_menu { SheetMenu }
 import ./tally { Count }
 import ./tool_picker { ToolPicker }
 import ./tour
+import ./trial_panel { Brief, Outcome }
 import ./world { World, tick_seconds }
 
 with Inspector = NoInspector {}
@@ -77,6 +79,11 @@ fn run_frames(edit world: World, canvas: HTMLCanvasElement, laid_at: F64) {
       next_tally = world.time + tally_seconds
     }
 
+    if world.referee is some(referee) {
+      controls.note_ration(world.viewer.ration)
+      attempt.hear(referee.ruling, controls.sheets_laid)
+    }
+
     graphics.resize_to_display(canvas, most_pixels: 3_000_000)
     picture.draw(world, layout, viewing(), canvas)
   }
@@ -126,6 +133,7 @@ live hint = if tour.is_moving_on {
 view Page() {
   <main class="dark" on.keydown={commands.hear(event)}>
     <canvas
+      id="sheet"
       role="application"
       tabindex="0"
       aria-label="A sheet of paper under glass, where embers leave branching trails of char."
@@ -141,10 +149,14 @@ view Page() {
       on.blur={controls.stop_aiming()}
     ></canvas>
     <Heading/>
-    <div id="room">
-      if @has_gpu == false {
-        <p role="alert">"This page needs a browser that has WebGPU."</p>
-      }
+    <div class="stage" class.trial={controls.plan is :trial(_)}>
+      if controls.plan is :trial(trial) { <Brief trial={trial}/> }
+      <div id="room">
+        if @has_gpu == false {
+          <p role="alert">"This page needs a browser that has WebGPU."</p>
+        }
+      </div>
+      if controls.plan is :trial(trial) { <Outcome trial={trial}/> }
     </div>
     <footer>
       <p class="hint">{@hint}</p>

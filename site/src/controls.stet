@@ -6,6 +6,8 @@ import ./draft { Breeze }
 import ./grip { Grip }
 import ./hand { Tool, Touch }
 import ./plan { Plan }
+import ./ration { Ration }
+import ./ruling { Ruling }
 import ./tally { Tally }
 
 pub var tool = Tool.drill
@@ -53,6 +55,16 @@ task change_sheet {
 pub fn ask_for_ember() { @agenda.ask_for_ember() }
 
 pub fn take_wish_for_ember() -> Bool { @agenda.take_wish_for_ember() }
+
+// ## A trial
+
+pub live ration = @agenda.sitting.ration
+pub live rings_left = @agenda.sitting.rings_left
+pub live verdict = @agenda.sitting.verdict
+
+pub fn note_ration(left: Ration?) { @agenda.note_ration(left) }
+
+pub fn note_ruling(ruling: Ruling, asked_at: Int) { @agenda.note_ruling(ruling, asked_at) }
 
 // ## The draft
 
