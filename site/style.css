@@ -26,6 +26,7 @@ canvas.changing { opacity: 0; }
 /* A trial's verdict has its space from the start, so the sheet never moves under a pressed tool. */
 .stage.trial { grid-template-rows: auto minmax(0, 1fr) 5.4rem; text-align: center; font-size: 0.85rem; color: #c9b394; }
 .brief, .outcome { display: grid; gap: 0.3rem; pointer-events: auto; }
+.brief { padding-top: 0.3rem; }
 .aim { margin: 0; color: #f3dfc1; }
 .counts { display: flex; justify-content: center; gap: 1rem; margin: 0; white-space: nowrap; }
 .counts div, .counts dt { display: flex; align-items: center; gap: 0.3rem; }

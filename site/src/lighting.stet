@@ -43,6 +43,11 @@ pub fn light_on_top(at: Vec2, bench: Bench, layers: Layers) -> Rgb {
   bench.lamplight(at) * 1.2 + firelight(layers.spot(at), at, bench) * 0.6 + 0.03
 }
 
+// Ink is never left in the dark, so that a trial can be read with the lamp dim.
+pub fn light_on_ink(at: Vec2, bench: Bench, layers: Layers) -> Rgb {
+  bench.lamplight(at) * 0.4 + firelight(layers.spot(at), at, bench) * 0.15 + 0.36
+}
+
 // Deepens the shadows, and lets bright colors fade gently to white, as they do on film.
 pub fn develop(light: Rgb) -> Rgb {
   light.map(amount => max(1 - exp(amount * -1.75), 0).pow(1.25))

@@ -9,8 +9,10 @@ import ./drill { Drill }
 import ./drill_shape
 import ./hand { Hand }
 import ./haze { Haze, drift_speed }
+import ./ink
 import ./layers { Layers }
 import ./lighting { develop, develop_paint }
+import ./referee { Watch }
 import ./rings { Brush }
 import ./sparks { Spark }
 import ./world { World }
@@ -79,6 +81,7 @@ pub fn Picture.draw(
   frame.render_to_screen(black, (edit pass) => {
     pass.camera = camera
     @draw_bench(edit pass, bench, layers)
+    if world.referee is some(referee) { draw_marks(edit pass, referee.watches, bench, layers) }
     @draw_specks(edit pass, bench, layers, world.breeze)
     draw_holes(edit pass, world.sheet.holes, bench, layers)
     if viewing.shows_brush { draw_brush(edit pass, world.viewer, bench) }
@@ -111,6 +114,18 @@ fn Picture.draw_specks(self, edit pass: RenderPass, bench: Bench, layers: Layers
     :alpha,
     spark => spark.quad(),
     (pixel, spark) => develop_paint(spark.color(pixel.uv)),
+  )
+}
+
+fn draw_marks(edit pass: RenderPass, watches: gpu.Buffer<Watch>, bench: Bench, layers: Layers) {
+  pass.draw_quads(
+    watches,
+    :alpha,
+    watch => ink.quad(watch),
+    (pixel, watch) => {
+      at = pixel.position_2d()
+      develop_paint(ink.color(watch, at, bench), lighting.light_on_ink(at, bench, layers))
+    },
   )
 }
 
