@@ -70,6 +70,7 @@ h1 { margin: 0; font-size: 1.45rem; font-weight: 500; color: #f3dfc1; white-spac
 .sheets small { display: block; }
 .sheets h2 { margin: 0.3rem 0 0; padding: 0.5rem 0.5rem 0.2rem; border-top: 1px solid var(--border); font-size: 1rem; font-weight: 500; color: #f0a860; }
 .help p { color: var(--foreground); }
+.help h3 { margin-block: 0.4rem 0; font-size: 1.05rem; }
 .help h2 { outline: none; }
 
 main > footer { display: flex; flex-wrap: wrap; justify-content: center; align-items: center; gap: 0.4rem 1.6rem; }

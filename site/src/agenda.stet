@@ -1,6 +1,6 @@
 // Which sheet is on the bench, and which is to follow it. The viewer and the tour can both ask for
 // a change, and that waits here while the bench fades out.
-import ./hand { Touch }
+import ./hand { Hand, Tool, Touch }
 import ./plan { Plan }
 import ./ration { Ration }
 import ./ruling { Ruling, Verdict }
@@ -18,6 +18,7 @@ pub data Sitting {
   touches: List<Touch> = [],
   tally: Tally? = none,
   ration: Ration? = none,
+  missed: Tool? = none,
   rings_left: Int? = none,
   verdict: Verdict? = none,
 }
@@ -163,7 +164,9 @@ pub fn Agenda.note_tally(edit self, tally: Tally, counted_at: Int) {
   if counted_at == @sheets_laid { @sitting.tally = tally }
 }
 
-pub fn Agenda.note_ration(edit self, ration: Ration?) { @sitting.ration = ration }
+pub fn Agenda.note_viewer(edit self, hand: Hand) {
+  (@sitting.ration, @sitting.missed) = (hand.ration, hand.missed)
+}
 
 // `asked_at` is what `sheets_laid` was when the referee was asked.
 pub fn Agenda.note_ruling(edit self, ruling: Ruling, asked_at: Int) {

@@ -13,6 +13,7 @@ import ./draft_controls { DraftControls }
 import ./hand { Touch }
 import ./heading { Heading }
 import ./help { Help }
+import ./hint
 import ./inspector { Inspector, NoInspector }
 import ./picture { Picture, Viewing }
 import ./sheet { Sheet }
@@ -80,7 +81,7 @@ fn run_frames(edit world: World, canvas: HTMLCanvasElement, laid_at: F64) {
     }
 
     if world.referee is some(referee) {
-      controls.note_ration(world.viewer.ration)
+      controls.note_viewer(world.viewer)
       attempt.hear(referee.ruling, controls.sheets_laid)
     }
 
@@ -122,14 +123,6 @@ fn measure(canvas: HTMLCanvasElement) -> Layout {
   }
 }
 
-live hint = if tour.is_moving_on {
-  "The fire is out. The next sheet is on its way."
-} else if tour.is_out and controls.tool == :drill {
-  "The fire is out. Drill again where there's fresh air, or take a fresh sheet."
-} else {
-  controls.tool.hint
-}
-
 view Page() {
   <main class="dark" on.keydown={commands.hear(event)}>
     <canvas
@@ -159,7 +152,7 @@ view Page() {
       if controls.plan is :trial(trial) { <Outcome trial={trial}/> }
     </div>
     <footer>
-      <p class="hint">{@hint}</p>
+      <p class="hint">{hint.text}</p>
       <ToolPicker/>
       <DraftControls/>
       <SheetMenu/>

@@ -4,9 +4,8 @@ import shading { Vec2, vec2 }
 import ./agenda { Agenda }
 import ./draft { Breeze }
 import ./grip { Grip }
-import ./hand { Tool, Touch }
+import ./hand { Hand, Tool, Touch }
 import ./plan { Plan }
-import ./ration { Ration }
 import ./ruling { Ruling }
 import ./tally { Tally }
 
@@ -59,10 +58,11 @@ pub fn take_wish_for_ember() -> Bool { @agenda.take_wish_for_ember() }
 // ## A trial
 
 pub live ration = @agenda.sitting.ration
+pub live missed = @agenda.sitting.missed
 pub live rings_left = @agenda.sitting.rings_left
 pub live verdict = @agenda.sitting.verdict
 
-pub fn note_ration(left: Ration?) { @agenda.note_ration(left) }
+pub fn note_viewer(hand: Hand) { @agenda.note_viewer(hand) }
 
 pub fn note_ruling(ruling: Ruling, asked_at: Int) { @agenda.note_ruling(ruling, asked_at) }
 

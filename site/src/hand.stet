@@ -16,11 +16,13 @@ pub table Tool | label: Str  | reach: F32 | hint: Str {
 // Where a hand is on the sheet, what it holds, and whether it's pressing.
 pub data Touch { at: Vec2, tool: Tool, is_pressed: Bool }
 
-// A hand has a `ration` on a trial, and may do as it likes on any other sheet.
+// A hand has a `ration` on a trial, and may do as it likes on any other sheet. `missed` is its
+// tool, if its latest press planted the drill where it can't heat, or has made no hole with the awl.
 pub type Hand {
   pub readonly last: Touch? = none,
   pub readonly drill: Drill = Drill {},
   pub readonly ration: Ration?,
+  pub readonly missed: Tool? = none,
 }
 
 pub fn Hand.new(ration: Ration? = none) -> Hand { Hand { ration } }
@@ -37,9 +39,13 @@ pub fn Hand.move(edit self, touch: Touch, edit sheet: Sheet) {
   @last = touch
   if not touch.is_pressed { return }
 
+  if dragged_from is none { @missed = if touch.tool == :awl { :awl } else { none } }
   stroke = Stroke { from: dragged_from else touch.at, to: touch.at }
   match touch.tool {
-    :drill if dragged_from is none => @drill.plant(touch.at)
+    :drill if dragged_from is none => {
+      @drill.plant(touch.at)
+      if not @is_heating() { @missed = :drill }
+    }
     :drill => @drill.rub(stroke.length())
     :water => if @pay_for_water(stroke, dragged_from is none) is some(paid) {
       sheet.dampen(paid, touch.tool.reach)
@@ -62,7 +68,9 @@ fn Hand.prick(edit self, at: Vec2, edit sheet: Sheet) {
   if @ration?.holes == 0 { return }
   holes_before = sheet.holes.size
   sheet.pierce(at)
-  if sheet.holes.size > holes_before and edit @ration is some(ration) { ration.spend_hole() }
+  if sheet.holes.size == holes_before { return }
+  @missed = none
+  if edit @ration is some(ration) { ration.spend_hole() }
 }
 
 // On a trial, a drill that's planted outside the start mark only spins.

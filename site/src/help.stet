@@ -16,6 +16,19 @@ pub view Help() {
       "Embers crawl into the draft, since that's where the fresh air comes from. Turn the dial to "
       "steer them. A strong draft feeds one broad front, and a faint one leaves lace."
     </p>
+    <h3>"Trials"</h3>
+    <p>
+      "The Fresh sheet menu has four trials. Each is laid cold, so prepare it first. Then drill in the "
+      "start mark, which is the red flame, or press E. You win if the fire touches every ring before "
+      "it touches any flower. You lose if a flower burns, or if the fire goes out."
+    </p>
+    <p>
+      "Water and holes are counted, and the draft may be locked. A drop pays for up to 10 cells of "
+      "one stroke, which is a little over one square of the paper. The cloth gives nothing back. "
+      "Your score is how much of the sheet is char when you win, so lower is better. R tries again, "
+      "and N goes to the next trial."
+    </p>
+    <h3>"Keys"</h3>
     <p>"With no pointer, Tab to the sheet. The arrow keys move the tool, and Space presses it."</p>
     <shortcuts.Sheet commands={commands}/>
     <footer>

@@ -1,0 +1,79 @@
+import test_tabs { BrowserTab, css, open_tab, role, wait }
+import ./helpers { open_trial }
+import ./inspector { Inspector, NoInspector, take_snapshot }
+import ./trial_panel { counts, status }
+
+with test_tabs, Inspector = NoInspector {}
+
+fn says(tab: BrowserTab, words: Str) -> Bool { tab.has_text(css(".hint"), words) }
+
+test "a drill on Crosswind's ring warms nothing, the hint says where to put it, and the trial waits" {
+  set_time_limit(20m)
+  bench = open_trial("Crosswind")
+  tab = bench.tab
+  tab.set_frame_rate(15)
+  expect says(tab, "When you're ready")
+  bench.press_at(56, -48)
+  wait(5s)
+  expect says(tab, "The drill only heats in the start mark.")
+  expect take_snapshot().cells.all(here => here.heat == 0)
+  tab.pointer_up()
+
+  wait(20s)
+  expect tab.texts(css(".caption b")) == ["Crosswind"] and status(tab) == ""
+  expect take_snapshot().cells.all(here => here.heat == 0)
+
+  bench.press_at(-36, 36)
+  wait(500ms)
+  expect not says(tab, "only heats") and take_snapshot().cells.any(here => here.heat > 0)
+  tab.pointer_up()
+
+  for (key, words) in [("2", "This trial has no water."), ("3", "This trial has no air holes.")] {
+    tab.press(key)
+    expect says(tab, words)
+  }
+}
+
+test "Firebreak's drops are counted down, and the hint says when they're gone" {
+  set_time_limit(20m)
+  bench = open_trial("Firebreak")
+  tab = bench.tab
+  tab.press("2")
+  for (y, length, left) in [(-60.0, 0.0, "7"), (-20.0, 25.0, "4"), (40.0, 100.0, "0")] {
+    expect says(tab, "Each drop pays")
+    bench.drag(from: (-60, y), to: (length - 60, y))
+    expect counts(tab)[1] == left
+  }
+
+  expect says(tab, "no drops of water left")
+  cells = take_snapshot().cells
+  expect cells[120 * 160 + 55].water > 0 and cells[120 * 160 + 80].water == 0
+
+  tab.press("r")
+  wait(600ms)
+  expect counts(tab)[1] == "8" and says(tab, "Each drop pays")
+}
+
+test "the hint says why a prick made no hole" {
+  set_time_limit(20m)
+  bench = open_trial("Stepping stones")
+  tab = bench.tab
+  tab.press("3")
+  for x in [0.0, 3.0, -85.0] {
+    bench.drag(from: (x, 20), to: (x, 20))
+    expect counts(tab)[2] == "11" and says(tab, "it cost nothing") == (x != 0)
+  }
+
+  bench.drag(from: (-85, 40), to: (-70, 40))
+  expect counts(tab)[2] == "9" and says(tab, "Prick air holes")
+  bench.drag(from: (-70, 60), to: (70, 60))
+  expect counts(tab)[2] == "0" and says(tab, "no holes left")
+}
+
+test "the help explains trials" {
+  tab = open_tab("/")
+  tab.click("Help")
+  for words in ["start mark", "every ring", "any flower", "10 cells", "lower is better"] {
+    expect tab.has_text(role(:dialog), words)
+  }
+}
