@@ -56,6 +56,7 @@ canvas.changing { opacity: 0; }
   .counts dt { gap: 0.6rem; }
   .counts dd { text-align: end; }
   .outcome { margin-top: 1.4rem; }
+  .outcome .best { display: block; margin-top: 0.3rem; }
   .outcome b { display: block; margin-bottom: 0.3rem; font-size: 1.7rem; font-weight: 500; }
 }
 
@@ -69,6 +70,8 @@ h1 { margin: 0; font-size: 1.45rem; font-weight: 500; color: #f3dfc1; white-spac
 .sheets [role=menuitem] { padding-block: 0.35rem; line-height: 1.3; }
 .sheets small { display: block; }
 .sheets h2 { margin: 0.3rem 0 0; padding: 0.5rem 0.5rem 0.2rem; border-top: 1px solid var(--border); font-size: 1rem; font-weight: 500; color: #f0a860; }
+.best { white-space: nowrap; color: #f5c95c; }
+.sheets .best { margin-inline-start: 0.7rem; font-size: 0.85em; }
 .help p { color: var(--foreground); }
 .help h3 { margin-block: 0.4rem 0; font-size: 1.05rem; }
 .help h2 { outline: none; }

@@ -80,9 +80,9 @@ fn run_frames(edit world: World, canvas: HTMLCanvasElement, laid_at: F64) {
       next_tally = world.time + tally_seconds
     }
 
-    if world.referee is some(referee) {
+    if world.plan is :trial(trial) and world.referee is some(referee) {
       controls.note_viewer(world.viewer)
-      attempt.hear(referee.ruling, controls.sheets_laid)
+      attempt.hear(referee.ruling, trial, controls.sheets_laid)
     }
 
     graphics.resize_to_display(canvas, most_pixels: 3_000_000)

@@ -1,13 +1,29 @@
-// Follows the viewer's try at a trial, as the page hears of it from the referee.
+// Follows the viewer's try at a trial as the page hears of it from the referee, and keeps their
+// best.
 import gpu
+import storage
+import ./bests { Bests }
 import ./controls
-import ./ruling { Ruling }
+import ./ruling { Ruling, Score }
+import ./trial { Trial }
+
+live kept = storage.slot("best-scores", Bests(), shows_notice: false)
+
+pub live is_unsaved = @kept.has_failed
+
+pub fn best_of(trial: Trial) -> Score? { @kept.value.of(trial) }
 
 // `asked_at` is what `sheets_laid` was when this ruling was asked for. A read that never comes back
 // from a lost GPU doesn't hold up the next try's.
-pub action hear(ruling: gpu.Buffer<Ruling>, asked_at: Int) {
+pub action hear(ruling: gpu.Buffer<Ruling>, trial: Trial, asked_at: Int) {
   skip if running for asked_at
 
-  heard = await ruling.read()
-  controls.note_ruling(heard[0], asked_at)
+  heard = (await ruling.read())[0]
+
+  // A win counts toward the best even if its sheet has gone by the time that it's heard of.
+  is_news = controls.verdict is none or asked_at != controls.sheets_laid
+  controls.note_ruling(heard, asked_at)
+  if is_news and heard.verdict is some(verdict) and verdict is :won(_) {
+    @kept.change(bests => bests.note(trial, verdict))
+  }
 }

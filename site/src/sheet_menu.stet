@@ -1,9 +1,11 @@
 // The menu of fresh sheets.
 import icons { Icon }
 import widgets/menus { Menu, MenuItem }
+import ./attempt
 import ./controls
 import ./study { Study }
 import ./trial { Trial }
+import ./trial_panel { percent }
 
 pub view SheetMenu() {
   <Menu aria-label="Fresh sheet" popup_class="sheets">
@@ -20,8 +22,18 @@ pub view SheetMenu() {
     <div role="group" aria-labelledby="trials">
       <h2 id="trials">"Trials"</h2>
       for trial in Trial.all {
-        <MenuItem aria-label={trial.title} on.click={controls.choose(:trial(trial))}>
-          <span>{trial.title} <small class="muted">{trial.aim()}</small></span>
+        <MenuItem
+          aria-label={trial.title}
+          aria-describedby="best-{trial.name}"
+          on.click={controls.choose(:trial(trial))}
+        >
+          <span>
+            {trial.title}
+            <span id="best-{trial.name}" class="best">
+              if attempt.best_of(trial) is some(best) { "Best: {percent(best)}" }
+            </span>
+            <small class="muted">{trial.aim()}</small>
+          </span>
         </MenuItem>
       }
     </div>

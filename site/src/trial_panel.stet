@@ -1,5 +1,6 @@
 // What's shown beside a trial's sheet: the aim, the counts and the verdict.
 import icons { Icon }
+import ./attempt
 import ./controls
 import ./plan { Plan }
 import ./ruling { Score, Verdict }
@@ -53,6 +54,13 @@ pub view Outcome(trial: Trial) {
           if verdict is :won(_) { "You won." } else { "You lost." }
         </b>
         " {explain(verdict)}"
+        if attempt.best_of(trial) is some(best) {
+          " "
+          <span class="best">
+            "Best: {percent(best)}"
+            if attempt.is_unsaved { " (not saved)" }
+          </span>
+        }
       }
     </p>
     if controls.verdict is some(verdict) {
