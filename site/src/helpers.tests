@@ -17,9 +17,11 @@ pub fn open_bench(study: Str? = "Blank sheet", window: (Int, Int) = (360, 400)) 
 
   tab.set_gpu_drawing(true)
   wait(70ms)
+  study_in(tab)
+}
 
-  // The sheet is cut to the room's shape at 1.8 pixels to a cell, and shown with 11 cells around
-  // it.
+// A study's sheet is cut to the room's shape, at 1.8 pixels to a cell.
+pub fn study_in(tab: BrowserTab) -> OpenBench {
   room = tab.bounding_box(css("#room"))
   bench_in(tab, room, (room.width / 1.8).floor(), (room.height / 1.8).floor())
 }
@@ -41,6 +43,7 @@ pub fn choose_sheet(tab: BrowserTab, title: Str) {
   wait(900ms)
 }
 
+// A sheet is shown with 11 cells around it.
 fn bench_in(tab: BrowserTab, room: BoundingBox, width: F64, height: F64) -> OpenBench {
   scale = min(room.width / (width + 22), room.height / (height + 22))
   center = (room.x + room.width / 2, room.y + room.height / 2)

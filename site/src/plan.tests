@@ -1,0 +1,147 @@
+// Whole trials, played on the page with the viewer's own controls.
+import test_tabs { becomes_true, css, wait }
+import ./attempt { score_in }
+import ./draft { Draft }
+import ./helpers { OpenBench, choose_sheet, open_trial, study_in }
+import ./inspector { Inspector, NoInspector, take_snapshot }
+import ./referee { plain_verdict, winning_presses }
+import ./sheet { sheet_of }
+import ./trial_panel { counts, percent, status, wait_for_verdict }
+
+with test_tabs, Inspector = NoInspector {}
+
+fn prepare_to_win(bench: OpenBench, trial: Trial) {
+  for (tool, path) in winning_presses(trial) {
+    bench.tab.press("{Int(tool) + 1}")
+    (from, to) = (path[0] - 80, path[path.size - 1] - 80)
+    bench.drag(from: (F64(from.x), F64(from.y)), to: (F64(to.x), F64(to.y)))
+  }
+
+  if trial.is_draft_locked { return }
+  bench.tab.type("Draft strength", "55")
+  while bench.tab.attribute(css(".dial"), "aria-valuenow") != "135" {
+    bench.tab.press_in(css(".dial"), "right")
+  }
+}
+
+test "each trial is lost if it's only lit, and can then be won" {
+  set_time_limit(20m)
+  trial = each(Trial.all)
+  bench = open_trial(trial.title)
+  tab = bench.tab
+  tab.set_frame_rate(30)
+  tab.press("e")
+  expect wait_for_verdict(tab)
+    == if trial.flowers().is_empty() {
+      "You lost. The fire went out with a ring still to reach."
+    } else {
+      "You lost. A flower burned."
+    }
+
+  tab.click("Try again")
+  wait(600ms)
+  prepare_to_win(bench, trial)
+  tab.press("e")
+  expect wait_for_verdict(tab).starts_with("You won.")
+  expect counts(tab)[0] == "{trial.rings().size} of {trial.rings().size}"
+
+  tab.click("Next trial")
+  wait(600ms)
+  expect tab.texts(css(".caption b")) == [trial.next().title] and status(tab) == ""
+}
+
+// The CPU takes over from the GPU's cells once the drill has lifted, and a plain judge watches it.
+test "the score is the winning tick's at any frame rate, shows within a second, and then stands" {
+  set_time_limit(20m)
+  bench = open_trial("Firebreak")
+  tab = bench.tab
+  laid = take_snapshot()
+  prepare_to_win(bench, :firebreak)
+  tab.set_frame_rate(each(15, 60, 144))
+  tab.press("e")
+  wait(2s)
+  lit = take_snapshot()
+  verdict = wait_for_verdict(tab)
+  shown_at = Inspector.hear_tick.calls.size
+
+  var sheet = sheet_of(160, lit.cells), tick = lit.ticks
+  while plain_verdict(:firebreak, laid.cells, sheet.cells(), false) is none {
+    for _ in 0..4 { sheet.step(Draft { across: 512 }) }
+    tick += 1
+  }
+
+  expect plain_verdict(:firebreak, laid.cells, sheet.cells(), false) is some(:won(score))
+    and percent(score) == score_in(verdict)
+  expect tick <= shown_at <= tick + 60
+
+  // The fire goes on to burn a flower.
+  tab.set_frame_rate(15)
+  wait(12s)
+  expect plain_verdict(:firebreak, laid.cells, take_snapshot().cells, false) == :flower_burned
+  expect status(tab) == verdict
+}
+
+test "the keys alone can choose a trial, win it and go on to the next" {
+  set_time_limit(20m)
+  tab = open_trial("Crosswind").tab
+  for key in ["enter", "end", "up", "up", "enter"] { tab.press(key) }
+  wait(600ms)
+  expect tab.texts(css(".caption b")) == ["Firebreak"]
+
+  // An arrow moves the hand by about four cells, from the middle of the sheet.
+  while not tab.is_focused(css("canvas")) { tab.press("shift+tab") }
+  tab.press("2")
+  for _ in 0..4 { tab.press("up") }
+  for _ in 0..19 { tab.press("right") }
+  tab.key_down("space")
+  for _ in 0..20 { tab.press("left") }
+  tab.key_up("space")
+  tab.press("e")
+  expect wait_for_verdict(tab).starts_with("You won.")
+
+  while not tab.is_focused("Next trial") { tab.press("tab") }
+  tab.press("enter")
+  wait(600ms)
+  expect tab.texts(css(".caption b")) == ["Stepping stones"] and tab.is_focused(css("canvas"))
+}
+
+test "the tour leaves a lost trial alone, and nothing of the trials is left on the other sheets" {
+  set_time_limit(20m)
+  tab = open_trial("Crosswind", window: (260, 480)).tab
+  tab.set_frame_rate(15)
+  tab.press("e")
+  lost = wait_for_verdict(tab)
+  wait(9s)
+  expect tab.texts(css(".caption b")) == ["Crosswind"] and status(tab) == lost
+
+  for title in ["Firebreak", "Stepping stones", "Needle's eye", "Crosswind"] {
+    tab.press("n")
+    wait(1s)
+    expect tab.texts(css(".caption b")) == [title] and status(tab) == ""
+    expect take_snapshot().cells.all(here => here.heat == 0 and here.fuel >= 800)
+  }
+
+  choose_sheet(tab, "Wet maze")
+  expect tab.count(css(".brief, .outcome")) == 0
+  expect becomes_true(120s, () => tab.texts(css(".caption b")) == ["Lace"])
+
+  // Lace has the whole room again.
+  wait(200ms)
+  lace = study_in(tab)
+  tab.type("Draft strength", "90")
+  for (key, y) in [("2", -60.0), ("3", -30.0), ("3", 30.0)] {
+    tab.press(key)
+    lace.drag(from: (-60, y), to: (60, y))
+  }
+
+  tab.press("1")
+  lace.press_at(-40, 60)
+  wait(500ms)
+  seen = take_snapshot()
+  (middle, width) = (seen.cells.size / seen.width / 2, seen.width)
+  expect F64(width) == lace.width and F64(seen.cells.size / width) == lace.height
+  expect seen.cells[(middle + 60) * width + width / 2 - 40].heat > 0
+  expect seen.cells[(middle - 60) * width + width / 2 + 60].water > 0
+  expect seen.cells.count(here => here.is_under_hole) > 24
+  expect tab.value("Draft strength") == "90"
+}
