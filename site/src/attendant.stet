@@ -35,6 +35,7 @@ pub fn Attendant.tick(edit self, seconds: F32, edit sheet: Sheet) {
 
   if @to_do.first() is some(gesture) {
     @hand.move(gesture.touch_at(@elapsed), edit sheet)
+    prove @hand.is_using(:awl) or has_no_new_holes(sheet, old sheet)
     @elapsed += seconds
     if @elapsed > gesture.seconds + pause_seconds {
       _ = @to_do.remove(0)

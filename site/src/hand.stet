@@ -1,8 +1,12 @@
 // A hand that works on the sheet, and the tools that it can hold.
 import shading { Vec2 }
 import ./drill { Drill }
+import ./mark { Mark }
 import ./ration { Ration }
-import ./sheet { Sheet, has_no_new_holes, has_same_heat, has_same_paper_and_air }
+import ./sheet {
+  Sheet, has_no_new_holes, has_no_new_water, has_same_heat, has_same_heat_outside,
+  has_same_paper_and_air,
+}
 import ./stroke { Stroke }
 
 // `reach` is the radius that a tool works on, in cells.
@@ -17,12 +21,25 @@ pub table Tool | label: Str  | reach: F32 | hint: Str {
 pub data Touch { at: Vec2, tool: Tool, is_pressed: Bool }
 
 // A hand has a `ration` on a trial, and may do as it likes on any other sheet. `missed` is its
-// tool, if its latest press planted the drill where it can't heat, or has made no hole with the awl.
+// tool, if its latest press planted the drill where it can't heat, or has made no hole with the
+// awl.
 pub type Hand {
   pub readonly last: Touch? = none,
   pub readonly drill: Drill = Drill {},
   pub readonly ration: Ration?,
   pub readonly missed: Tool? = none,
+}
+  // It keeps its ration, and never gets any of it back.
+  claim every method {
+    if old @ration is some(had) {
+      @is_within(had.start, had.drops, had.holes)
+    } else {
+      @ration is none
+    }
+  }
+
+pub spec fn Hand.is_within(self, start: Mark, drops: Int, holes: Int) -> Bool {
+  @ration is some(left) and left.start == start and left.drops <= drops and left.holes <= holes
 }
 
 pub fn Hand.new(ration: Ration? = none) -> Hand { Hand { ration } }
@@ -32,6 +49,13 @@ pub fn Hand.move(edit self, touch: Touch, edit sheet: Sheet) {
   claim has_same_paper_and_air(sheet, old sheet) and has_same_heat(sheet, old sheet)
   claim if not (touch.tool == :awl and touch.is_pressed) { has_no_new_holes(sheet, old sheet) }
 
+  // On a trial, each hole that's made is paid for, and so is any wetting.
+  claim if (old @ration, @ration) is (some(had), some(has)) {
+    sheet.holes.size + has.holes <= old sheet.holes.size + had.holes
+      and (has.holes < had.holes or has_no_new_holes(sheet, old sheet))
+      and (has.drops < had.drops or has.credit < had.credit or has_no_new_water(sheet, old sheet))
+  }
+
   // A hand that keeps still is reported on every frame, and has nothing more to paint.
   if @last == touch { return }
 
@@ -39,7 +63,10 @@ pub fn Hand.move(edit self, touch: Touch, edit sheet: Sheet) {
   @last = touch
   if not touch.is_pressed { return }
 
-  if dragged_from is none { @missed = if touch.tool == :awl { :awl } else { none } }
+  if dragged_from is none {
+    @missed = if touch.tool == :awl { :awl } else { none }
+  }
+
   stroke = Stroke { from: dragged_from else touch.at, to: touch.at }
   match touch.tool {
     :drill if dragged_from is none => {
@@ -90,6 +117,13 @@ pub fn Hand.tick(edit self, seconds: F32, edit sheet: Sheet) {
   claim sheet.follows_from(old sheet)
   claim has_same_paper_and_air(sheet, old sheet) and has_no_new_holes(sheet, old sheet)
   claim if not old @is_using(:drill) { has_same_heat(sheet, old sheet) }
+  claim identical(self, Hand { ..old self, drill: @drill })
+
+  // On a trial, the drill has to be planted in the start mark, and heats nothing outside it.
+  claim if @ration is some(ration) {
+    has_same_heat_outside(ration.start, sheet, old sheet)
+      and (ration.start.holds_place(@drill.tip) or has_same_heat(sheet, old sheet))
+  }
 
   @drill.tick(seconds, @is_using(:drill))
   if @is_heating() {

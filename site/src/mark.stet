@@ -10,13 +10,17 @@ pub fn Mark.center(self) -> Vec2 { vec2(F32(@x), F32(@y)) }
 
 // Whether the middle of the cell in this column and row is inside it.
 pub fn Mark.holds(self, column: Int, row: Int) -> Bool {
-  claim result
-    == ((2 * (column - @x) + 1).pow(2) + (2 * (row - @y) + 1).pow(2) <= (2 * @radius).pow(2))
+  // These are in halves of a cell.
+  spec right = 2 * (column - @x) + 1
+  spec below = 2 * (row - @y) + 1
+  claim result == (right * right + below * below <= 4 * Int(@radius) * Int(@radius))
+  claim if result {
+    @x - @radius <= column < @x + @radius and @y - @radius <= row < @y + @radius
+  }
 
   (x, y, radius) = (Int(@x), Int(@y), Int(@radius))
   if not (x - radius <= column < x + radius and y - radius <= row < y + radius) { return false }
 
-  // These are in halves of a cell.
   (across, down) = (i32(column - x) * 2 + 1, i32(row - y) * 2 + 1)
   across * across + down * down <= i32(radius) * i32(radius) * 4
 }

@@ -26,6 +26,20 @@ pub type Ruling { pub readonly rings_left: Size, pub readonly verdict: Verdict? 
 pub fn Ruling.new(rings: Size) -> Ruling { Ruling { rings_left: rings } }
 
 pub fn Ruling.judge(edit self, survey: Survey) {
+  // A flower that burns in the same tick as the last ring loses the trial.
+  spec is_out = survey.char > 0 and not survey.is_glowing and not survey.is_drilled
+  claim if old @verdict is none {
+    (@verdict is some(:won(_))) == (survey.rings_left == 0 and not survey.has_flower_burned)
+      and (@verdict == :flower_burned) == survey.has_flower_burned
+      and (@verdict == :fire_out)
+        == (is_out and survey.rings_left > 0 and not survey.has_flower_burned)
+  }
+
+  // The score is within half a tenth of the percentage of the 25,600 cells that's char.
+  claim if old @verdict is none and @verdict is some(:won(score)) {
+    -12_800 < Int(score) * 25_600 - Int(survey.char) * 1000 <= 12_800
+  }
+
   @rings_left = survey.rings_left
   if @verdict is not none { return }
   if survey.has_flower_burned {

@@ -41,6 +41,10 @@ pub type Sheet {
 
   // Only piercing makes holes, so nothing else can let oxygen in by that way.
   claim every method except [pierce] { has_no_new_holes(self, old self) }
+  claim every method except [pierce] { @holes.size <= old @holes.size }
+
+  // No other tool wets it.
+  claim every method except [step, dampen] { has_no_new_water(self, old self) }
 
 pub fn Sheet.new(width: Extent, height: Extent, seed: u16) -> Sheet {
   var grid = Grid.filled(width, height, Cell(0, cell.lowest_kindling_point))
@@ -93,9 +97,22 @@ pub spec fn has_no_new_holes(now: Sheet, was: Sheet) -> Bool {
     and every k, here in was.cells() { here.is_under_hole or not now.cells()[k].is_under_hole }
 }
 
+pub spec fn has_no_new_water(now: Sheet, was: Sheet) -> Bool {
+  now.cells().size == was.cells().size
+    and every k, here in was.cells() { now.cells()[k].water <= here.water }
+}
+
+pub spec fn has_same_heat_outside(mark: Mark, now: Sheet, was: Sheet) -> Bool {
+  now.cells().size == was.cells().size and every k, here in was.cells() {
+    mark.holds(k % was.grid.width, k / was.grid.width) or now.cells()[k].heat == here.heat
+  }
+}
+
 // Adds heat to a round spot, and most of all to its middle. Given a mark, it leaves out any of the
 // spot that isn't `within` that.
 pub fn Sheet.warm(edit self, spot: Vec2, radius: F32, heat: F32, within: Mark? = none) {
+  claim if within is some(mark) { has_same_heat_outside(mark, self, old self) }
+
   @dose.update((x, y, edit dose) => {
     share = smoothstep(radius, radius / 2, (center_of(x, y) - spot).length())
     dose = u16((heat * share).to_int_clamped(0, 65_535))
@@ -121,6 +138,8 @@ pub fn Sheet.dampen(edit self, stroke: Stroke, radius: F32) {
 
 // Makes an air hole in the glass, unless that's off the paper or too near another.
 pub fn Sheet.pierce(edit self, at: Vec2) {
+  claim @holes.size == old @holes.size + 1 or identical(self, old self)
+
   (column, row) = (at.x.floor().to_int_clamped(), at.y.floor().to_int_clamped())
   if not (0 <= column < @grid.width and 0 <= row < @grid.height) { return }
   center = center_of(column, row)
@@ -142,7 +161,7 @@ pub fn Sheet.wipe(edit self, stroke: Stroke, radius: F32) {
   // The CPU alone decides which holes are plugged, since a GPU may round a distance another way.
   for hole in @holes.filter(hole => stroke.distance_to(hole) < radius) {
     invariant has_same_paper_and_air(self, old self) and has_same_heat(self, old self)
-    invariant has_no_new_holes(self, old self)
+    invariant has_no_new_holes(self, old self) and has_no_new_water(self, old self)
 
     set_hole(edit @grid, hole, false)
   }

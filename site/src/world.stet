@@ -7,6 +7,7 @@ import ./ledger { surplus }
 import ./plan { Plan }
 import ./ration { Ration }
 import ./referee { Referee }
+import ./ruling { Verdict }
 import ./sheet { Sheet, has_no_new_holes, has_same_heat, has_same_paper_and_air }
 import ./study { Study }
 import ./trial { Trial, side }
@@ -43,6 +44,27 @@ pub unique type World {
   claim every method {
     @viewer.is_using(:awl) or @attendant.hand.is_using(:awl) or has_no_new_holes(@sheet, old @sheet)
   }
+
+  // Only a trial has rations and a referee. The attendant's ration has nothing in it, and there are
+  // never more holes than the viewer has paid for.
+  claim match @plan {
+    :study(_) => @viewer.ration is none and @attendant.hand.ration is none and @referee is none
+    :trial(trial) => @viewer.is_within(trial.start(), trial.drops, trial.holes - @sheet.holes.size)
+      and @attendant.hand.is_within(trial.start(), 0, 0)
+      and @referee is not none
+  }
+
+  // A verdict never changes, and nor does a locked draft.
+  claim every method {
+    @plan == old @plan and (old @verdict() is none or @verdict() == old @verdict())
+  }
+  claim every method {
+    if @plan.is_draft_locked() { identical(@breeze, old @breeze) }
+  }
+
+spec fn World.verdict(self) -> Verdict? {
+  if @referee is some(referee) { referee.verdict() } else { none }
+}
 
 // A study's sheet is cut to suit the `room` that there is for it on the screen, in CSS pixels. A
 // trial's is always the same, whatever the room and the seed.
@@ -108,6 +130,15 @@ pub fn World.tick(edit self, wanted: Breeze) {
       and not @viewer.is_using(:drill)) {
     is_cold(@sheet.grid)
       and every k, now in @sheet.cells() { now.fuel == (old @sheet).cells()[k].fuel }
+  }
+
+  // A trial is won in just the tick that leaves every ring burned and no flower, and is lost
+  // in any tick before that which leaves a flower burned.
+  claim if old @verdict() is none and @referee is some(referee) {
+    (@verdict() is some(:won(_)))
+        == (referee.sees_every_ring_burned(@sheet.grid)
+          and not referee.sees_flower_burned(@sheet.grid))
+      and (@verdict() == :flower_burned) == referee.sees_flower_burned(@sheet.grid)
   }
 
   @time += tick_seconds
