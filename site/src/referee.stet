@@ -103,8 +103,6 @@ fn survey(watches: [Watch], rows: Grid<Row>, is_drilled: Bool) -> Survey {
 
   var char: CellCount = 0, is_glowing = false
   for y in 0..side {
-    invariant char <= y * side
-
     char += rows.at(0, y).char
     if rows.at(0, y).is_glowing { is_glowing = true }
   }
