@@ -24,9 +24,9 @@ pub view Help() {
     </p>
     <p>
       "Water and holes are counted, and the draft may be locked. A drop pays for up to 10 cells of "
-      "one stroke, which is a little over one square of the paper. The cloth gives nothing back. "
-      "Your score is how much of the sheet is char when you win, so lower is better. R tries again, "
-      "and N goes to the next trial."
+      "one stroke, which is a little over one of the paper's small squares. The cloth gives "
+      "nothing back. Your score is how much of the sheet is char when you win, so lower is better. "
+      "R tries again, and N goes to the next trial."
     </p>
     <h3>"Keys"</h3>
     <p>"With no pointer, Tab to the sheet. The arrow keys move the tool, and Space presses it."</p>

@@ -5,7 +5,7 @@ import ./tour
 import ./trial { Trial }
 
 pub live text = if controls.plan is :trial(trial) {
-  on_trial(trial, controls.tool, @is_spent, controls.missed == controls.tool)
+  on_trial(trial, controls.tool, @is_spent, controls.missed == controls.tool, controls.verdict is not none)
 } else if tour.is_moving_on {
   "The fire is out. The next sheet is on its way."
 } else if tour.is_out and controls.tool == :drill {
@@ -20,10 +20,11 @@ live is_spent = match controls.tool {
   :drill | :cloth => false
 }
 
-fn on_trial(trial: Trial, tool: Tool, is_spent: Bool, has_missed: Bool) -> Str {
+fn on_trial(trial: Trial, tool: Tool, is_spent: Bool, has_missed: Bool, is_decided: Bool) -> Str {
   match tool {
     :drill if has_missed =>
       "The drill only heats in the start mark. Plant it on the red flame, or press E."
+    :drill if is_decided => "This try is over. R starts it again, and N goes to the next trial."
     :drill => "When you're ready, hold the drill in the start mark, or press E."
     :water if trial.drops == 0 => "This trial has no water."
     :water if is_spent => "There are no drops of water left. R starts the trial again."

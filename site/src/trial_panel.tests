@@ -62,6 +62,8 @@ test "the counts follow the tools, and R or a lost GPU supplies the trial afresh
   tab.press("e")
   expect wait_for_verdict(tab) == "You lost. A flower burned."
 
+  tab.press("1")
+  expect tab.has_text(css(".hint"), "This try is over.")
   tab.click("Try again")
   wait(600ms)
   expect status(tab) == "" and counts(tab) == ["0 of 2", "2", "4"]
