@@ -168,15 +168,15 @@ pub fn Agenda.note_viewer(edit self, hand: Hand) {
   (@sitting.ration, @sitting.missed) = (hand.ration, hand.missed)
 }
 
-// `asked_at` is what `sheets_laid` was when the referee was asked.
-pub fn Agenda.note_ruling(edit self, ruling: Ruling, asked_at: Int) {
+// `sheet_number` is what `sheets_laid` was when the ruling's sheet was laid.
+pub fn Agenda.note_ruling(edit self, ruling: Ruling, sheet_number: Int) {
   // A ruling belongs to its own try alone.
-  claim if asked_at != @sheets_laid { identical(self, old self) }
-  claim if asked_at == @sheets_laid and old @sitting.verdict is none {
+  claim if sheet_number != @sheets_laid { identical(self, old self) }
+  claim if sheet_number == @sheets_laid and old @sitting.verdict is none {
     @sitting.verdict == ruling.verdict
   }
 
-  if asked_at != @sheets_laid { return }
+  if sheet_number != @sheets_laid { return }
   @sitting.rings_left = ruling.rings_left
   if @sitting.verdict is none { @sitting.verdict = ruling.verdict }
 }

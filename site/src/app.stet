@@ -61,6 +61,7 @@ fn run_frames(edit world: World, canvas: HTMLCanvasElement, laid_at: F64) {
 
   var last_frame = laid_at, unspent = tick_seconds / 4, next_tally = 0.0
   var picture = Picture(world, viewing())
+  sheet_number = controls.sheets_laid
   loop {
     now = await Window.next_frame()
     layout = measure(canvas)
@@ -82,7 +83,7 @@ fn run_frames(edit world: World, canvas: HTMLCanvasElement, laid_at: F64) {
 
     if world.plan is :trial(trial) and world.referee is some(referee) {
       controls.note_viewer(world.viewer)
-      attempt.hear(referee.ruling, trial, controls.sheets_laid)
+      attempt.hear(referee.ruling, trial, sheet_number)
     }
 
     graphics.resize_to_display(canvas, most_pixels: 3_000_000)

@@ -13,16 +13,16 @@ pub live is_unsaved = @kept.has_failed
 
 pub fn best_of(trial: Trial) -> Score? { @kept.value.of(trial) }
 
-// `asked_at` is what `sheets_laid` was when this ruling was asked for. A read that never comes back
+// `sheet_number` is what `sheets_laid` was when this ruling's sheet was laid. A read that never comes back
 // from a lost GPU doesn't hold up the next try's.
-pub action hear(ruling: gpu.Buffer<Ruling>, trial: Trial, asked_at: Int) {
-  skip if running for asked_at
+pub action hear(ruling: gpu.Buffer<Ruling>, trial: Trial, sheet_number: Int) {
+  skip if running for sheet_number
 
   heard = (await ruling.read())[0]
 
   // A win counts toward the best even if its sheet has gone by the time that it's heard of.
-  is_news = controls.verdict is none or asked_at != controls.sheets_laid
-  controls.note_ruling(heard, asked_at)
+  is_news = controls.verdict is none or sheet_number != controls.sheets_laid
+  controls.note_ruling(heard, sheet_number)
   if is_news and heard.verdict is some(verdict) and verdict is :won(_) {
     @kept.change(bests => bests.note(trial, verdict))
   }

@@ -64,7 +64,7 @@ pub live verdict = @agenda.sitting.verdict
 
 pub fn note_viewer(hand: Hand) { @agenda.note_viewer(hand) }
 
-pub fn note_ruling(ruling: Ruling, asked_at: Int) { @agenda.note_ruling(ruling, asked_at) }
+pub fn note_ruling(ruling: Ruling, sheet_number: Int) { @agenda.note_ruling(ruling, sheet_number) }
 
 // ## The draft
 
