@@ -44,14 +44,26 @@ to reach and any flowers to spare, which are only ink. It's laid cold, so you ca
 - **The tour** never lays a trial or takes one away. R, Try again and a lost GPU start it afresh. N
   and Next trial go to the next, and from the last to the first.
 
+The ticket left these open:
+- A trial's sheet is 160 cells on a side. A cell is inside a mark if its middle is.
+- A drill that's planted at the rim of the start mark heats only the paper inside it.
+- A drill that's held outside the start mark doesn't count as drilling, so it can't put off a loss.
+  E counts from when it's pressed until its drill has lifted away.
+- A stroke is measured to a hundredth of a cell. Lifting or changing the tool ends it, and what's
+  left of its last drop is lost.
+- After the verdict, the tools still work while the supplies last, and marks that burn still change
+  and are counted.
+- A best that the browser can't keep lasts until the page is reloaded, and the verdict says that it
+  isn't saved. Scores that can't be read count as none.
+
 ## Limits
 - R, N, the menu, a reload and a lost GPU discard the sheet, with no undo. When the GPU comes back,
   the sheet starts again, just as it does for R.
 - The darkest scorched paper looks black, though it isn't char and can be lit again.
-- A sheet is cut to fit the window when it's laid. If the window changes shape, it's scaled, and
+- A study's sheet is cut to fit the window when it's laid. If the window changes shape, it's scaled, and
   isn't recut.
 - A plain function in a type's own file could go around its claims, as by putting back a copy of an
-  earlier sheet. So change Cell, Sheet, World and Agenda only by their methods.
+  earlier sheet. So change a type that has claims only by its methods.
 
 ## The rules
 The sheet is a grid of up to 190,000 cells, which are stepped on the GPU 240 times a second. Each
@@ -84,17 +96,36 @@ holds whole numbers of fuel, oxygen, heat and water.
   is drilling and the attendant has nothing to do.
 - A hole is only made while a hand is pressing the awl.
 
+**Proved, of a trial** (world.stet, referee.stet, ruling.stet, hand.stet, ration.stet, bests.stet):
+- Until there's a verdict, you win in just the tick that leaves every ring burned and no flower, and
+  lose in any tick that leaves a flower burned. A mark has burned just when a cell inside it has
+  less paper than it was laid with. A verdict never changes.
+- Given a tick's count of char, and whether anything glows or drills, the score is the nearest tenth
+  and the fire is out just as the rule says. Taking that count is only tested.
+- Drops and holes start at no more than the trial gives, and never go up. Each hole that's made costs
+  one, and E's drill has none of either.
+- A hand wets paper only by spending a drop, or some of the stroke's last one. A dab takes one drop,
+  each pays for 10 cells, and none is taken before it's needed. Measuring a stroke, and cutting it
+  short where the drops run out, is only tested.
+- The drill gives heat only while it's planted in the start mark, and only to cells inside it. That
+  the first glow is inside it too is only tested, since heat spreads.
+- A locked draft never changes. Studies have no rations and no referee.
+- Noting a verdict leaves the trial's best as its lowest win, and changes no other trial's.
+
 The compiler checks that the page's frame loop can't make a new world or sheet, or copy its world.
 
 **Proved, of which sheet is on the bench** (agenda.stet):
-- The tour never takes away a sheet that you've worked on, or overrides one that you've chosen.
+- The tour never takes away a sheet that you've worked on, or overrides one that you've chosen. It
+  never lays a trial, or takes one away.
+- The verdict that the page holds for a try never changes, and a ruling that's numbered for another
+  try is ignored.
 - Pressing, asking for an ember and setting the draft each count as working on it, and nothing else
   does. Which controls do those things is only tested.
-- A new sheet starts with none of the last one's touches or tally, and its study has the dial.
+- A new sheet starts with none of the last one's touches, tally or verdict, and its plan has the dial.
 
 **Where the proofs stop:**
-- They're about the calls that return. Only the code in cell.stet, sheet.stet and passes.stet is
-  proved not to panic.
+- They're about the calls that return. Only the code in cell.stet, sheet.stet, passes.stet,
+  referee.stet and ruling.stet is proved not to panic.
 - The claims on Cell, Sheet, World and Agenda cover each of their methods, even one that's added
   later, but not plain functions (see Limits).
 - They don't cover what the page passes in. That the draft is the one on the dial, and that the
@@ -116,8 +147,14 @@ The compiler checks that the page's frame loop can't make a new world or sheet, 
 - That two cells trade heat without losing any.
 - Where the tools act, how soon the drill lights, the prepared sheets, the tally and the controls,
   including when a fresh sheet is laid.
+- That each trial is lost if it's only lit, and can be won with the viewer's own controls. The tests
+  play all eight games on the page, and again on the CPU beside a plain judge of every tick. Fire is
+  chaotic, so that doesn't cover every way of lighting it, or a GPU whose paper differs a little.
+- That a trial's referee has its marks and paper, that its fire is the same in any window, and that
+  its score is the same as the CPU's at 15, 60 and 144 frames a second.
+- A trial's counts, hints, verdict and saved scores as the page shows them, and that they fit.
 - The picture. Tests look in it for the paper, wood, screws, embers, afterglow, char, smoke, sparks,
-  motes, water, holes, drills, brush outline and oxygen map.
+  motes, water, holes, drills, brush outline, oxygen map and a trial's marks.
 - That what's been wetted is dark in the picture from the next frame on, even if it's wiped at once.
 
 The afterglow in fresh char, the smoke, the sparks and the motes are only drawn. They use no
@@ -142,10 +179,12 @@ It's all in site/src.
 |-|-|
 | The rules | cell, sheet, passes and draft |
 | Their proofs | trio says what a pass has to do to each cell, and ledger adds up the oxygen |
-| What happens | world, hand, drill, stroke, study, attendant and tally |
-| The picture | picture, layers, lighting, paper, bench, haze, air, sparks, rings and drill_shape |
-| The page | app, controls, agenda, tour, grip, commands, arrows, and the views that app draws. inspector lets a test read the GPU's cells |
+| What happens | world, hand, drill, stroke, plan, study, attendant and tally |
+| The trials | trial, mark, ration, referee, ruling and bests |
+| The picture | picture, layers, lighting, paper, bench, haze, air, sparks, rings, ink and drill_shape |
+| The page | app, controls, agenda, tour, attempt, hint, grip, commands, arrows, and the views that app draws. inspector lets a test read the GPU's cells |
 
 The page uses Stet's look, icons, menus, tooltips, dialog and shortcuts. It leaves out
 extra/zoomable and extra/gestures, since the whole sheet is always in view and a drag belongs to the
-tool. Stet has no dial, so that's written by hand.
+tool. Stet has no dial, so that's written by hand. A trial's verdict isn't a dialog or a toast, since
+those would cover the lace, and a toast has only one button.
