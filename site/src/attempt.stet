@@ -13,8 +13,8 @@ pub live is_unsaved = @kept.has_failed
 
 pub fn best_of(trial: Trial) -> Score? { @kept.value.of(trial) }
 
-// `sheet_number` is what `sheets_laid` was when this ruling's sheet was laid. A read that never comes back
-// from a lost GPU doesn't hold up the next try's.
+// `sheet_number` is what `sheets_laid` was when this ruling's sheet was laid. A read that never
+// comes back from a lost GPU doesn't hold up the next try's.
 pub action hear(ruling: gpu.Buffer<Ruling>, trial: Trial, sheet_number: Int) {
   skip if running for sheet_number
 

@@ -5,7 +5,13 @@ import ./tour
 import ./trial { Trial }
 
 pub live text = if controls.plan is :trial(trial) {
-  on_trial(trial, controls.tool, @is_spent, controls.missed == controls.tool, controls.verdict is not none)
+  on_trial(
+    trial,
+    controls.tool,
+    @is_spent,
+    controls.missed == controls.tool,
+    controls.verdict is not none,
+  )
 } else if tour.is_moving_on {
   "The fire is out. The next sheet is on its way."
 } else if tour.is_out and controls.tool == :drill {
