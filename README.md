@@ -103,7 +103,7 @@ holds whole numbers of fuel, oxygen, heat and water.
 - Given a tick's count of char, and whether anything glows or drills, the score is the nearest tenth
   and the fire is out just as the rule says. Taking that count is only tested.
 - Drops and holes start at no more than the trial gives, and never go up. Each hole that's made costs
-  one, and E's drill has none of either.
+  one, and a prick that makes none is free. E's drill has no drops or holes.
 - A hand wets paper only by spending a drop, or some of the stroke's last one. A dab takes one drop,
   each pays for 10 cells, and none is taken before it's needed. Measuring a stroke, and cutting it
   short where the drops run out, is only tested.

@@ -56,6 +56,11 @@ pub fn Hand.move(edit self, touch: Touch, edit sheet: Sheet) {
       and (has.drops < had.drops or has.credit < had.credit or has_no_new_water(sheet, old sheet))
   }
 
+  // A prick that makes no hole is free, and one that makes a hole costs just one.
+  claim if touch.tool == :awl and (old @ration, @ration) is (some(had), some(has)) {
+    sheet.holes.size + has.holes == old sheet.holes.size + had.holes
+  }
+
   // A hand that keeps still is reported on every frame, and has nothing more to paint.
   if @last == touch { return }
 
