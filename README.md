@@ -13,6 +13,7 @@ leaves a lace of char. It's written in Stet, and needs a browser that has WebGPU
 - **Paint water,** which stops embers until it dries, in about four minutes. Nothing that's damp
   glows. Water also quenches the afterglow in fresh char, and drying it doesn't bring that back.
 - **Prick air holes,** which feed them. The cloth takes away water and holes.
+- **Take back** your latest stroke of water or holes, with the button or Z.
 - **Show the oxygen** as a contour map, or **dim the lamp** and watch by firelight.
 - **Take a fresh sheet.** One is blank, and seven are prepared and lit for you. When one of those
   burns out, the next is laid, unless you've worked on it by pressing on the bench, pressing E, or
@@ -20,6 +21,29 @@ leaves a lace of char. It's written in Stet, and needs a browser that has WebGPU
 - **Use only the keys.** Tab to the sheet, move the tool with the arrows, and press it with Space.
   `?` lists the rest.
 - **Play a trial,** from the same menu.
+
+## Taking back a stroke
+A stroke runs from press to lift, and a dab or a prick is one too. Taking it back plugs the holes
+that it made, and leaves each cell the water that it would have had without it. On a trial, you get
+back the drops or holes that it cost.
+
+- **There's one step back,** on the same sheet or try. A stroke that cost nothing and changed nothing
+  doesn't count. What a prepared sheet paints or pricks for itself is never taken back.
+- **Pressing the cloth** anywhere makes your latest stroke final.
+- **On a trial, a stroke is also final once the fire has used it:** when some of the water that it
+  added has boiled, or one of its holes has let in air. The ticket doesn't ask for this, but you must
+  never use more water or holes than a trial allows. Otherwise the same twelve holes could lead the
+  fire to each ring in turn. A stroke that's made no difference yet can be taken back while the fire
+  burns, and so can any stroke on a study.
+- **When it can't be done,** the button is disabled, and Z only has the hint say why. While a tool is
+  pressed, the button is disabled and Z does nothing.
+
+The ticket left these open:
+- Changing the tool in the middle of a press ends the stroke, as it does for paying. Drilling doesn't
+  count as a stroke.
+- It doesn't turn back time. What the stroke put out or quenched stays so, and what it fed stays burned.
+- The hint says why for five seconds, or until you press or pick a tool.
+- The button may be disabled up to a second after the fire has used a stroke, but it goes by the ticks.
 
 ## Trials
 A trial is a square sheet, with the same paper on every try. It's printed with a start mark, rings
@@ -169,7 +193,7 @@ real one hasn't been measured.
 - Touching or steering a sheet keeps it even once the tour has begun to fade it, but not if you
   chose the change. Neither counts for the next sheet, unless you carry on once that's been laid.
 - A study that works the dial doesn't keep its sheet. Nor does giving a control the focus, picking a
-  tool, or using the oxygen map, the lamp or the help.
+  tool, pressing Z, or using the oxygen map, the lamp or the help.
 - Holding a shortcut down is the same as pressing it once.
 
 ## The code
