@@ -84,7 +84,8 @@ pub fn Bench.through_glass(self, below: Rgb, at: Vec2, light: Rgb) -> Rgb {
 
 // A brass screw holds down each corner of the glass.
 fn Bench.under_clips(self, below: Rgb, at: Vec2, light: Rgb) -> Rgb {
-  corner = ((at - @size / 2).map(shading.sign) + 1) / 2
+  // A point that's just halfway between two corners has to be given to one of them.
+  corner = (at - @size / 2).map(past_middle => shading.step(0, past_middle))
   from_center = at - corner * (@size + 4) + 2
   distance = from_center.length()
   shadow = smoothstep(8.5, 4, (from_center - shadow_direction * 2).length())
