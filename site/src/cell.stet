@@ -37,6 +37,10 @@ pub type KindlingPoint = i32 where lowest_kindling_point <= it <= 12_000
 // A draft's speed along a row or a column. It's positive if it blows to the right, or downward.
 pub type Wind = i32 where -top_speed <= it <= top_speed
 
+// What the viewer's latest stroke has added to a cell. Drying takes as much from the water that was
+// there before as it does from the whole, so `water` needn't change as the cell dries.
+pub data Share { water: u16 = 0, has_hole: Bool = false }
+
 // `glow` is how many units of paper burned in the last step. The paper only burns while it's hotter
 // than its `kindling_point`, which varies with its fibers.
 pub type Cell {
@@ -47,6 +51,7 @@ pub type Cell {
   pub readonly water: Water = 0,
   pub readonly glow: Fuel = 0,
   pub readonly is_under_hole: Bool = false,
+  pub readonly latest: Share = Share {},
 }
   // Only burning changes the paper.
   claim every method except [burn] { @has_same_paper_as(old self) }
@@ -125,7 +130,13 @@ pub fn Cell.warm(edit self, heat: u16) { @heat = min(@heat + heat, most_heat) }
 
 // ## Water
 
-pub fn Cell.soak(edit self, water: u16) { @water = max(@water, min(i32(water), most_water)) }
+// `is_latest` says whether this is part of the viewer's latest stroke.
+pub fn Cell.soak(edit self, water: u16, is_latest: Bool = false) {
+  dose = min(i32(water), most_water)
+  kept = if is_latest { @kept_water() } else { max(@kept_water(), dose) }
+  @water = max(@water, dose)
+  @latest.water = u16(@water - kept)
+}
 
 pub fn Cell.blot(edit self) { @water = 0 }
 
@@ -140,11 +151,29 @@ pub fn Cell.evaporate(edit self) {
 
 // ## Air holes
 
-pub fn Cell.set_hole(edit self, is_open: Bool) { @is_under_hole = is_open }
+pub fn Cell.set_hole(edit self, is_open: Bool, is_latest: Bool = false) {
+  @latest.has_hole = is_open and is_latest and not @has_kept_hole()
+  @is_under_hole = is_open
+}
 
 // In each step, a hole makes up half of the oxygen that's missing under it.
 pub fn Cell.breathe(edit self) {
   if @is_under_hole { @oxygen += (fresh_air - @oxygen + 1) / 2 }
+}
+
+// ## Taking back
+
+// These are what the cell would have without the viewer's latest stroke.
+pub fn Cell.kept_water(self) -> Water { max(@water - i32(@latest.water), 0) }
+
+pub fn Cell.has_kept_hole(self) -> Bool { @is_under_hole and not @latest.has_hole }
+
+// Makes all that the cell has its own to keep.
+pub fn Cell.settle(edit self) { @latest = Share {} }
+
+pub fn Cell.take_back(edit self) {
+  (@water, @is_under_hole) = (@kept_water(), @has_kept_hole())
+  @settle()
 }
 
 // ## Trading

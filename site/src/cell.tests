@@ -1,8 +1,8 @@
 import ./inspector { Reading }
 
 pub fn cell_of(reading: Reading) -> Cell {
-  Reading { fuel, kindling_point, oxygen, heat, water, glow, is_under_hole } = reading
-  Cell { fuel, kindling_point, oxygen, heat, water, glow, is_under_hole }
+  Reading { fuel, kindling_point, oxygen, heat, water, glow, is_under_hole, latest } = reading
+  Cell { fuel, kindling_point, oxygen, heat, water, glow, is_under_hole, latest }
 }
 
 fn hot_paper() -> Cell { Cell { fuel: 1000, kindling_point: 8000, heat: 30_000 } }
@@ -110,4 +110,28 @@ test "in a sealed pair, what one cell loses the other gains" (left: Cell, right:
   new_right.trade(left, none, 0)
   expect new_left.heat + new_right.heat == left.heat + right.heat
   expect new_left.oxygen + new_right.oxygen == left.oxygen + right.oxygen
+}
+
+type Wetting = by_latest(u16) | by_another(u16) | dry(steps: u8)
+
+test "taking back leaves the water of a cell that the latest stroke never wetted" (
+  wettings: List<Wetting>,
+) {
+  var cell = Cell(1000, 8000), spared = Cell(1000, 8000)
+  for wetting in wettings {
+    match wetting {
+      :by_latest(water) => cell.soak(water, is_latest: true)
+      :by_another(water) => {
+        cell.soak(water)
+        spared.soak(water)
+      }
+      :dry(steps) => for _ in 0..steps {
+        cell.evaporate()
+        spared.evaporate()
+      }
+    }
+  }
+
+  cell.take_back()
+  expect cell == spared
 }

@@ -18,13 +18,14 @@ pub const thinnest_paper = 800
 const hole_spacing: F32 = 8
 
 // `holes` lists the centers of the cells that are under air holes, since the CPU can't read those.
-// A step works out new cells from old ones, so it passes them to `spare` and back. A tool works out
-// its `dose` for each cell in floats, and then applies it in whole numbers, which proofs can
-// follow. `gained` is only for proofs. It's all the oxygen that has crossed the edges and come
-// through the holes.
+// The viewer's latest stroke made the `latest_holes`. A step works out new cells from old ones, so
+// it passes them to `spare` and back. A tool works out its `dose` for each cell in floats, and then
+// applies it in whole numbers, which proofs can follow. `gained` is only for proofs. It's all the
+// oxygen that has crossed the edges and come through the holes.
 pub type Sheet {
   pub readonly grid: Grid<Cell>,
   pub readonly holes: List<Vec2> = [],
+  latest_holes: List<Vec2> = [],
   spare: Grid<Cell>,
   dose: Grid<u16>,
   gained: ProofOnly<Total> = proof_only(Total { oxygen: 0 }),
@@ -125,7 +126,7 @@ pub fn Sheet.warm(edit self, spot: Vec2, radius: F32, heat: F32, within: Mark? =
 }
 
 // Water wicks unevenly into the paper. It's thinnest at the edges, so a patch shrinks as it dries.
-pub fn Sheet.dampen(edit self, stroke: Stroke, radius: F32) {
+pub fn Sheet.dampen(edit self, stroke: Stroke, radius: F32, is_latest: Bool = false) {
   @dose.update((x, y, edit dose) => {
     at = center_of(x, y)
     reach = radius * (0.85 + noise(at * 0.13) * 0.4 + noise(at * 0.5) * 0.12)
@@ -133,11 +134,11 @@ pub fn Sheet.dampen(edit self, stroke: Stroke, radius: F32) {
     dose = u16((share * cell.most_water).to_int_clamped(0, cell.most_water))
   })
 
-  @grid.update((x, y, edit here) => here.soak(@dose.at(x, y)))
+  @grid.update((x, y, edit here) => here.soak(@dose.at(x, y), is_latest: is_latest))
 }
 
 // Makes an air hole in the glass, unless that's off the paper or too near another.
-pub fn Sheet.pierce(edit self, at: Vec2) {
+pub fn Sheet.pierce(edit self, at: Vec2, is_latest: Bool = false) {
   claim @holes.size == old @holes.size + 1 or identical(self, old self)
 
   (column, row) = (at.x.floor().to_int_clamped(), at.y.floor().to_int_clamped())
@@ -145,7 +146,8 @@ pub fn Sheet.pierce(edit self, at: Vec2) {
   center = center_of(column, row)
   if @holes.any(hole => (hole - center).length() < hole_spacing) { return }
   @holes.push(center)
-  set_hole(edit @grid, center, true)
+  if is_latest { @latest_holes.push(center) }
+  set_hole(edit @grid, center, true, is_latest: is_latest)
 }
 
 // Blots up the water and plugs the holes along a stroke.
@@ -169,11 +171,26 @@ pub fn Sheet.wipe(edit self, stroke: Stroke, radius: F32) {
   @holes.retain(hole => not (stroke.distance_to(hole) < radius))
 }
 
-fn set_hole(edit grid: Grid<Cell>, center: Vec2, is_open: Bool) {
+fn set_hole(edit grid: Grid<Cell>, center: Vec2, is_open: Bool, is_latest: Bool = false) {
   (column, row) = (center.x.to_int_clamped(0, 16_384), center.y.to_int_clamped(0, 16_384))
   grid.update((x, y, edit here) => {
-    if x == column and y == row { here.set_hole(is_open) }
+    if x == column and y == row { here.set_hole(is_open, is_latest: is_latest) }
   })
+}
+
+// ## Taking back
+
+// Makes all the water and holes that there are now final, so that a new stroke can be the latest.
+pub fn Sheet.settle(edit self) {
+  @grid.update((_, _, edit here) => here.settle())
+  @latest_holes.clear()
+}
+
+// Removes what was added with `is_latest` since the sheet was last settled.
+pub fn Sheet.take_back(edit self) {
+  @grid.update((_, _, edit here) => here.take_back())
+  plugged = replace(edit @latest_holes, [])
+  @holes.retain(hole => not plugged.has(hole))
 }
 
 // ## Stepping
