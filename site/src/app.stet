@@ -65,7 +65,7 @@ fn run_frames(edit world: World, canvas: HTMLCanvasElement, laid_at: F64) {
   loop {
     now = await Window.next_frame()
     layout = measure(canvas)
-    pass_input(edit world, edit picture, layout)
+    await pass_input(edit world, edit picture, layout)
 
     // Ticks are all the same length. On a slow GPU the fire slows down, and doesn't fall behind.
     unspent = min(unspent + F32(now - last_frame) / 1000, 4.25 * tick_seconds)
@@ -98,7 +98,7 @@ fn pass_input(edit world: World, edit picture: Picture, layout: Layout) {
   }
 
   for touch in controls.take_touches() {
-    world.touch(Touch { ..touch, at: layout.to_sheet(touch.at, world.sheet.size()) })
+    await world.touch(Touch { ..touch, at: layout.to_sheet(touch.at, world.sheet.size()) })
 
     // The water may be wiped off or boiled away before the next frame is drawn.
     if world.viewer.is_using(:water) { picture.quench(world) }

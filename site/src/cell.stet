@@ -130,10 +130,10 @@ pub fn Cell.warm(edit self, heat: u16) { @heat = min(@heat + heat, most_heat) }
 
 // ## Water
 
-// `is_latest` says whether this is part of the viewer's latest stroke.
-pub fn Cell.soak(edit self, water: u16, is_latest: Bool = false) {
+// The viewer's water is part of their latest stroke, and anyone else's is kept.
+pub fn Cell.soak(edit self, water: u16, is_viewers: Bool = false) {
   dose = min(i32(water), most_water)
-  kept = if is_latest { @kept_water() } else { max(@kept_water(), dose) }
+  kept = if is_viewers { @kept_water() } else { max(@kept_water(), dose) }
   @water = max(@water, dose)
   @latest.water = u16(@water - kept)
 }
@@ -151,8 +151,8 @@ pub fn Cell.evaporate(edit self) {
 
 // ## Air holes
 
-pub fn Cell.set_hole(edit self, is_open: Bool, is_latest: Bool = false) {
-  @latest.has_hole = is_open and is_latest and not @has_kept_hole()
+pub fn Cell.set_hole(edit self, is_open: Bool, is_viewers: Bool = false) {
+  @latest.has_hole = is_open and is_viewers and not @has_kept_hole()
   @is_under_hole = is_open
 }
 

@@ -120,7 +120,7 @@ test "taking back leaves the water of a cell that the latest stroke never wetted
   var cell = Cell(1000, 8000), spared = Cell(1000, 8000)
   for wetting in wettings {
     match wetting {
-      :by_latest(water) => cell.soak(water, is_latest: true)
+      :by_latest(water) => cell.soak(water, is_viewers: true)
       :by_another(water) => {
         cell.soak(water)
         spared.soak(water)

@@ -29,22 +29,23 @@ pub type Hand {
   pub readonly ration: Ration?,
   pub readonly missed: Tool? = none,
 }
-  // It keeps its ration, and never gets any of it back.
-  claim every method {
-    if old @ration is some(had) {
-      @is_within(had.start, had.drops, had.holes)
-    } else {
-      @ration is none
+  // It keeps its ration, and only gets any of it back by taking back a stroke.
+  claim every method { (@ration is none) == (old @ration is none) }
+  claim every method except [take_back] {
+    if (old @ration, @ration) is (some(had), some(has)) {
+      @is_within(had.start, had.drops_before, had.holes) and has.drops <= had.drops
     }
   }
 
+// The drops that it could get back count too.
 pub spec fn Hand.is_within(self, start: Mark, drops: Int, holes: Int) -> Bool {
-  @ration is some(left) and left.start == start and left.drops <= drops and left.holes <= holes
+  @ration is some(left) and left.start == start and left.drops <= left.drops_before <= drops and left.holes <= holes
 }
 
 pub fn Hand.new(ration: Ration? = none) -> Hand { Hand { ration } }
 
-pub fn Hand.move(edit self, touch: Touch, edit sheet: Sheet) {
+// What the viewer's hand adds becomes part of their latest stroke.
+pub fn Hand.move(edit self, touch: Touch, edit sheet: Sheet, is_viewers: Bool = false) {
   claim sheet.follows_from(old sheet)
   claim has_same_paper_and_air(sheet, old sheet) and has_same_heat(sheet, old sheet)
   claim if not (touch.tool == :awl and touch.is_pressed) { has_no_new_holes(sheet, old sheet) }
@@ -64,29 +65,52 @@ pub fn Hand.move(edit self, touch: Touch, edit sheet: Sheet) {
   // A hand that keeps still is reported on every frame, and has nothing more to paint.
   if @last == touch { return }
 
-  dragged_from = if @is_using(touch.tool) { @last?.at } else { none }
+  (stroke, is_beginning) = (@stroke_to(touch), not @is_using(touch.tool))
   @last = touch
   if not touch.is_pressed { return }
 
-  if dragged_from is none {
+  if is_beginning {
     @missed = if touch.tool == :awl { :awl } else { none }
   }
 
-  stroke = Stroke { from: dragged_from else touch.at, to: touch.at }
   match touch.tool {
-    :drill if dragged_from is none => {
+    :drill if is_beginning => {
       @drill.plant(touch.at)
       if not @is_heating() { @missed = :drill }
     }
     :drill => @drill.rub(stroke.length())
-    :water => if @pay_for_water(stroke, dragged_from is none) is some(paid) {
-      sheet.dampen(paid, touch.tool.reach)
+    :water => if @pay_for_water(stroke, is_beginning) is some(paid) {
+      sheet.dampen(paid, touch.tool.reach, is_viewers: is_viewers)
     }
     :awl => {
-      for point in stroke.points() { @prick(point, edit sheet) }
+      for point in stroke.points() { @prick(point, edit sheet, is_viewers) }
     }
     :cloth => sheet.wipe(stroke, touch.tool.reach)
   }
+}
+
+fn Hand.stroke_to(self, touch: Touch) -> Stroke {
+  dragged_from = if @is_using(touch.tool) { @last?.at } else { none }
+  Stroke { from: dragged_from else touch.at, to: touch.at }
+}
+
+// Whether this move would cost something, or add water or a hole, in a press that hasn't yet.
+pub fn Hand.would_count(self, touch: Touch, edit sheet: Sheet) -> Bool {
+  if @last == touch or not touch.is_pressed { return false }
+  stroke = @stroke_to(touch)
+  match touch.tool {
+    :water if @ration is some(ration) => ration.drops > 0
+    :water => await sheet.would_dampen(stroke, touch.tool.reach)
+    :awl => @ration?.holes != 0 and stroke.points().any(at => sheet.room_for_hole(at) is not none)
+    :drill | :cloth => false
+  }
+}
+
+pub fn Hand.take_back(edit self, edit sheet: Sheet) {
+  holes_before = sheet.holes.size
+  sheet.take_back()
+  @missed = none
+  if edit @ration is some(ration) { ration.refund(u8(holes_before - sheet.holes.size)) }
 }
 
 // Returns as much of a stroke as may be wetted.
@@ -96,10 +120,10 @@ fn Hand.pay_for_water(edit self, stroke: Stroke, is_beginning: Bool) -> Stroke? 
   if ration.begin_stroke() { stroke } else { none }
 }
 
-fn Hand.prick(edit self, at: Vec2, edit sheet: Sheet) {
+fn Hand.prick(edit self, at: Vec2, edit sheet: Sheet, is_viewers: Bool) {
   if @ration?.holes == 0 { return }
   holes_before = sheet.holes.size
-  sheet.pierce(at)
+  sheet.pierce(at, is_viewers: is_viewers)
   if sheet.holes.size == holes_before { return }
   @missed = none
   if edit @ration is some(ration) { ration.spend_hole() }

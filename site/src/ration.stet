@@ -10,25 +10,36 @@ const parts_per_drop = 10 * parts_per_cell
 type Credit = Int where 0 <= it <= parts_per_drop
 
 // `traveled` is the length of the latest stroke of water, in cells, and `credit` is how much
-// farther it can go on the last drop that it took.
+// farther it can go on the last drop that it took. `drops_before` is how many there were before
+// the latest stroke that cost anything.
 pub type Ration {
   pub readonly start: Mark,
   pub readonly drops: u8,
   pub readonly holes: u8,
+  pub readonly drops_before: u8,
   pub readonly credit: Credit = 0,
   traveled: F64 = 0.0,
 }
-  // Nothing is ever given back.
-  claim every method {
-    @start == old @start and @drops <= old @drops and @holes <= old @holes
-  }
+  // Nothing is given back but by a refund, and no drop that an earlier stroke spent ever is.
+  claim @drops <= @drops_before
+  claim every method { @start == old @start and @drops_before <= old @drops_before }
+  claim every method except [refund] { @drops <= old @drops and @holes <= old @holes }
 
-pub fn Ration.new(start: Mark, drops: u8, holes: u8) -> Ration { Ration { start, drops, holes } }
+pub fn Ration.new(start: Mark, drops: u8, holes: u8) -> Ration {
+  Ration { start, drops, holes, drops_before: drops }
+}
 
 pub fn Ration.spend_hole(edit self) {
   proved require @holes > 0
 
   @holes -= 1
+  @drops_before = @drops
+}
+
+// Gives back the latest stroke's drops, and the holes that have been plugged in taking it back.
+pub fn Ration.refund(edit self, holes: u8) {
+  @drops = @drops_before
+  @holes += holes
 }
 
 // Pays for the dab that begins a stroke, and returns whether it could.
@@ -39,6 +50,7 @@ pub fn Ration.begin_stroke(edit self) -> Bool {
 
   (@traveled, @credit) = (0.0, 0)
   if @drops == 0 { return false }
+  @drops_before = @drops
   @drops -= 1
   @credit = parts_per_drop
   true

@@ -125,29 +125,47 @@ pub fn Sheet.warm(edit self, spot: Vec2, radius: F32, heat: F32, within: Mark? =
   })
 }
 
-// Water wicks unevenly into the paper. It's thinnest at the edges, so a patch shrinks as it dries.
-pub fn Sheet.dampen(edit self, stroke: Stroke, radius: F32, is_latest: Bool = false) {
+pub fn Sheet.dampen(edit self, stroke: Stroke, radius: F32, is_viewers: Bool = false) {
+  measure_water(edit @dose, stroke, radius)
+  @grid.update((x, y, edit here) => here.soak(@dose.at(x, y), is_viewers: is_viewers))
+}
+
+// Whether `dampen` would leave any cell wetter. Only the GPU can tell, so this waits for it.
+pub fn Sheet.would_dampen(edit self, stroke: Stroke, radius: F32) -> Bool {
+  measure_water(edit @dose, stroke, radius)
   @dose.update((x, y, edit dose) => {
+    if dose <= @grid.at(x, y).water { dose = 0 }
+  })
+
+  await @dose.cells.count(dose => dose > 0).read() > 0
+}
+
+// Water wicks unevenly into the paper. It's thinnest at the edges, so a patch shrinks as it dries.
+fn measure_water(edit doses: Grid<u16>, stroke: Stroke, radius: F32) {
+  doses.update((x, y, edit dose) => {
     at = center_of(x, y)
     reach = radius * (0.85 + noise(at * 0.13) * 0.4 + noise(at * 0.5) * 0.12)
     share = smoothstep(reach, reach * 0.4, stroke.distance_to(at))
     dose = u16((share * cell.most_water).to_int_clamped(0, cell.most_water))
   })
-
-  @grid.update((x, y, edit here) => here.soak(@dose.at(x, y), is_latest: is_latest))
 }
 
 // Makes an air hole in the glass, unless that's off the paper or too near another.
-pub fn Sheet.pierce(edit self, at: Vec2, is_latest: Bool = false) {
+pub fn Sheet.pierce(edit self, at: Vec2, is_viewers: Bool = false) {
   claim @holes.size == old @holes.size + 1 or identical(self, old self)
 
-  (column, row) = (at.x.floor().to_int_clamped(), at.y.floor().to_int_clamped())
-  if not (0 <= column < @grid.width and 0 <= row < @grid.height) { return }
-  center = center_of(column, row)
-  if @holes.any(hole => (hole - center).length() < hole_spacing) { return }
+  center = @room_for_hole(at) else return
   @holes.push(center)
-  if is_latest { @latest_holes.push(center) }
-  set_hole(edit @grid, center, true, is_latest: is_latest)
+  if is_viewers { @latest_holes.push(center) }
+  set_hole(edit @grid, center, true, is_viewers: is_viewers)
+}
+
+// The center of the hole that a prick would make here, if it would make one.
+pub fn Sheet.room_for_hole(self, at: Vec2) -> Vec2? {
+  (column, row) = (at.x.floor().to_int_clamped(), at.y.floor().to_int_clamped())
+  if not (0 <= column < @grid.width and 0 <= row < @grid.height) { return none }
+  center = center_of(column, row)
+  if @holes.any(hole => (hole - center).length() < hole_spacing) { none } else { center }
 }
 
 // Blots up the water and plugs the holes along a stroke.
@@ -171,10 +189,10 @@ pub fn Sheet.wipe(edit self, stroke: Stroke, radius: F32) {
   @holes.retain(hole => not (stroke.distance_to(hole) < radius))
 }
 
-fn set_hole(edit grid: Grid<Cell>, center: Vec2, is_open: Bool, is_latest: Bool = false) {
+fn set_hole(edit grid: Grid<Cell>, center: Vec2, is_open: Bool, is_viewers: Bool = false) {
   (column, row) = (center.x.to_int_clamped(0, 16_384), center.y.to_int_clamped(0, 16_384))
   grid.update((x, y, edit here) => {
-    if x == column and y == row { here.set_hole(is_open, is_latest: is_latest) }
+    if x == column and y == row { here.set_hole(is_open, is_viewers: is_viewers) }
   })
 }
 
@@ -186,7 +204,7 @@ pub fn Sheet.settle(edit self) {
   @latest_holes.clear()
 }
 
-// Removes what was added with `is_latest` since the sheet was last settled.
+// Removes what the viewer has added since the sheet was last settled.
 pub fn Sheet.take_back(edit self) {
   @grid.update((_, _, edit here) => here.take_back())
   plugged = replace(edit @latest_holes, [])

@@ -185,16 +185,16 @@ test "taking back leaves the water and holes from before the latest stroke, and 
   across = Stroke { from: vec2(0, 15), to: vec2(40, 15) }
   down = Stroke { from: vec2(20, 0), to: vec2(20, 30) }
   var sheet = Sheet(40, 30, 8), spared = Sheet(40, 30, 8)
-  sheet.dampen(across, 9, is_latest: true)
-  sheet.pierce(vec2(20, 15), is_latest: true)
+  sheet.dampen(across, 9, is_viewers: true)
+  sheet.pierce(vec2(20, 15), is_viewers: true)
   sheet.settle()
   spared.dampen(across, 9)
   spared.pierce(vec2(20, 15))
 
   run(edit sheet, Draft {}, 20)
   run(edit spared, Draft {}, 20)
-  sheet.dampen(down, 9, is_latest: true)
-  for point in down.points() { sheet.pierce(point, is_latest: true) }
+  sheet.dampen(down, 9, is_viewers: true)
+  for point in down.points() { sheet.pierce(point, is_viewers: true) }
   expect sheet.holes.size == 3 and sheet.cells() != spared.cells()
 
   corner = Stroke { from: vec2(28, 2), to: vec2(38, 2) }

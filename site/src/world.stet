@@ -3,6 +3,7 @@ import shading { Vec2, vec2 }
 import ./attendant { Attendant }
 import ./draft { Breeze, Draft }
 import ./hand { Hand, Touch }
+import ./latest { Latest }
 import ./ledger { surplus }
 import ./plan { Plan }
 import ./ration { Ration }
@@ -27,6 +28,7 @@ pub unique type World {
   pub readonly plan: Plan,
   pub readonly attendant: Attendant,
   pub readonly viewer: Hand = Hand(),
+  pub readonly latest: Latest = :unmade,
   pub readonly referee: Referee? = none,
   pub readonly breeze: Vec2,
   pub readonly time: F64 = 0.0,
@@ -103,7 +105,27 @@ pub fn World.planned_breeze(self) -> Breeze {
   }
 }
 
-pub fn World.touch(edit self, touch: Touch) { @viewer.move(touch, edit @sheet) }
+pub fn World.touch(edit self, touch: Touch) {
+  is_same_press = touch.is_pressed and @viewer.is_using(touch.tool)
+  if @latest == :growing and not is_same_press { @latest = :lifted }
+  if @latest == :lifted and touch.is_pressed and touch.tool == :cloth { @latest = :wiped }
+
+  // A press only becomes the latest stroke when it first costs or changes something.
+  if @latest != :growing and await @viewer.would_count(touch, edit @sheet) {
+    @sheet.settle()
+    @latest = :growing
+  }
+
+  @viewer.move(touch, edit @sheet, is_viewers: true)
+}
+
+// Takes back the viewer's latest stroke, and returns whether it could.
+pub fn World.take_back(edit self) -> Bool {
+  if @latest != :lifted or @viewer.last?.is_pressed == true { return false }
+  @viewer.take_back(edit @sheet)
+  @latest = :taken_back
+  true
+}
 
 // Has the attendant drill at a place that runs from (0, 0) to (1, 1) across the sheet. On a
 // trial, it drills in the start mark instead.

@@ -1,0 +1,148 @@
+import shading { Vec2, vec2 }
+import ./cell { Cell }
+import ./draft { Breeze, Draft }
+import ./hand { Tool, Touch }
+import ./ration { press, world_of }
+import ./sheet { Sheet }
+import ./study { Study }
+import ./world { World }
+
+// Its sheet is 55 cells on a side, unless it's given a wider room.
+fn study_of(study: Study, room_width: F32 = 100) -> World {
+  World(vec2(room_width, 100), :study(study), 1)
+}
+
+fn run(edit world: World, ticks: Int) {
+  for _ in 0..ticks { world.tick(world.planned_breeze()) }
+}
+
+// Each cell's water and hole, and the holes that are drawn.
+fn marks_on(sheet: Sheet) -> (List<(Int, Bool)>, List<Vec2>) {
+  (sheet.cells().map(here => (Int(here.water), here.is_under_hole)), sheet.holes)
+}
+
+fn supplies(world: World) -> (Int, Int)? {
+  ration = try world.viewer.ration
+  (Int(ration.drops), Int(ration.holes))
+}
+
+test "a crossing stroke goes, and leaves each cell what the first alone would have by now" {
+  set_time_limit(120s)
+  var world = study_of(:blank), spared = study_of(:blank)
+  press(edit world, :water, [vec2(5, 27), vec2(50, 27)])
+  press(edit spared, :water, [vec2(5, 27), vec2(50, 27)])
+  run(edit world, 600)
+  press(edit world, :water, [vec2(27, 5), vec2(27, 30), vec2(27, 50)])
+  run(edit world, 600)
+  run(edit spared, 1200)
+  expect world.sheet.grid.at(27, 27).water == 57_600
+
+  expect world.take_back()
+  expect marks_on(world.sheet) == marks_on(spared.sheet)
+    and world.sheet.grid.at(27, 27).water == 55_200
+}
+
+test "what a prepared sheet paints or pricks stays, even if it does so over the latest stroke" {
+  set_time_limit(5m)
+  (study, tool) =
+    each((Study.maze, Tool.water), (Study.islands, Tool.water), (Study.spiral, Tool.awl))
+  var world = study_of(study, room_width: 300), spared = study_of(study, room_width: 300)
+  expect not world.take_back()
+
+  // These are far from the fire, which they would change, and the hole is out of the spiral's way.
+  path = if tool == :awl { [vec2(0, 0), vec2(1, 0)] } else { [vec2(15, 10), vec2(45, 30)] }
+  press(edit world, tool, path)
+  run(edit world, 500)
+  run(edit spared, 500)
+  expect marks_on(world.sheet) != marks_on(spared.sheet)
+  expect world.take_back() and marks_on(world.sheet) == marks_on(spared.sheet)
+}
+
+test "water that's off the paper, or wets only what's wetter, isn't the latest stroke on a study" {
+  var world = study_of(:blank)
+  press(edit world, :water, [vec2(-30, 20), vec2(-30, 40)])
+  expect world.latest == :unmade
+
+  press(edit world, :water, [vec2(0, 5), vec2(0, 50)])
+  run(edit world, 1)
+  press(edit world, :water, [each(vec2(-30, 27), vec2(-6, 27))])
+  expect world.take_back() and world.sheet.cells().all(here => here.water == 0)
+
+  // The brush reaches the paper from here.
+  press(edit world, :water, [vec2(-6, 27)])
+  expect world.latest == :lifted
+}
+
+test "water that's off the paper is the latest stroke on a trial, since it costs a drop" {
+  var world = world_of(:firebreak)
+  for at in [vec2(20, 20), vec2(-50, 20)] { press(edit world, :water, [at]) }
+  expect world.take_back() and supplies(world) == (7, 0) and world.sheet.grid.at(20, 20).water > 0
+}
+
+test "changing the tool in the middle of a press begins a new stroke" {
+  var world = world_of(:needles_eye)
+  world.touch(Touch { at: vec2(20, 20), tool: :water, is_pressed: true })
+  press(edit world, :awl, [vec2(20, 20)])
+  expect world.take_back() and supplies(world) == (1, 4)
+  expect world.sheet.holes.is_empty() and world.sheet.grid.at(20, 20).water > 0
+}
+
+test "nothing is taken back while any tool is pressed" {
+  var world = world_of(:needles_eye)
+  press(edit world, :water, [vec2(20, 20)])
+  world.touch(Touch { at: vec2(-20, 90), tool: each(Tool.all), is_pressed: true })
+  before = (marks_on(world.sheet), supplies(world))
+  expect not world.take_back() and (marks_on(world.sheet), supplies(world)) == before
+}
+
+// Strokes run between a few places near a corner, so they often overlap, repeat or miss the paper.
+type Place = far_off | just_off | corner | beside_corner | inland
+
+table Place.at(self) -> Vec2 {
+  :far_off       => vec2(-30, 4)
+  :just_off      => vec2(-6, 4)
+  :corner        => vec2(2, 4)
+  :beside_corner => vec2(5, 5)
+  :inland        => vec2(19, 14)
+}
+
+type Deed = water(Place, Place) | awl(Place, Place) | cloth(Place) | pause | take_back
+
+type Deeds = List<Deed> where it.size <= 10
+
+// The model keeps a whole copy of the sheet from before the latest stroke, and steps it too.
+test "taking back agrees with a plain model, on a study and on a trial" (deeds: Deeds) {
+  set_time_limit(5m)
+  var world = if each("study", "trial") == "study" {
+    study_of(:blank)
+  } else {
+    world_of(:needles_eye)
+  }
+
+  var earlier: (Sheet, (Int, Int)?)? = none
+  for deed in deeds + [Deed.take_back] {
+    (sheet, had) = (copy world.sheet, supplies(world))
+    match deed {
+      :water(from, to) => press(edit world, :water, [from.at(), to.at()])
+      :awl(from, to) => press(edit world, :awl, [from.at(), to.at()])
+      :cloth(place) => {
+        press(edit world, :cloth, [place.at()])
+        earlier = none
+      }
+      :pause => {
+        run(edit world, 1)
+        if edit earlier is some(it) {
+          for _ in 0..4 { it.0.step(Draft.of(world.breeze)) }
+        }
+      }
+      :take_back => {
+        expect world.take_back() == (earlier is not none)
+        (wanted, left) = earlier.take() else (sheet, had)
+        expect marks_on(world.sheet) == marks_on(wanted) and supplies(world) == left
+      }
+    }
+
+    is_changed = marks_on(world.sheet) != marks_on(sheet) or supplies(world) != had
+    if deed is :water(_, _) | :awl(_, _) and is_changed { earlier = (copy sheet, copy had) }
+  }
+}
