@@ -38,8 +38,9 @@ pub type KindlingPoint = i32 where lowest_kindling_point <= it <= 12_000
 pub type Wind = i32 where -top_speed <= it <= top_speed
 
 // What the viewer's latest stroke has added to a cell. Drying takes as much from the water that was
-// there before as it does from the whole, so `water` needn't change as the cell dries.
-pub data Share { water: u16 = 0, has_hole: Bool = false }
+// there before as it does from the whole, so `water` needn't change as the cell dries. It
+// `is_used` once that water has taken any heat, or that hole has let in any air.
+pub data Share { water: u16 = 0, has_hole: Bool = false, is_used: Bool = false }
 
 // `glow` is how many units of paper burned in the last step. The paper only burns while it's hotter
 // than its `kindling_point`, which varies with its fibers.
@@ -145,6 +146,7 @@ pub fn Cell.evaporate(edit self) {
   claim @water == 0 or @heat <= @kindling_point
 
   boiled = min(max(@heat - boiling_point, 0) / heat_per_drop, @water)
+  if boiled > @kept_water() { @latest.is_used = true }
   @heat -= boiled * heat_per_drop
   @water = max(@water - boiled - 1, 0)
 }
@@ -158,7 +160,9 @@ pub fn Cell.set_hole(edit self, is_open: Bool, is_viewers: Bool = false) {
 
 // In each step, a hole makes up half of the oxygen that's missing under it.
 pub fn Cell.breathe(edit self) {
-  if @is_under_hole { @oxygen += (fresh_air - @oxygen + 1) / 2 }
+  if not @is_under_hole { return }
+  if @latest.has_hole and @oxygen < fresh_air { @latest.is_used = true }
+  @oxygen += (fresh_air - @oxygen + 1) / 2
 }
 
 // ## Taking back

@@ -21,6 +21,10 @@ fn marks_on(sheet: Sheet) -> (List<(Int, Bool)>, List<Vec2>) {
   (sheet.cells().map(here => (Int(here.water), here.is_under_hole)), sheet.holes)
 }
 
+fn heat_and_air(world: World) -> List<(Int, Int)> {
+  world.sheet.cells().map(here => (Int(here.heat), Int(here.oxygen)))
+}
+
 fn supplies(world: World) -> (Int, Int)? {
   ration = try world.viewer.ration
   (Int(ration.drops), Int(ration.holes))
@@ -93,6 +97,52 @@ test "nothing is taken back while any tool is pressed" {
   world.touch(Touch { at: vec2(-20, 90), tool: each(Tool.all), is_pressed: true })
   before = (marks_on(world.sheet), supplies(world))
   expect not world.take_back() and (marks_on(world.sheet), supplies(world)) == before
+}
+
+test "the holes that have led a trial's fire can't be had again, but a study's can be plugged" {
+  set_time_limit(5m)
+  is_trial = each(true, false)
+  var world = if is_trial {
+    world_of(:stepping_stones)
+  } else {
+    World(vec2(288, 288), :study(:blank), 1)
+  }
+
+  press(edit world, :awl, [vec2(88, 72), vec2(158, 2)])
+  world.light(vec2(0.5, 0.5))
+  run(edit world, 120)
+  expect world.sheet.holes.size == 12
+
+  expect world.take_back() == not is_trial
+  expect world.sheet.holes.size == if is_trial { 12 } else { 0 }
+  if not is_trial { return }
+  expect world.latest == :used and supplies(world) == (0, 0)
+}
+
+// The other world is lit in the same way, and never has the stroke.
+test "a trial's stroke can be taken back just until it has made a difference to the fire" {
+  set_time_limit(10m)
+  (tool, at) =
+    each((Tool.water, vec2(38, 122)), (Tool.awl, vec2(38, 122)), (Tool.water, vec2(24, 136)))
+  var world = world_of(:needles_eye), spared = world_of(:needles_eye)
+  world.light(vec2(0, 0))
+  spared.light(vec2(0, 0))
+  press(edit world, tool, [at])
+  while heat_and_air(world) == heat_and_air(spared) {
+    expect world.time < 10 and world.take_back()
+    expect world.sheet.cells() == spared.sheet.cells() and supplies(world) == (2, 4)
+    press(edit world, tool, [at])
+    run(edit world, 1)
+    run(edit spared, 1)
+  }
+
+  before = (marks_on(world.sheet), supplies(world))
+  expect not world.take_back() and (marks_on(world.sheet), supplies(world)) == before
+
+  // A slip that's far from the fire can still be taken back.
+  press(edit world, :water, [vec2(140, 20)])
+  run(edit world, 1)
+  expect world.take_back() and supplies(world) == before.1
 }
 
 // Strokes run between a few places near a corner, so they often overlap, repeat or miss the paper.

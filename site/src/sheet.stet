@@ -1,6 +1,7 @@
 // A sheet of paper under glass: a grid of cells, which stays on the GPU and is stepped there.
 must only panic explicitly
 
+import gpu
 import graphics { Extent, Grid }
 import shading { Vec2, noise, random, smoothstep, vec2 }
 import ./cell { Cell }
@@ -203,6 +204,9 @@ pub fn Sheet.settle(edit self) {
   @grid.update((_, _, edit here) => here.settle())
   @latest_holes.clear()
 }
+
+// How many cells the latest stroke has made a difference to the heat or the air of.
+pub fn Sheet.count_used(self) -> gpu.Value<u32> { @grid.cells.count(here => here.latest.is_used) }
 
 // Removes what the viewer has added since the sheet was last settled.
 pub fn Sheet.take_back(edit self) {

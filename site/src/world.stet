@@ -122,6 +122,13 @@ pub fn World.touch(edit self, touch: Touch) {
 // Takes back the viewer's latest stroke, and returns whether it could.
 pub fn World.take_back(edit self) -> Bool {
   if @latest != :lifted or @viewer.last?.is_pressed == true { return false }
+
+  // To refund what the fire has used would let the viewer use more than the trial allows.
+  if @plan is :trial(_) and await @sheet.count_used().read() > 0 {
+    @latest = :used
+    return false
+  }
+
   @viewer.take_back(edit @sheet)
   @latest = :taken_back
   true
