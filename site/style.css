@@ -100,13 +100,22 @@ main > footer { display: flex; flex-wrap: wrap; justify-content: center; align-i
 /* The hint's height is fixed, so that the sheet doesn't move when its words change. */
 .hint { flex-basis: 100%; height: 1lh; margin: 0; text-align: center; font-size: 0.85rem; color: #c9b394; }
 
+/* Take back is fitted into the rows that are there, so that it takes no room from the sheet. */
+@media (width < 62rem) {
+  main > footer { column-gap: 0.8rem; }
+  .draft label { width: 8rem; }
+  .take-back { width: 2.4rem; padding-inline: 0; }
+  .take-back span { display: none; }
+}
+
 @media (width < 40rem) {
   main > footer { column-gap: 0.4rem; }
   h1 { font-size: 1.1rem; }
   header { gap: 0.6rem; }
   .caption { font-size: 0.85rem; }
   .switches { gap: 0; }
-  .hint { height: 2lh; font-size: 0.8rem; line-height: 1.25; }
+  .hint { flex-basis: calc(100% - 2.9rem); height: 2lh; font-size: 0.8rem; line-height: 1.25; }
+  .take-back { align-self: stretch; height: auto; min-height: 0; min-width: 0; padding-block: 0; }
   .draft { gap: 0.4rem; }
   .draft label { width: 5.6rem; font-size: 0.8rem; white-space: nowrap; }
 }

@@ -1,21 +1,28 @@
 // Which sheet is on the bench, and which is to follow it. The viewer and the tour can both ask for
 // a change, and that waits here while the bench fades out.
 import ./hand { Hand, Tool, Touch }
+import ./latest { Latest }
 import ./plan { Plan }
 import ./ration { Ration }
 import ./ruling { Ruling, Verdict }
 import ./tally { Tally }
 
-// Nothing takes the touches while there's no GPU, so they mustn't pile up.
-const most_touches = 500
+// Nothing takes the moves while there's no GPU, so they mustn't pile up.
+const most_moves = 500
 
-// All that the page knows of one sheet. `touches` and `wants_ember` wait here for the next frame,
-// and the plan works the dial until `is_breeze_chosen`. The rest is only for trials.
+// Taking back waits its turn among the touches, since which stroke it means depends on them.
+pub type Move = touch(Touch) | take_back
+
+// All that the page knows of one sheet. `moves` and `wants_ember` wait here for the next frame, and
+// the plan works the dial until `is_breeze_chosen`. While it `wants_reason`, the hint says why the
+// `latest` stroke can't be taken back. What comes after `tally` is only for trials.
 pub data Sitting {
   is_touched: Bool = false,
   is_breeze_chosen: Bool = false,
   wants_ember: Bool = false,
-  touches: List<Touch> = [],
+  moves: List<Move> = [],
+  latest: Latest = :unmade,
+  wants_reason: Bool = false,
   tally: Tally? = none,
   ration: Ration? = none,
   missed: Tool? = none,
@@ -129,9 +136,22 @@ pub fn Agenda.start_again(edit self) {
 pub fn Agenda.touch(edit self, touch: Touch) {
   claim @sitting.is_touched == (touch.is_pressed or old @sitting.is_touched)
 
-  if touch.is_pressed { @keep_sheet() }
-  if @sitting.touches.size >= most_touches { _ = @sitting.touches.remove(0) }
-  @sitting.touches.push(touch)
+  if touch.is_pressed {
+    @keep_sheet()
+    @sitting.wants_reason = false
+  }
+
+  @add_move(:touch(touch))
+}
+
+pub fn Agenda.ask_to_take_back(edit self) {
+  @sitting.wants_reason = true
+  @add_move(:take_back)
+}
+
+fn Agenda.add_move(edit self, move: Move) {
+  if @sitting.moves.size >= most_moves { _ = @sitting.moves.remove(0) }
+  @sitting.moves.push(move)
 }
 
 pub fn Agenda.ask_for_ember(edit self) {
@@ -146,7 +166,7 @@ fn Agenda.keep_sheet(edit self) {
   if @change == :toured { @change = none }
 }
 
-pub fn Agenda.take_touches(edit self) -> List<Touch> { replace(edit @sitting.touches, []) }
+pub fn Agenda.take_moves(edit self) -> List<Move> { replace(edit @sitting.moves, []) }
 
 pub fn Agenda.take_wish_for_ember(edit self) -> Bool { replace(edit @sitting.wants_ember, false) }
 
@@ -163,6 +183,10 @@ pub fn Agenda.note_tally(edit self, tally: Tally, counted_at: Int) {
 
   if counted_at == @sheets_laid { @sitting.tally = tally }
 }
+
+pub fn Agenda.note_latest(edit self, latest: Latest) { @sitting.latest = latest }
+
+pub fn Agenda.want_reason(edit self, is_wanted: Bool) { @sitting.wants_reason = is_wanted }
 
 pub fn Agenda.note_viewer(edit self, hand: Hand) {
   (@sitting.ration, @sitting.missed) = (hand.ration, hand.missed)

@@ -19,7 +19,7 @@ import ./picture { Picture, Viewing }
 import ./sheet { Sheet }
 import ./sheet_menu { SheetMenu }
 import ./tally { Count }
-import ./tool_picker { ToolPicker }
+import ./tool_picker { TakeBack, ToolPicker }
 import ./tour
 import ./trial_panel { Brief, Outcome }
 import ./world { World, tick_seconds }
@@ -39,6 +39,7 @@ task find_gpu {
       controls.start_again()  // Nothing that was done without a GPU belongs on its sheet.
       await gpu.lost()
       @has_gpu = none
+      controls.note_latest(:unmade)  // The stroke has gone with its sheet.
     }
 
     await sleep(2s)
@@ -77,10 +78,13 @@ fn run_frames(edit world: World, canvas: HTMLCanvasElement, laid_at: F64) {
     }
 
     if world.time >= next_tally {
+      // The tally may be of an earlier stroke, but it saves waiting for the GPU every time.
+      if controls.tally?.is_stroke_used == true { await world.check_stroke() }
       tour.take_tally(Count(world))
       next_tally = world.time + tally_seconds
     }
 
+    controls.note_latest(world.latest)
     if world.plan is :trial(trial) and world.referee is some(referee) {
       controls.note_viewer(world.viewer)
       attempt.hear(referee.ruling, trial, sheet_number)
@@ -97,10 +101,14 @@ fn pass_input(edit world: World, edit picture: Picture, layout: Layout) {
     world.light(vec2(F32(Random.below(80) + 10), F32(Random.below(80) + 10)) / 100)
   }
 
-  for touch in controls.take_touches() {
-    await world.touch(Touch { ..touch, at: layout.to_sheet(touch.at, world.sheet.size()) })
+  for move in controls.take_moves() {
+    match move {
+      :touch(touch) =>
+        await world.touch(Touch { ..touch, at: layout.to_sheet(touch.at, world.sheet.size()) })
+      :take_back => controls.want_reason(not await world.take_back())
+    }
 
-    // The water may be wiped off or boiled away before the next frame is drawn.
+    // The water may be wiped off, taken back or boiled away before the next frame is drawn.
     if world.viewer.is_using(:water) { picture.quench(world) }
   }
 }
@@ -154,6 +162,7 @@ view Page() {
     </div>
     <footer>
       <p class="hint">{hint.text}</p>
+      <TakeBack/>
       <ToolPicker/>
       <DraftControls/>
       <SheetMenu/>

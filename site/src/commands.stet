@@ -3,13 +3,22 @@ import widgets/shortcuts { Command, Listener }
 import ./controls
 import ./hand { Tool }
 
-pub type Order = pick(Tool) | light | next_sheet | same_sheet | toggle_oxygen | toggle_lamp | help
+pub type Order =
+  | pick(Tool)
+  | take_back
+  | light
+  | next_sheet
+  | same_sheet
+  | toggle_oxygen
+  | toggle_lamp
+  | help
 
 pub const commands: List<Command<Order>> = [
   Command { id: :pick(:drill), label: "Drill", keys: "1" },
   Command { id: :pick(:water), label: "Water", keys: "2" },
   Command { id: :pick(:awl), label: "Air holes", keys: "3" },
   Command { id: :pick(:cloth), label: "Cloth", keys: "4" },
+  Command { id: :take_back, label: "Take back the latest stroke", keys: "z" },
   Command { id: :light, label: "Light an ember somewhere", keys: "e" },
   Command { id: :next_sheet, label: "Next sheet", keys: "n" },
   Command { id: :same_sheet, label: "Start this sheet again", keys: "r" },
@@ -25,6 +34,7 @@ pub fn hear(event: KeyEvent) {
   if event.repeat { return }
   match order {
     :pick(tool) => controls.pick(tool)
+    :take_back => controls.take_back()
     :light => controls.ask_for_ember()
     :next_sheet => controls.choose(controls.wanted_plan.next())
     :same_sheet => controls.choose(controls.wanted_plan)

@@ -1,10 +1,11 @@
 // What the viewer has asked for. The views change these, and the page's loop passes them to the
 // world on each frame.
 import shading { Vec2, vec2 }
-import ./agenda { Agenda }
+import ./agenda { Agenda, Move }
 import ./draft { Breeze }
 import ./grip { Grip }
 import ./hand { Hand, Tool, Touch }
+import ./latest { Latest }
 import ./plan { Plan }
 import ./ruling { Ruling }
 import ./tally { Tally }
@@ -14,7 +15,10 @@ pub var shows_oxygen = false
 pub var is_lamp_low = false
 pub var shows_help = false
 
-pub fn pick(wanted: Tool) { @tool = wanted }
+pub fn pick(wanted: Tool) {
+  @tool = wanted
+  want_reason(false)
+}
 
 pub fn toggle_oxygen() { @shows_oxygen = not @shows_oxygen }
 
@@ -95,6 +99,8 @@ pub var hand_at: Vec2? = none
 var grip = Grip()
 var is_held_by_key = false
 
+live is_pressing = @grip.is_held() or @is_held_by_key
+
 pub fn press(event: PointerEvent) {
   if not @is_held_by_key { @grip.press(event) }
   follow(event)
@@ -133,12 +139,32 @@ pub fn stop_aiming() {
 
 fn note_hand() {
   at = @hand_at else return
-  @agenda.touch(Touch { at, tool: @tool, is_pressed: @grip.is_held() or @is_held_by_key })
+  @agenda.touch(Touch { at, tool: @tool, is_pressed: @is_pressing })
 }
 
 // Every move since the last frame is kept, so that a quick tap isn't missed. The last touch is
 // always the hand as it is now, since the tool or the sheet can change while it keeps still.
-pub fn take_touches() -> List<Touch> {
+pub fn take_moves() -> List<Move> {
   note_hand()
-  @agenda.take_touches()
+  @agenda.take_moves()
 }
+
+// ## Taking back
+
+pub live can_take_back = @agenda.sitting.latest == :lifted and not @is_pressing
+
+pub live reason = if @agenda.sitting.wants_reason { @agenda.sitting.latest.why_not() } else { none }
+
+// The world decides, since the page may not have heard yet how the latest stroke stands.
+pub action take_back() {
+  restart if running
+
+  if @is_pressing { return }
+  @agenda.ask_to_take_back()
+  await sleep(5s)
+  want_reason(false)
+}
+
+pub fn want_reason(is_wanted: Bool) { @agenda.want_reason(is_wanted) }
+
+pub fn note_latest(latest: Latest) { @agenda.note_latest(latest) }

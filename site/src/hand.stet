@@ -39,7 +39,10 @@ pub type Hand {
 
 // The drops that it could get back count too.
 pub spec fn Hand.is_within(self, start: Mark, drops: Int, holes: Int) -> Bool {
-  @ration is some(left) and left.start == start and left.drops <= left.drops_before <= drops and left.holes <= holes
+  @ration is some(left)
+    and left.start == start
+    and left.drops <= left.drops_before <= drops
+    and left.holes <= holes
 }
 
 pub fn Hand.new(ration: Ration? = none) -> Hand { Hand { ration } }

@@ -16,6 +16,12 @@ pub view Help() {
       "Embers crawl into the draft, since that's where the fresh air comes from. Turn the dial to "
       "steer them. A strong draft feeds one broad front, and a faint one leaves lace."
     </p>
+    <h3>"Slips"</h3>
+    <p>
+      "Take back, or Z, undoes your latest stroke of water or air holes, and gives back what it cost "
+      "on a trial. There's only one step back. Using the cloth makes a stroke final. On a trial, so "
+      "does the fire, once it has boiled the stroke's water or drawn air through its holes."
+    </p>
     <h3>"Trials"</h3>
     <p>
       "The Fresh sheet menu has four trials. Each is laid cold, so prepare it first. Then drill in the "

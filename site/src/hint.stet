@@ -1,10 +1,12 @@
-// The line under the sheet, which says what the tool does, or why it can't work.
+// The line under the sheet, which says what the tool does, or why something can't be done.
 import ./controls
 import ./hand { Tool }
 import ./tour
 import ./trial { Trial }
 
-pub live text = if controls.plan is :trial(trial) {
+pub live text = if controls.reason is some(reason) {
+  reason
+} else if controls.plan is :trial(trial) {
   on_trial(
     trial,
     controls.tool,

@@ -5,7 +5,7 @@ import ./trial_panel { counts, status }
 
 with test_tabs, Inspector = NoInspector {}
 
-fn says(tab: BrowserTab, words: Str) -> Bool { tab.has_text(css(".hint"), words) }
+pub fn says(tab: BrowserTab, words: Str) -> Bool { tab.has_text(css(".hint"), words) }
 
 test "a drill on Crosswind's ring warms nothing, the hint says where to put it, and the trial waits" {
   set_time_limit(20m)

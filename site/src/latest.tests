@@ -1,5 +1,4 @@
 import shading { Vec2, vec2 }
-import ./cell { Cell }
 import ./draft { Breeze, Draft }
 import ./hand { Tool, Touch }
 import ./ration { press, world_of }

@@ -12,7 +12,7 @@ pub fn wait_for_verdict(tab: BrowserTab) -> Text {
   status(tab)
 }
 
-fn are_apart(a: BoundingBox, b: BoundingBox) -> Bool {
+pub fn are_apart(a: BoundingBox, b: BoundingBox) -> Bool {
   a.x + a.width <= b.x + 0.5
     or b.x + b.width <= a.x + 0.5
     or a.y + a.height <= b.y + 0.5

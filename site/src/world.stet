@@ -121,17 +121,20 @@ pub fn World.touch(edit self, touch: Touch) {
 
 // Takes back the viewer's latest stroke, and returns whether it could.
 pub fn World.take_back(edit self) -> Bool {
-  if @latest != :lifted or @viewer.last?.is_pressed == true { return false }
-
-  // To refund what the fire has used would let the viewer use more than the trial allows.
-  if @plan is :trial(_) and await @sheet.count_used().read() > 0 {
-    @latest = :used
-    return false
-  }
-
+  if @viewer.last?.is_pressed == true { return false }
+  await @check_stroke()
+  if @latest != :lifted { return false }
   @viewer.take_back(edit @sheet)
   @latest = :taken_back
   true
+}
+
+// To refund what the fire has used would let the viewer use more than a trial allows, so this makes
+// such a stroke final. It waits for the GPU.
+pub fn World.check_stroke(edit self) {
+  if @plan is :trial(_) and @latest == :lifted and await @sheet.count_used().read() > 0 {
+    @latest = :used
+  }
 }
 
 // Has the attendant drill at a place that runs from (0, 0) to (1, 1) across the sheet. On a
