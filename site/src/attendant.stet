@@ -2,7 +2,7 @@
 import shading { Vec2, vec2 }
 import ./hand { Hand, Tool, Touch }
 import ./ration { Ration }
-import ./sheet { Sheet, has_no_new_holes, has_same_heat, has_same_paper_and_air }
+import ./sheet { Sheet, has_no_new_holes, has_no_new_share, has_same_heat, has_same_paper_and_air }
 
 // One press of a tool, which passes the points of its path at even intervals.
 pub data Gesture { tool: Tool, path: List<Vec2>, seconds: F32 } where path.size >= 2
@@ -29,7 +29,7 @@ pub fn Attendant.is_done(self) -> Bool { @to_do.is_empty() }
 
 pub fn Attendant.tick(edit self, seconds: F32, edit sheet: Sheet) {
   claim sheet.follows_from(old sheet)
-  claim has_same_paper_and_air(sheet, old sheet)
+  claim has_same_paper_and_air(sheet, old sheet) and has_no_new_share(sheet, old sheet)
   claim if old (@is_done() and not @hand.is_using(:drill)) { has_same_heat(sheet, old sheet) }
   claim if not @hand.is_using(:awl) { has_no_new_holes(sheet, old sheet) }
 

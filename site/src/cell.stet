@@ -57,6 +57,9 @@ pub type Cell {
   // Only burning changes the paper.
   claim every method except [burn] { @has_same_paper_as(old self) }
 
+  // Nothing hides that the latest stroke has been used, while it's still the latest.
+  claim every method except [settle, take_back] { @latest.is_used or not old @latest.is_used }
+
 pub fn Cell.new(fuel: Fuel, kindling_point: KindlingPoint) -> Cell { Cell { fuel, kindling_point } }
 
 // The claims about glow and char all call these two, so each is pinned down by a claim of its own.
@@ -133,6 +136,10 @@ pub fn Cell.warm(edit self, heat: u16) { @heat = min(@heat + heat, most_heat) }
 
 // The viewer's water is part of their latest stroke, and anyone else's is kept.
 pub fn Cell.soak(edit self, water: u16, is_viewers: Bool = false) {
+  claim @water == max(old @water, min(water, 60_000))
+  claim @kept_water()
+    == if is_viewers { old @kept_water() } else { max(old @kept_water(), min(water, 60_000)) }
+
   dose = min(i32(water), most_water)
   kept = if is_viewers { @kept_water() } else { max(@kept_water(), dose) }
   @water = max(@water, dose)
@@ -144,6 +151,11 @@ pub fn Cell.blot(edit self) { @water = 0 }
 pub fn Cell.evaporate(edit self) {
   // Paper that's still damp is too cool to burn.
   claim @water == 0 or @heat <= @kindling_point
+
+  // The kept water dries just as it would alone, and takes all the heat until the rest is used.
+  spec boiled_alone = old min(max(@heat - 2000, 0) / 8, @kept_water())
+  claim @kept_water() == max(old @kept_water() - boiled_alone - 1, 0)
+  claim @latest.is_used == (old @latest.is_used or @heat != old @heat - boiled_alone * 8)
 
   boiled = min(max(@heat - boiling_point, 0) / heat_per_drop, @water)
   if boiled > @kept_water() { @latest.is_used = true }
@@ -160,6 +172,9 @@ pub fn Cell.set_hole(edit self, is_open: Bool, is_viewers: Bool = false) {
 
 // In each step, a hole makes up half of the oxygen that's missing under it.
 pub fn Cell.breathe(edit self) {
+  claim @latest.is_used
+    == (old @latest.is_used or (@oxygen != old @oxygen and not @has_kept_hole()))
+
   if not @is_under_hole { return }
   if @latest.has_hole and @oxygen < fresh_air { @latest.is_used = true }
   @oxygen += (fresh_air - @oxygen + 1) / 2
@@ -171,6 +186,13 @@ pub fn Cell.breathe(edit self) {
 pub fn Cell.kept_water(self) -> Water { max(@water - i32(@latest.water), 0) }
 
 pub fn Cell.has_kept_hole(self) -> Bool { @is_under_hole and not @latest.has_hole }
+
+// Whether the latest stroke has no more of this cell than it had, and has been used if it had been.
+pub spec fn Cell.has_no_new_share(self, was: Cell) -> Bool {
+  @latest.water <= was.latest.water
+    and (was.latest.has_hole or not @latest.has_hole)
+    and (@latest.is_used or not was.latest.is_used)
+}
 
 // Makes all that the cell has its own to keep.
 pub fn Cell.settle(edit self) { @latest = Share {} }

@@ -5,7 +5,7 @@ import ./mark { Mark }
 import ./ration { Ration }
 import ./sheet {
   Sheet, has_no_new_holes, has_no_new_water, has_same_heat, has_same_heat_outside,
-  has_same_paper_and_air,
+  has_same_paper_and_air, has_no_new_share, is_credited,
 }
 import ./stroke { Stroke }
 
@@ -64,6 +64,9 @@ pub fn Hand.move(edit self, touch: Touch, edit sheet: Sheet, is_viewers: Bool = 
   claim if touch.tool == :awl and (old @ration, @ration) is (some(had), some(has)) {
     sheet.holes.size + has.holes == old sheet.holes.size + had.holes
   }
+
+  claim touch.tool == :cloth or is_credited(is_viewers, sheet, old sheet)
+  claim is_viewers or has_no_new_share(sheet, old sheet)
 
   // A hand that keeps still is reported on every frame, and has nothing more to paint.
   if @last == touch { return }
@@ -148,6 +151,7 @@ pub fn Hand.is_using(self, tool: Tool) -> Bool {
 pub fn Hand.tick(edit self, seconds: F32, edit sheet: Sheet) {
   claim sheet.follows_from(old sheet)
   claim has_same_paper_and_air(sheet, old sheet) and has_no_new_holes(sheet, old sheet)
+  claim has_no_new_share(sheet, old sheet)
   claim if not old @is_using(:drill) { has_same_heat(sheet, old sheet) }
   claim identical(self, Hand { ..old self, drill: @drill })
 

@@ -23,6 +23,7 @@ pub type Ration {
   // Nothing is given back but by a refund, and no drop that an earlier stroke spent ever is.
   claim @drops <= @drops_before
   claim every method { @start == old @start and @drops_before <= old @drops_before }
+  claim every method except [begin_stroke, spend_hole] { @drops_before == old @drops_before }
   claim every method except [refund] { @drops <= old @drops and @holes <= old @holes }
 
 pub fn Ration.new(start: Mark, drops: u8, holes: u8) -> Ration {
@@ -31,6 +32,7 @@ pub fn Ration.new(start: Mark, drops: u8, holes: u8) -> Ration {
 
 pub fn Ration.spend_hole(edit self) {
   proved require @holes > 0
+  claim @drops_before == @drops
 
   @holes -= 1
   @drops_before = @drops
@@ -47,6 +49,7 @@ pub fn Ration.begin_stroke(edit self) -> Bool {
   // What the last stroke left of its drop is lost.
   claim result == (old @drops > 0)
   claim if result { @drops == old @drops - 1 and @credit == 1000 } else { @credit == 0 }
+  claim @drops_before == if result { old @drops } else { old @drops_before }
 
   (@traveled, @credit) = (0.0, 0)
   if @drops == 0 { return false }

@@ -45,6 +45,9 @@ pub type Sheet {
   claim every method except [pierce] { has_no_new_holes(self, old self) }
   claim every method except [pierce] { @holes.size <= old @holes.size }
 
+  // Only a stroke of water or holes adds to what can be taken back.
+  claim every method except [dampen, pierce, settle, take_back] { has_no_new_share(self, old self) }
+
   // No other tool wets it.
   claim every method except [step, dampen] { has_no_new_water(self, old self) }
 
@@ -104,6 +107,32 @@ pub spec fn has_no_new_water(now: Sheet, was: Sheet) -> Bool {
     and every k, here in was.cells() { now.cells()[k].water <= here.water }
 }
 
+pub spec fn has_no_new_share(now: Sheet, was: Sheet) -> Bool {
+  now.cells().size == was.cells().size
+    and every k, here in was.cells() { now.cells()[k].has_no_new_share(here) }
+}
+
+// Whether taking back would leave just what it would have left before.
+pub spec fn keeps_the_same(now: Sheet, was: Sheet) -> Bool {
+  now.cells().size == was.cells().size and every k, here in was.cells() {
+    now.cells()[k].kept_water() == here.kept_water()
+      and now.cells()[k].has_kept_hole() == here.has_kept_hole()
+  }
+}
+
+// Whether what the viewer has added can all be taken back, or what anyone else has added can't be.
+pub spec fn is_credited(is_viewers: Bool, now: Sheet, was: Sheet) -> Bool {
+  if is_viewers { keeps_the_same(now, was) } else { has_no_new_share(now, was) }
+}
+
+// Whether taking back on `marked` would leave just the water and holes that `plain` has.
+pub spec fn keeps_just(marked: Sheet, plain: Sheet) -> Bool {
+  marked.cells().size == plain.cells().size and every k, here in plain.cells() {
+    marked.cells()[k].kept_water() == here.water
+      and marked.cells()[k].has_kept_hole() == here.is_under_hole
+  }
+}
+
 pub spec fn has_same_heat_outside(mark: Mark, now: Sheet, was: Sheet) -> Bool {
   now.cells().size == was.cells().size and every k, here in was.cells() {
     mark.holds(k % was.grid.width, k / was.grid.width) or now.cells()[k].heat == here.heat
@@ -127,12 +156,16 @@ pub fn Sheet.warm(edit self, spot: Vec2, radius: F32, heat: F32, within: Mark? =
 }
 
 pub fn Sheet.dampen(edit self, stroke: Stroke, radius: F32, is_viewers: Bool = false) {
+  claim is_credited(is_viewers, self, old self)
+
   measure_water(edit @dose, stroke, radius)
   @grid.update((x, y, edit here) => here.soak(@dose.at(x, y), is_viewers: is_viewers))
 }
 
 // Whether `dampen` would leave any cell wetter. Only the GPU can tell, so this waits for it.
 pub fn Sheet.would_dampen(edit self, stroke: Stroke, radius: F32) -> Bool {
+  claim identical(self, Sheet { ..old self, dose: @dose })
+
   measure_water(edit @dose, stroke, radius)
   @dose.update((x, y, edit dose) => {
     if dose <= @grid.at(x, y).water { dose = 0 }
@@ -154,6 +187,7 @@ fn measure_water(edit doses: Grid<u16>, stroke: Stroke, radius: F32) {
 // Makes an air hole in the glass, unless that's off the paper or too near another.
 pub fn Sheet.pierce(edit self, at: Vec2, is_viewers: Bool = false) {
   claim @holes.size == old @holes.size + 1 or identical(self, old self)
+  claim is_credited(is_viewers, self, old self)
 
   center = @room_for_hole(at) else return
   @holes.push(center)
@@ -183,6 +217,7 @@ pub fn Sheet.wipe(edit self, stroke: Stroke, radius: F32) {
   for hole in @holes.filter(hole => stroke.distance_to(hole) < radius) {
     invariant has_same_paper_and_air(self, old self) and has_same_heat(self, old self)
     invariant has_no_new_holes(self, old self) and has_no_new_water(self, old self)
+    invariant has_no_new_share(self, old self)
 
     set_hole(edit @grid, hole, false)
   }
@@ -201,6 +236,8 @@ fn set_hole(edit grid: Grid<Cell>, center: Vec2, is_open: Bool, is_viewers: Bool
 
 // Makes all the water and holes that there are now final, so that a new stroke can be the latest.
 pub fn Sheet.settle(edit self) {
+  claim keeps_just(self, old self)
+
   @grid.update((_, _, edit here) => here.settle())
   @latest_holes.clear()
 }
@@ -210,6 +247,8 @@ pub fn Sheet.count_used(self) -> gpu.Value<u32> { @grid.cells.count(here => here
 
 // Removes what the viewer has added since the sheet was last settled.
 pub fn Sheet.take_back(edit self) {
+  claim keeps_just(old self, self)
+
   @grid.update((_, _, edit here) => here.take_back())
   plugged = replace(edit @latest_holes, [])
   @holes.retain(hole => not plugged.has(hole))

@@ -86,6 +86,7 @@ pub spec fn Trio.trades_into(self, now: Cell, wind: Wind) -> Bool {
   now.has_same_paper_as(@here)
     and now.is_under_hole == @here.is_under_hole
     and now.water == @here.water
+    and now.latest == @here.latest
     and now.oxygen == @oxygen_after_trade(wind)
     and now.heat == @heat_after_trade()
 }
@@ -100,6 +101,7 @@ pub spec fn Trio.burns_into(self, now: Cell, wind: Wind) -> Bool {
     and now.oxygen == @oxygen_to_burn(wind) - now.glow * oxygen_per_unit
     and (now.water == 0 or not now.is_glowing())
     and (now.is_char() or not @here.is_char())
+    and now.has_no_new_share(@here)
 }
 
 // A trade leaves no cell hotter than the hottest of its trio, so a cold sheet stays cold.

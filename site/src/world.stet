@@ -9,7 +9,10 @@ import ./plan { Plan }
 import ./ration { Ration }
 import ./referee { Referee }
 import ./ruling { Verdict }
-import ./sheet { Sheet, has_no_new_holes, has_same_heat, has_same_paper_and_air }
+import ./sheet {
+  Sheet, has_no_new_holes, has_same_heat, has_same_paper_and_air, has_no_new_share, keeps_just,
+  keeps_the_same,
+}
 import ./study { Study }
 import ./trial { Trial, side }
 import ./trio { has_no_holes, is_cold }
@@ -56,6 +59,12 @@ pub unique type World {
       and @referee is not none
   }
 
+  claim if @latest == :growing { @viewer.is_using(:water) or @viewer.is_using(:awl) }
+
+  // Only a touch makes a stroke that can be taken back, or adds to one. So the attendant doesn't.
+  claim every method except [touch] { old @has_stroke_open() or not @has_stroke_open() }
+  claim every method except [touch, take_back] { has_no_new_share(@sheet, old @sheet) }
+
   // A verdict never changes, and nor does a locked draft.
   claim every method {
     @plan == old @plan and (old @verdict() is none or @verdict() == old @verdict())
@@ -68,9 +77,13 @@ spec fn World.verdict(self) -> Verdict? {
   if @referee is some(referee) { referee.verdict() } else { none }
 }
 
+spec fn World.has_stroke_open(self) -> Bool { @latest is :growing | :lifted }
+
 // A study's sheet is cut to suit the `room` that there is for it on the screen, in CSS pixels. A
 // trial's is always the same, whatever the room and the seed.
 pub fn World.new(room: Vec2, plan: Plan, seed: u16) -> World {
+  claim result.latest == :unmade
+
   match plan {
     :study(study) => for_study(room, study, seed)
     :trial(trial) => for_trial(trial)
@@ -106,6 +119,21 @@ pub fn World.planned_breeze(self) -> Breeze {
 }
 
 pub fn World.touch(edit self, touch: Touch) {
+  // When a stroke begins, all that's on the sheet is kept. The rest of it changes nothing that is.
+  spec goes_on = old (@latest == :growing and @viewer.is_using(touch.tool))
+  claim if @latest == :growing and not goes_on {
+    keeps_just(@sheet, old @sheet)
+  } else {
+    touch.tool == :cloth or keeps_the_same(@sheet, old @sheet)
+  }
+
+  // Only pressing water or the awl opens a stroke, and pressing the cloth closes it.
+  claim if @has_stroke_open() and not old @has_stroke_open() {
+    touch.is_pressed and touch.tool is :water | :awl
+  }
+
+  claim if touch.is_pressed and touch.tool == :cloth { not @has_stroke_open() }
+
   is_same_press = touch.is_pressed and @viewer.is_using(touch.tool)
   if @latest == :growing and not is_same_press { @latest = :lifted }
   if @latest == :lifted and touch.is_pressed and touch.tool == :cloth { @latest = :wiped }
@@ -121,6 +149,21 @@ pub fn World.touch(edit self, touch: Touch) {
 
 // Takes back the viewer's latest stroke, and returns whether it could.
 pub fn World.take_back(edit self) -> Bool {
+  // Proofs can't follow a read from the GPU, so they don't say when a trial's stroke is `used`.
+  spec is_ready = old (@latest == :lifted and @viewer.last?.is_pressed != true)
+  claim result == (is_ready and not (@plan is :trial(_) and @latest == :used))
+  claim if result {
+    @latest == :taken_back and keeps_just(old @sheet, @sheet)
+  } else {
+    identical(@sheet, old @sheet) and identical(@viewer, old @viewer)
+  }
+
+  // It gives back the stroke's drops, and a hole for each that it plugs.
+  claim if result and (old @viewer.ration, @viewer.ration) is (some(had), some(has)) {
+    has.drops == had.drops_before
+      and has.holes + @sheet.holes.size == had.holes + old @sheet.holes.size
+  }
+
   if @viewer.last?.is_pressed == true { return false }
   await @check_stroke()
   if @latest != :lifted { return false }
@@ -182,6 +225,7 @@ pub fn World.tick(edit self, wanted: Breeze) {
   @viewer.tick(tick_seconds, edit @sheet)
   for done in 0..steps_per_tick {
     invariant @attendant.hand.is_using(:awl) or has_no_new_holes(@sheet, old @sheet)
+    invariant has_no_new_share(@sheet, old @sheet)
     invariant every k, now in @sheet.cells() {
       now.fuel + (if done > 0 { now.glow } else { 0 }) <= (old @sheet).cells()[k].fuel
     }
