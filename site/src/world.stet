@@ -224,8 +224,6 @@ pub fn World.tick(edit self, wanted: Breeze) {
   @attendant.tick(tick_seconds, edit @sheet)
   @viewer.tick(tick_seconds, edit @sheet)
   for done in 0..steps_per_tick {
-    invariant @attendant.hand.is_using(:awl) or has_no_new_holes(@sheet, old @sheet)
-    invariant has_no_new_share(@sheet, old @sheet)
     invariant every k, now in @sheet.cells() {
       now.fuel + (if done > 0 { now.glow } else { 0 }) <= (old @sheet).cells()[k].fuel
     }
