@@ -7,6 +7,10 @@ leaves a lace of char. It's written in Stet, and needs a browser that has WebGPU
     stet run                # serves it at http://127.0.0.1:8080
     stet prove && stet test # the page's tests use a software GPU, and take a few minutes
 
+**A question for the owner:** should a trial give back a stroke that the fire has already used? It
+doesn't now, since you could then use more water and holes than the trial allows (see Taking back a
+stroke).
+
 ## What you can do
 - **Drill.** Hold the bow drill on the paper, and rub to and fro to light it sooner.
 - **Set the draft** with the slider and the dial. Embers crawl into it, so it steers them.
@@ -126,8 +130,9 @@ holds whole numbers of fuel, oxygen, heat and water.
   less paper than it was laid with. A verdict never changes.
 - Given a tick's count of char, and whether anything glows or drills, the score is the nearest tenth
   and the fire is out just as the rule says. Taking that count is only tested.
-- Drops and holes start at no more than the trial gives, and never go up. Each hole that's made costs
-  one, and a prick that makes none is free. E's drill has no drops or holes.
+- Drops and holes start at no more than the trial gives, and only go up when a stroke is taken back.
+  Each hole that's made costs one, and a prick that makes none is free. The holes that are open and
+  those that are left never come to more than it gives. E's drill has no drops or holes.
 - A hand wets paper only by spending a drop, or some of the stroke's last one. A dab takes one drop,
   each pays for 10 cells, and none is taken before it's needed. Measuring a stroke, and cutting it
   short where the drops run out, is only tested.
@@ -135,6 +140,20 @@ holds whole numbers of fuel, oxygen, heat and water.
   the first glow is inside it too is only tested, since heat spreads.
 - A locked draft never changes. Studies have no rations and no referee.
 - Noting a verdict leaves the trial's best as its lowest win, and changes no other trial's.
+
+**Proved, of taking back** (world.stet, hand.stet, sheet.stet, cell.stet, ration.stet):
+- When a stroke becomes the latest, all the water and holes that are there are kept. The viewer's
+  water and awl then change nothing that's kept, and no tick gives the stroke more of a cell, whatever
+  the attendant does. Taking back leaves each cell just what's kept. That a press becomes the latest
+  stroke just when it first costs or changes something is only tested.
+- In any cell, the kept water dries and boils just as it would alone, and takes in anyone else's.
+- A stroke is taken back once at most, and not while a tool is pressed or after the cloth has been. A
+  new sheet has none. Nothing else stops it on a study. A refusal changes no cell and no supply.
+- It gives back the drops that there were before the last stroke that cost anything, and one hole
+  for each that it takes off the list of those that are drawn.
+- A cell is marked as used just when the stroke's water takes heat or its hole lets in air, and no
+  tick clears the mark. That a trial then refuses, and not before, is only tested, since proofs can't
+  follow a read from the GPU.
 
 The compiler checks that the page's frame loop can't make a new world or sheet, or copy its world.
 
@@ -177,6 +196,8 @@ The compiler checks that the page's frame loop can't make a new world or sheet, 
 - That a trial's referee has its marks and paper, that its fire is the same in any window, and that
   its score is the same as the CPU's at 15, 60 and 144 frames a second.
 - A trial's counts, hints, verdict and saved scores as the page shows them, and that they fit.
+- Take back's button, key and hints, and that the button fits. Taking back is also compared with a
+  plain model that keeps a copy of the sheet.
 - The picture. Tests look in it for the paper, wood, screws, embers, afterglow, char, smoke, sparks,
   motes, water, holes, drills, brush outline, oxygen map and a trial's marks.
 - That what's been wetted is dark in the picture from the next frame on, even if it's wiped at once.
@@ -203,7 +224,7 @@ It's all in site/src.
 |-|-|
 | The rules | cell, sheet, passes and draft |
 | Their proofs | trio says what a pass has to do to each cell, and ledger adds up the oxygen |
-| What happens | world, hand, drill, stroke, plan, study, attendant and tally |
+| What happens | world, hand, drill, stroke, latest, plan, study, attendant and tally |
 | The trials | trial, mark, ration, referee, ruling and bests |
 | The picture | picture, layers, lighting, paper, bench, haze, air, sparks, rings, ink and drill_shape |
 | The page | app, controls, agenda, tour, attempt, hint, grip, commands, arrows, and the views that app draws. inspector lets a test read the GPU's cells |

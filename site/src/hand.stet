@@ -65,6 +65,7 @@ pub fn Hand.move(edit self, touch: Touch, edit sheet: Sheet, is_viewers: Bool = 
     sheet.holes.size + has.holes == old sheet.holes.size + had.holes
   }
 
+  // What the viewer adds can be taken back, and what anyone else adds can't.
   claim touch.tool == :cloth or is_credited(is_viewers, sheet, old sheet)
   claim is_viewers or has_no_new_share(sheet, old sheet)
 

@@ -10,7 +10,7 @@ import ./ration { Ration }
 import ./referee { Referee }
 import ./ruling { Verdict }
 import ./sheet {
-  Sheet, has_no_new_holes, has_same_heat, has_same_paper_and_air, has_no_new_share, keeps_just,
+  Sheet, has_no_new_holes, has_no_new_share, has_same_heat, has_same_paper_and_air, keeps_just,
   keeps_the_same,
 }
 import ./study { Study }
@@ -59,6 +59,7 @@ pub unique type World {
       and @referee is not none
   }
 
+  // A stroke only grows while its tool is pressed.
   claim if @latest == :growing { @viewer.is_using(:water) or @viewer.is_using(:awl) }
 
   // Only a touch makes a stroke that can be taken back, or adds to one. So the attendant doesn't.
