@@ -95,7 +95,9 @@ The ticket left these open:
 
 ## The rules
 The sheet is a grid of up to 190,000 cells, which are stepped on the GPU 240 times a second. Each
-holds whole numbers of fuel, oxygen, heat and water.
+holds whole numbers of fuel, oxygen, heat and water. A tick is four steps. A study is any sheet that
+isn't a trial, and the tour is the prepared ones following each other. A hand is yours, or the unseen
+one that prepares a sheet and drills for E.
 
 **Proved, for any cell** (cell.stet):
 - Each unit of paper that burns uses exactly 128 units of oxygen.
@@ -121,7 +123,7 @@ holds whole numbers of fuel, oxygen, heat and water.
   oxygen changes only as above. A touch changes no paper, oxygen or heat until the next tick.
 - Whatever glows at the end of a tick is dry, and lost some paper in that tick.
 - A sheet that's too cool everywhere to light any paper stays so, and doesn't burn, while no hand
-  is drilling and the attendant has nothing to do.
+  is drilling and the unseen one has nothing left to do.
 - A hole is only made while a hand is pressing the awl.
 
 **Proved, of a trial** (world.stet, referee.stet, ruling.stet, hand.stet, ration.stet, bests.stet):
@@ -130,49 +132,55 @@ holds whole numbers of fuel, oxygen, heat and water.
   less paper than it was laid with. A verdict never changes.
 - Given a tick's count of char, and whether anything glows or drills, the score is the nearest tenth
   and the fire is out just as the rule says. Taking that count is only tested.
-- Drops and holes start at no more than the trial gives, and only go up when a stroke is taken back.
-  Each hole that's made costs one, and a prick that makes none is free. The holes that are open and
-  those that are left never come to more than it gives. E's drill has no drops or holes.
-- A hand wets paper only by spending a drop, or some of the stroke's last one. A dab takes one drop,
-  each pays for 10 cells, and none is taken before it's needed. Measuring a stroke, and cutting it
-  short where the drops run out, is only tested.
-- The drill gives heat only while it's planted in the start mark, and only to cells inside it. That
-  the first glow is inside it too is only tested, since heat spreads.
-- A locked draft never changes. Studies have no rations and no referee.
-- Noting a verdict leaves the trial's best as its lowest win, and changes no other trial's.
+- You never have more drops left than the trial gives. Your open holes and those that you have left
+  never come to more than it gives. The unseen hand gets neither.
+- Of a hand's own moves:
+  - Each hole that's made costs one, and a prick that makes none is free.
+  - It wets paper only by spending drops. Beginning a stroke takes one, each pays for 10 cells, and
+    none is taken before it's needed. Telling where a stroke begins, measuring it, and cutting it
+    short where the drops run out are only tested.
+  - Only taking back a stroke returns any drops or holes.
+  - The drill heats only while it's planted in the start mark, and only cells inside it. That the
+    first glow is inside it too is only tested, since heat spreads.
+
+  That nothing else wets or heats the paper, or refills your supplies, is only tested.
+- A locked draft's setting never changes. Studies have no limit on water or holes, and no verdict.
+- Recording a verdict leaves the trial's best as its lowest win, and changes no other trial's.
 
 **Proved, of taking back** (world.stet, hand.stet, sheet.stet, cell.stet, ration.stet):
-- When a stroke becomes the latest, all the water and holes that are there are kept. The viewer's
-  water and awl then change nothing that's kept, and no tick gives the stroke more of a cell, whatever
-  the attendant does. Taking back leaves each cell just what's kept. That a press becomes the latest
-  stroke just when it first costs or changes something is only tested.
-- In any cell, the kept water dries and boils just as it would alone, and takes in anyone else's.
-- A stroke is taken back once at most, and not while a tool is pressed or after the cloth has been. A
-  new sheet has none. Nothing else stops it on a study. A refusal changes no cell and no supply.
-- It gives back the drops that there were before the last stroke that cost anything, and one hole
-  for each that it takes off the list of those that are drawn.
-- A cell is marked as used just when the stroke's water takes heat or its hole lets in air, and no
-  tick clears the mark. That a trial then refuses, and not before, is only tested, since proofs can't
-  follow a read from the GPU.
+- Taking back removes no water or hole that was there before your latest stroke, or that the unseen
+  hand has added since. It removes all that's still counted as the stroke's. That the stroke's water
+  and holes stay counted as its own while time passes is only tested.
+- In a cell that two strokes have wetted, the earlier water dries and boils as it would alone.
+- A stroke that isn't final can be taken back just when no tool is pressed. A refusal changes no cell
+  and no supply.
+- After taking back, after the cloth and on a new sheet, there's nothing to take back until you press
+  the water or the awl again. It's only tested that a press begins a new stroke just when it first
+  costs or changes something, that it never revives an old one, and that a stroke is only made final
+  by the cloth or a trial's fire.
+- You get back the drops that you had before the last stroke that cost anything, and one hole for
+  each that's no longer drawn.
+- A stroke is marked as used when its water takes heat or its hole lets in air, and time never clears
+  the mark. That nothing else marks it, and that a trial refuses just the marked ones, is only tested.
 
 The compiler checks that the page's frame loop can't make a new world or sheet, or copy its world.
 
 **Proved, of which sheet is on the bench** (agenda.stet):
 - The tour never takes away a sheet that you've worked on, or overrides one that you've chosen. It
   never lays a trial, or takes one away.
-- The verdict that the page holds for a try never changes, and a ruling that's numbered for another
-  try is ignored.
+- The verdict that the page holds for a try never changes, and one that's labeled as another try's is
+  ignored.
 - Pressing, asking for an ember and setting the draft each count as working on it, and nothing else
   does. Which controls do those things is only tested.
-- A new sheet starts with none of the last one's touches, tally or verdict, and its plan has the dial.
+- A new sheet starts with none of the last one's touches, tally or verdict, and sets its own draft.
 
 **Where the proofs stop:**
 - They're about the calls that return. Only the code in cell.stet, sheet.stet, passes.stet,
   referee.stet and ruling.stet is proved not to panic.
 - The claims on Cell, Sheet, World and Agenda cover each of their methods, even one that's added
   later, but not plain functions (see Limits).
-- They don't cover what the page passes in. That the draft is the one on the dial, and that the
-  touches are the viewer's, is only tested.
+- They don't cover what the page passes in. That the cells feel the draft that's on the dial, or the
+  locked one, and that the touches are yours, is only tested.
 - How fast oxygen and heat pass between cells is worked out by two functions that the claims share
   with the code. It's proved that the oxygen which one cell loses its neighbor gains, but the rates,
   like those of cooling and drying, are only tested. So is how much heat burning gives.
