@@ -1,4 +1,5 @@
-import test_tabs { BrowserTab, css, open_tab }
+import test_tabs { BrowserTab, css, open_tab, wait }
+import ./helpers { choose_sheet }
 
 with test_tabs
 
@@ -65,4 +66,62 @@ test "whatever a second finger does, the dial points to the first" {
 
     expect degrees_of(tab) == first % 4 * 90
   }
+}
+
+// ## Steering while a sheet is laid
+// These tabs have no GPU, so a new sheet never gets as far as its first frame.
+
+fn draft_of(tab: BrowserTab) -> (Text, Int) { (tab.value("Draft strength"), degrees_of(tab)) }
+
+fn set_draft(tab: BrowserTab, strength: Str, degrees: Int) {
+  tab.type("Draft strength", strength)
+  while degrees_of(tab) != degrees { tab.press_in(css(".dial"), "right") }
+}
+
+// Presses N or R, and steers until the new sheet has been there for half a second.
+fn steer_through(tab: BrowserTab, key: Str, steer: fn(Int)) {
+  tab.press(key)
+  for k in 1..=30 {
+    wait(30ms)
+    steer(k)
+  }
+}
+
+test "dragging the slider while Crosswind is laid leaves its dial the wrong way" {
+  set_time_limit(5m)
+  tab = open_tab("/")
+  choose_sheet(tab, "Needle's eye")
+  set_draft(tab, "70", 135)
+  slider = tab.bounding_box("Draft strength")
+  tab.point_at("Draft strength", slider.width / 2, slider.height / 2)
+  tab.pointer_down()
+  steer_through(tab, "n", k => {
+    tab.point_at("Draft strength", slider.width * F64(k) / 31, slider.height / 2)
+  })
+
+  tab.pointer_up()
+  expect tab.texts(css(".caption b")) == ["Crosswind"] and draft_of(tab) == ("100", 0)
+}
+
+test "holding an arrow on the slider while a trial starts again keeps nothing of the last try's draft" {
+  set_time_limit(5m)
+  tab = open_tab("/")
+  choose_sheet(tab, "Crosswind")
+  set_draft(tab, "0", 90)
+
+  // The last 17 presses come after the fade's 400 ms, and count up from Crosswind's own 50.
+  steer_through(tab, "r", _ => tab.press_in("Draft strength", "right"))
+  expect draft_of(tab) == ("67", 0)
+}
+
+test "turning the dial while a sheet is laid leaves it its own strength" {
+  set_time_limit(5m)
+  (from, to, strength) =
+    each(("Still air", "Wet maze", "30"), ("Stepping stones", "Needle's eye", "70"))
+  tab = open_tab("/")
+  choose_sheet(tab, from)
+  put_finger(tab, 1, quarters: 0)
+  steer_through(tab, "n", k => slide_finger(tab, 1, quarters: k))
+  tab.finger_up()
+  expect tab.texts(css(".caption b")) == [to] and draft_of(tab) == (strength, 180)
 }
