@@ -1,5 +1,7 @@
 // Which sheet is on the bench, and which is to follow it. The viewer and the tour can both ask for
 // a change, and that waits here while the bench fades out.
+import shading { Vec2 }
+import ./draft { Breeze }
 import ./hand { Hand, Tool, Touch }
 import ./latest { Latest }
 import ./plan { Plan }
@@ -13,11 +15,15 @@ const most_moves = 500
 // Taking back waits its turn among the touches, since which stroke it means depends on them.
 pub type Move = touch(Touch) | take_back
 
+// A setting of one of the draft's two controls.
+pub type Steering = strength(F32) | angle(F32)
+
 // All that the page knows of one sheet. `moves` and `wants_ember` wait here for the next frame, and
-// the plan works the dial until `is_breeze_chosen`. While it `wants_reason`, the hint says why the
-// `latest` stroke can't be taken back. What comes after `tally` is only for trials.
+// the plan sets the `breeze` until `is_breeze_chosen`. While it `wants_reason`, the hint says why
+// the `latest` stroke can't be taken back. What comes after `tally` is only for trials.
 pub data Sitting {
   is_touched: Bool = false,
+  breeze: Breeze = Breeze {},
   is_breeze_chosen: Bool = false,
   wants_ember: Bool = false,
   moves: List<Move> = [],
@@ -63,7 +69,7 @@ pub type Agenda {
 
   // Steering a sheet is working on it. Nothing else is, but a press or asking for an ember.
   claim if @sitting.is_breeze_chosen { @sitting.is_touched }
-  claim every method except [take_over_breeze, touch, ask_for_ember, keep_sheet] {
+  claim every method except [steer, touch, ask_for_ember, keep_sheet] {
     if @sitting.is_touched { old @sitting.is_touched }
   }
 
@@ -77,11 +83,20 @@ pub type Agenda {
     @sitting.verdict is none or @sitting.verdict == old @sitting.verdict
   }
 
-  // A new sheet inherits nothing from the one before it.
-  claim every method {
-    (@sheets_laid == old @sheets_laid and @plan == old @plan)
-      or (@sheets_laid > old @sheets_laid and identical(@sitting, Sitting {}))
+  // Only these two lay a sheet, and each claims that it inherits nothing from the one before it.
+  claim every method except [lay, start_again] {
+    @sheets_laid == old @sheets_laid and @plan == old @plan
   }
+
+  // From then on, only the viewer and the sheet's own plan change its draft.
+  claim every method except [lay, start_again, steer, suggest_breeze] {
+    identical(@sitting.breeze, old @sitting.breeze)
+  }
+
+// It has the draft that its plan begins with, and nothing else.
+spec fn Agenda.is_fresh(self, size: Vec2) -> Bool {
+  identical(@sitting, Sitting { breeze: @plan.breeze(size, 0) })
+}
 
 pub fn Agenda.new() -> Agenda { Agenda {} }
 
@@ -110,10 +125,11 @@ pub fn Agenda.move_on(edit self) {
   if @change is none and @is_on_tour() { @change = :toured }
 }
 
-// Makes the change that's waiting, if there is one.
-pub fn Agenda.lay(edit self) {
+// Makes the change that's waiting, if there is one. A study would be cut to this `size`.
+pub fn Agenda.lay(edit self, size: Vec2) {
   claim @change is none
   claim (@sheets_laid > old @sheets_laid) == (old @change is not none)
+  claim if old @change is none { identical(self, old self) } else { @is_fresh(size) }
 
   change = @change else return
   plan = match change {
@@ -121,14 +137,16 @@ pub fn Agenda.lay(edit self) {
     :toured => @plan.next()
   }
 
-  self = Agenda { plan, sheets_laid: @sheets_laid + 1 }
+  sitting = Sitting { breeze: @sitting.breeze }
+  self = Agenda { plan, sheets_laid: @sheets_laid + 1, sitting }
 }
 
 // A lost GPU takes its sheet with it, so the same plan is laid again.
-pub fn Agenda.start_again(edit self) {
-  claim @plan == old @plan and @sheets_laid > old @sheets_laid
+pub fn Agenda.start_again(edit self, size: Vec2) {
+  claim @plan == old @plan and @sheets_laid > old @sheets_laid and @is_fresh(size)
 
-  self = Agenda { plan: @plan, sheets_laid: @sheets_laid + 1, change: @change }
+  @sheets_laid += 1
+  @sitting = Sitting { breeze: @sitting.breeze }
 }
 
 // ## What happens to the sheet
@@ -170,11 +188,33 @@ pub fn Agenda.take_moves(edit self) -> List<Move> { replace(edit @sitting.moves,
 
 pub fn Agenda.take_wish_for_ember(edit self) -> Bool { replace(edit @sitting.wants_ember, false) }
 
-pub fn Agenda.take_over_breeze(edit self) {
-  claim @sitting.is_breeze_chosen and @sheets_laid == old @sheets_laid
+pub fn Agenda.steer(edit self, steering: Steering) {
+  claim @sitting.is_breeze_chosen
+
+  // It changes only the control that's being worked.
+  claim match steering {
+    :strength(strength) => identical(@sitting.breeze, Breeze { ..old @sitting.breeze, strength })
+    :angle(angle) => identical(@sitting.breeze, Breeze { ..old @sitting.breeze, angle })
+  }
 
   @keep_sheet()
   @sitting.is_breeze_chosen = true
+  match steering {
+    :strength(strength) => @sitting.breeze.strength = strength
+    :angle(angle) => @sitting.breeze.angle = angle
+  }
+}
+
+// `sheet_number` is what `sheets_laid` was when the sheet that calls for this draft was laid.
+pub fn Agenda.suggest_breeze(edit self, planned: Breeze, sheet_number: Int) {
+  // A plan never overrides the viewer, or sets another sheet's draft.
+  claim if old @sitting.is_breeze_chosen or sheet_number != @sheets_laid {
+    identical(self, old self)
+  } else {
+    identical(@sitting.breeze, planned)
+  }
+
+  if sheet_number == @sheets_laid and not @sitting.is_breeze_chosen { @sitting.breeze = planned }
 }
 
 // `counted_at` is what `sheets_laid` was when the GPU began to count.

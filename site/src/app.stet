@@ -2,7 +2,6 @@
 import browser
 import gpu
 import graphics
-import page
 import shading { vec2 }
 import ./arrows
 import ./attempt
@@ -15,6 +14,7 @@ import ./heading { Heading }
 import ./help { Help }
 import ./hint
 import ./inspector { Inspector, NoInspector }
+import ./measure
 import ./picture { Picture, Viewing }
 import ./sheet { Sheet }
 import ./sheet_menu { SheetMenu }
@@ -51,7 +51,7 @@ task play {
   restart on controls.sheets_laid
 
   laid_at = await Window.next_frame()
-  var world = World(measure(canvas).room, controls.plan, u16.wrap(Random.below(65_536)))
+  var world = World(measure.layout().room, controls.plan, u16.wrap(Random.below(65_536)))
   await run_frames(edit world, canvas, laid_at)
 }
 
@@ -65,7 +65,8 @@ fn run_frames(edit world: World, canvas: HTMLCanvasElement, laid_at: F64) {
   sheet_number = controls.sheets_laid
   loop {
     now = await Window.next_frame()
-    layout = measure(canvas)
+    layout = measure.layout()
+    controls.suggest_breeze(world.planned_breeze(), sheet_number)
     await pass_input(edit world, edit picture, layout)
 
     // Ticks are all the same length. On a slow GPU the fire slows down, and doesn't fall behind.
@@ -96,7 +97,6 @@ fn run_frames(edit world: World, canvas: HTMLCanvasElement, laid_at: F64) {
 }
 
 fn pass_input(edit world: World, edit picture: Picture, layout: Layout) {
-  controls.suggest_breeze(world.planned_breeze())
   if controls.take_wish_for_ember() {
     world.light(vec2(F32(Random.below(80) + 10), F32(Random.below(80) + 10)) / 100)
   }
@@ -119,16 +119,6 @@ fn viewing() -> Viewing {
     shows_brush: controls.is_aiming or (controls.is_pointing and controls.tool is :water | :cloth),
     shows_oxygen: controls.shows_oxygen,
     is_lamp_low: controls.is_lamp_low,
-  }
-}
-
-// The canvas fills the window, and an empty element marks the room that's left for the sheet.
-fn measure(canvas: HTMLCanvasElement) -> Layout {
-  room = page.rect("#room") else panic("the page always has a room")
-  Layout {
-    window: vec2(F32(canvas.client_width), F32(canvas.client_height)),
-    room_at: vec2(F32(room.x), F32(room.y)),
-    room: vec2(F32(room.width), F32(room.height)),
   }
 }
 

@@ -1,11 +1,12 @@
 // What the viewer has asked for. The views change these, and the page's loop passes them to the
 // world on each frame.
 import shading { Vec2, vec2 }
-import ./agenda { Agenda, Move }
+import ./agenda { Agenda, Move, Steering }
 import ./draft { Breeze }
 import ./grip { Grip }
 import ./hand { Hand, Tool, Touch }
 import ./latest { Latest }
+import ./measure
 import ./plan { Plan }
 import ./ruling { Ruling }
 import ./tally { Tally }
@@ -41,7 +42,7 @@ pub fn choose(wanted: Plan) { @agenda.choose(wanted) }
 
 pub fn move_on() { @agenda.move_on() }
 
-pub fn start_again() { @agenda.start_again() }
+pub fn start_again() { @agenda.start_again(measure.study_size()) }
 
 pub fn note_tally(counted: Tally, counted_at: Int) { @agenda.note_tally(counted, counted_at) }
 
@@ -51,7 +52,7 @@ task change_sheet {
   restart on @agenda.change
 
   await sleep(400ms)
-  @agenda.lay()
+  @agenda.lay(measure.study_size())
 }
 
 // The attendant drills it, in a trial's start mark, or else at a place of its own choosing.
@@ -72,18 +73,15 @@ pub fn note_ruling(ruling: Ruling, sheet_number: Int) { @agenda.note_ruling(ruli
 
 // ## The draft
 
-pub var breeze = Breeze {}
-
+pub live breeze = @agenda.sitting.breeze
 pub live is_draft_locked = @plan.is_draft_locked()
 
-pub fn set_breeze(wanted: Breeze) {
-  if @is_draft_locked { return }
-  @breeze = wanted
-  @agenda.take_over_breeze()
+pub fn steer(steering: Steering) {
+  if not @is_draft_locked { @agenda.steer(steering) }
 }
 
-pub fn suggest_breeze(planned: Breeze) {
-  if not @agenda.sitting.is_breeze_chosen { @breeze = planned }
+pub fn suggest_breeze(planned: Breeze, sheet_number: Int) {
+  @agenda.suggest_breeze(planned, sheet_number)
 }
 
 // ## The hand

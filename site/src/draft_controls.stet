@@ -2,7 +2,6 @@
 import icons { Icon }
 import math { tau }
 import ./controls
-import ./draft { Breeze }
 import ./grip { Grip }
 
 // The arrow keys turn the dial by this many degrees.
@@ -11,7 +10,7 @@ const notch = 15
 live degrees = (controls.breeze.angle * 360 / tau).round().to_int_clamped().floor_mod(360)
 live percent = (controls.breeze.strength * 100).round().to_int_clamped()
 
-fn turn_to(angle: F32) { controls.set_breeze(Breeze { ..controls.breeze, angle }) }
+fn turn_to(angle: F32) { controls.steer(:angle(angle)) }
 
 fn turn_by(change: Int) { turn_to(F32(@degrees + change) * tau / 360) }
 
@@ -39,7 +38,7 @@ pub view DraftControls() {
         min="0"
         max="100"
         value={@percent}
-        on.input={controls.set_breeze(Breeze { ..controls.breeze, strength: F32(value) / 100 })}
+        on.input={controls.steer(:strength(F32(value) / 100))}
       />
     </label>
   </div>

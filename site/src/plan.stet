@@ -1,4 +1,6 @@
 // What a sheet is laid for: a study to watch, or a trial to win.
+import shading { Vec2 }
+import ./draft { Breeze }
 import ./study { Study }
 import ./trial { Trial }
 
@@ -16,6 +18,15 @@ pub fn Plan.next(self) -> Plan {
   match self {
     :study(study) => :study(study.next())
     :trial(trial) => :trial(trial.next())
+  }
+}
+
+// The draft that it calls for, this many seconds after it's laid. Only a study's depends on the
+// sheet's `size`.
+pub fn Plan.breeze(self, size: Vec2, seconds: F32) -> Breeze {
+  match self {
+    :study(study) => study.breeze(size, seconds)
+    :trial(trial) => trial.breeze()
   }
 }
 

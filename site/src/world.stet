@@ -91,9 +91,15 @@ pub fn World.new(room: Vec2, plan: Plan, seed: u16) -> World {
   }
 }
 
-fn for_study(room: Vec2, study: Study, seed: u16) -> World {
+// How many cells wide and high a study's sheet is, if it has this much room.
+pub fn cut_to_fit(room: Vec2) -> (Int, Int) {
   size = room / max(smallest_cell, (max(room.x * room.y, 0) / most_cells).sqrt())
-  sheet = Sheet(size.x.to_int_clamped(48, 2000), size.y.to_int_clamped(48, 2000), seed)
+  (size.x.to_int_clamped(48, 2000), size.y.to_int_clamped(48, 2000))
+}
+
+fn for_study(room: Vec2, study: Study, seed: u16) -> World {
+  (width, height) = cut_to_fit(room)
+  sheet = Sheet(width, height, seed)
   attendant = Attendant(study.gestures(sheet.size(), seed))
   breeze = study.breeze(sheet.size(), 0).vector()
   World { sheet, plan: :study(study), attendant, breeze }
@@ -112,12 +118,7 @@ fn for_trial(trial: Trial) -> World {
 }
 
 // The draft that the plan calls for now.
-pub fn World.planned_breeze(self) -> Breeze {
-  match @plan {
-    :study(study) => study.breeze(@sheet.size(), F32(@time))
-    :trial(trial) => trial.breeze()
-  }
-}
+pub fn World.planned_breeze(self) -> Breeze { @plan.breeze(@sheet.size(), F32(@time)) }
 
 pub fn World.touch(edit self, touch: Touch) {
   // When a stroke begins, all that's on the sheet is kept. The rest of it changes nothing that is.
