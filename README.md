@@ -172,7 +172,11 @@ The compiler checks that the page's frame loop can't make a new world or sheet, 
   ignored.
 - Pressing, asking for an ember and setting the draft each count as working on it, and nothing else
   does. Which controls do those things is only tested.
-- A new sheet starts with none of the last one's touches, tally or verdict, and sets its own draft.
+- However a sheet is laid, it starts with the draft that its plan begins with, and with none of the
+  last one's touches, tally or verdict. Measuring the window, which says whether a study's draft is
+  turned on its side, is only tested.
+- After that, only you and the sheet's plan change its draft, and the plan stops once you've steered.
+  Setting the strength leaves the direction alone, and the other way round.
 
 **Where the proofs stop:**
 - They're about the calls that return. Only the code in cell.stet, sheet.stet, passes.stet,
@@ -221,6 +225,8 @@ real one hasn't been measured.
 - Brown, scorched paper isn't char, and can be lit again.
 - Touching or steering a sheet keeps it even once the tour has begun to fade it, but not if you
   chose the change. Neither counts for the next sheet, unless you carry on once that's been laid.
+  Steering then changes only the control that you're working, and an arrow key counts from the new
+  sheet's own setting.
 - A study that works the dial doesn't keep its sheet. Nor does giving a control the focus, picking a
   tool, pressing Z, or using the oxygen map, the lamp or the help.
 - Holding a shortcut down is the same as pressing it once.
@@ -235,7 +241,7 @@ It's all in site/src.
 | What happens | world, hand, drill, stroke, latest, plan, study, attendant and tally |
 | The trials | trial, mark, ration, referee, ruling and bests |
 | The picture | picture, layers, lighting, paper, bench, haze, air, sparks, rings, ink and drill_shape |
-| The page | app, controls, agenda, tour, attempt, hint, grip, commands, arrows, and the views that app draws. inspector lets a test read the GPU's cells |
+| The page | app, controls, agenda, tour, attempt, hint, grip, commands, arrows, measure, and the views that app draws. inspector lets a test read the GPU's cells |
 
 The page uses Stet's look, icons, menus, tooltips, dialog and shortcuts. It leaves out
 extra/zoomable and extra/gestures, since the whole sheet is always in view and a drag belongs to the

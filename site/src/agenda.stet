@@ -137,7 +137,7 @@ pub fn Agenda.lay(edit self, size: Vec2) {
     :toured => @plan.next()
   }
 
-  sitting = Sitting { breeze: @sitting.breeze }
+  sitting = Sitting { breeze: plan.breeze(size, 0) }
   self = Agenda { plan, sheets_laid: @sheets_laid + 1, sitting }
 }
 
@@ -146,7 +146,7 @@ pub fn Agenda.start_again(edit self, size: Vec2) {
   claim @plan == old @plan and @sheets_laid > old @sheets_laid and @is_fresh(size)
 
   @sheets_laid += 1
-  @sitting = Sitting { breeze: @sitting.breeze }
+  @sitting = Sitting { breeze: @plan.breeze(size, 0) }
 }
 
 // ## What happens to the sheet

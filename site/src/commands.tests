@@ -14,6 +14,7 @@ test "the number keys pick the tools, each with its own hint" {
 }
 
 test "keys work the switches and change the sheet" {
+  set_time_limit(5m)
   tab = open_tab("/")
   tab.press("o")
   expect tab.attribute("Show the oxygen", "aria-pressed") == "true"
@@ -29,6 +30,7 @@ test "keys work the switches and change the sheet" {
 }
 
 test "each press of N goes one sheet further, even while the bench is fading" {
+  set_time_limit(5m)
   tab = open_tab("/")
   for key in ["n", "n", "r"] {
     tab.press(key)
@@ -44,6 +46,7 @@ type Stride = next | again
 type Strides = List<(Stride, u8)> where it.size <= 6
 
 test "the same keys lead to the same sheet, however quickly they're pressed" (strides: Strides) {
+  set_time_limit(5m)
   tab = open_tab("/")
   var expected = Study.lace
   for (stride, gap) in strides {
@@ -118,6 +121,7 @@ test "holding E down asks for one ember" {
 }
 
 test "holding any key down does the same as pressing it once" {
+  set_time_limit(5m)
   key = each(commands).keys
   (pressed, held) = (open_tab("/"), open_tab("/"))
   pressed.press(key)

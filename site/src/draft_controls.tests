@@ -125,3 +125,19 @@ test "turning the dial while a sheet is laid leaves it its own strength" {
   tab.finger_up()
   expect tab.texts(css(".caption b")) == [to] and draft_of(tab) == (strength, 180)
 }
+
+// A study's draft is turned on its side if its sheet is taller than it's wide. A trial's room is
+// another shape, and the last room here is square to within a cell.
+test "a study that follows a trial is laid with the draft that suits its own sheet" {
+  set_time_limit(5m)
+  tab = open_tab("/")
+  tab.resize(700, 700)
+  bars = 700 - tab.bounding_box(css(".stage")).height.floor().to_int_clamped()
+  width = tab.bounding_box(css(".stage")).width.floor().to_int_clamped()
+  for (taller_by, degrees) in [(-40, 0), (40, 90), (0, 0)] {
+    tab.resize(700, bars + width + taller_by)
+    choose_sheet(tab, "Needle's eye")
+    choose_sheet(tab, "Wet maze")
+    expect draft_of(tab) == ("30", degrees)
+  }
+}
