@@ -11,7 +11,7 @@ import { setTimeout as sleep } from "node:timers/promises";
 import { isDeepStrictEqual } from "node:util";
 
 // This is long, since a busy machine's software GPU is slow. Only a failure waits it out.
-const patience = 90_000;
+const patience = 240_000;
 
 const flags = [
   "--headless",
@@ -22,6 +22,9 @@ const flags = [
   "--use-vulkan=swiftshader",
   "--use-angle=swiftshader",
   "--disable-gpu-watchdog",
+  // Without these, Chromium soon stops giving back a GPU that keeps crashing.
+  "--disable-gpu-process-crash-limit",
+  "--disable-domain-blocking-for-3d-apis",
   // Root can't have Chromium's sandbox.
   ...(process.getuid() === 0 || process.env.STET_NO_BROWSER_SANDBOX ? ["--no-sandbox"] : []),
 ];
@@ -36,6 +39,23 @@ function prepare() {
   window.heldFrames = null;
   window.requestAnimationFrame = draw =>
     request(now => (heldFrames ? heldFrames.push(draw) : draw(now)));
+
+  // While `heldReads` is a list, each read from the GPU waits in it.
+  const { mapAsync } = GPUBuffer.prototype;
+  window.heldReads = null;
+  GPUBuffer.prototype.mapAsync = async function (...args) {
+    if (heldReads) await new Promise(go => heldReads.push(go));
+    return mapAsync.apply(this, args);
+  };
+
+  const { requestDevice } = GPUAdapter.prototype;
+  window.gpus = { given: 0, lost: 0 };
+  GPUAdapter.prototype.requestDevice = async function (...args) {
+    const device = await requestDevice.apply(this, args);
+    gpus.given += 1;
+    device.lost.then(() => { gpus.lost += 1; });
+    return device;
+  };
 }
 
 // Calls `play` with the page, and then closes the browser.
@@ -167,5 +187,36 @@ class Page {
       heldFrames.forEach(draw => requestAnimationFrame(draw));
       heldFrames = null;
     });
+  }
+
+  // Crashes the GPU's process while it has yet to answer any read that these steps led to, and waits
+  // for the sheet to start again.
+  async crashGpuAfter(steps) {
+    const given = await this.run(() => gpus.given);
+    await this.run(() => { heldReads = []; });
+    await steps();
+    await this.tellBrowser("Browser.crashGpuProcess");
+    await this.expect(() => this.run(() => gpus.lost), given);
+    await this.run(() => heldReads.splice(0).forEach(go => go()));
+
+    // The old tally goes when the sheet starts again, and the new one can't come till it's let go.
+    await this.expect(() => this.run(() => gpus.given), given + 1);
+    await this.expect(() => this.texts(".tally"), []);
+    await this.run(() => {
+      heldReads.forEach(go => go());
+      heldReads = null;
+    });
+  }
+
+  // There's a tick for every 60th of a second, but at most four in a frame.
+  waitForTicks(count) {
+    return this.run(async ticks => {
+      let last = await new Promise(requestAnimationFrame);
+      while (ticks > 0) {
+        const now = await new Promise(requestAnimationFrame);
+        ticks -= Math.min((now - last) * 0.06, 4);
+        last = now;
+      }
+    }, count);
   }
 }
