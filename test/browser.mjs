@@ -173,6 +173,26 @@ class Page {
     for (const type of ["keyDown", "keyUp"]) await this.tell("Input.dispatchKeyEvent", { type, key });
   }
 
+  // The point of the window that's this many cells from the middle of a trial's sheet. That's 160
+  // cells on a side, and is shown with 11 around it.
+  async placeOf(across, down) {
+    const room = await this.run(() => document.querySelector("#room").getBoundingClientRect().toJSON());
+    const scale = Math.min(room.width, room.height) / 182;
+    return { x: room.x + room.width / 2 + across * scale, y: room.y + room.height / 2 + down * scale };
+  }
+
+  mouse(type, place) {
+    const buttons = type === "mouseReleased" ? 0 : 1;
+    return this.tell("Input.dispatchMouseEvent", { type, ...place, button: "left", buttons });
+  }
+
+  async dab(across, down) {
+    const place = await this.placeOf(across, down);
+    for (const type of ["mousePressed", "mouseReleased"]) await this.mouse(type, place);
+  }
+
+  canTakeBack() { return this.run(() => !document.querySelector(".take-back").disabled); }
+
   resize(width, height) {
     const metrics = { width, height, deviceScaleFactor: 1, mobile: false };
     return this.tell("Emulation.setDeviceMetricsOverride", metrics);
