@@ -6,6 +6,7 @@ leaves a lace of char. It's written in Stet, and needs a browser that has WebGPU
 
     stet run                # serves it at http://127.0.0.1:8080
     stet prove && stet test # the page's tests use a software GPU, and take a few minutes
+    stet test --scripts     # also plays the built page in a Chromium that runs in real time
 
 **A question for the owner:** should a trial give back a stroke that the fire has already used? It
 doesn't now, since you could then use more water and holes than the trial allows (see Taking back a
@@ -86,7 +87,7 @@ The ticket left these open:
 
 ## Limits
 - R, N, the menu, a reload and a lost GPU discard the sheet, with no undo. When the GPU comes back,
-  the sheet starts again, just as it does for R.
+  the sheet starts again, just as it does for R, and nothing else is lost.
 - The darkest scorched paper looks black, though it isn't char and can be lit again.
 - A study's sheet is cut to fit the window when it's laid. If the window changes shape, it's scaled, and
   isn't recut.
@@ -196,6 +197,8 @@ The compiler checks that the page's frame loop can't make a new world or sheet, 
 - That the GPU's cells are exactly the CPU's. A page test replays three seconds of fire, water and
   holes on the CPU, under a draft that turns right round, and compares every cell. Fresh paper and
   the tools' reach are worked out in floats, so those may differ a little from one GPU to another.
+- That the tally, the hints, the tour, the verdict and Take back all work after a lost GPU. Scripts
+  in test/ crash a real browser's GPU again and again, while each kind of read is waiting.
 - That there are 240 steps a second, how large a sheet is, and that a new one is cold and unburned.
 - That a strong draft gives a broad front and a faint one gives fingers, that embers crawl into the
   draft, and that they suffocate in still air.

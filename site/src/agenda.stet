@@ -217,11 +217,11 @@ pub fn Agenda.suggest_breeze(edit self, planned: Breeze, sheet_number: Int) {
   if sheet_number == @sheets_laid and not @sitting.is_breeze_chosen { @sitting.breeze = planned }
 }
 
-// `counted_at` is what `sheets_laid` was when the GPU began to count.
-pub fn Agenda.note_tally(edit self, tally: Tally, counted_at: Int) {
-  claim @sitting.tally == if counted_at == @sheets_laid { tally } else { old @sitting.tally }
+// `sheet_number` is what `sheets_laid` was when the counted sheet was laid.
+pub fn Agenda.note_tally(edit self, tally: Tally, sheet_number: Int) {
+  claim @sitting.tally == if sheet_number == @sheets_laid { tally } else { old @sitting.tally }
 
-  if counted_at == @sheets_laid { @sitting.tally = tally }
+  if sheet_number == @sheets_laid { @sitting.tally = tally }
 }
 
 pub fn Agenda.note_latest(edit self, latest: Latest) { @sitting.latest = latest }

@@ -81,7 +81,7 @@ fn run_frames(edit world: World, canvas: HTMLCanvasElement, laid_at: F64) {
     if world.time >= next_tally {
       // The tally may be of an earlier stroke, but it saves waiting for the GPU every time.
       if controls.tally?.is_stroke_used == true { await world.check_stroke() }
-      tour.take_tally(Count(world))
+      tour.take_tally(Count(world), sheet_number)
       next_tally = world.time + tally_seconds
     }
 

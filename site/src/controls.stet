@@ -44,7 +44,7 @@ pub fn move_on() { @agenda.move_on() }
 
 pub fn start_again() { @agenda.start_again(measure.study_size()) }
 
-pub fn note_tally(counted: Tally, counted_at: Int) { @agenda.note_tally(counted, counted_at) }
+pub fn note_tally(counted: Tally, sheet_number: Int) { @agenda.note_tally(counted, sheet_number) }
 
 // The bench fades out before its sheet is changed.
 task change_sheet {

@@ -9,12 +9,13 @@ pub live is_out = controls.tally?.is_out == true
 
 pub live is_moving_on = @is_out and controls.is_on_tour
 
-pub action take_tally(count: Count) {
-  skip if running
+// `sheet_number` is what `sheets_laid` was when the counted sheet was laid. A read that never comes
+// back from a lost GPU doesn't hold up the next sheet's.
+pub action take_tally(count: Count, sheet_number: Int) {
+  skip if running for sheet_number
 
-  counted_at = controls.sheets_laid
   counted = await count.read()
-  controls.note_tally(counted, counted_at)
+  controls.note_tally(counted, sheet_number)
 }
 
 task move_on {
