@@ -26,7 +26,7 @@ pub fn study_in(tab: BrowserTab) -> OpenBench {
   bench_in(tab, room, (room.width / 1.8).floor(), (room.height / 1.8).floor())
 }
 
-// A trial's sheet is 160 cells on a side. It's left undrawn, until `skip` is called.
+// The sheet is left undrawn, until `skip` is called.
 pub fn open_trial(title: Str, window: (Int, Int) = (375, 667)) -> OpenBench {
   tab = open_blank_tab()
   tab.add_gpu()
@@ -34,6 +34,11 @@ pub fn open_trial(title: Str, window: (Int, Int) = (375, 667)) -> OpenBench {
   tab.visit("/")
   tab.set_gpu_drawing(false)
   choose_sheet(tab, title)
+  trial_in(tab)
+}
+
+// A trial's sheet is 160 cells on a side.
+pub fn trial_in(tab: BrowserTab) -> OpenBench {
   bench_in(tab, tab.bounding_box(css("#room")), 160, 160)
 }
 

@@ -8,23 +8,23 @@ import ./trial_panel { are_apart, counts }
 
 with test_tabs, Inspector = NoInspector {}
 
-fn dab(bench: OpenBench, x: F64, y: F64) { bench.drag(from: (x, y), to: (x, y)) }
+pub fn dab(bench: OpenBench, x: F64, y: F64) { bench.drag(from: (x, y), to: (x, y)) }
 
-fn press_z(bench: OpenBench) {
+pub fn press_z(bench: OpenBench) {
   bench.tab.press("z")
   wait(100ms)
 }
 
-fn drops(bench: OpenBench) -> Text { counts(bench.tab)[1] }
+pub fn drops(bench: OpenBench) -> Text { counts(bench.tab)[1] }
 
-fn holes(bench: OpenBench) -> Text { counts(bench.tab)[2] }
+pub fn holes(bench: OpenBench) -> Text { counts(bench.tab)[2] }
 
 // This is measured from the sheet's center, as the bench's places are.
 fn cell_at(seen: Snapshot, x: Int, y: Int) -> Cell {
   seen.cells[(seen.cells.size / seen.width / 2 + y) * seen.width + seen.width / 2 + x]
 }
 
-fn open_holes() -> Int { take_snapshot().cells.count(here => here.is_under_hole) }
+pub fn open_holes() -> Int { take_snapshot().cells.count(here => here.is_under_hole) }
 
 fn is_dry() -> Bool { take_snapshot().cells.all(here => here.water == 0) }
 
