@@ -1,7 +1,8 @@
 // Changing the window's size while a tool is pressed.
 import test_tabs { BrowserTab, css, wait }
-import ./helpers { OpenBench, open_trial, trial_in }
-import ./inspector { Inspector, NoInspector, take_snapshot }
+import ./hand { Tool }
+import ./helpers { OpenBench, open_bench, open_trial, study_in, trial_in }
+import ./inspector { Inspector, NoInspector, Snapshot, last_hand, take_snapshot }
 import ./tool_picker { dab, drops, holes, open_holes, press_z }
 
 with test_tabs, Inspector = NoInspector {}
@@ -93,4 +94,85 @@ test "turning the window under the awl makes no more holes, and its hole can be 
   let_go(bench.tab, holder)
   press_z(bench)
   expect holes(bench) == "12" and open_holes() == 0
+}
+
+// Nothing has happened to the water or the holes, but that the water has dried by a unit a step.
+fn expect_left_alone(before: Snapshot, after: Snapshot) {
+  dried = (after.ticks - before.ticks) * 4
+  for k, was in before.cells {
+    expect after.cells[k].water == max(was.water - dried, 0)
+    expect after.cells[k].is_under_hole == was.is_under_hole
+  }
+}
+
+const first_window = (220, 380)
+
+// The windows that follow the first. The last change is undone before the hand moves. Each holder
+// meets all four, with a different tool each time.
+const changes: List<List<(Int, Int)>> = [
+  [(480, 280)],
+  [(221, 380)],
+  [(220, 379)],
+  [(260, 420), first_window],
+]
+
+test "any change of size ends any press of any tool, which then does nothing till it's pressed afresh" {
+  set_time_limit(20m)
+  holder = each(Holder.all)
+  tab = open_bench(window: first_window).tab
+  tab.set_gpu_drawing(false)
+  tab.set_frame_rate(30)
+  for tool in Tool.all {
+    tab.resize(first_window.0, first_window.1)
+    tab.press("r")
+    wait(450ms)
+    bench = study_in(tab)
+
+    // The cloth needs something to wipe.
+    if tool == :cloth {
+      tab.press("3")
+      for y in [-10.0, 0.0, 10.0] { bench.drag(from: (-50, y), to: (50, y)) }
+    }
+
+    bench.point_at(0, 0)
+    tab.press("{Int(tool) + 1}")
+    press_middle(bench, holder)
+    before = take_snapshot()
+    ticks = Inspector.hear_tick.calls.size
+    expect Inspector.hear_tick.calls[ticks - 1].args.hand?.is_pressed == true
+
+    for (width, height) in changes[(Int(tool) + Int(holder)) % 4] { tab.resize(width, height) }
+    carry_on(study_in(tab), holder)
+    expect_left_alone(before, take_snapshot())
+    expect Inspector.hear_tick.calls[ticks..].all(call => call.args.hand?.is_pressed == false)
+    expect tab.is_disabled("Take back") == (tool is :drill | :cloth)
+
+    let_go(tab, holder)
+    press_middle(study_in(tab), holder)
+    expect last_hand().is_pressed
+    let_go(tab, holder)
+  }
+}
+
+test "a second finger can press afresh while the first still rests where the window turned" {
+  set_time_limit(20m)
+  upright = open_trial("Firebreak")
+  upright.tab.press("2")
+  press_middle(upright, :finger)
+  bench = turn_window(upright.tab)
+  bench.tab.finger_down(css("canvas"), bench.center.0 - 50, bench.center.1, finger: 2)
+  carry_on(bench, :finger)
+  let_go(bench.tab, :finger)
+  expect drops(bench) == "6" and last_hand().is_pressed
+}
+
+test "E's drill carries on while the window turns" {
+  set_time_limit(20m)
+  tab = open_trial("Firebreak").tab
+  tab.press("e")
+  wait(100ms)
+  _ = turn_window(tab)
+  expect not take_snapshot().cells.any(here => here.is_glowing())
+  wait(1500ms)
+  expect take_snapshot().cells.any(here => here.is_glowing())
 }

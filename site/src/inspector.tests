@@ -126,7 +126,7 @@ test "after any two steps, the world's hand is where the viewer's is, and does w
   }
 }
 
-fn last_hand() -> Touch {
+pub fn last_hand() -> Touch {
   wait(100ms)
   Inspector.hear_tick.calls.last()?.args.hand else panic("the viewer has a hand on the bench")
 }
