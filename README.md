@@ -32,6 +32,8 @@ A stroke runs from press to lift, and a dab or a prick is one too. Taking it bac
 that it made, and leaves each cell the water that it would have had without it. On a trial, you get
 back the drops or holes that it cost.
 
+- **Changing the window's size ends any press** where it was, just as if you'd lifted. The tool does
+  nothing more until you press afresh, and E's drill carries on.
 - **There's one step back,** on the same sheet or try. A stroke that cost nothing and changed nothing
   doesn't count. What a prepared sheet paints or pricks for itself is never taken back.
 - **Pressing the cloth** anywhere makes your latest stroke final.
@@ -199,6 +201,7 @@ The compiler checks that the page's frame loop can't make a new world or sheet, 
   the tools' reach are worked out in floats, so those may differ a little from one GPU to another.
 - That the tally, the hints, the tour, the verdict and Take back all work after a lost GPU. Scripts
   in test/ crash a real browser's GPU again and again, while each kind of read is waiting.
+- That changing the window ends a press, and never paints, pricks, wipes or spends anything.
 - That there are 240 steps a second, how large a sheet is, and that a new one is cold and unburned.
 - That a strong draft gives a broad front and a faint one gives fingers, that embers crawl into the
   draft, and that they suffocate in still air.
@@ -232,7 +235,7 @@ real one hasn't been measured.
   sheet's own setting.
 - A study that works the dial doesn't keep its sheet. Nor does giving a control the focus, picking a
   tool, pressing Z, or using the oxygen map, the lamp or the help.
-- Holding a shortcut down is the same as pressing it once.
+- Holding a shortcut down is the same as pressing it once. Nor do the space bar's repeats press afresh.
 
 ## The code
 It's all in site/src.

@@ -1,6 +1,7 @@
 // Which sheet is on the bench, and which is to follow it. The viewer and the tour can both ask for
 // a change, and that waits here while the bench fades out.
 import shading { Vec2 }
+import ./bench { Layout }
 import ./draft { Breeze }
 import ./hand { Hand, Tool, Touch }
 import ./latest { Latest }
@@ -12,8 +13,9 @@ import ./tally { Tally }
 // Nothing takes the moves while there's no GPU, so they mustn't pile up.
 const most_moves = 500
 
+// A touch comes with the layout that it was made in, since that may change before the next frame.
 // Taking back waits its turn among the touches, since which stroke it means depends on them.
-pub type Move = touch(Touch) | take_back
+pub type Move = touch(Touch, Layout) | take_back
 
 // A setting of one of the draft's two controls.
 pub type Steering = strength(F32) | angle(F32)
@@ -151,7 +153,7 @@ pub fn Agenda.start_again(edit self, size: Vec2) {
 
 // ## What happens to the sheet
 
-pub fn Agenda.touch(edit self, touch: Touch) {
+pub fn Agenda.touch(edit self, touch: Touch, layout: Layout) {
   claim @sitting.is_touched == (touch.is_pressed or old @sitting.is_touched)
 
   if touch.is_pressed {
@@ -159,7 +161,7 @@ pub fn Agenda.touch(edit self, touch: Touch) {
     @sitting.wants_reason = false
   }
 
-  @add_move(:touch(touch))
+  @add_move(:touch(touch, layout))
 }
 
 pub fn Agenda.ask_to_take_back(edit self) {

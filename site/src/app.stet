@@ -5,7 +5,6 @@ import graphics
 import shading { vec2 }
 import ./arrows
 import ./attempt
-import ./bench { Layout }
 import ./commands
 import ./controls
 import ./draft_controls { DraftControls }
@@ -65,9 +64,8 @@ fn run_frames(edit world: World, canvas: HTMLCanvasElement, laid_at: F64) {
   sheet_number = controls.sheets_laid
   loop {
     now = await Window.next_frame()
-    layout = measure.layout()
     controls.suggest_breeze(world.planned_breeze(), sheet_number)
-    await pass_input(edit world, edit picture, layout)
+    await pass_input(edit world, edit picture)
 
     // Ticks are all the same length. On a slow GPU the fire slows down, and doesn't fall behind.
     unspent = min(unspent + F32(now - last_frame) / 1000, 4.25 * tick_seconds)
@@ -92,18 +90,18 @@ fn run_frames(edit world: World, canvas: HTMLCanvasElement, laid_at: F64) {
     }
 
     graphics.resize_to_display(canvas, most_pixels: 3_000_000)
-    picture.draw(world, layout, viewing(), canvas)
+    picture.draw(world, measure.layout(), viewing(), canvas)
   }
 }
 
-fn pass_input(edit world: World, edit picture: Picture, layout: Layout) {
+fn pass_input(edit world: World, edit picture: Picture) {
   if controls.take_wish_for_ember() {
     world.light(vec2(F32(Random.below(80) + 10), F32(Random.below(80) + 10)) / 100)
   }
 
   for move in controls.take_moves() {
     match move {
-      :touch(touch) =>
+      :touch(touch, layout) =>
         await world.touch(Touch { ..touch, at: layout.to_sheet(touch.at, world.sheet.size()) })
       :take_back => controls.want_reason(not await world.take_back())
     }

@@ -15,7 +15,9 @@ pub fn press(event: KeyEvent) {
     "ArrowDown" => move_by(vec2(0, stride))
     " " => {
       move_by(Vec2.zero())
-      controls.hold_by_key(true)
+
+      // A key that repeats isn't pressed afresh, so it doesn't revive a press that has been ended.
+      if not event.repeat { controls.hold_by_key(true) }
     }
     else => return
   }

@@ -97,9 +97,13 @@ pub var hand_at: Vec2? = none
 var grip = Grip()
 var is_held_by_key = false
 
+// This is the window's size when the hand was last noted.
+var window = Vec2.zero()
+
 live is_pressing = @grip.is_held() or @is_held_by_key
 
 pub fn press(event: PointerEvent) {
+  note_hand()  // If the window has just changed, that ends the last press, and not this one.
   if not @is_held_by_key { @grip.press(event) }
   follow(event)
 }
@@ -125,6 +129,7 @@ pub fn aim(at: Vec2) {
 }
 
 pub fn hold_by_key(is_down: Bool) {
+  note_hand()  // This is first for the same reason as in `press`.
   @is_held_by_key = is_down and not @grip.is_held()
   note_hand()
 }
@@ -135,9 +140,24 @@ pub fn stop_aiming() {
   hold_by_key(false)
 }
 
+// The sheet moves under the hand when the window changes size, so that ends any press. Every touch
+// checks for it here, since a browser may report a move before it reports the change.
 fn note_hand() {
+  layout = measure.layout()
+  if layout.window != @window {
+    (@window, @grip, @is_held_by_key) = (layout.window, Grip(), false)
+  }
+
   at = @hand_at else return
-  @agenda.touch(Touch { at, tool: @tool, is_pressed: @is_pressing })
+  @agenda.touch(Touch { at, tool: @tool, is_pressed: @is_pressing }, layout)
+}
+
+// The window could otherwise change and change back unnoticed, while there are no frames.
+task watch_window {
+  loop {
+    await Window.wait_for(["resize"])
+    note_hand()
+  }
 }
 
 // Every move since the last frame is kept, so that a quick tap isn't missed. The last touch is
