@@ -69,3 +69,40 @@ test "the counts follow the tools, and R or a lost GPU supplies the trial afresh
   expect status(tab) == "" and counts(tab) == ["0 of 2", "2", "4"]
   expect tab.is_focused(css("canvas")) and tab.count(role(:button, "Try again")) == 0
 }
+
+// Each part is inside the window and clear of the others, and the whole footer is below the
+// trial's.
+fn expect_in_view(tab: BrowserTab, width: Int, height: Int) {
+  tab.resize(width, height)
+  panel = tab.bounding_boxes(css(".aim, .counts div, .outcome p, .outcome button"))
+  others = tab.bounding_boxes(css("header, #room, main > footer > :not([popover])"))
+  expect panel.size == 7 and others.size == 7
+
+  footer = tab.bounding_box(css("main > footer"))
+  boxes = panel + others
+  var misplaced = panel.filter(box => box.y + box.height > footer.y)
+  for k, box in boxes {
+    is_inside = box.x >= 0
+      and box.y >= 0
+      and box.x + box.width <= F64(width)
+      and box.y + box.height <= F64(height)
+    if not (is_inside and boxes[..k].all(other => are_apart(box, other))) { misplaced.push(box) }
+  }
+
+  expect (width, height, misplaced) == (width, height, [])
+}
+
+test "on a small touch screen, nothing covers a lost trial's buttons, and Try again takes a tap" {
+  set_time_limit(20m)
+  tab = open_trial("Stepping stones", by_touch: true).tab
+  tab.set_frame_rate(15)
+  tab.press("e")
+  expect wait_for_verdict(tab).starts_with("You lost.")
+  for (width, height) in [(568, 280), (770, 280), (780, 300), (800, 280), (320, 568), (780, 280)] {
+    expect_in_view(tab, width, height)
+  }
+
+  tab.tap("Try again")
+  wait(600ms)
+  expect status(tab) == "" and counts(tab) == ["0 of 3", "0", "12"]
+}
