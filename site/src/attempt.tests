@@ -5,7 +5,7 @@ import ./trial_panel { status, wait_for_verdict }
 with test_tabs
 
 // The nearer the wall is to the start mark, at -40, the less paper burns.
-fn play_firebreak(bench: OpenBench, wall: F64?) -> Text {
+pub fn play_firebreak(bench: OpenBench, wall: F64?) -> Text {
   bench.tab.set_frame_rate(30)
   bench.tab.press("r")
   wait(600ms)

@@ -1,5 +1,6 @@
 import test_tabs { BoundingBox, BrowserTab, becomes_true, css, role, wait }
-import ./helpers { open_trial }
+import ./attempt { play_firebreak }
+import ./helpers { choose_sheet, open_trial }
 
 with test_tabs
 
@@ -105,4 +106,34 @@ test "on a small touch screen, nothing covers a lost trial's buttons, and Try ag
   tab.tap("Try again")
   wait(600ms)
   expect status(tab) == "" and counts(tab) == ["0 of 3", "0", "12"]
+}
+
+// These have each side of each size at which the styles change.
+const widths: List<Int> = [320, 367, 368, 480, 568, 639, 640, 691, 692, 768, 769, 991, 992, 1920]
+const heights: List<Int> = [280, 300, 351, 352, 400, 473, 474, 533, 568, 575, 576, 800, 1200]
+
+test "the longest aim and verdict are in view and uncovered in any window, by touch or by mouse" {
+  set_time_limit(20m)
+  bench = open_trial("Firebreak", by_touch: each(false, true))
+  tab = bench.tab
+  tab.store(:local, "best-scores", `{"scores":{"stepping_stones":289}}`)
+  tab.set_storage_full(true)
+  _ = play_firebreak(bench, -18)
+  choose_sheet(tab, "Stepping stones")
+  tab.set_frame_rate(15)
+  tab.press("e")
+  expect wait_for_verdict(tab).ends_with("still to reach. Best: 28.9% (not saved)")
+
+  // The verdict stays till the GPU is back, and each step is much quicker without one.
+  tab.lose_gpu(missing_for: 1h)
+  for width in widths {
+    for height in heights {
+      if width >= 568 or height >= 568 { expect_in_view(tab, width, height) }
+    }
+  }
+
+  // A row can wrap at any width, and that matters most in the lowest windows.
+  for width in 568..1100 by 4 {
+    for height in [280, 352] { expect_in_view(tab, width, height) }
+  }
 }
