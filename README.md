@@ -72,6 +72,8 @@ to reach and any flowers to spare, which are only ink. It's laid cold, so you ca
   drilling. The verdict never changes, and the fire burns on.
 - **The score** is the percentage of the sheet that's char in the winning tick, to the nearest
   tenth. The browser keeps the lowest for each trial, if it can.
+- **It all stays in view,** with the footer's controls, in any window that's at least 320 by 568 or
+  568 by 280.
 - **The tour** never lays a trial or takes one away. R, Try again and a lost GPU start it afresh. N
   and Next trial go to the next, and from the last to the first.
 
@@ -213,7 +215,9 @@ The compiler checks that the page's frame loop can't make a new world or sheet, 
   chaotic, so that doesn't cover every way of lighting it, or a GPU whose paper differs a little.
 - That a trial's referee has its marks and paper, that its fire is the same in any window, and that
   its score is the same as the CPU's at 15, 60 and 144 frames a second.
-- A trial's counts, hints, verdict and saved scores as the page shows them, and that they fit.
+- A trial's counts, hints, verdict and saved scores as the page shows them.
+- That a trial's aim, counts, verdict and buttons, and the footer's controls, are in view and
+  uncovered. That's tried in some 400 windows by touch and by mouse, but only in one font.
 - Take back's button, key and hints, and that the button fits. Taking back is also compared with a
   plain model that keeps a copy of the sheet.
 - The picture. Tests look in it for the paper, wood, screws, embers, afterglow, char, smoke, sparks,

@@ -33,7 +33,7 @@ canvas.changing { opacity: 0; }
 .counts dt { font-weight: 400; }
 .counts dd { min-width: 2ch; margin: 0; text-align: start; font-weight: 600; font-variant-numeric: tabular-nums; color: #f0a860; }
 .outcome { align-content: center; }
-.outcome p { margin: 0; line-height: 1.3; color: #f3dfc1; }
+.outcome p { margin: 0; line-height: 1.25; color: #f3dfc1; }
 .outcome b { font-family: var(--font-heading); font-size: 1.15em; color: #f08a78; }
 .outcome b.won { color: #f5c95c; }
 .outcome .row { justify-content: center; }
@@ -120,6 +120,16 @@ main > footer { display: flex; flex-wrap: wrap; justify-content: center; align-i
   .draft label { width: 5.6rem; font-size: 0.8rem; white-space: nowrap; }
 }
 
-@media (width < 23rem) {
+@media (width < 23rem), (width < 40rem) and (aspect-ratio >= 6/5) {
   .counts svg { display: none; }
+}
+
+/* A phone on its side has no height to spare, for gaps or for a second row of controls. */
+@media (height < 22rem) {
+  .brief { gap: 0; padding-top: 0; }
+  .outcome { gap: 0.15rem; margin-top: 0.2rem; }
+}
+
+@media (height < 22rem) and (width < 62rem) {
+  [aria-label="Fresh sheet"] .wide-only { display: none; }
 }

@@ -126,6 +126,7 @@ test "the longest aim and verdict are in view and uncovered in any window, by to
 
   // The verdict stays till the GPU is back, and each step is much quicker without one.
   tab.lose_gpu(missing_for: 1h)
+  tab.hover(css("h1"))
   for width in widths {
     for height in heights {
       if width >= 568 or height >= 568 { expect_in_view(tab, width, height) }
