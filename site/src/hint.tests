@@ -1,7 +1,7 @@
 import test_tabs { BrowserTab, css, open_tab, role, wait }
 import ./helpers { open_trial }
 import ./inspector { Inspector, NoInspector, take_snapshot }
-import ./trial_panel { counts, status }
+import ./trial_panel { counts, status, wait_for_verdict }
 
 with test_tabs, Inspector = NoInspector {}
 
@@ -32,6 +32,22 @@ test "a drill on Crosswind's ring warms nothing, the hint says where to put it, 
     tab.press(key)
     expect says(tab, words)
   }
+}
+
+test "E ends the hint about a missed drill, and after the verdict a miss doesn't bring it back" {
+  set_time_limit(20m)
+  bench = open_trial("Firebreak")
+  tab = bench.tab
+  bench.drag(from: (0, 0), to: (0, 0))
+  expect says(tab, "The drill only heats in the start mark.")
+  tab.press("e")
+  wait(40ms)
+  expect not says(tab, "only heats")
+
+  over = "This try is over. R starts it again, and N goes to the next trial."
+  expect wait_for_verdict(tab).starts_with("You lost.") and tab.texts(css(".hint")) == [over]
+  bench.drag(from: (0, 0), to: (0, 0))
+  expect tab.texts(css(".hint")) == [over]
 }
 
 test "Firebreak's drops are counted down, and the hint says when they're gone" {
