@@ -29,6 +29,9 @@ live is_spent = match controls.tool {
 }
 
 fn on_trial(trial: Trial, tool: Tool, is_spent: Bool, has_missed: Bool, is_decided: Bool) -> Str {
+  // The drill's hint says that the try is over just when it is, whatever else has happened.
+  claim if tool == :drill { result.starts_with("This try is over.") == is_decided }
+
   match tool {
     :drill if has_missed =>
       "The drill only heats in the start mark. Plant it on the red flame, or press E."

@@ -50,6 +50,28 @@ test "E ends the hint about a missed drill, and after the verdict a miss doesn't
   expect tab.texts(css(".hint")) == [over]
 }
 
+type Step = miss | hit | press_e
+
+test "after any two steps, the hint is about a miss just if the last was one" {
+  set_time_limit(20m)
+  bench = open_trial("Crosswind")
+  for first in Step.all {
+    for second in Step.all {
+      for step in [first, second] {
+        if step == :press_e {
+          bench.tab.press("e")
+        } else {
+          bench.press_at(if step == :hit { -36 } else { 36 }, 36)
+          bench.tab.pointer_up()
+        }
+      }
+
+      wait(40ms)
+      expect (first, second, says(bench.tab, "only heats")) == (first, second, second == :miss)
+    }
+  }
+}
+
 test "Firebreak's drops are counted down, and the hint says when they're gone" {
   set_time_limit(20m)
   bench = open_trial("Firebreak")

@@ -66,6 +66,9 @@ pub unique type World {
   claim every method except [touch] { old @has_stroke_open() or not @has_stroke_open() }
   claim every method except [touch, take_back] { has_no_new_share(@sheet, old @sheet) }
 
+  // A miss that's over doesn't come back but by a touch.
+  claim every method except [touch] { @viewer.missed is none or @viewer.missed == old @viewer.missed }
+
   // A verdict never changes, and nor does a locked draft.
   claim every method {
     @plan == old @plan and (old @verdict() is none or @verdict() == old @verdict())
@@ -185,6 +188,9 @@ pub fn World.check_stroke(edit self) {
 // Has the attendant drill at a place that runs from (0, 0) to (1, 1) across the sheet. On a
 // trial, it drills in the start mark instead.
 pub fn World.light(edit self, place: Vec2) {
+  // That's what the hint asks for after a missed drill, so the miss is over. A missed prick isn't.
+  claim @viewer.missed == if old @viewer.missed == :drill { none } else { old @viewer.missed }
+
   at = if @plan is :trial(trial) { trial.start().center() } else { place * @sheet.size() }
   @attendant.add(attendant.drill(at))
 }
