@@ -63,7 +63,9 @@ to reach and any flowers to spare, which are only ink. It's laid cold, so you ca
 | Stepping stones | 3 | 0 | Locked at 0 | 0 | 12 |
 | Needle's eye | 2 | 4 | Yours | 2 | 4 |
 
-- **The drill** heats only when it's planted in the start mark, and E drills there.
+- **The drill** heats only when it's planted in the start mark, and E drills there. After a miss
+  the hint says so, until you press again or press E. Once there's a verdict, it says that the try is
+  over.
 - **A drop** pays for up to 10 cells of one stroke, on or off the paper, and a stroke stops wetting
   where its last drop runs out. Each hole that's made costs one. The cloth gives nothing back.
 - **A mark has burned** once any paper inside it has, even slightly.
@@ -131,7 +133,8 @@ one that prepares a sheet and drills for E.
   is drilling and the unseen one has nothing left to do.
 - A hole is only made while a hand is pressing the awl.
 
-**Proved, of a trial** (world.stet, referee.stet, ruling.stet, hand.stet, ration.stet, bests.stet):
+**Proved, of a trial** (world.stet, referee.stet, ruling.stet, hand.stet, ration.stet, bests.stet,
+hint.stet):
 - Until there's a verdict, you win in just the tick that leaves every ring burned and no flower, and
   lose in any tick that leaves a flower burned. A mark has burned just when a cell inside it has
   less paper than it was laid with. A verdict never changes.
@@ -149,6 +152,8 @@ one that prepares a sheet and drills for E.
     first glow is inside it too is only tested, since heat spreads.
 
   That nothing else wets or heats the paper, or refills your supplies, is only tested.
+- Lighting it as E does ends a missed drill, and only a touch can bring one back. The drill's hint for
+  a trial says that the try is over just when it's given a verdict. Which hint is shown is only tested.
 - A locked draft's setting never changes. Studies have no limit on water or holes, and no verdict.
 - Recording a verdict leaves the trial's best as its lowest win, and changes no other trial's.
 

@@ -14,20 +14,19 @@ import ./tally { Tally }
 const most_moves = 500
 
 // A touch comes with the layout that it was made in, since that may change before the next frame.
-// Taking back waits its turn among the touches, since which stroke it means depends on them.
-pub type Move = touch(Touch, Layout) | take_back
+// The others wait their turn among the touches, which decide what stroke or miss they're about.
+pub type Move = touch(Touch, Layout) | take_back | light
 
 // A setting of one of the draft's two controls.
 pub type Steering = strength(F32) | angle(F32)
 
-// All that the page knows of one sheet. `moves` and `wants_ember` wait here for the next frame, and
-// the plan sets the `breeze` until `is_breeze_chosen`. While it `wants_reason`, the hint says why
-// the `latest` stroke can't be taken back. What comes after `tally` is only for trials.
+// All that the page knows of one sheet. The `moves` wait here for the next frame, and the plan sets
+// the `breeze` until `is_breeze_chosen`. While it `wants_reason`, the hint says why the `latest`
+// stroke can't be taken back. What comes after `tally` is only for trials.
 pub data Sitting {
   is_touched: Bool = false,
   breeze: Breeze = Breeze {},
   is_breeze_chosen: Bool = false,
-  wants_ember: Bool = false,
   moves: List<Move> = [],
   latest: Latest = :unmade,
   wants_reason: Bool = false,
@@ -178,7 +177,7 @@ pub fn Agenda.ask_for_ember(edit self) {
   claim @sitting.is_touched
 
   @keep_sheet()
-  @sitting.wants_ember = true
+  @add_move(:light)
 }
 
 fn Agenda.keep_sheet(edit self) {
@@ -187,8 +186,6 @@ fn Agenda.keep_sheet(edit self) {
 }
 
 pub fn Agenda.take_moves(edit self) -> List<Move> { replace(edit @sitting.moves, []) }
-
-pub fn Agenda.take_wish_for_ember(edit self) -> Bool { replace(edit @sitting.wants_ember, false) }
 
 pub fn Agenda.steer(edit self, steering: Steering) {
   claim @sitting.is_breeze_chosen

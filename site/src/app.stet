@@ -95,15 +95,12 @@ fn run_frames(edit world: World, canvas: HTMLCanvasElement, laid_at: F64) {
 }
 
 fn pass_input(edit world: World, edit picture: Picture) {
-  if controls.take_wish_for_ember() {
-    world.light(vec2(F32(Random.below(80) + 10), F32(Random.below(80) + 10)) / 100)
-  }
-
   for move in controls.take_moves() {
     match move {
       :touch(touch, layout) =>
         await world.touch(Touch { ..touch, at: layout.to_sheet(touch.at, world.sheet.size()) })
       :take_back => controls.want_reason(not await world.take_back())
+      :light => world.light(vec2(F32(Random.below(80) + 10), F32(Random.below(80) + 10)) / 100)
     }
 
     // The water may be wiped off, taken back or boiled away before the next frame is drawn.

@@ -58,8 +58,6 @@ task change_sheet {
 // The attendant drills it, in a trial's start mark, or else at a place of its own choosing.
 pub fn ask_for_ember() { @agenda.ask_for_ember() }
 
-pub fn take_wish_for_ember() -> Bool { @agenda.take_wish_for_ember() }
-
 // ## A trial
 
 pub live ration = @agenda.sitting.ration

@@ -120,6 +120,10 @@ pub fn Hand.take_back(edit self, edit sheet: Sheet) {
   if edit @ration is some(ration) { ration.refund(u8(holes_before - sheet.holes.size)) }
 }
 
+pub fn Hand.forget_missed_drill(edit self) {
+  if @missed == :drill { @missed = none }
+}
+
 // Returns as much of a stroke as may be wetted.
 fn Hand.pay_for_water(edit self, stroke: Stroke, is_beginning: Bool) -> Stroke? {
   edit ration = @ration else return stroke

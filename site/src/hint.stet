@@ -33,9 +33,9 @@ fn on_trial(trial: Trial, tool: Tool, is_spent: Bool, has_missed: Bool, is_decid
   claim if tool == :drill { result.starts_with("This try is over.") == is_decided }
 
   match tool {
+    :drill if is_decided => "This try is over. R starts it again, and N goes to the next trial."
     :drill if has_missed =>
       "The drill only heats in the start mark. Plant it on the red flame, or press E."
-    :drill if is_decided => "This try is over. R starts it again, and N goes to the next trial."
     :drill => "When you're ready, hold the drill in the start mark, or press E."
     :water if trial.drops == 0 => "This trial has no water."
     :water if is_spent => "There are no drops of water left. R starts the trial again."

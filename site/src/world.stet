@@ -193,6 +193,7 @@ pub fn World.light(edit self, place: Vec2) {
 
   at = if @plan is :trial(trial) { trial.start().center() } else { place * @sheet.size() }
   @attendant.add(attendant.drill(at))
+  @viewer.forget_missed_drill()
 }
 
 pub fn World.tick(edit self, wanted: Breeze) {
