@@ -8,10 +8,6 @@ leaves a lace of char. It's written in Stet, and needs a browser that has WebGPU
     stet prove && stet test # the page's tests use a software GPU, and take a few minutes
     stet test --scripts     # also plays the built page in a Chromium that runs in real time
 
-**A question for the owner:** should a trial give back a stroke that the fire has already used? It
-doesn't now, since you could then use more water and holes than the trial allows (see Taking back a
-stroke).
-
 ## What you can do
 - **Drill.** Hold the bow drill on the paper, and rub to and fro to light it sooner.
 - **Set the draft** with the slider and the dial. Embers crawl into it, so it steers them.
@@ -38,8 +34,7 @@ back the drops or holes that it cost.
   doesn't count. What a prepared sheet paints or pricks for itself is never taken back.
 - **Pressing the cloth** anywhere makes your latest stroke final.
 - **On a trial, a stroke is also final once the fire has used it:** when some of the water that it
-  added has boiled, or one of its holes has let in air. The ticket doesn't ask for this, but you must
-  never use more water or holes than a trial allows. Otherwise the same twelve holes could lead the
+  added has boiled, or one of its holes has let in air. Otherwise the same twelve holes could lead the
   fire to each ring in turn. A stroke that's made no difference yet can be taken back while the fire
   burns, and so can any stroke on a study.
 - **When it can't be done,** the button is disabled, and Z only has the hint say why. While a tool is
@@ -94,6 +89,10 @@ The ticket left these open:
 ## Limits
 - R, N, the menu, a reload and a lost GPU discard the sheet, with no undo. When the GPU comes back,
   the sheet starts again, just as it does for R, and nothing else is lost.
+- On a trial, even a distant hole may be final at once, a few seconds after lighting. Water that only
+  the drill has boiled counts as used.
+- Pinhole spiral skips holes that would be too near yours, so taking yours back leaves gaps.
+- A narrow phone cuts the sheet's name short.
 - The darkest scorched paper looks black, though it isn't char and can be lit again.
 - A study's sheet is cut to fit the window when it's laid. If the window changes shape, it's scaled, and
   isn't recut.
