@@ -58,9 +58,9 @@ to reach and any flowers to spare, which are only ink. It's laid cold, so you ca
 | Stepping stones | 3 | 0 | Locked at 0 | 0 | 12 |
 | Needle's eye | 2 | 4 | Yours | 2 | 4 |
 
-- **The drill** heats only when it's planted in the start mark, and E drills there. After a miss
-  the hint says so, until you press again or press E. Once there's a verdict, it says that the try is
-  over.
+- **The drill** heats only when it's planted in the start mark, and E drills there. If you miss,
+  the hint says where to put it, until you press afresh or press E. Once there's a verdict, the drill's
+  hint says that the try is over, even after a miss.
 - **A drop** pays for up to 10 cells of one stroke, on or off the paper, and a stroke stops wetting
   where its last drop runs out. Each hole that's made costs one. The cloth gives nothing back.
 - **A mark has burned** once any paper inside it has, even slightly.
@@ -151,8 +151,9 @@ hint.stet):
     first glow is inside it too is only tested, since heat spreads.
 
   That nothing else wets or heats the paper, or refills your supplies, is only tested.
-- Lighting it as E does ends a missed drill, and only a touch can bring one back. The drill's hint for
-  a trial says that the try is over just when it's given a verdict. Which hint is shown is only tested.
+- Asking the unseen hand for an ember ends a missed drill, and only a touch can bring one back. The
+  drill's hint says that the try is over just when it's told that there's a verdict. That E asks, and
+  that the page tells the hint and shows it, is only tested.
 - A locked draft's setting never changes. Studies have no limit on water or holes, and no verdict.
 - Recording a verdict leaves the trial's best as its lowest win, and changes no other trial's.
 
@@ -182,8 +183,8 @@ The compiler checks that the page's frame loop can't make a new world or sheet, 
 - Pressing, asking for an ember and setting the draft each count as working on it, and nothing else
   does. Which controls do those things is only tested.
 - However a sheet is laid, it starts with the draft that its plan begins with, and with none of the
-  last one's touches, tally or verdict. Measuring the window, which says whether a study's draft is
-  turned on its side, is only tested.
+  last one's touches, tally or verdict. What each plan's draft is, and measuring the window to see
+  whether a study's is turned on its side, are only tested.
 - After that, only you and the sheet's plan change its draft, and the plan stops once you've steered.
   Setting the strength leaves the direction alone, and the other way round.
 
@@ -243,7 +244,7 @@ real one hasn't been measured.
   sheet's own setting.
 - A study that works the dial doesn't keep its sheet. Nor does giving a control the focus, picking a
   tool, pressing Z, or using the oxygen map, the lamp or the help.
-- Holding a shortcut down is the same as pressing it once. Nor do the space bar's repeats press afresh.
+- Holding down a shortcut, or the space bar, is the same as pressing it once.
 
 ## The code
 It's all in site/src.

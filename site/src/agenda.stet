@@ -94,6 +94,11 @@ pub type Agenda {
     identical(@sitting.breeze, old @sitting.breeze)
   }
 
+  // A draft that the viewer has taken over stays theirs.
+  claim every method except [lay, start_again] {
+    if old @sitting.is_breeze_chosen { @sitting.is_breeze_chosen }
+  }
+
 // It has the draft that its plan begins with, and nothing else.
 spec fn Agenda.is_fresh(self, size: Vec2) -> Bool {
   identical(@sitting, Sitting { breeze: @plan.breeze(size, 0) })

@@ -27,7 +27,11 @@ pub fn study_in(tab: BrowserTab) -> OpenBench {
 }
 
 // The sheet is left undrawn, until `skip` is called.
-pub fn open_trial(title: Str, window: (Int, Int) = (375, 667), by_touch: Bool = false) -> OpenBench {
+pub fn open_trial(
+  title: Str,
+  window: (Int, Int) = (375, 667),
+  by_touch: Bool = false,
+) -> OpenBench {
   tab = open_blank_tab()
   if by_touch { tab.add_touch_screen() }
   tab.add_gpu()

@@ -67,7 +67,9 @@ pub unique type World {
   claim every method except [touch, take_back] { has_no_new_share(@sheet, old @sheet) }
 
   // A miss that's over doesn't come back but by a touch.
-  claim every method except [touch] { @viewer.missed is none or @viewer.missed == old @viewer.missed }
+  claim every method except [touch] {
+    @viewer.missed is none or @viewer.missed == old @viewer.missed
+  }
 
   // A verdict never changes, and nor does a locked draft.
   claim every method {
