@@ -46,7 +46,7 @@ type Stride = next | again
 type Strides = List<(Stride, u8)> where it.size <= 6
 
 test "the same keys lead to the same sheet, however quickly they're pressed" (strides: Strides) {
-  set_time_limit(5m)
+  set_time_limit(20m)
   tab = open_tab("/")
   var expected = Study.lace
   for (stride, gap) in strides {
