@@ -1,19 +1,10 @@
 import shading { Vec2, vec2 }
 import ./draft { Breeze, Draft }
 import ./hand { Tool, Touch }
-import ./ration { press, world_of }
 import ./sheet { Sheet }
 import ./study { Study }
+import ./test_helpers/worlds { press, run, study_world, trial_world }
 import ./world { World }
-
-// Its sheet is 55 cells on a side, unless it's given a wider room.
-fn study_of(study: Study, room_width: F32 = 100) -> World {
-  World(vec2(room_width, 100), :study(study), 1)
-}
-
-fn run(edit world: World, ticks: Int) {
-  for _ in 0..ticks { world.tick(world.planned_breeze()) }
-}
 
 // Each cell's water and hole, and the holes that are drawn.
 fn marks_on(sheet: Sheet) -> (List<(Int, Bool)>, List<Vec2>) {
@@ -31,7 +22,7 @@ fn supplies(world: World) -> (Int, Int)? {
 
 test "a crossing stroke goes, and leaves each cell what the first alone would have by now" {
   set_time_limit(120s)
-  var world = study_of(:blank), spared = study_of(:blank)
+  var world = study_world(:blank), spared = study_world(:blank)
   press(edit world, :water, [vec2(5, 27), vec2(50, 27)])
   press(edit spared, :water, [vec2(5, 27), vec2(50, 27)])
   run(edit world, 600)
@@ -49,7 +40,8 @@ test "what a prepared sheet paints or pricks stays, even if it does so over the 
   set_time_limit(5m)
   (study, tool) =
     each((Study.maze, Tool.water), (Study.islands, Tool.water), (Study.spiral, Tool.awl))
-  var world = study_of(study, room_width: 300), spared = study_of(study, room_width: 300)
+  room = vec2(300, 100)
+  var world = study_world(study, room: room), spared = study_world(study, room: room)
   expect not world.take_back()
 
   // These are far from the fire, which they would change, and the hole is out of the spiral's way.
@@ -62,7 +54,7 @@ test "what a prepared sheet paints or pricks stays, even if it does so over the 
 }
 
 test "water that's off the paper, or wets only what's wetter, isn't the latest stroke on a study" {
-  var world = study_of(:blank)
+  var world = study_world(:blank)
   press(edit world, :water, [vec2(-30, 20), vec2(-30, 40)])
   expect world.latest == :unmade
 
@@ -77,13 +69,13 @@ test "water that's off the paper, or wets only what's wetter, isn't the latest s
 }
 
 test "water that's off the paper is the latest stroke on a trial, since it costs a drop" {
-  var world = world_of(:firebreak)
+  var world = trial_world(:firebreak)
   for at in [vec2(20, 20), vec2(-50, 20)] { press(edit world, :water, [at]) }
   expect world.take_back() and supplies(world) == (7, 0) and world.sheet.grid.at(20, 20).water > 0
 }
 
 test "changing the tool in the middle of a press begins a new stroke" {
-  var world = world_of(:needles_eye)
+  var world = trial_world(:needles_eye)
   world.touch(Touch { at: vec2(20, 20), tool: :water, is_pressed: true })
   press(edit world, :awl, [vec2(20, 20)])
   expect world.take_back() and supplies(world) == (1, 4)
@@ -91,7 +83,7 @@ test "changing the tool in the middle of a press begins a new stroke" {
 }
 
 test "nothing is taken back while any tool is pressed" {
-  var world = world_of(:needles_eye)
+  var world = trial_world(:needles_eye)
   press(edit world, :water, [vec2(20, 20)])
   world.touch(Touch { at: vec2(-20, 90), tool: each(Tool.all), is_pressed: true })
   before = (marks_on(world.sheet), supplies(world))
@@ -102,9 +94,9 @@ test "the holes that have led a trial's fire can't be had again, but a study's c
   set_time_limit(5m)
   is_trial = each(true, false)
   var world = if is_trial {
-    world_of(:stepping_stones)
+    trial_world(:stepping_stones)
   } else {
-    World(vec2(288, 288), :study(:blank), 1)
+    study_world(:blank, room: vec2(288, 288))
   }
 
   press(edit world, :awl, [vec2(88, 72), vec2(158, 2)])
@@ -123,7 +115,7 @@ test "a trial's stroke can be taken back just until it has made a difference to 
   set_time_limit(10m)
   (tool, at) =
     each((Tool.water, vec2(38, 122)), (Tool.awl, vec2(38, 122)), (Tool.water, vec2(24, 136)))
-  var world = world_of(:needles_eye), spared = world_of(:needles_eye)
+  var world = trial_world(:needles_eye), spared = trial_world(:needles_eye)
   world.light(vec2(0, 0))
   spared.light(vec2(0, 0))
   press(edit world, tool, [at])
@@ -163,9 +155,9 @@ type Deeds = List<Deed> where it.size <= 10
 test "taking back agrees with a plain model, on a study and on a trial" (deeds: Deeds) {
   set_time_limit(5m)
   var world = if each("study", "trial") == "study" {
-    study_of(:blank)
+    study_world(:blank)
   } else {
-    world_of(:needles_eye)
+    trial_world(:needles_eye)
   }
 
   var earlier: (Sheet, (Int, Int)?)? = none

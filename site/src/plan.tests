@@ -4,8 +4,8 @@ import ./attempt { score_in }
 import ./draft { Draft }
 import ./helpers { OpenBench, choose_sheet, open_trial, study_in }
 import ./inspector { Inspector, NoInspector, take_snapshot }
-import ./referee { plain_verdict, winning_presses }
 import ./sheet { sheet_of }
+import ./test_helpers/games { plain_verdict, winning_presses }
 import ./trial_panel { counts, percent, status, wait_for_verdict }
 
 with test_tabs, Inspector = NoInspector {}

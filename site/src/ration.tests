@@ -2,16 +2,9 @@ import math { tau }
 import shading { Vec2, direction, vec2 }
 import ./draft { Breeze }
 import ./hand { Tool, Touch }
+import ./test_helpers/worlds { press, trial_world }
 import ./trial { Trial }
 import ./world { World }
-
-pub fn world_of(trial: Trial) -> World { World(vec2(100, 100), :trial(trial), 1) }
-
-// Presses a tool along a path, and lifts it.
-pub fn press(edit world: World, tool: Tool, path: [Vec2]) {
-  for at in path { world.touch(Touch { at, tool, is_pressed: true }) }
-  world.touch(Touch { at: path[path.size - 1], tool, is_pressed: false })
-}
 
 fn line(from: Vec2, span: Vec2, moves: Int) -> List<Vec2> {
   List.filled_by(moves + 1, k => from + span * (F32(k) / F32(moves)))
@@ -22,7 +15,7 @@ fn wet_cells(world: World) -> Int { world.sheet.cells().count(here => here.water
 test "Firebreak's drops pay for 10 cells each, and the cloth gives none back" {
   set_time_limit(120s)
   moves = each(1, 25)
-  var world = world_of(:firebreak)
+  var world = trial_world(:firebreak)
   press(edit world, :water, [vec2(20, 20)])
   expect world.viewer.ration?.drops == 7 and world.sheet.grid.at(20, 20).water > 0
   press(edit world, :water, line(vec2(20, 60), vec2(15, 20), moves))
@@ -43,7 +36,7 @@ test "Firebreak's drops pay for 10 cells each, and the cloth gives none back" {
 }
 
 test "a stroke that's off the paper costs as much, and a tool that's swapped begins a new one" {
-  var world = world_of(:firebreak)
+  var world = trial_world(:firebreak)
   press(edit world, :water, [vec2(-50, -50), vec2(-50, -35)])
   expect world.viewer.ration?.drops == 6 and wet_cells(world) == 0
 
@@ -81,7 +74,7 @@ test "a stroke costs a drop for each 10 cells or part, in any direction and any 
 
 test "only a prick that makes a hole costs one of Stepping stones' twelve" {
   set_time_limit(120s)
-  var world = world_of(:stepping_stones)
+  var world = trial_world(:stepping_stones)
   for (tool, at) in [
     (Tool.awl, vec2(30, 30)),
     (Tool.awl, vec2(33, 30)),
@@ -99,14 +92,14 @@ test "only a prick that makes a hole costs one of Stepping stones' twelve" {
 }
 
 test "Crosswind has no water or holes at all" {
-  var world = world_of(:crosswind)
+  var world = trial_world(:crosswind)
   for tool in [Tool.water, :awl] { press(edit world, tool, [vec2(20, 20), vec2(90, 90)]) }
   expect wet_cells(world) == 0 and world.sheet.holes.is_empty()
 }
 
 test "a drill that's planted just outside the start mark warms nothing, even if it's dragged in" {
   set_time_limit(120s)
-  var world = world_of(:crosswind)
+  var world = trial_world(:crosswind)
   for k in 0..20 {
     world.touch(Touch { at: vec2(52.5 - F32(k) / 2, 116), tool: :drill, is_pressed: true })
     world.tick(Breeze {})
@@ -118,7 +111,7 @@ test "a drill that's planted just outside the start mark warms nothing, even if 
 test "a drill that's planted on the rim of the start mark starts its fire inside it" {
   set_time_limit(5m)
   trial = each(Trial.all)
-  var world = world_of(trial)
+  var world = trial_world(trial)
   rim = trial.start().center() + direction(F32(Int(trial)) * 1.7) * 7.3
   for k in 0..120 {
     if world.sheet.cells().any(here => here.is_glowing()) { break }

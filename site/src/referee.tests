@@ -3,8 +3,9 @@ import ./cell { cell_of }
 import ./draft { Breeze }
 import ./hand { Tool, Touch }
 import ./inspector { Reading }
-import ./ration { press, world_of }
 import ./ruling { Verdict }
+import ./test_helpers/games { plain_verdict, winning_presses }
+import ./test_helpers/worlds { press, run, trial_world }
 import ./world { World }
 
 fn verdict_of(referee: Referee) -> Verdict? { referee.ruling.items()[0].verdict }
@@ -92,25 +93,6 @@ fn verdict_in(world: World) -> Verdict? {
   verdict_of(world.referee else panic("a trial has a referee"))
 }
 
-// A slow, plain judge of one tick, from the ticket's words.
-pub fn plain_verdict(trial: Trial, laid: [Cell], now: [Cell], is_drilled: Bool) -> Verdict? {
-  burned = List
-    .filled_by(now.size, k => k)
-    .filter(k => now[k].fuel != laid[k].fuel)
-    .map(k => vec2(F32(k % 160), F32(k / 160)) + 0.5)
-  char = now.count(here => here.fuel < 500 and here.glow == 0)
-  if trial.flowers().any(flower => touches(burned, flower)) { return :flower_burned }
-  if trial.rings().all(ring => touches(burned, ring)) {
-    return :won(i32((F64(char) / 25.6).round().to_int_clamped()))
-  }
-
-  if char > 0 and now.all(here => here.glow == 0) and not is_drilled { :fire_out } else { none }
-}
-
-fn touches(burned: [Vec2], mark: Mark) -> Bool {
-  burned.any(at => (at - mark.center()).length() < F32(mark.radius))
-}
-
 // Lights the sheet as E does, and ticks until there's a verdict.
 fn play_out(edit world: World, trial: Trial, breeze: Breeze) -> Verdict {
   laid: List<Cell> = world.sheet.cells()
@@ -128,32 +110,15 @@ fn play_out(edit world: World, trial: Trial, breeze: Breeze) -> Verdict {
 test "each trial is lost if it's only lit, in just the tick that a plain judge says" {
   set_time_limit(10m)
   trial = each(Trial.all)
-  var world = world_of(trial)
+  var world = trial_world(trial)
   expect play_out(edit world, trial, trial.breeze())
     == if trial.flowers().is_empty() { Verdict.fire_out } else { :flower_burned }
-}
-
-// The presses that prepare a trial to be won.
-pub fn winning_presses(trial: Trial) -> List<(Tool, List<Vec2>)> {
-  match trial {
-    :crosswind => []
-    :firebreak => [(:water, [vec2(155, 64), vec2(76, 64)])]
-    :stepping_stones => pricks(vec2(116, 44), vec2(150, 10))
-      + pricks(vec2(46, 72), vec2(10, 65))
-      + pricks(vec2(80, 114), vec2(80, 150))
-    :needles_eye =>
-      pricks(vec2(80, 80), vec2(116, 44)) + [(:water, [vec2(57, 73)]), (:water, [vec2(87, 103)])]
-  }
-}
-
-fn pricks(from: Vec2, to: Vec2) -> List<(Tool, List<Vec2>)> {
-  List.filled_by(4, k => (Tool.awl, [from.mix(to, F32(k) / 3)]))
 }
 
 test "each trial can be won, in just the tick and with just the score that a plain judge says" {
   set_time_limit(10m)
   trial = each(Trial.all)
-  var world = world_of(trial)
+  var world = trial_world(trial)
   for (tool, path) in winning_presses(trial) { press(edit world, tool, path) }
 
   // A locked draft takes no notice of this.
@@ -163,7 +128,7 @@ test "each trial can be won, in just the tick and with just the score that a pla
 test "a drill that's held in the start mark puts off the loss, and one that's held elsewhere doesn't" {
   set_time_limit(5m)
   is_in_mark = each(true, false)
-  var world = world_of(:firebreak)
+  var world = trial_world(:firebreak)
   world.light(Vec2.zero())
   while not world.attendant.is_done() { world.tick(Breeze {}) }
   for y in [28, 40, 52] {
@@ -172,6 +137,6 @@ test "a drill that's held in the start mark puts off the loss, and one that's he
 
   at = if is_in_mark { vec2(140, 40) } else { vec2(40, 40) }
   world.touch(Touch { at, tool: :drill, is_pressed: true })
-  for _ in 0..120 { world.tick(Breeze {}) }
+  run(edit world, 120, breeze: Breeze {})
   expect verdict_in(world) == if is_in_mark { none } else { Verdict.fire_out }
 }

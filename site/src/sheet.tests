@@ -9,7 +9,7 @@ pub fn sheet_of(width: Extent, cells: [Cell]) -> Sheet {
 
 fn light(edit sheet: Sheet, x: F32, y: F32) { sheet.warm(vec2(x, y), 5, 30_000) }
 
-fn run(edit sheet: Sheet, draft: Draft, steps: Int) {
+fn take_steps(edit sheet: Sheet, draft: Draft, steps: Int) {
   for _ in 0..steps { sheet.step(draft) }
 }
 
@@ -26,7 +26,7 @@ fn burn_across(strength: F32) -> Sheet {
   for y in 0..=160 by 4 { light(edit sheet, 78, F32(y)) }
   for round in 0..80 {
     draft = Draft.of(vec2(max(strength, 1 - F32(round) * 0.07), 0))
-    if trails_across(sheet, 16).is_empty() { run(edit sheet, draft, 50) }
+    if trails_across(sheet, 16).is_empty() { take_steps(edit sheet, draft, 50) }
   }
 
   sheet
@@ -59,7 +59,7 @@ test "an ember crawls into the draft, whichever way that blows" {
   angle = F32(each(0..4)) * pi / 2
   var sheet = Sheet(48, 48, 2)
   light(edit sheet, 24, 24)
-  run(edit sheet, Draft.of(shading.direction(angle) * 0.8), 350)
+  take_steps(edit sheet, Draft.of(shading.direction(angle) * 0.8), 350)
 
   var upwind = 0, downwind = 0
   for k, here in sheet.cells() {
@@ -75,7 +75,7 @@ test "in still air an ember suffocates, and the oxygen that's gone matches the p
   var sheet = Sheet(32, 24, 3)
   fuel_before = sheet.cells().sum(here => Int(here.fuel))
   light(edit sheet, 16, 12)
-  run(edit sheet, Draft {}, 1500)
+  take_steps(edit sheet, Draft {}, 1500)
 
   burned = fuel_before - sheet.cells().sum(here => Int(here.fuel))
   expect burned > 50_000 and not sheet.cells().any(here => here.is_glowing())
@@ -84,7 +84,7 @@ test "in still air an ember suffocates, and the oxygen that's gone matches the p
 
 test "a draft leaves fresh air fresh, and cold paper whole" (draft: Draft, seed: u16) {
   var sheet = Sheet(5, 4, seed)
-  run(edit sheet, draft, 3)
+  take_steps(edit sheet, draft, 3)
   expect sheet.cells() == Sheet(5, 4, seed).cells()
 }
 
@@ -101,7 +101,7 @@ test "a damp line stops even a broad front" {
   var sheet = Sheet(64, 32, 4)
   sheet.dampen(Stroke { from: vec2(25, 0), to: vec2(25, 32) }, 9)
   light(edit sheet, 56, 16)
-  run(edit sheet, Draft { across: cell.top_speed }, 1200)
+  take_steps(edit sheet, Draft { across: cell.top_speed }, 1200)
   expect trails_across(sheet, 37) == [32] and trails_across(sheet, 25) == []
   expect not sheet.cells().any(here => here.is_glowing())
 }
@@ -109,10 +109,10 @@ test "a damp line stops even a broad front" {
 test "water puts out an ember at once" {
   var sheet = Sheet(20, 20, 5)
   light(edit sheet, 10, 10)
-  run(edit sheet, Draft {}, 5)
+  take_steps(edit sheet, Draft {}, 5)
   expect sheet.grid.at(10, 10).is_glowing()
   sheet.dampen(Stroke { from: vec2(10, 10), to: vec2(10, 10) }, 9)
-  run(edit sheet, Draft {}, 1)
+  take_steps(edit sheet, Draft {}, 1)
   expect not sheet.cells().any(here => here.is_glowing())
 }
 
@@ -124,8 +124,8 @@ test "air holes keep an ember alive on a sheet where it would have suffocated" {
 
   light(edit sealed, 88, 8)
   light(edit pierced, 88, 8)
-  run(edit sealed, Draft {}, 2500)
-  run(edit pierced, Draft {}, 2500)
+  take_steps(edit sealed, Draft {}, 2500)
+  take_steps(edit pierced, Draft {}, 2500)
   expect pierced.grid.at(5, 8).is_char()
   expect sealed.grid.at(80, 8).is_char() and trails_across(sealed, 5) == []
 }
@@ -191,8 +191,8 @@ test "taking back leaves the water and holes from before the latest stroke, and 
   spared.dampen(across, 9)
   spared.pierce(vec2(20, 15))
 
-  run(edit sheet, Draft {}, 20)
-  run(edit spared, Draft {}, 20)
+  take_steps(edit sheet, Draft {}, 20)
+  take_steps(edit spared, Draft {}, 20)
   sheet.dampen(down, 9, is_viewers: true)
   for point in down.points() { sheet.pierce(point, is_viewers: true) }
   expect sheet.holes.size == 3 and sheet.cells() != spared.cells()

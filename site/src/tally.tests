@@ -1,12 +1,13 @@
 import shading { vec2 }
 import ./draft { Breeze }
 import ./hand { Touch }
+import ./test_helpers/worlds { study_world }
 
 fn tally_of(world: World) -> Tally { await Count(world).read() }
 
 test "the fire isn't out before it's lit, or while it glows, and then the tally matches the cells" {
   set_time_limit(120s)
-  var world = World(vec2(87, 87), :study(:blank), 1)
+  var world = study_world(:blank, room: vec2(87, 87))
   expect tally_of(world)
     == Tally { is_out: false, char_percent: 0, fresh_percent: 100, is_stroke_used: false }
 

@@ -1,26 +1,21 @@
 import shading { vec2 }
 import ./cell
 import ./hand { Tool }
-
-fn small_world(seed: u16 = 1) -> World { World(vec2(100, 100), :study(:blank), seed) }
-
-fn World.run(edit self, seconds: F32, breeze: Breeze = Breeze {}) {
-  for _ in 0..(seconds * 60).round().to_int_clamped() { @tick(breeze) }
-}
+import ./test_helpers/worlds { run, study_world }
 
 fn World.is_glowing(self) -> Bool { @sheet.cells().any(here => here.is_glowing()) }
 
 test "a drill that's only held lights the paper in a second or two" {
-  var world = small_world(u16(each(1..6)))
+  var world = study_world(:blank, seed: u16(each(1..6)))
   world.touch(Touch { at: vec2(28, 28), tool: :drill, is_pressed: true })
-  world.run(0.7)
+  run(edit world, 42, breeze: Breeze {})
   expect not world.is_glowing()
-  world.run(1.1)
+  run(edit world, 66, breeze: Breeze {})
   expect world.is_glowing()
 }
 
 test "rubbing lights it in half a second, where the drill was planted" {
-  var world = small_world()
+  var world = study_world(:blank)
   for k in 0..30 {
     world.touch(Touch { at: vec2(20 + F32(k % 2) * 5, 28), tool: :drill, is_pressed: true })
     world.tick(Breeze {})
@@ -31,7 +26,7 @@ test "rubbing lights it in half a second, where the drill was planted" {
 }
 
 test "hovering and tapping light nothing" {
-  var world = small_world()
+  var world = study_world(:blank)
   for k in 0..120 {
     world.touch(Touch { at: vec2(28, 28), tool: :drill, is_pressed: k % 20 < 5 })
     world.tick(Breeze {})
@@ -41,17 +36,17 @@ test "hovering and tapping light nothing" {
 }
 
 test "the draft eases toward the dial, and comes to a complete stop" {
-  var world = small_world()
-  world.run(0.25, Breeze { strength: 1 })
+  var world = study_world(:blank)
+  run(edit world, 15, breeze: Breeze { strength: 1 })
   expect 0 < Draft.of(world.breeze).across < 50
-  world.run(9, Breeze { strength: 1 })
+  run(edit world, 9 * 60, breeze: Breeze { strength: 1 })
   expect Draft.of(world.breeze).across > 500 and Draft.of(world.breeze).down == 0
-  world.run(8)
+  run(edit world, 8 * 60, breeze: Breeze {})
   expect Draft.of(world.breeze) == Draft {}
 }
 
 test "a drag wets the whole way between two touches, but a hop between two presses doesn't" {
-  var world = small_world()
+  var world = study_world(:blank)
   world.touch(Touch { at: vec2(5, 10), tool: :water, is_pressed: true })
   world.touch(Touch { at: vec2(50, 10), tool: :water, is_pressed: true })
   world.touch(Touch { at: vec2(50, 10), tool: :water, is_pressed: false })
@@ -63,7 +58,7 @@ test "a drag wets the whole way between two touches, but a hop between two press
 test "the attendant lights every sheet but the blank one, and then leaves" {
   set_time_limit(120s)
   study = each(Study.all)
-  var world = World(vec2(200, 130), :study(study), 1), was_lit = false
+  var world = study_world(study, room: vec2(200, 130)), was_lit = false
   while not world.attendant.is_done() {
     world.tick(world.planned_breeze())
     was_lit = was_lit or world.is_glowing()
@@ -85,7 +80,7 @@ test "a sheet has from 48 to 2,000 cells on a side, and at most 190,000, in any 
     vec2(30_000, 40),
     vec2(40, 30_000),
   )
-  grid = World(room, :study(:blank), 1).sheet.grid
+  grid = study_world(:blank, room: room).sheet.grid
   expect 48 <= min(grid.width, grid.height) and max(grid.width, grid.height) <= 2000
   expect grid.width * grid.height <= 190_000
 }
@@ -103,7 +98,7 @@ test "nothing that the viewer does panics, or parts the drawn holes from the rea
   deeds: Deeds,
 ) {
   set_time_limit(120s)
-  var world = small_world(), breeze = Breeze {}
+  var world = study_world(:blank), breeze = Breeze {}
   for deed in deeds {
     match deed {
       :touch(x, y, tool, is_pressed) =>
