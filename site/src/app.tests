@@ -1,5 +1,5 @@
 import test_tabs { css, open_tab, role, wait }
-import ./helpers { darkening, open_bench }
+import ./test_helpers/benches { darkening, open_bench }
 
 with test_tabs
 

@@ -1,25 +1,10 @@
-import test_tabs { BrowserTab, css, open_blank_tab, wait }
-import ./helpers { OpenBench, open_trial }
-import ./trial_panel { status, wait_for_verdict }
+import test_tabs { BrowserTab, css, open_blank_tab }
+import ./test_helpers/benches { open_trial }
+import ./test_helpers/games { play_firebreak }
+import ./test_helpers/readouts { score_in, verdict_text }
+import ./trial { Trial }
 
 with test_tabs
-
-// The nearer the wall is to the start mark, at -40, the less paper burns.
-pub fn play_firebreak(bench: OpenBench, wall: F64?) -> Text {
-  bench.tab.set_frame_rate(30)
-  bench.tab.press("r")
-  wait(600ms)
-  bench.tab.press("2")
-  if wall is some(y) { bench.drag(from: (75, y), to: (-4, y)) }
-  bench.tab.press("e")
-  wait_for_verdict(bench.tab)
-}
-
-// The score that a verdict gives for this try.
-pub fn score_in(verdict: Str) -> Text {
-  expect verdict.starts_with("You won. ")
-  verdict.words().list()[2]
-}
 
 fn bests_in_menu(tab: BrowserTab) -> List<Text> {
   tab.click("Fresh sheet")
@@ -33,14 +18,14 @@ test "the best is the lowest win, is given with each verdict, and is in the menu
   bench = open_trial("Firebreak")
   expect bests_in_menu(bench.tab) == ["", "", "", ""]
   first = score_in(play_firebreak(bench, -18))
-  expect status(bench.tab) == "You won. {first} of the sheet was char. Best: {first}"
+  expect verdict_text(bench.tab) == "You won. {first} of the sheet was char. Best: {first}"
 
   worse = score_in(play_firebreak(bench, -12))
-  expect worse > first and status(bench.tab).ends_with("Best: {first}")
+  expect worse > first and verdict_text(bench.tab).ends_with("Best: {first}")
   expect play_firebreak(bench, none) == "You lost. A flower burned. Best: {first}"
 
   better = score_in(play_firebreak(bench, -23))
-  expect better < first and status(bench.tab).ends_with("Best: {better}")
+  expect better < first and verdict_text(bench.tab).ends_with("Best: {better}")
 
   bench.tab.reload()
   bench.tab.set_gpu_drawing(false)
@@ -66,6 +51,6 @@ test "a trial can be won though the browser can neither read the scores nor keep
   bench.tab.store(:local, "best-scores", "ashes")
   bench.tab.set_storage_full(true)
   score = score_in(play_firebreak(bench, -18))
-  expect status(bench.tab).ends_with("Best: {score} (not saved)")
+  expect verdict_text(bench.tab).ends_with("Best: {score} (not saved)")
   expect play_firebreak(bench, none) == "You lost. A flower burned. Best: {score} (not saved)"
 }

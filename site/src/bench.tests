@@ -1,5 +1,5 @@
 import test_tabs { wait }
-import ./helpers { OpenBench, open_trial, study_in }
+import ./test_helpers/benches { OpenBench, open_trial, study_in }
 
 with test_tabs
 

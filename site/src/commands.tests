@@ -1,6 +1,7 @@
 import test_tabs { BrowserTab, becomes_true, css, open_tab, role, wait }
-import ./helpers { open_bench }
+import ./hand { Tool }
 import ./study { Study }
+import ./test_helpers/benches { open_bench }
 
 with test_tabs
 

@@ -1,9 +1,10 @@
 // Changing the window's size while a tool is pressed.
 import test_tabs { BrowserTab, css, wait }
 import ./hand { Tool }
-import ./helpers { OpenBench, open_bench, open_trial, study_in, trial_in }
-import ./inspector { Inspector, NoInspector, Snapshot, last_hand, take_snapshot }
-import ./tool_picker { dab, drops, holes, open_holes, press_z }
+import ./inspector { Inspector, NoInspector }
+import ./test_helpers/benches { OpenBench, open_bench, open_trial, study_in, trial_in }
+import ./test_helpers/readouts { drops_left, holes_left }
+import ./test_helpers/snapshots { Snapshot, last_hand, open_holes, take_snapshot }
 
 with test_tabs, Inspector = NoInspector {}
 
@@ -63,20 +64,20 @@ test "turning the window under the water spends no more drops, and the next pres
   upright.tab.press("2")
   press_middle(upright, holder)
   dabbed = take_snapshot()
-  expect drops(upright) == "7"
+  expect drops_left(upright.tab) == "7"
 
   bench = turn_window(upright.tab)
   carry_on(bench, holder)
-  expect drops(bench) == "7"
+  expect drops_left(bench.tab) == "7"
   now = take_snapshot()
   expect now.cells[80 * 160 + 80].water > 0
   for k, was in dabbed.cells { expect now.cells[k].water <= was.water }
 
   let_go(bench.tab, holder)
-  dab(bench, -50, 50)
-  expect drops(bench) == "6"
-  press_z(bench)
-  expect drops(bench) == "7"
+  bench.dab(-50, 50)
+  expect drops_left(bench.tab) == "6"
+  bench.press_z()
+  expect drops_left(bench.tab) == "7"
 }
 
 test "turning the window under the awl makes no more holes, and its hole can be taken back" {
@@ -85,15 +86,15 @@ test "turning the window under the awl makes no more holes, and its hole can be 
   upright = open_trial("Stepping stones")
   upright.tab.press("3")
   press_middle(upright, holder)
-  expect holes(upright) == "11"
+  expect holes_left(upright.tab) == "11"
 
   bench = turn_window(upright.tab)
   carry_on(bench, holder)
-  expect holes(bench) == "11" and open_holes() == 1
+  expect holes_left(bench.tab) == "11" and open_holes() == 1
 
   let_go(bench.tab, holder)
-  press_z(bench)
-  expect holes(bench) == "12" and open_holes() == 0
+  bench.press_z()
+  expect holes_left(bench.tab) == "12" and open_holes() == 0
 }
 
 // Nothing has happened to the water or the holes, but that the water has dried by a unit a step.
@@ -163,7 +164,7 @@ test "a second finger can press afresh while the first still rests where the win
   bench.tab.finger_down(css("canvas"), bench.center.0 - 50, bench.center.1, finger: 2)
   carry_on(bench, :finger)
   let_go(bench.tab, :finger)
-  expect drops(bench) == "6" and last_hand().is_pressed
+  expect drops_left(bench.tab) == "6" and last_hand().is_pressed
 }
 
 test "E's drill carries on while the window turns" {

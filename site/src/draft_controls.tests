@@ -1,11 +1,8 @@
 import test_tabs { BrowserTab, css, open_tab, wait }
-import ./helpers { choose_sheet }
+import ./test_helpers/benches { choose_sheet }
+import ./test_helpers/readouts { dial_degrees }
 
 with test_tabs
-
-fn degrees_of(tab: BrowserTab) -> Int {
-  tab.attribute(css(".dial"), "aria-valuenow")?.to_int() else panic("the dial has a number")
-}
 
 // A point of the dial that's this many quarter turns clockwise from its right.
 fn rim(tab: BrowserTab, quarters: Int) -> (F64, F64) {
@@ -30,7 +27,7 @@ test "a right click doesn't turn the dial" {
   (x, y) = rim(tab, 1)
   tab.point_at(css(".dial"), x, y)
   tab.right_click(css(".dial"))
-  expect degrees_of(tab) == 0
+  expect dial_degrees(tab) == 0
 }
 
 test "a second finger that brushes the dial doesn't take it from the first" {
@@ -40,7 +37,7 @@ test "a second finger that brushes the dial doesn't take it from the first" {
   put_finger(tab, 2, quarters: 3)
   tab.finger_up(finger: 2)
   slide_finger(tab, 1, quarters: 2)
-  expect degrees_of(tab) == 180
+  expect dial_degrees(tab) == 180
 }
 
 type Move = slide_first | put_or_lift_second | slide_second
@@ -64,18 +61,18 @@ test "whatever a second finger does, the dial points to the first" {
       :slide_second => if has_second { slide_finger(tab, 2, second + 1) }
     }
 
-    expect degrees_of(tab) == first % 4 * 90
+    expect dial_degrees(tab) == first % 4 * 90
   }
 }
 
 // ## Steering while a sheet is laid
 // These tabs have no GPU, so a new sheet never gets as far as its first frame.
 
-fn draft_of(tab: BrowserTab) -> (Text, Int) { (tab.value("Draft strength"), degrees_of(tab)) }
+fn draft_of(tab: BrowserTab) -> (Text, Int) { (tab.value("Draft strength"), dial_degrees(tab)) }
 
 fn set_draft(tab: BrowserTab, strength: Str, degrees: Int) {
   tab.type("Draft strength", strength)
-  while degrees_of(tab) != degrees { tab.press_in(css(".dial"), "right") }
+  while dial_degrees(tab) != degrees { tab.press_in(css(".dial"), "right") }
 }
 
 // Presses N or R, and steers until the new sheet has been there for half a second.

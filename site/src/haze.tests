@@ -1,6 +1,6 @@
 import test_tabs { TestColor, wait }
-import ./helpers { OpenBench, open_bench }
 import ./inspector { Inspector, NoInspector }
+import ./test_helpers/benches { OpenBench, open_bench }
 
 with test_tabs, Inspector = NoInspector {}
 

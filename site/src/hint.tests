@@ -1,36 +1,35 @@
-import test_tabs { BrowserTab, css, open_tab, role, wait }
-import ./helpers { open_trial }
-import ./inspector { Inspector, NoInspector, take_snapshot }
-import ./trial_panel { counts, status, wait_for_verdict }
+import test_tabs { css, open_tab, role, wait }
+import ./inspector { Inspector, NoInspector }
+import ./test_helpers/benches { open_trial }
+import ./test_helpers/readouts { drops_left, hint_says, holes_left, verdict_text, wait_for_verdict }
+import ./test_helpers/snapshots { take_snapshot }
 
 with test_tabs, Inspector = NoInspector {}
-
-pub fn says(tab: BrowserTab, words: Str) -> Bool { tab.has_text(css(".hint"), words) }
 
 test "a drill on Crosswind's ring warms nothing, the hint says where to put it, and the trial waits" {
   set_time_limit(20m)
   bench = open_trial("Crosswind")
   tab = bench.tab
   tab.set_frame_rate(15)
-  expect says(tab, "When you're ready")
+  expect hint_says(tab, "When you're ready")
   bench.press_at(56, -48)
   wait(5s)
-  expect says(tab, "The drill only heats in the start mark.")
+  expect hint_says(tab, "The drill only heats in the start mark.")
   expect take_snapshot().cells.all(here => here.heat == 0)
   tab.pointer_up()
 
   wait(20s)
-  expect tab.texts(css(".caption b")) == ["Crosswind"] and status(tab) == ""
+  expect tab.texts(css(".caption b")) == ["Crosswind"] and verdict_text(tab) == ""
   expect take_snapshot().cells.all(here => here.heat == 0)
 
   bench.press_at(-36, 36)
   wait(500ms)
-  expect not says(tab, "only heats") and take_snapshot().cells.any(here => here.heat > 0)
+  expect not hint_says(tab, "only heats") and take_snapshot().cells.any(here => here.heat > 0)
   tab.pointer_up()
 
   for (key, words) in [("2", "This trial has no water."), ("3", "This trial has no air holes.")] {
     tab.press(key)
-    expect says(tab, words)
+    expect hint_says(tab, words)
   }
 }
 
@@ -38,15 +37,15 @@ test "E ends the hint about a missed drill, and after the verdict a miss doesn't
   set_time_limit(20m)
   bench = open_trial("Firebreak")
   tab = bench.tab
-  bench.drag(from: (0, 0), to: (0, 0))
-  expect says(tab, "The drill only heats in the start mark.")
+  bench.dab(0, 0)
+  expect hint_says(tab, "The drill only heats in the start mark.")
   tab.press("e")
   wait(40ms)
-  expect not says(tab, "only heats")
+  expect not hint_says(tab, "only heats")
 
   over = "This try is over. R starts it again, and N goes to the next trial."
   expect wait_for_verdict(tab).starts_with("You lost.") and tab.texts(css(".hint")) == [over]
-  bench.drag(from: (0, 0), to: (0, 0))
+  bench.dab(0, 0)
   expect tab.texts(css(".hint")) == [over]
 }
 
@@ -67,7 +66,7 @@ test "after any two steps, the hint is about a miss just if the last was one" {
       }
 
       wait(40ms)
-      expect (first, second, says(bench.tab, "only heats")) == (first, second, second == :miss)
+      expect (first, second, hint_says(bench.tab, "only heats")) == (first, second, second == :miss)
     }
   }
 }
@@ -78,18 +77,18 @@ test "Firebreak's drops are counted down, and the hint says when they're gone" {
   tab = bench.tab
   tab.press("2")
   for (y, length, left) in [(-60.0, 0.0, "7"), (-20.0, 25.0, "4"), (40.0, 100.0, "0")] {
-    expect says(tab, "Each drop pays")
+    expect hint_says(tab, "Each drop pays")
     bench.drag(from: (-60, y), to: (length - 60, y))
-    expect counts(tab)[1] == left
+    expect drops_left(tab) == left
   }
 
-  expect says(tab, "no drops of water left")
+  expect hint_says(tab, "no drops of water left")
   cells = take_snapshot().cells
   expect cells[120 * 160 + 55].water > 0 and cells[120 * 160 + 80].water == 0
 
   tab.press("r")
   wait(600ms)
-  expect counts(tab)[1] == "8" and says(tab, "Each drop pays")
+  expect drops_left(tab) == "8" and hint_says(tab, "Each drop pays")
 }
 
 test "the hint says why a prick made no hole" {
@@ -98,14 +97,14 @@ test "the hint says why a prick made no hole" {
   tab = bench.tab
   tab.press("3")
   for x in [0.0, 3.0, -85.0] {
-    bench.drag(from: (x, 20), to: (x, 20))
-    expect counts(tab)[2] == "11" and says(tab, "it cost nothing") == (x != 0)
+    bench.dab(x, 20)
+    expect holes_left(tab) == "11" and hint_says(tab, "it cost nothing") == (x != 0)
   }
 
   bench.drag(from: (-85, 40), to: (-70, 40))
-  expect counts(tab)[2] == "9" and says(tab, "Prick air holes")
+  expect holes_left(tab) == "9" and hint_says(tab, "Prick air holes")
   bench.drag(from: (-70, 60), to: (70, 60))
-  expect counts(tab)[2] == "0" and says(tab, "no holes left")
+  expect holes_left(tab) == "0" and hint_says(tab, "no holes left")
 }
 
 test "the help explains trials" {

@@ -1,6 +1,6 @@
 import test_tabs { TestColor }
-import ./helpers { OpenBench, open_trial }
 import ./mark { Mark }
+import ./test_helpers/benches { OpenBench, open_trial }
 import ./trial { Trial }
 
 with test_tabs

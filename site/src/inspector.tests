@@ -1,22 +1,11 @@
 import test_tabs { css, wait }
-import ./cell { cell_of }
+import ./cell { Cell }
 import ./hand { Tool }
-import ./helpers { OpenBench, open_bench }
 import ./sheet { sheet_of }
+import ./test_helpers/benches { OpenBench, open_bench }
+import ./test_helpers/snapshots { Snapshot, last_hand, take_snapshot }
 
 with test_tabs, Inspector = NoInspector {}
-
-// `ticks` is how many the page had run when it showed these cells.
-pub data Snapshot { ticks: Int, width: Int, cells: List<Cell> }
-
-pub fn take_snapshot() -> Snapshot {
-  ticks = Inspector.hear_tick.calls.size + 1
-  shown = Inspector.see.calls.size
-  Inspector.hear_tick.answer_next(true)
-  wait(100ms)
-  seen = Inspector.see.calls[shown].args
-  Snapshot { ticks, width: seen.width, cells: seen.cells.map(cell_of) }
-}
 
 // Takes the same steps on the CPU as the page took between two snapshots.
 fn replay(from: Snapshot, to: Snapshot) -> List<Cell> {
@@ -124,11 +113,6 @@ test "after any two steps, the world's hand is where the viewer's is, and does w
     expect hand?.tool == Tool.all[tool] and hand?.is_pressed == is_pressed
     expect hand is some(touch) and (F64(touch.at.x) - bench.width / 2 - x).abs() < 1
   }
-}
-
-pub fn last_hand() -> Touch {
-  wait(100ms)
-  Inspector.hear_tick.calls.last()?.args.hand else panic("the viewer has a hand on the bench")
 }
 
 test "the keys alone can press any tool in any corner of the sheet" {

@@ -1,12 +1,14 @@
 // Whole trials, played on the page with the viewer's own controls.
 import test_tabs { becomes_true, css, wait }
-import ./attempt { score_in }
 import ./draft { Draft }
-import ./helpers { OpenBench, choose_sheet, open_trial, study_in }
-import ./inspector { Inspector, NoInspector, take_snapshot }
+import ./inspector { Inspector, NoInspector }
 import ./sheet { sheet_of }
+import ./test_helpers/benches { OpenBench, choose_sheet, open_trial, study_in }
 import ./test_helpers/games { plain_verdict, winning_presses }
-import ./trial_panel { counts, percent, status, wait_for_verdict }
+import ./test_helpers/readouts { counts, score_in, verdict_text, wait_for_verdict }
+import ./test_helpers/snapshots { take_snapshot }
+import ./trial { Trial }
+import ./trial_panel { percent }
 
 with test_tabs, Inspector = NoInspector {}
 
@@ -47,7 +49,7 @@ test "each trial is lost if it's only lit, and can then be won" {
 
   tab.click("Next trial")
   wait(600ms)
-  expect tab.texts(css(".caption b")) == [trial.next().title] and status(tab) == ""
+  expect tab.texts(css(".caption b")) == [trial.next().title] and verdict_text(tab) == ""
 }
 
 // The CPU takes over from the GPU's cells once the drill has lifted, and a plain judge watches it.
@@ -78,7 +80,7 @@ test "the score is the winning tick's at any frame rate, shows within a second, 
   tab.set_frame_rate(15)
   wait(12s)
   expect plain_verdict(:firebreak, laid.cells, take_snapshot().cells, false) == :flower_burned
-  expect status(tab) == verdict
+  expect verdict_text(tab) == verdict
 }
 
 test "the keys alone can choose a trial, win it and go on to the next" {
@@ -112,12 +114,12 @@ test "the tour leaves a lost trial alone, and nothing of the trials is left on t
   tab.press("e")
   lost = wait_for_verdict(tab)
   wait(9s)
-  expect tab.texts(css(".caption b")) == ["Crosswind"] and status(tab) == lost
+  expect tab.texts(css(".caption b")) == ["Crosswind"] and verdict_text(tab) == lost
 
   for title in ["Firebreak", "Stepping stones", "Needle's eye", "Crosswind"] {
     tab.press("n")
     wait(1s)
-    expect tab.texts(css(".caption b")) == [title] and status(tab) == ""
+    expect tab.texts(css(".caption b")) == [title] and verdict_text(tab) == ""
     expect take_snapshot().cells.all(here => here.heat == 0 and here.fuel >= 800)
   }
 

@@ -1,49 +1,30 @@
 // Taking back a stroke, with the viewer's own controls.
 import test_tabs { becomes_true, css, open_blank_tab, open_tab, role, wait }
-import ./cell { Cell }
-import ./helpers { OpenBench, choose_sheet, open_bench, open_trial }
-import ./hint { says }
-import ./inspector { Inspector, NoInspector, Snapshot, take_snapshot }
-import ./trial_panel { are_apart, counts }
+import ./hand { Tool }
+import ./inspector { Inspector, NoInspector }
+import ./test_helpers/benches { choose_sheet, open_bench, open_trial }
+import ./test_helpers/boxes { are_apart }
+import ./test_helpers/readouts { counts, drops_left, hint_says, holes_left }
+import ./test_helpers/snapshots { cell_at, is_dry, open_holes, take_snapshot }
 
 with test_tabs, Inspector = NoInspector {}
-
-pub fn dab(bench: OpenBench, x: F64, y: F64) { bench.drag(from: (x, y), to: (x, y)) }
-
-pub fn press_z(bench: OpenBench) {
-  bench.tab.press("z")
-  wait(100ms)
-}
-
-pub fn drops(bench: OpenBench) -> Text { counts(bench.tab)[1] }
-
-pub fn holes(bench: OpenBench) -> Text { counts(bench.tab)[2] }
-
-// This is measured from the sheet's center, as the bench's places are.
-fn cell_at(seen: Snapshot, x: Int, y: Int) -> Cell {
-  seen.cells[(seen.cells.size / seen.width / 2 + y) * seen.width + seen.width / 2 + x]
-}
-
-pub fn open_holes() -> Int { take_snapshot().cells.count(here => here.is_under_hole) }
-
-fn is_dry() -> Bool { take_snapshot().cells.all(here => here.water == 0) }
 
 test "Z takes back the latest stroke and its drops, and only once" {
   set_time_limit(20m)
   bench = open_trial("Firebreak")
   bench.tab.press("2")
   expect bench.tab.is_disabled("Take back")
-  dab(bench, -60, -60)
-  expect drops(bench) == "7"
+  bench.dab(-60, -60)
+  expect drops_left(bench.tab) == "7"
   bench.drag(from: (-60, 20), to: (-35, 20))
-  expect drops(bench) == "4" and not bench.tab.is_disabled("Take back")
+  expect drops_left(bench.tab) == "4" and not bench.tab.is_disabled("Take back")
 
   for is_second in [false, true] {
-    press_z(bench)
+    bench.press_z()
     seen = take_snapshot()
-    expect drops(bench) == "7" and cell_at(seen, -60, -60).water > 0
+    expect drops_left(bench.tab) == "7" and cell_at(seen, -60, -60).water > 0
     expect seen.cells[40 * 160..].all(here => here.water == 0)
-    expect bench.tab.is_disabled("Take back") and says(bench.tab, "only one step") == is_second
+    expect bench.tab.is_disabled("Take back") and hint_says(bench.tab, "only one step") == is_second
   }
 }
 
@@ -51,8 +32,8 @@ test "the button plugs a careless drag's holes, and the keys go on working once 
   set_time_limit(20m)
   bench = open_trial("Stepping stones")
   bench.tab.press("3")
-  dab(bench, -59.5, -59.5)
-  expect holes(bench) == "11"
+  bench.dab(-59.5, -59.5)
+  expect holes_left(bench.tab) == "11"
   bench.press_at(-49.5, -59.5)
   for k in 0..8 {
     bench.point_at(if k % 2 == 0 { 70 } else { -70 }, F64(k * 18 - 60))
@@ -60,26 +41,28 @@ test "the button plugs a careless drag's holes, and the keys go on working once 
 
   bench.tab.pointer_up()
   wait(40ms)
-  expect holes(bench) == "0"
+  expect holes_left(bench.tab) == "0"
 
   bench.tab.click("Take back")
   expect open_holes() == 1 and cell_at(take_snapshot(), -60, -60).is_under_hole
-  expect holes(bench) == "11" and bench.tab.is_disabled("Take back")
+  expect holes_left(bench.tab) == "11" and bench.tab.is_disabled("Take back")
   bench.tab.press("o")
   expect bench.tab.attribute("Show the oxygen", "aria-pressed") == "true"
 
-  dab(bench, -49.5, -59.5)
-  expect holes(bench) == "10" and open_holes() == 2
+  bench.dab(-49.5, -59.5)
+  expect holes_left(bench.tab) == "10" and open_holes() == 2
 }
 
 test "a prick that makes no hole isn't the latest stroke" {
   set_time_limit(20m)
   bench = open_trial("Stepping stones")
   bench.tab.press("3")
-  for x in [0.0, 3.0] { dab(bench, x, 20) }
-  expect holes(bench) == "11" and says(bench.tab, "it cost nothing")
-  press_z(bench)
-  expect holes(bench) == "12" and open_holes() == 0 and says(bench.tab, "Prick air holes")
+  for x in [0.0, 3.0] { bench.dab(x, 20) }
+  expect holes_left(bench.tab) == "11" and hint_says(bench.tab, "it cost nothing")
+  bench.press_z()
+  expect holes_left(bench.tab) == "12"
+    and open_holes() == 0
+    and hint_says(bench.tab, "Prick air holes")
 }
 
 test "nor is a dab that there's no drop for" {
@@ -87,10 +70,10 @@ test "nor is a dab that there's no drop for" {
   bench = open_trial("Firebreak")
   bench.tab.press("2")
   bench.drag(from: (-50, 40), to: (50, 40))
-  dab(bench, 0, -40)
-  expect drops(bench) == "0" and cell_at(take_snapshot(), 0, -40).water == 0
-  press_z(bench)
-  expect drops(bench) == "8" and is_dry()
+  bench.dab(0, -40)
+  expect drops_left(bench.tab) == "0" and cell_at(take_snapshot(), 0, -40).water == 0
+  bench.press_z()
+  expect drops_left(bench.tab) == "8" and is_dry()
 }
 
 test "the stroke that's crossed has just the water that it would have had alone" {
@@ -106,8 +89,8 @@ test "the stroke that's crossed has just the water that it would have had alone"
   expect cell_at(take_snapshot(), 0, 30).water > 0
 
   // This doesn't count, since the brush doesn't reach the paper.
-  dab(bench, -bench.width / 2 - 10, -bench.height / 2 - 10)
-  press_z(bench)
+  bench.dab(-bench.width / 2 - 10, -bench.height / 2 - 10)
+  bench.press_z()
   now = take_snapshot()
   dried = (now.ticks - first.ticks) * 4
   expect dried > 4800 and cell_at(now, 0, 0).water > 0
@@ -119,17 +102,17 @@ test "the cloth makes a stroke final, and a fresh try or a lost GPU has none to 
   bench = open_trial("Needle's eye")
   for (key, x) in [("2", -40.0), ("3", 0.5), ("4", 75.0)] {
     bench.tab.press(key)
-    dab(bench, x, x)
+    bench.dab(x, x)
   }
 
-  press_z(bench)
+  bench.press_z()
   expect counts(bench.tab)[1..] == ["1", "3"] and bench.tab.is_disabled("Take back")
   expect open_holes() == 1 and cell_at(take_snapshot(), -40, -40).water > 0
-  expect says(bench.tab, "Using the cloth made your latest stroke final.")
+  expect hint_says(bench.tab, "Using the cloth made your latest stroke final.")
 
   bench.tab.press("3")
-  dab(bench, 40, 0)
-  expect holes(bench) == "2" and not bench.tab.is_disabled("Take back")
+  bench.dab(40, 0)
+  expect holes_left(bench.tab) == "2" and not bench.tab.is_disabled("Take back")
   if each("r", "lost") == "r" {
     bench.tab.press("r")
     wait(600ms)
@@ -140,9 +123,9 @@ test "the cloth makes a stroke final, and a fresh try or a lost GPU has none to 
     wait(2500ms)
   }
 
-  press_z(bench)
+  bench.press_z()
   expect counts(bench.tab)[1..] == ["2", "4"] and bench.tab.is_disabled("Take back")
-  expect says(bench.tab, "no stroke")
+  expect hint_says(bench.tab, "no stroke")
 }
 
 test "Z does nothing in the middle of a stroke, and afterward takes back all of it" {
@@ -153,16 +136,16 @@ test "Z does nothing in the middle of a stroke, and afterward takes back all of 
   bench.point_at(-25, 0)
   wait(40ms)
   screen = bench.tab.screen()
-  press_z(bench)
-  expect drops(bench) == "6" and cell_at(take_snapshot(), -30, 0).water > 0
+  bench.press_z()
+  expect drops_left(bench.tab) == "6" and cell_at(take_snapshot(), -30, 0).water > 0
   expect bench.tab.screen() == screen and bench.tab.is_disabled("Take back")
 
   bench.point_at(-15, 0)
   bench.tab.pointer_up()
   wait(40ms)
-  expect drops(bench) == "5"
-  press_z(bench)
-  expect drops(bench) == "8" and is_dry()
+  expect drops_left(bench.tab) == "5"
+  bench.press_z()
+  expect drops_left(bench.tab) == "8" and is_dry()
 }
 
 test "Z means the stroke before it, even if the next comes in the same frame" {
@@ -176,7 +159,9 @@ test "Z means the stroke before it, even if the next comes in the same frame" {
   }
 
   seen = take_snapshot()
-  expect drops(bench) == "7" and cell_at(seen, -40, 0).water == 0 and cell_at(seen, 40, 0).water > 0
+  expect drops_left(bench.tab) == "7"
+    and cell_at(seen, -40, 0).water == 0
+    and cell_at(seen, 40, 0).water > 0
 }
 
 test "Z leaves a prepared sheet its walls, and its place on the tour" {
@@ -185,9 +170,9 @@ test "Z leaves a prepared sheet its walls, and its place on the tour" {
   bench.tab.set_gpu_drawing(false)
   wait(5s)
   walls = take_snapshot()
-  press_z(bench)
+  bench.press_z()
   now = take_snapshot()
-  expect walls.cells.count(here => here.water > 50_000) > 1000 and says(bench.tab, "no stroke")
+  expect walls.cells.count(here => here.water > 50_000) > 1000 and hint_says(bench.tab, "no stroke")
   for k, was in walls.cells { expect was.water < 50_000 or now.cells[k].water > 0 }
 
   bench.tab.set_frame_rate(15)
@@ -201,23 +186,25 @@ test "a trial's holes are final once they've fed the fire, and a fresh slip far 
   bench.drag(from: (-48, 48), to: (-20, 20))
   bench.tab.press("e")
   wait(3s)
-  expect holes(bench) == "0" and bench.tab.is_disabled("Take back")
-  press_z(bench)
-  expect holes(bench) == "0" and open_holes() == 4 and says(bench.tab, "The fire has used")
+  expect holes_left(bench.tab) == "0" and bench.tab.is_disabled("Take back")
+  bench.press_z()
+  expect holes_left(bench.tab) == "0"
+    and open_holes() == 4
+    and hint_says(bench.tab, "The fire has used")
 
   bench.tab.press("2")
-  dab(bench, 60, -60)
+  bench.dab(60, -60)
   wait(1100ms)
-  expect drops(bench) == "1"
+  expect drops_left(bench.tab) == "1"
   bench.tab.click("Take back")
-  expect is_dry() and drops(bench) == "2"
+  expect is_dry() and drops_left(bench.tab) == "2"
 }
 
 test "the hint gives its reason for five seconds, or until a tool is picked or pressed" {
   tab = open_tab("/")
   tab.press("z")
   wait(4900ms)
-  expect says(tab, "no stroke")
+  expect hint_says(tab, "no stroke")
   match each("wait", "pick", "press") {
     "wait" => wait(200ms)
     "pick" => tab.press("1")

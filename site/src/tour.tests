@@ -1,5 +1,5 @@
 import test_tabs { becomes_true, css, wait }
-import ./helpers { OpenBench, open_bench }
+import ./test_helpers/benches { OpenBench, open_bench }
 
 with test_tabs
 

@@ -1,6 +1,7 @@
 import test_tabs { css, open_tab, role, wait }
-import ./helpers { choose_sheet, open_trial }
-import ./inspector { Inspector, NoInspector, take_snapshot }
+import ./inspector { Inspector, NoInspector }
+import ./test_helpers/benches { open_trial }
+import ./test_helpers/snapshots { take_snapshot }
 
 with test_tabs, Inspector = NoInspector {}
 

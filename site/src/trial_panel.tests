@@ -1,24 +1,10 @@
-import test_tabs { BoundingBox, BrowserTab, becomes_true, css, role, wait }
-import ./attempt { play_firebreak }
-import ./helpers { choose_sheet, open_trial }
+import test_tabs { BrowserTab, css, role, wait }
+import ./test_helpers/benches { choose_sheet, open_trial }
+import ./test_helpers/boxes { are_apart }
+import ./test_helpers/games { play_firebreak }
+import ./test_helpers/readouts { counts, verdict_text, wait_for_verdict }
 
 with test_tabs
-
-pub fn counts(tab: BrowserTab) -> List<Text> { tab.texts(css(".counts dd")) }
-
-pub fn status(tab: BrowserTab) -> Text { tab.texts(css(".outcome [role=status]")).join("") }
-
-pub fn wait_for_verdict(tab: BrowserTab) -> Text {
-  expect becomes_true(40s, () => status(tab) != "")
-  status(tab)
-}
-
-pub fn are_apart(a: BoundingBox, b: BoundingBox) -> Bool {
-  a.x + a.width <= b.x + 0.5
-    or b.x + b.width <= a.x + 0.5
-    or a.y + a.height <= b.y + 0.5
-    or b.y + b.height <= a.y + 0.5
-}
 
 test "the sheet, the aim, the counts, the verdict and its buttons are all in view, and the sheet stays put" {
   set_time_limit(20m)
@@ -49,7 +35,7 @@ test "the counts follow the tools, and R or a lost GPU supplies the trial afresh
   for way in ["r", "lost"] {
     expect counts(tab) == ["0 of 2", "2", "4"]
     tab.press("2")
-    bench.drag(from: (0, 0), to: (0, 0))
+    bench.dab(0, 0)
     tab.press("3")
     bench.drag(from: (0, 40), to: (20, 40))
     tab.press("4")
@@ -67,7 +53,7 @@ test "the counts follow the tools, and R or a lost GPU supplies the trial afresh
   expect tab.has_text(css(".hint"), "This try is over.")
   tab.click("Try again")
   wait(600ms)
-  expect status(tab) == "" and counts(tab) == ["0 of 2", "2", "4"]
+  expect verdict_text(tab) == "" and counts(tab) == ["0 of 2", "2", "4"]
   expect tab.is_focused(css("canvas")) and tab.count(role(:button, "Try again")) == 0
 }
 
@@ -105,7 +91,7 @@ test "on a small touch screen, nothing covers a lost trial's buttons, and Try ag
 
   tab.tap("Try again")
   wait(600ms)
-  expect status(tab) == "" and counts(tab) == ["0 of 3", "0", "12"]
+  expect verdict_text(tab) == "" and counts(tab) == ["0 of 3", "0", "12"]
 }
 
 // These have each side of each size at which the styles change.

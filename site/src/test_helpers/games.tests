@@ -1,10 +1,13 @@
 // How to win each trial, and a judge to compare the referee with.
 import shading { Vec2, vec2 }
+import test_tabs { wait }
 import ../cell { Cell }
 import ../hand { Tool }
 import ../mark { Mark }
 import ../ruling { Verdict }
 import ../trial { Trial }
+import ./benches { OpenBench }
+import ./readouts { wait_for_verdict }
 
 // The presses that prepare a trial to be won.
 pub fn winning_presses(trial: Trial) -> List<(Tool, List<Vec2>)> {
@@ -21,6 +24,18 @@ pub fn winning_presses(trial: Trial) -> List<(Tool, List<Vec2>)> {
 
 fn pricks(from: Vec2, to: Vec2) -> List<(Tool, List<Vec2>)> {
   List.filled_by(4, k => (Tool.awl, [from.mix(to, F32(k) / 3)]))
+}
+
+// Starts Firebreak again, paints a wall of water at this height, lights it and gives the verdict.
+// The nearer the wall is to the start mark, at -40, the less paper burns.
+pub fn play_firebreak(bench: OpenBench, wall: F64?) -> Text {
+  bench.tab.set_frame_rate(30)
+  bench.tab.press("r")
+  wait(600ms)
+  bench.tab.press("2")
+  if wall is some(y) { bench.drag(from: (75, y), to: (-4, y)) }
+  bench.tab.press("e")
+  wait_for_verdict(bench.tab)
 }
 
 // A slow, plain judge of one tick, written from the rules in README.md. It's meant to be a second

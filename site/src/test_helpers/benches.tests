@@ -1,4 +1,4 @@
-// Helpers for the tests that open the page and look at its picture. Places on the sheet are
+// Opens the page with a GPU, works on its sheet and looks at its picture. Places on the sheet are
 // measured in cells from its center.
 import test_tabs { BoundingBox, BrowserTab, TestColor, css, open_blank_tab, wait }
 
@@ -71,6 +71,8 @@ pub fn OpenBench.skip(self, time: Duration) {
   wait(40ms)
 }
 
+// ## Working on the sheet
+
 pub fn OpenBench.point_at(self, x: F64, y: F64) {
   @tab.point_at(css("canvas"), @center.0 + x * @scale, @center.1 + y * @scale)
 }
@@ -87,12 +89,21 @@ pub fn OpenBench.drag(self, from: (F64, F64), to: (F64, F64)) {
   wait(40ms)
 }
 
+pub fn OpenBench.dab(self, x: F64, y: F64) { @drag(from: (x, y), to: (x, y)) }
+
+pub fn OpenBench.press_z(self) {
+  @tab.press("z")
+  wait(100ms)
+}
+
 // Holds the drill until it has started an ember.
 pub fn OpenBench.light(self, x: F64, y: F64) {
   @press_at(x, y)
   @skip(1500ms)
   @tab.pointer_up()
 }
+
+// ## Looking at the picture
 
 pub fn OpenBench.color_at(self, x: F64, y: F64) -> TestColor {
   @tab.color_at(css("canvas"), @center.0 + x * @scale, @center.1 + y * @scale)
