@@ -1,11 +1,13 @@
 import test_tabs { css, open_tab, role, wait }
-import ./test_helpers/benches { darkening, open_bench }
+import ./test_helpers/benches { darkening, open_drawn_bench }
+import ./test_helpers/boxes { expect_in_view_and_apart }
+import ./test_helpers/readouts { dial_degrees, hint_says, sheet_title }
 
 with test_tabs
 
 test "the paper lies on a bench, under glass that's held by brass screws" {
   set_time_limit(20m)
-  bench = open_bench()
+  bench = open_drawn_bench("Blank sheet")
   expect bench.look_at(0, 0) == :paper
   (right, bottom) = (bench.width / 2, bench.height / 2)
   expect bench.look_at(right - 3, 0) == :paper and bench.look_at(right + 9, 0) == :wood
@@ -15,7 +17,7 @@ test "the paper lies on a bench, under glass that's held by brass screws" {
 
 test "the drill appears where it's pressed, and starts an ember that leaves char behind it" {
   set_time_limit(20m)
-  bench = open_bench()
+  bench = open_drawn_bench("Blank sheet")
   bench.press_at(10, 20)
   bench.skip(300ms)
   expect bench.look_at(29, -35) == :stone  // This is the cap on top of the spindle.
@@ -43,17 +45,17 @@ test "the draft is named by its strength, and the dial turns by keys and by the 
   }
 
   tab.press_in(css(".dial"), "left")
-  expect tab.attribute(css(".dial"), "aria-valuenow") == "345"
+  expect dial_degrees(tab) == 345
 
   dial = tab.bounding_box(css(".dial"))
   tab.point_at(css(".dial"), dial.width / 2, dial.height - 4)
   tab.pointer_down()
-  expect tab.attribute(css(".dial"), "aria-valuenow") == "90"
+  expect dial_degrees(tab) == 90
 }
 
 test "fire spreads into the draft that the viewer sets, and its smoke blows the other way" {
   set_time_limit(20m)
-  bench = open_bench()
+  bench = open_drawn_bench("Blank sheet")
   bench.tab.type("Draft strength", "100")
   for _ in 0..6 { bench.tab.press_in(css(".dial"), "right") }
   without_smoke = bench.row(10, 40, y: 50)
@@ -73,9 +75,9 @@ test "fire spreads into the draft that the viewer sets, and its smoke blows the 
 
 test "water leaves a blue stain along the stroke" {
   set_time_limit(20m)
-  bench = open_bench()
+  bench = open_drawn_bench("Blank sheet")
   bench.tab.click("Water")
-  expect bench.tab.has_text(css(".hint"), "Paint damp patches.")
+  expect hint_says(bench.tab, "Paint damp patches.")
   bench.drag(from: (-40, -20), to: (10, -20))
   expect bench.look_at(-15, -20) == :damp
   expect bench.look_at(-15, 20) == :paper and bench.look_at(30, -20) == :paper
@@ -83,7 +85,7 @@ test "water leaves a blue stain along the stroke" {
 
 test "air holes show along a stroke, and the cloth takes away holes and water" {
   set_time_limit(20m)
-  bench = open_bench()
+  bench = open_drawn_bench("Blank sheet")
   bench.tab.click("Air holes")
   bench.drag(from: (-40, 0), to: (40, 0))
   expect bench.sees_near(:hole, -24, 0, 5) and bench.sees_near(:hole, 24, 0, 5)
@@ -99,7 +101,7 @@ test "air holes show along a stroke, and the cloth takes away holes and water" {
 
 test "the cloth's outline follows the pointer, and goes when the pointer leaves" {
   set_time_limit(20m)
-  bench = open_bench()
+  bench = open_drawn_bench("Blank sheet")
   bench.tab.click("Cloth")
   plain = bench.row(10, 16, y: 0)
   bench.point_at(0, 0)
@@ -113,7 +115,7 @@ test "the cloth's outline follows the pointer, and goes when the pointer leaves"
 
 test "the keys have no cursor, so they show even the awl's outline" {
   set_time_limit(20m)
-  bench = open_bench()
+  bench = open_drawn_bench("Blank sheet")
   bench.tab.click("Air holes")
   plain = bench.row(1, 5, y: 0)
   bench.point_at(0, 0)
@@ -127,7 +129,7 @@ test "the keys have no cursor, so they show even the awl's outline" {
 
 test "the oxygen shows as a blue tint, which is missing where an ember has used it" {
   set_time_limit(20m)
-  bench = open_bench()
+  bench = open_drawn_bench("Blank sheet")
   bench.tab.type("Draft strength", "0")
   bench.tab.click("Show the oxygen")
   bench.light(40, 0)
@@ -138,7 +140,7 @@ test "the oxygen shows as a blue tint, which is missing where an ember has used 
 
 test "pale motes drift in fresh air, and the lamp can be dimmed" {
   set_time_limit(20m)
-  bench = open_bench()
+  bench = open_drawn_bench("Blank sheet")
   bench.tab.type("Draft strength", "100")
   bench.tab.click("Dim the lamp")
   bench.skip(1s)
@@ -148,8 +150,8 @@ test "pale motes drift in fresh air, and the lamp can be dimmed" {
 
 test "the first sheet lights itself, and a fresh one is clean" {
   set_time_limit(20m)
-  bench = open_bench(study: none)
-  expect bench.tab.texts(css(".caption b")) == ["Lace"]
+  bench = open_drawn_bench(none)
+  expect sheet_title(bench.tab) == "Lace"
   bench.skip(500ms)
   expect bench.look_at(bench.width * 0.26 + 19, -55) == :stone
   bench.skip(1s)
@@ -158,13 +160,13 @@ test "the first sheet lights itself, and a fresh one is clean" {
   bench.tab.click("Fresh sheet")
   bench.tab.click("Blank sheet")
   bench.skip(1s)
-  expect bench.tab.texts(css(".caption b")) == ["Blank sheet"]
+  expect sheet_title(bench.tab) == "Blank sheet"
   expect bench.look_at(bench.width * 0.26, 0) == :paper
 }
 
 test "a study works the dial until the viewer takes it over" {
   set_time_limit(20m)
-  bench = open_bench(study: "Dying wind")
+  bench = open_drawn_bench("Dying wind")
   expect bench.tab.texts(css(".draft b")) == ["strong"]
   bench.tab.type("Draft strength", "0")
   bench.skip(200ms)
@@ -173,7 +175,7 @@ test "a study works the dial until the viewer takes it over" {
 
 test "sparks fly downwind of a new ember" {
   set_time_limit(20m)
-  bench = open_bench()
+  bench = open_drawn_bench("Blank sheet")
   bench.tab.type("Draft strength", "100")
   bench.light(-20, 0)
   bench.tab.set_gpu_drawing(false)
@@ -186,7 +188,7 @@ test "sparks fly downwind of a new ember" {
 
 test "a second finger doesn't drag the first one's stroke about" {
   set_time_limit(20m)
-  bench = open_bench()
+  bench = open_drawn_bench("Blank sheet")
   bench.tab.click("Water")
   (x, y) = bench.center
   bench.tab.finger_down(css("canvas"), x - 60, y - 40)
@@ -203,7 +205,7 @@ test "a second finger doesn't drag the first one's stroke about" {
 
 test "changing from the drill to water in the middle of a press stops the drilling" {
   set_time_limit(20m)
-  bench = open_bench()
+  bench = open_drawn_bench("Blank sheet")
   bench.press_at(0, 0)
   wait(40ms)
   bench.tab.press("2")
@@ -213,7 +215,7 @@ test "changing from the drill to water in the middle of a press stops the drilli
 
 test "a drill that's held still while the sheet is changed lights the new one" {
   set_time_limit(20m)
-  bench = open_bench()
+  bench = open_drawn_bench("Blank sheet")
   bench.tab.press("r")
   bench.press_at(0, 0)
   bench.skip(2s)
@@ -224,7 +226,7 @@ test "a drill that's held still while the sheet is changed lights the new one" {
 
 test "a fresh sheet is laid when a lost GPU comes back, without what was painted meanwhile" {
   set_time_limit(20m)
-  bench = open_bench()
+  bench = open_drawn_bench("Blank sheet")
   bench.tab.click("Water")
   bench.tab.lose_gpu(missing_for: 3s)
   wait(2500ms)
@@ -241,8 +243,6 @@ test "the controls fit a phone" {
   set_time_limit(5m)
   tab = open_tab("/")
   tab.resize(360, 700)
-  for target in ["Help", "Drill", "Fresh sheet", "Draft strength"] {
-    box = tab.bounding_box(target)
-    expect 0 <= box.x and box.x + box.width <= 360 and box.y + box.height <= 700
-  }
+  boxes = ["Help", "Drill", "Fresh sheet", "Draft strength"].map(it => tab.bounding_box(it))
+  expect_in_view_and_apart(boxes, 360, 700)
 }

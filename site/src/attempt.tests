@@ -1,5 +1,5 @@
 import test_tabs { BrowserTab, css, open_blank_tab }
-import ./test_helpers/benches { open_trial }
+import ./test_helpers/benches { open_bench }
 import ./test_helpers/games { play_firebreak }
 import ./test_helpers/readouts { score_in, verdict_text }
 import ./trial { Trial }
@@ -15,7 +15,7 @@ fn bests_in_menu(tab: BrowserTab) -> List<Text> {
 
 test "the best is the lowest win, is given with each verdict, and is in the menu after a reload" {
   set_time_limit(20m)
-  bench = open_trial("Firebreak")
+  bench = open_bench("Firebreak")
   expect bests_in_menu(bench.tab) == ["", "", "", ""]
   first = score_in(play_firebreak(bench, -18))
   expect verdict_text(bench.tab) == "You won. {first} of the sheet was char. Best: {first}"
@@ -47,7 +47,7 @@ test "the menu gives the scores that were kept, and none if they can't be read" 
 
 test "a trial can be won though the browser can neither read the scores nor keep them" {
   set_time_limit(20m)
-  bench = open_trial("Firebreak")
+  bench = open_bench("Firebreak")
   bench.tab.store(:local, "best-scores", "ashes")
   bench.tab.set_storage_full(true)
   score = score_in(play_firebreak(bench, -18))

@@ -1,5 +1,5 @@
 import test_tabs { wait }
-import ./test_helpers/benches { OpenBench, open_trial, study_in }
+import ./test_helpers/benches { OpenBench, open_bench }
 
 with test_tabs
 
@@ -22,8 +22,7 @@ test "the glass's edges show no brass but the four screws" {
   set_time_limit(20m)
   window = each((320, 568), (375, 667), (667, 375), (1280, 800))
   title = each("Firebreak", "Blank sheet")
-  opened = open_trial(title, window: window)
-  bench = if title == "Firebreak" { opened } else { study_in(opened.tab) }
+  bench = open_bench(title, window: window)
   bench.tab.set_gpu_drawing(true)
   wait(40ms)
 

@@ -1,7 +1,8 @@
 import test_tabs { BrowserTab, becomes_true, css, open_tab, role, wait }
 import ./hand { Tool }
 import ./study { Study }
-import ./test_helpers/benches { open_bench }
+import ./test_helpers/benches { nook, open_bench, open_drawn_bench }
+import ./test_helpers/readouts { hint_says, hint_text, sheet_title }
 
 with test_tabs
 
@@ -10,7 +11,7 @@ test "the number keys pick the tools, each with its own hint" {
   for k, tool in Tool.all {
     tab.press("{k + 1}")
     expect tab.attribute(tool.label, "aria-pressed") == "true"
-    expect tab.texts(css(".hint")) == [tool.hint]
+    expect hint_text(tab) == tool.hint
   }
 }
 
@@ -26,7 +27,7 @@ test "keys work the switches and change the sheet" {
   for key in ["n", "r"] {
     tab.press(key)
     wait(1s)
-    expect tab.texts(css(".caption b")) == ["Dying wind"]
+    expect sheet_title(tab) == "Dying wind"
   }
 }
 
@@ -39,7 +40,7 @@ test "each press of N goes one sheet further, even while the bench is fading" {
   }
 
   wait(1s)
-  expect tab.texts(css(".caption b")) == ["Pinhole spiral"]
+  expect sheet_title(tab) == "Pinhole spiral"
 }
 
 type Stride = next | again
@@ -57,7 +58,7 @@ test "the same keys lead to the same sheet, however quickly they're pressed" (st
   }
 
   wait(500ms)
-  expect tab.texts(css(".caption b")) == [expected.title]
+  expect sheet_title(tab) == expected.title
 }
 
 test "the help explains the fingers, and lists the keys" {
@@ -79,7 +80,7 @@ test "the help opens at its beginning, in a window of any height" {
 
 test "an ember can be lit without a pointer" {
   set_time_limit(20m)
-  bench = open_bench(window: (820, 190))
+  bench = open_drawn_bench("Blank sheet", window: (820, 190))
   bench.tab.press("e")
   bench.skip(4s)
   expect not bench.tab.has_text(css(".tally"), "Char 0%")
@@ -88,7 +89,7 @@ test "an ember can be lit without a pointer" {
 
 test "water can be painted without a pointer" {
   set_time_limit(20m)
-  bench = open_bench(study: none)
+  bench = open_drawn_bench(none)
   bench.tab.press("2")
   bench.tab.press("tab")
   bench.tab.key_down("space")
@@ -113,12 +114,11 @@ fn hold(tab: BrowserTab, key: Str, repeats: Int) {
 // The attendant would take about a minute to drill an ember for each repeat.
 test "holding E down asks for one ember" {
   set_time_limit(20m)
-  bench = open_bench(window: (220, 380))
-  bench.tab.set_gpu_drawing(false)
+  bench = open_bench("Blank sheet", window: nook)
   bench.tab.set_frame_rate(30)
   bench.tab.type("Draft strength", "0")
   hold(bench.tab, "e", repeats: 45)
-  expect becomes_true(30s, () => bench.tab.has_text(css(".hint"), "The fire is out."))
+  expect becomes_true(30s, () => hint_says(bench.tab, "The fire is out."))
 }
 
 test "holding any key down does the same as pressing it once" {

@@ -2,7 +2,7 @@
 import test_tabs { BrowserTab, css, wait }
 import ./hand { Tool }
 import ./inspector { Inspector, NoInspector }
-import ./test_helpers/benches { OpenBench, open_bench, open_trial, study_in, trial_in }
+import ./test_helpers/benches { OpenBench, bench_in, nook, open_bench }
 import ./test_helpers/readouts { drops_left, holes_left }
 import ./test_helpers/snapshots { Snapshot, last_hand, open_holes, take_snapshot }
 
@@ -54,13 +54,13 @@ fn let_go(tab: BrowserTab, holder: Holder) {
 fn turn_window(tab: BrowserTab) -> OpenBench {
   tab.resize(667, 375)
   wait(40ms)
-  trial_in(tab)
+  bench_in(tab)
 }
 
 test "turning the window under the water spends no more drops, and the next press is a new stroke" {
   set_time_limit(20m)
   holder = each(Holder.finger, :mouse)
-  upright = open_trial("Firebreak")
+  upright = open_bench("Firebreak")
   upright.tab.press("2")
   press_middle(upright, holder)
   dabbed = take_snapshot()
@@ -83,7 +83,7 @@ test "turning the window under the water spends no more drops, and the next pres
 test "turning the window under the awl makes no more holes, and its hole can be taken back" {
   set_time_limit(20m)
   holder = each(Holder.all)
-  upright = open_trial("Stepping stones")
+  upright = open_bench("Stepping stones")
   upright.tab.press("3")
   press_middle(upright, holder)
   expect holes_left(upright.tab) == "11"
@@ -106,28 +106,25 @@ fn expect_left_alone(before: Snapshot, after: Snapshot) {
   }
 }
 
-const first_window = (220, 380)
-
-// The windows that follow the first. The last change is undone before the hand moves. Each holder
-// meets all four, with a different tool each time.
+// The windows that follow the first, which is `nook`. The last change is undone before the hand
+// moves. Each holder meets all four, with a different tool each time.
 const changes: List<List<(Int, Int)>> = [
   [(480, 280)],
   [(221, 380)],
   [(220, 379)],
-  [(260, 420), first_window],
+  [(260, 420), nook],
 ]
 
 test "any change of size ends any press of any tool, which then does nothing till it's pressed afresh" {
   set_time_limit(20m)
   holder = each(Holder.all)
-  tab = open_bench(window: first_window).tab
-  tab.set_gpu_drawing(false)
+  tab = open_bench("Blank sheet", window: nook).tab
   tab.set_frame_rate(30)
   for tool in Tool.all {
-    tab.resize(first_window.0, first_window.1)
+    tab.resize(nook.0, nook.1)
     tab.press("r")
     wait(450ms)
-    bench = study_in(tab)
+    bench = bench_in(tab)
 
     // The cloth needs something to wipe.
     if tool == :cloth {
@@ -143,13 +140,13 @@ test "any change of size ends any press of any tool, which then does nothing til
     expect Inspector.hear_tick.calls[ticks - 1].args.hand?.is_pressed == true
 
     for (width, height) in changes[(Int(tool) + Int(holder)) % 4] { tab.resize(width, height) }
-    carry_on(study_in(tab), holder)
+    carry_on(bench_in(tab), holder)
     expect_left_alone(before, take_snapshot())
     expect Inspector.hear_tick.calls[ticks..].all(call => call.args.hand?.is_pressed == false)
     expect tab.is_disabled("Take back") == (tool is :drill | :cloth)
 
     let_go(tab, holder)
-    press_middle(study_in(tab), holder)
+    press_middle(bench_in(tab), holder)
     expect last_hand().is_pressed
     let_go(tab, holder)
   }
@@ -157,7 +154,7 @@ test "any change of size ends any press of any tool, which then does nothing til
 
 test "a second finger can press afresh while the first still rests where the window turned" {
   set_time_limit(20m)
-  upright = open_trial("Firebreak")
+  upright = open_bench("Firebreak")
   upright.tab.press("2")
   press_middle(upright, :finger)
   bench = turn_window(upright.tab)
@@ -169,7 +166,7 @@ test "a second finger can press afresh while the first still rests where the win
 
 test "E's drill carries on while the window turns" {
   set_time_limit(20m)
-  tab = open_trial("Firebreak").tab
+  tab = open_bench("Firebreak").tab
   tab.press("e")
   wait(100ms)
   _ = turn_window(tab)

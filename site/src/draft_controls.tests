@@ -1,6 +1,6 @@
 import test_tabs { BrowserTab, css, open_tab, wait }
 import ./test_helpers/benches { choose_sheet }
-import ./test_helpers/readouts { dial_degrees }
+import ./test_helpers/readouts { dial_degrees, sheet_title }
 
 with test_tabs
 
@@ -97,7 +97,7 @@ test "dragging the slider while Crosswind is laid leaves its dial the wrong way"
   })
 
   tab.pointer_up()
-  expect tab.texts(css(".caption b")) == ["Crosswind"] and draft_of(tab) == ("100", 0)
+  expect sheet_title(tab) == "Crosswind" and draft_of(tab) == ("100", 0)
 }
 
 test "holding an arrow on the slider while a trial starts again keeps nothing of the last try's draft" {
@@ -120,7 +120,7 @@ test "turning the dial while a sheet is laid leaves it its own strength" {
   put_finger(tab, 1, quarters: 0)
   steer_through(tab, "n", k => slide_finger(tab, 1, quarters: k))
   tab.finger_up()
-  expect tab.texts(css(".caption b")) == [to] and draft_of(tab) == (strength, 180)
+  expect sheet_title(tab) == to and draft_of(tab) == (strength, 180)
 }
 
 // A study's draft is turned on its side if its sheet is taller than it's wide. A trial's room is

@@ -1,12 +1,12 @@
 import test_tabs { TestColor, wait }
 import ./inspector { Inspector, NoInspector }
-import ./test_helpers/benches { OpenBench, open_bench }
+import ./test_helpers/benches { OpenBench, open_drawn_bench }
 
 with test_tabs, Inspector = NoInspector {}
 
 // Three seconds on, its front is an arc through (-27, 0), with fresh char as far back as x = 0.
 fn open_broad_fire(is_lamp_low: Bool = false) -> OpenBench {
-  bench = open_bench()
+  bench = open_drawn_bench("Blank sheet")
   if is_lamp_low { bench.tab.click("Dim the lamp") }
   bench.tab.type("Draft strength", "100")
   bench.light(30, 0)

@@ -1,14 +1,16 @@
-import test_tabs { css, open_tab, role, wait }
+import test_tabs { open_tab, role, wait }
 import ./inspector { Inspector, NoInspector }
-import ./test_helpers/benches { open_trial }
-import ./test_helpers/readouts { drops_left, hint_says, holes_left, verdict_text, wait_for_verdict }
+import ./test_helpers/benches { open_bench }
+import ./test_helpers/readouts {
+  drops_left, hint_says, hint_text, holes_left, sheet_title, verdict_text, wait_for_verdict,
+}
 import ./test_helpers/snapshots { take_snapshot }
 
 with test_tabs, Inspector = NoInspector {}
 
 test "a drill on Crosswind's ring warms nothing, the hint says where to put it, and the trial waits" {
   set_time_limit(20m)
-  bench = open_trial("Crosswind")
+  bench = open_bench("Crosswind")
   tab = bench.tab
   tab.set_frame_rate(15)
   expect hint_says(tab, "When you're ready")
@@ -19,7 +21,7 @@ test "a drill on Crosswind's ring warms nothing, the hint says where to put it, 
   tab.pointer_up()
 
   wait(20s)
-  expect tab.texts(css(".caption b")) == ["Crosswind"] and verdict_text(tab) == ""
+  expect sheet_title(tab) == "Crosswind" and verdict_text(tab) == ""
   expect take_snapshot().cells.all(here => here.heat == 0)
 
   bench.press_at(-36, 36)
@@ -35,7 +37,7 @@ test "a drill on Crosswind's ring warms nothing, the hint says where to put it, 
 
 test "E ends the hint about a missed drill, and after the verdict a miss doesn't bring it back" {
   set_time_limit(20m)
-  bench = open_trial("Firebreak")
+  bench = open_bench("Firebreak")
   tab = bench.tab
   bench.dab(0, 0)
   expect hint_says(tab, "The drill only heats in the start mark.")
@@ -44,16 +46,16 @@ test "E ends the hint about a missed drill, and after the verdict a miss doesn't
   expect not hint_says(tab, "only heats")
 
   over = "This try is over. R starts it again, and N goes to the next trial."
-  expect wait_for_verdict(tab).starts_with("You lost.") and tab.texts(css(".hint")) == [over]
+  expect wait_for_verdict(tab).starts_with("You lost.") and hint_text(tab) == over
   bench.dab(0, 0)
-  expect tab.texts(css(".hint")) == [over]
+  expect hint_text(tab) == over
 }
 
 type Step = miss | hit | press_e
 
 test "after any two steps, the hint is about a miss just if the last was one" {
   set_time_limit(20m)
-  bench = open_trial("Crosswind")
+  bench = open_bench("Crosswind")
   for first in Step.all {
     for second in Step.all {
       for step in [first, second] {
@@ -73,7 +75,7 @@ test "after any two steps, the hint is about a miss just if the last was one" {
 
 test "Firebreak's drops are counted down, and the hint says when they're gone" {
   set_time_limit(20m)
-  bench = open_trial("Firebreak")
+  bench = open_bench("Firebreak")
   tab = bench.tab
   tab.press("2")
   for (y, length, left) in [(-60.0, 0.0, "7"), (-20.0, 25.0, "4"), (40.0, 100.0, "0")] {
@@ -93,7 +95,7 @@ test "Firebreak's drops are counted down, and the hint says when they're gone" {
 
 test "the hint says why a prick made no hole" {
   set_time_limit(20m)
-  bench = open_trial("Stepping stones")
+  bench = open_bench("Stepping stones")
   tab = bench.tab
   tab.press("3")
   for x in [0.0, 3.0, -85.0] {

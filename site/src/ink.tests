@@ -1,6 +1,6 @@
 import test_tabs { TestColor }
 import ./mark { Mark }
-import ./test_helpers/benches { OpenBench, open_trial }
+import ./test_helpers/benches { OpenBench, open_bench }
 import ./trial { Trial }
 
 with test_tabs
@@ -35,7 +35,7 @@ fn shows(bench: OpenBench, mark: Mark, hue: Hue) -> Bool {
 
 test "the marks show on paper and on char in any light, and change when they burn" {
   set_time_limit(20m)
-  bench = open_trial("Firebreak")
+  bench = open_bench("Firebreak")
   (start, ring) = (Trial.firebreak.start(), Trial.firebreak.rings()[0])
   flower = Trial.firebreak.flowers()[1]
 

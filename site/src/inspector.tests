@@ -2,7 +2,7 @@ import test_tabs { css, wait }
 import ./cell { Cell }
 import ./hand { Tool }
 import ./sheet { sheet_of }
-import ./test_helpers/benches { OpenBench, open_bench }
+import ./test_helpers/benches { OpenBench, nook, open_bench, open_drawn_bench }
 import ./test_helpers/snapshots { Snapshot, last_hand, take_snapshot }
 
 with test_tabs, Inspector = NoInspector {}
@@ -19,7 +19,7 @@ fn replay(from: Snapshot, to: Snapshot) -> List<Cell> {
 
 // Lights an ember between a wet stroke and a row of holes, and lets the drill go.
 fn open_busy_bench() -> OpenBench {
-  bench = open_bench(window: (220, 380))
+  bench = open_drawn_bench("Blank sheet", window: nook)
   bench.tab.click("Water")
   bench.drag(from: (-14, -30), to: (-14, 30))
   bench.tab.click("Air holes")
@@ -63,8 +63,7 @@ test "the GPU steps every cell exactly as the CPU does, whichever way the draft 
 
 test "the page ticks 60 times a second, whatever its frame rate" {
   set_time_limit(20m)
-  bench = open_bench(window: (220, 380))
-  bench.tab.set_gpu_drawing(false)
+  bench = open_bench("Blank sheet", window: nook)
   for rate in [20, 60, 144] {
     bench.tab.set_frame_rate(rate)
     wait(200ms)
@@ -78,8 +77,7 @@ type Step = move | press_or_lift | next_tool | new_sheet | lose_gpu
 
 test "after any two steps, the world's hand is where the viewer's is, and does what theirs does" {
   set_time_limit(20m)
-  bench = open_bench(window: (220, 380))
-  bench.tab.set_gpu_drawing(false)
+  bench = open_bench("Blank sheet", window: nook)
   bench.tab.set_frame_rate(15)
   var x = 10.0, tool = 0, is_pressed = false
   bench.point_at(x, 0)
@@ -117,8 +115,7 @@ test "after any two steps, the world's hand is where the viewer's is, and does w
 
 test "the keys alone can press any tool in any corner of the sheet" {
   set_time_limit(20m)
-  bench = open_bench(study: none, window: (220, 380))
-  bench.tab.set_gpu_drawing(false)
+  bench = open_bench(none, window: nook)
   bench.tab.press("tab")
   corners = [("left", "up"), ("right", "up"), ("right", "down"), ("left", "down")]
   for k, tool in Tool.all {
@@ -145,8 +142,7 @@ test "the keys alone can press any tool in any corner of the sheet" {
 
 test "the space bar and the mouse don't take the hand from each other, and leaving the sheet lifts it" {
   set_time_limit(20m)
-  bench = open_bench(window: (220, 380))
-  bench.tab.set_gpu_drawing(false)
+  bench = open_bench("Blank sheet", window: nook)
   bench.press_at(-10, 0)
   by_mouse = last_hand()
   for key in ["space", "right"] { bench.tab.press(key) }

@@ -3,9 +3,11 @@ import test_tabs { becomes_true, css, wait }
 import ./draft { Draft }
 import ./inspector { Inspector, NoInspector }
 import ./sheet { sheet_of }
-import ./test_helpers/benches { OpenBench, choose_sheet, open_trial, study_in }
+import ./test_helpers/benches { OpenBench, bench_in, choose_sheet, open_bench }
 import ./test_helpers/games { plain_verdict, winning_presses }
-import ./test_helpers/readouts { counts, score_in, verdict_text, wait_for_verdict }
+import ./test_helpers/readouts {
+  counts, dial_degrees, score_in, sheet_title, verdict_text, wait_for_verdict,
+}
 import ./test_helpers/snapshots { take_snapshot }
 import ./trial { Trial }
 import ./trial_panel { percent }
@@ -21,15 +23,13 @@ fn prepare_to_win(bench: OpenBench, trial: Trial) {
 
   if trial.is_draft_locked { return }
   bench.tab.type("Draft strength", "55")
-  while bench.tab.attribute(css(".dial"), "aria-valuenow") != "135" {
-    bench.tab.press_in(css(".dial"), "right")
-  }
+  while dial_degrees(bench.tab) != 135 { bench.tab.press_in(css(".dial"), "right") }
 }
 
 test "each trial is lost if it's only lit, and can then be won" {
   set_time_limit(20m)
   trial = each(Trial.all)
-  bench = open_trial(trial.title)
+  bench = open_bench(trial.title)
   tab = bench.tab
   tab.set_frame_rate(30)
   tab.press("e")
@@ -49,13 +49,13 @@ test "each trial is lost if it's only lit, and can then be won" {
 
   tab.click("Next trial")
   wait(600ms)
-  expect tab.texts(css(".caption b")) == [trial.next().title] and verdict_text(tab) == ""
+  expect sheet_title(tab) == trial.next().title and verdict_text(tab) == ""
 }
 
 // The CPU takes over from the GPU's cells once the drill has lifted, and a plain judge watches it.
 test "the score is the winning tick's at any frame rate, shows within a second, and then stands" {
   set_time_limit(20m)
-  bench = open_trial("Firebreak")
+  bench = open_bench("Firebreak")
   tab = bench.tab
   laid = take_snapshot()
   prepare_to_win(bench, :firebreak)
@@ -85,10 +85,10 @@ test "the score is the winning tick's at any frame rate, shows within a second, 
 
 test "the keys alone can choose a trial, win it and go on to the next" {
   set_time_limit(20m)
-  tab = open_trial("Crosswind").tab
+  tab = open_bench("Crosswind").tab
   for key in ["enter", "end", "up", "up", "enter"] { tab.press(key) }
   wait(600ms)
-  expect tab.texts(css(".caption b")) == ["Firebreak"]
+  expect sheet_title(tab) == "Firebreak"
 
   // An arrow moves the hand by about four cells, from the middle of the sheet.
   while not tab.is_focused(css("canvas")) { tab.press("shift+tab") }
@@ -104,32 +104,32 @@ test "the keys alone can choose a trial, win it and go on to the next" {
   while not tab.is_focused("Next trial") { tab.press("tab") }
   tab.press("enter")
   wait(600ms)
-  expect tab.texts(css(".caption b")) == ["Stepping stones"] and tab.is_focused(css("canvas"))
+  expect sheet_title(tab) == "Stepping stones" and tab.is_focused(css("canvas"))
 }
 
 test "the tour leaves a lost trial alone, and nothing of the trials is left on the other sheets" {
   set_time_limit(20m)
-  tab = open_trial("Crosswind", window: (260, 480)).tab
+  tab = open_bench("Crosswind", window: (260, 480)).tab
   tab.set_frame_rate(15)
   tab.press("e")
   lost = wait_for_verdict(tab)
   wait(9s)
-  expect tab.texts(css(".caption b")) == ["Crosswind"] and verdict_text(tab) == lost
+  expect sheet_title(tab) == "Crosswind" and verdict_text(tab) == lost
 
   for title in ["Firebreak", "Stepping stones", "Needle's eye", "Crosswind"] {
     tab.press("n")
     wait(1s)
-    expect tab.texts(css(".caption b")) == [title] and verdict_text(tab) == ""
+    expect sheet_title(tab) == title and verdict_text(tab) == ""
     expect take_snapshot().cells.all(here => here.heat == 0 and here.fuel >= 800)
   }
 
   choose_sheet(tab, "Wet maze")
   expect tab.count(css(".brief, .outcome")) == 0
-  expect becomes_true(120s, () => tab.texts(css(".caption b")) == ["Lace"])
+  expect becomes_true(120s, () => sheet_title(tab) == "Lace")
 
   // Lace has the whole room again.
   wait(200ms)
-  lace = study_in(tab)
+  lace = bench_in(tab)
   tab.type("Draft strength", "90")
   for (key, y) in [("2", -60.0), ("3", -30.0), ("3", 30.0)] {
     tab.press(key)

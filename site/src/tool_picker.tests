@@ -2,16 +2,16 @@
 import test_tabs { becomes_true, css, open_blank_tab, open_tab, role, wait }
 import ./hand { Tool }
 import ./inspector { Inspector, NoInspector }
-import ./test_helpers/benches { choose_sheet, open_bench, open_trial }
-import ./test_helpers/boxes { are_apart }
-import ./test_helpers/readouts { counts, drops_left, hint_says, holes_left }
+import ./test_helpers/benches { choose_sheet, nook, open_bench }
+import ./test_helpers/boxes { expect_in_view_and_apart }
+import ./test_helpers/readouts { counts, drops_left, hint_says, hint_text, holes_left, sheet_title }
 import ./test_helpers/snapshots { cell_at, is_dry, open_holes, take_snapshot }
 
 with test_tabs, Inspector = NoInspector {}
 
 test "Z takes back the latest stroke and its drops, and only once" {
   set_time_limit(20m)
-  bench = open_trial("Firebreak")
+  bench = open_bench("Firebreak")
   bench.tab.press("2")
   expect bench.tab.is_disabled("Take back")
   bench.dab(-60, -60)
@@ -30,7 +30,7 @@ test "Z takes back the latest stroke and its drops, and only once" {
 
 test "the button plugs a careless drag's holes, and the keys go on working once it's disabled" {
   set_time_limit(20m)
-  bench = open_trial("Stepping stones")
+  bench = open_bench("Stepping stones")
   bench.tab.press("3")
   bench.dab(-59.5, -59.5)
   expect holes_left(bench.tab) == "11"
@@ -55,7 +55,7 @@ test "the button plugs a careless drag's holes, and the keys go on working once 
 
 test "a prick that makes no hole isn't the latest stroke" {
   set_time_limit(20m)
-  bench = open_trial("Stepping stones")
+  bench = open_bench("Stepping stones")
   bench.tab.press("3")
   for x in [0.0, 3.0] { bench.dab(x, 20) }
   expect holes_left(bench.tab) == "11" and hint_says(bench.tab, "it cost nothing")
@@ -67,7 +67,7 @@ test "a prick that makes no hole isn't the latest stroke" {
 
 test "nor is a dab that there's no drop for" {
   set_time_limit(20m)
-  bench = open_trial("Firebreak")
+  bench = open_bench("Firebreak")
   bench.tab.press("2")
   bench.drag(from: (-50, 40), to: (50, 40))
   bench.dab(0, -40)
@@ -78,8 +78,7 @@ test "nor is a dab that there's no drop for" {
 
 test "the stroke that's crossed has just the water that it would have had alone" {
   set_time_limit(20m)
-  bench = open_bench(window: (220, 380))
-  bench.tab.set_gpu_drawing(false)
+  bench = open_bench("Blank sheet", window: nook)
   bench.tab.press("2")
   bench.drag(from: (-40, 0), to: (40, 0))
   first = take_snapshot()
@@ -99,7 +98,7 @@ test "the stroke that's crossed has just the water that it would have had alone"
 
 test "the cloth makes a stroke final, and a fresh try or a lost GPU has none to take back" {
   set_time_limit(20m)
-  bench = open_trial("Needle's eye")
+  bench = open_bench("Needle's eye")
   for (key, x) in [("2", -40.0), ("3", 0.5), ("4", 75.0)] {
     bench.tab.press(key)
     bench.dab(x, x)
@@ -130,7 +129,7 @@ test "the cloth makes a stroke final, and a fresh try or a lost GPU has none to 
 
 test "Z does nothing in the middle of a stroke, and afterward takes back all of it" {
   set_time_limit(20m)
-  bench = open_trial("Firebreak")
+  bench = open_bench("Firebreak")
   bench.tab.press("2")
   bench.press_at(-40, 0)
   bench.point_at(-25, 0)
@@ -150,7 +149,7 @@ test "Z does nothing in the middle of a stroke, and afterward takes back all of 
 
 test "Z means the stroke before it, even if the next comes in the same frame" {
   set_time_limit(20m)
-  bench = open_trial("Firebreak")
+  bench = open_bench("Firebreak")
   bench.tab.press("2")
   for x in [-40.0, 40.0] {
     bench.press_at(x, 0)
@@ -166,8 +165,7 @@ test "Z means the stroke before it, even if the next comes in the same frame" {
 
 test "Z leaves a prepared sheet its walls, and its place on the tour" {
   set_time_limit(20m)
-  bench = open_bench(study: "Wet maze", window: (220, 380))
-  bench.tab.set_gpu_drawing(false)
+  bench = open_bench("Wet maze", window: nook)
   wait(5s)
   walls = take_snapshot()
   bench.press_z()
@@ -176,12 +174,12 @@ test "Z leaves a prepared sheet its walls, and its place on the tour" {
   for k, was in walls.cells { expect was.water < 50_000 or now.cells[k].water > 0 }
 
   bench.tab.set_frame_rate(15)
-  expect becomes_true(120s, () => bench.tab.texts(css(".caption b")) == ["Lace"])
+  expect becomes_true(120s, () => sheet_title(bench.tab) == "Lace")
 }
 
 test "a trial's holes are final once they've fed the fire, and a fresh slip far from it isn't" {
   set_time_limit(20m)
-  bench = open_trial("Needle's eye")
+  bench = open_bench("Needle's eye")
   bench.tab.press("3")
   bench.drag(from: (-48, 48), to: (-20, 20))
   bench.tab.press("e")
@@ -211,7 +209,7 @@ test "the hint gives its reason for five seconds, or until a tool is picked or p
     else => tab.press_in(css("canvas"), "space")
   }
 
-  expect tab.texts(css(".hint")) == [Tool.drill.hint]
+  expect hint_text(tab) == Tool.drill.hint
 }
 
 test "the help lists it" {
@@ -228,13 +226,9 @@ test "the button is in view, and covers nothing else, in any window" {
   choose_sheet(tab, each("Firebreak", "Blank sheet"))
   for (width, height) in [(320, 568), (375, 667), (667, 375), (1280, 800)] {
     tab.resize(width, height)
-    box = tab.bounding_box("Take back")
-    expect 0 <= box.x and box.x + box.width <= F64(width) and box.y + box.height <= F64(height)
-    expect min(box.width, box.height) > 30
-    for other in ["header", ".stage", ".hint", ".segmented", ".draft"].map(it => css(it)) {
-      expect are_apart(box, tab.bounding_box(other))
-    }
-
-    expect are_apart(box, tab.bounding_box("Fresh sheet"))
+    others = ["header", ".stage", ".hint", ".segmented", ".draft"].map(it => css(it))
+    boxes = (["Take back", "Fresh sheet"] + others).map(part => tab.bounding_box(part))
+    expect min(boxes[0].width, boxes[0].height) > 30
+    expect_in_view_and_apart(boxes, width, height)
   }
 }

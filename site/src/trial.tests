@@ -1,6 +1,7 @@
 import test_tabs { css, open_tab, role, wait }
 import ./inspector { Inspector, NoInspector }
-import ./test_helpers/benches { open_trial }
+import ./test_helpers/benches { open_bench }
+import ./test_helpers/readouts { dial_degrees, sheet_title }
 import ./test_helpers/snapshots { take_snapshot }
 
 with test_tabs, Inspector = NoInspector {}
@@ -26,7 +27,7 @@ test "the menu lists the trials under their own heading, and N goes round them" 
   tab.click("Crosswind")
   for title in ["Crosswind", "Firebreak", "Stepping stones", "Needle's eye", "Crosswind"] {
     wait(1s)
-    expect tab.texts(css(".caption b")) == [title]
+    expect sheet_title(tab) == title
     tab.press("n")
   }
 }
@@ -34,7 +35,7 @@ test "the menu lists the trials under their own heading, and N goes round them" 
 test "a locked draft says so, and can't be set by pointer or by key" {
   set_time_limit(20m)
   (title, strength, speed) = each(("Firebreak", "100", 512), ("Stepping stones", "0", 0))
-  tab = open_trial(title).tab
+  tab = open_bench(title).tab
   expect tab.texts(css(".draft span", text: "Draft: locked")).size == 1
   expect tab.is_disabled("Draft strength") and tab.count(css(".padlock")) == 1
 
@@ -51,14 +52,14 @@ test "a locked draft says so, and can't be set by pointer or by key" {
 
   wait(500ms)
   expect tab.value("Draft strength") == strength
-  expect tab.attribute(css(".dial"), "aria-valuenow") == "0"
+  expect dial_degrees(tab) == 0
   draft = Inspector.hear_tick.calls.last()?.args.draft
   expect draft?.across == speed and draft?.down == 0
 }
 
 test "a trial's own draft comes back with each try, and the keys go on working once it's locked" {
   set_time_limit(20m)
-  tab = open_trial("Crosswind").tab
+  tab = open_bench("Crosswind").tab
   tab.type("Draft strength", "20")
   wait(100ms)
   expect tab.value("Draft strength") == "20" and tab.count(css(".padlock")) == 0
@@ -74,7 +75,7 @@ test "a trial's own draft comes back with each try, and the keys go on working o
 test "a trial is laid cold, and E gives the same fire in any window" {
   set_time_limit(20m)
   fires = [(1280, 800), (375, 667)].map(window => {
-    tab = open_trial("Firebreak", window: window).tab
+    tab = open_bench("Firebreak", window: window).tab
     expect take_snapshot().cells.all(here => here.heat == 0)
     tab.press("e")
     pressed_at = Inspector.hear_tick.calls.size

@@ -1,14 +1,14 @@
 import test_tabs { BrowserTab, css, role, wait }
-import ./test_helpers/benches { choose_sheet, open_trial }
-import ./test_helpers/boxes { are_apart }
+import ./test_helpers/benches { choose_sheet, open_bench }
+import ./test_helpers/boxes { expect_in_view_and_apart }
 import ./test_helpers/games { play_firebreak }
-import ./test_helpers/readouts { counts, verdict_text, wait_for_verdict }
+import ./test_helpers/readouts { counts, hint_says, sheet_title, verdict_text, wait_for_verdict }
 
 with test_tabs
 
 test "the sheet, the aim, the counts, the verdict and its buttons are all in view, and the sheet stays put" {
   set_time_limit(20m)
-  tab = open_trial("Firebreak").tab
+  tab = open_bench("Firebreak").tab
   before = tab.bounding_box(css("#room"))
   expect counts(tab) == ["0 of 1", "8", "0"] and tab.count(css(".outcome [role=status]")) == 1
   tab.press("e")
@@ -21,16 +21,13 @@ test "the sheet, the aim, the counts, the verdict and its buttons are all in vie
     boxes = (parts + ["Try again", "Next trial"]).map(part => tab.bounding_box(part))
     expect min(boxes[1].width, boxes[1].height) > F64(min(width, height)) / 2
     expect not tab.overflows_horizontally(css(".counts"))
-    for k, box in boxes {
-      expect 0 <= box.x and box.x + box.width <= F64(width) and box.y + box.height <= F64(height)
-      expect boxes[..k].all(other => are_apart(box, other))
-    }
+    expect_in_view_and_apart(boxes, width, height)
   }
 }
 
 test "the counts follow the tools, and R or a lost GPU supplies the trial afresh" {
   set_time_limit(20m)
-  bench = open_trial("Needle's eye")
+  bench = open_bench("Needle's eye")
   tab = bench.tab
   for way in ["r", "lost"] {
     expect counts(tab) == ["0 of 2", "2", "4"]
@@ -45,12 +42,12 @@ test "the counts follow the tools, and R or a lost GPU supplies the trial afresh
     wait(if way == "r" { 600ms } else { 2500ms })
   }
 
-  expect counts(tab) == ["0 of 2", "2", "4"] and tab.texts(css(".caption b")) == ["Needle's eye"]
+  expect counts(tab) == ["0 of 2", "2", "4"] and sheet_title(tab) == "Needle's eye"
   tab.press("e")
   expect wait_for_verdict(tab) == "You lost. A flower burned."
 
   tab.press("1")
-  expect tab.has_text(css(".hint"), "This try is over.")
+  expect hint_says(tab, "This try is over.")
   tab.click("Try again")
   wait(600ms)
   expect verdict_text(tab) == "" and counts(tab) == ["0 of 2", "2", "4"]
@@ -59,34 +56,26 @@ test "the counts follow the tools, and R or a lost GPU supplies the trial afresh
 
 // Each part is inside the window and clear of the others, and the whole footer is below the
 // trial's.
-fn expect_in_view(tab: BrowserTab, width: Int, height: Int) {
+fn expect_verdict_fits(tab: BrowserTab, width: Int, height: Int) {
   tab.resize(width, height)
   panel = tab.bounding_boxes(css(".aim, .counts div, .outcome p, .outcome button"))
   others = tab.bounding_boxes(css("header, #room, main > footer > :not([popover])"))
   expect panel.size == 7 and others.size == 7
 
-  footer = tab.bounding_box(css("main > footer"))
-  boxes = panel + others
-  var misplaced = panel.filter(box => box.y + box.height > footer.y)
-  for k, box in boxes {
-    is_inside = box.x >= 0
-      and box.y >= 0
-      and box.x + box.width <= F64(width)
-      and box.y + box.height <= F64(height)
-    if not (is_inside and boxes[..k].all(other => are_apart(box, other))) { misplaced.push(box) }
-  }
+  expect_in_view_and_apart(panel + others, width, height)
 
-  expect (width, height, misplaced) == (width, height, [])
+  footer = tab.bounding_box(css("main > footer"))
+  expect (width, height, panel.filter(box => box.y + box.height > footer.y)) == (width, height, [])
 }
 
 test "on a small touch screen, nothing covers a lost trial's buttons, and Try again takes a tap" {
   set_time_limit(20m)
-  tab = open_trial("Stepping stones", by_touch: true).tab
+  tab = open_bench("Stepping stones", by_touch: true).tab
   tab.set_frame_rate(15)
   tab.press("e")
   expect wait_for_verdict(tab).starts_with("You lost.")
   for (width, height) in [(568, 280), (770, 280), (780, 300), (800, 280), (320, 568), (780, 280)] {
-    expect_in_view(tab, width, height)
+    expect_verdict_fits(tab, width, height)
   }
 
   tab.tap("Try again")
@@ -100,7 +89,7 @@ const heights: List<Int> = [280, 300, 351, 352, 400, 473, 474, 533, 568, 575, 57
 
 test "the longest aim and verdict are in view and uncovered in any window, by touch or by mouse" {
   set_time_limit(20m)
-  bench = open_trial("Firebreak", by_touch: each(false, true))
+  bench = open_bench("Firebreak", by_touch: each(false, true))
   tab = bench.tab
   tab.store(:local, "best-scores", `{"scores":{"stepping_stones":289}}`)
   tab.set_storage_full(true)
@@ -115,12 +104,12 @@ test "the longest aim and verdict are in view and uncovered in any window, by to
   tab.hover(css("h1"))
   for width in widths {
     for height in heights {
-      if width >= 568 or height >= 568 { expect_in_view(tab, width, height) }
+      if width >= 568 or height >= 568 { expect_verdict_fits(tab, width, height) }
     }
   }
 
   // A row can wrap at any width, and that matters most in the lowest windows.
   for width in 568..1100 by 4 {
-    for height in [280, 352] { expect_in_view(tab, width, height) }
+    for height in [280, 352] { expect_verdict_fits(tab, width, height) }
   }
 }

@@ -1,63 +1,57 @@
 // Opens the page with a GPU, works on its sheet and looks at its picture. Places on the sheet are
 // measured in cells from its center.
-import test_tabs { BoundingBox, BrowserTab, TestColor, css, open_blank_tab, wait }
+import test_tabs { BrowserTab, TestColor, css, open_blank_tab, wait }
+import ../trial { Trial }
+import ./readouts { sheet_title }
 
 // `center` is where the middle of the sheet should be in the window, and `scale` is how many pixels
 // wide a cell should be.
 pub data OpenBench { tab: BrowserTab, center: (F64, F64), scale: F64, width: F64, height: F64 }
 
-// A test's GPU is slow, so the window is small. With no study, it keeps the page's first.
-pub fn open_bench(study: Str? = "Blank sheet", window: (Int, Int) = (360, 400)) -> OpenBench {
-  tab = open_blank_tab()
-  tab.add_gpu()
-  tab.resize(window.0, window.1)
-  tab.visit("/")
-  tab.set_gpu_drawing(false)
-  if study is some(title) { choose_sheet(tab, title) }
+// A test's GPU is slow, so the smaller the window, the quicker the test.
+pub const phone = (375, 667)
+pub const nook = (220, 380)
 
-  tab.set_gpu_drawing(true)
-  wait(70ms)
-  study_in(tab)
-}
-
-// A study's sheet is cut to the room's shape, at 1.8 pixels to a cell.
-pub fn study_in(tab: BrowserTab) -> OpenBench {
-  room = tab.bounding_box(css("#room"))
-  bench_in(tab, room, (room.width / 1.8).floor(), (room.height / 1.8).floor())
-}
-
-// The sheet is left undrawn, until `skip` is called.
-pub fn open_trial(
-  title: Str,
-  window: (Int, Int) = (375, 667),
-  by_touch: Bool = false,
-) -> OpenBench {
+// Lays the sheet that has this title, or with none, keeps the page's first. To save time, it's left
+// undrawn until `skip` is called.
+pub fn open_bench(title: Str?, window: (Int, Int) = phone, by_touch: Bool = false) -> OpenBench {
   tab = open_blank_tab()
   if by_touch { tab.add_touch_screen() }
   tab.add_gpu()
   tab.resize(window.0, window.1)
   tab.visit("/")
   tab.set_gpu_drawing(false)
-  choose_sheet(tab, title)
-  trial_in(tab)
+  if title is some(chosen) { choose_sheet(tab, chosen) }
+  bench_in(tab)
 }
 
-// A trial's sheet is 160 cells on a side.
-pub fn trial_in(tab: BrowserTab) -> OpenBench {
-  bench_in(tab, tab.bounding_box(css("#room")), 160, 160)
+// This is for a test that looks at the picture.
+pub fn open_drawn_bench(title: Str?, window: (Int, Int) = (360, 400)) -> OpenBench {
+  tab = open_bench(title, window: window).tab
+  tab.set_gpu_drawing(true)
+  wait(70ms)
+  bench_in(tab)
+}
+
+// Works out where the sheet should be. A trial's is 160 cells on a side, and a study's is cut to
+// the room's shape, at 1.8 pixels to a cell. Either is shown with 11 cells around it.
+pub fn bench_in(tab: BrowserTab) -> OpenBench {
+  (room, title) = (tab.bounding_box(css("#room")), sheet_title(tab))
+  (width, height) = if Trial.all.any(trial => trial.title == title) {
+    (160.0, 160.0)
+  } else {
+    ((room.width / 1.8).floor(), (room.height / 1.8).floor())
+  }
+
+  scale = min(room.width / (width + 22), room.height / (height + 22))
+  center = (room.x + room.width / 2, room.y + room.height / 2)
+  OpenBench { tab, center, scale, width, height }
 }
 
 pub fn choose_sheet(tab: BrowserTab, title: Str) {
   tab.click("Fresh sheet")
   tab.click(title)
   wait(900ms)
-}
-
-// A sheet is shown with 11 cells around it.
-fn bench_in(tab: BrowserTab, room: BoundingBox, width: F64, height: F64) -> OpenBench {
-  scale = min(room.width / (width + 22), room.height / (height + 22))
-  center = (room.x + room.width / 2, room.y + room.height / 2)
-  OpenBench { tab, center, scale, width, height }
 }
 
 // Lets time pass without drawing, and then draws again.

@@ -1,7 +1,17 @@
 // Reads what the page says around the sheet.
 import test_tabs { BrowserTab, becomes_true, css }
 
+pub fn sheet_title(tab: BrowserTab) -> Text { only_text(tab, ".caption b") }
+
+pub fn hint_text(tab: BrowserTab) -> Text { only_text(tab, ".hint") }
+
 pub fn hint_says(tab: BrowserTab, words: Str) -> Bool { tab.has_text(css(".hint"), words) }
+
+fn only_text(tab: BrowserTab, selector: Str) -> Text {
+  texts = tab.texts(css(selector))
+  expect texts.size == 1
+  texts[0]
+}
 
 pub fn dial_degrees(tab: BrowserTab) -> Int {
   tab.attribute(css(".dial"), "aria-valuenow")?.to_int() else panic("the dial has a number")
