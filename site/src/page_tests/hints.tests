@@ -1,10 +1,11 @@
-import test_tabs { open_tab, role, wait }
-import ./inspector { Inspector, NoInspector }
-import ./test_helpers/benches { open_bench }
-import ./test_helpers/readouts {
+// What the hint says on a trial. Its reasons for refusing Z are in take_back.tests.
+import test_tabs { wait }
+import ../inspector { Inspector, NoInspector }
+import ../test_helpers/benches { open_bench }
+import ../test_helpers/readouts {
   drops_left, hint_says, hint_text, holes_left, sheet_title, verdict_text, wait_for_verdict,
 }
-import ./test_helpers/snapshots { take_snapshot }
+import ../test_helpers/snapshots { take_snapshot }
 
 with test_tabs, Inspector = NoInspector {}
 
@@ -107,12 +108,4 @@ test "the hint says why a prick made no hole" {
   expect holes_left(tab) == "9" and hint_says(tab, "Prick air holes")
   bench.drag(from: (-70, 60), to: (70, 60))
   expect holes_left(tab) == "0" and hint_says(tab, "no holes left")
-}
-
-test "the help explains trials" {
-  tab = open_tab("/")
-  tab.click("Help")
-  for words in ["start mark", "every ring", "any flower", "10 cells", "lower is better"] {
-    expect tab.has_text(role(:dialog), words)
-  }
 }

@@ -1,3 +1,4 @@
+// Taking back a stroke, in a World on the CPU. The button and the key are tested in page_tests/.
 import shading { Vec2, vec2 }
 import ./draft { Breeze, Draft }
 import ./hand { Tool, Touch }

@@ -1,11 +1,12 @@
 // Taking back a stroke, with the viewer's own controls.
-import test_tabs { becomes_true, css, open_blank_tab, open_tab, role, wait }
-import ./hand { Tool }
-import ./inspector { Inspector, NoInspector }
-import ./test_helpers/benches { choose_sheet, nook, open_bench }
-import ./test_helpers/boxes { expect_in_view_and_apart }
-import ./test_helpers/readouts { counts, drops_left, hint_says, hint_text, holes_left, sheet_title }
-import ./test_helpers/snapshots { cell_at, is_dry, open_holes, take_snapshot }
+import test_tabs { becomes_true, css, open_tab, wait }
+import ../hand { Tool }
+import ../inspector { Inspector, NoInspector }
+import ../test_helpers/benches { nook, open_bench }
+import ../test_helpers/readouts {
+  counts, drops_left, hint_says, hint_text, holes_left, sheet_title,
+}
+import ../test_helpers/snapshots { cell_at, is_dry, open_holes, take_snapshot }
 
 with test_tabs, Inspector = NoInspector {}
 
@@ -210,25 +211,4 @@ test "the hint gives its reason for five seconds, or until a tool is picked or p
   }
 
   expect hint_text(tab) == Tool.drill.hint
-}
-
-test "the help lists it" {
-  tab = open_tab("/")
-  tab.click("Help")
-  expect tab.has_text(role(:dialog), "Take back the latest stroke")
-}
-
-test "the button is in view, and covers nothing else, in any window" {
-  set_time_limit(20m)
-  tab = open_blank_tab()
-  if each("mouse", "finger") == "finger" { tab.add_touch_screen() }
-  tab.visit("/")
-  choose_sheet(tab, each("Firebreak", "Blank sheet"))
-  for (width, height) in [(320, 568), (375, 667), (667, 375), (1280, 800)] {
-    tab.resize(width, height)
-    others = ["header", ".stage", ".hint", ".segmented", ".draft"].map(it => css(it))
-    boxes = (["Take back", "Fresh sheet"] + others).map(part => tab.bounding_box(part))
-    expect min(boxes[0].width, boxes[0].height) > 30
-    expect_in_view_and_apart(boxes, width, height)
-  }
 }

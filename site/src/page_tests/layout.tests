@@ -1,10 +1,34 @@
-import test_tabs { BrowserTab, css, role, wait }
-import ./test_helpers/benches { choose_sheet, open_bench }
-import ./test_helpers/boxes { expect_in_view_and_apart }
-import ./test_helpers/games { play_firebreak }
-import ./test_helpers/readouts { counts, hint_says, sheet_title, verdict_text, wait_for_verdict }
+// That the controls and a trial's panel are in view, and don't cover each other.
+import test_tabs { BrowserTab, css, open_blank_tab, open_tab, wait }
+import ../test_helpers/benches { choose_sheet, open_bench }
+import ../test_helpers/boxes { expect_in_view_and_apart }
+import ../test_helpers/games { play_firebreak }
+import ../test_helpers/readouts { counts, verdict_text, wait_for_verdict }
 
 with test_tabs
+
+test "the controls fit a phone" {
+  set_time_limit(5m)
+  tab = open_tab("/")
+  tab.resize(360, 700)
+  boxes = ["Help", "Drill", "Fresh sheet", "Draft strength"].map(it => tab.bounding_box(it))
+  expect_in_view_and_apart(boxes, 360, 700)
+}
+
+test "Take back is in view, and covers nothing else, in any window" {
+  set_time_limit(20m)
+  tab = open_blank_tab()
+  if each("mouse", "finger") == "finger" { tab.add_touch_screen() }
+  tab.visit("/")
+  choose_sheet(tab, each("Firebreak", "Blank sheet"))
+  for (width, height) in [(320, 568), (375, 667), (667, 375), (1280, 800)] {
+    tab.resize(width, height)
+    others = ["header", ".stage", ".hint", ".segmented", ".draft"].map(it => css(it))
+    boxes = (["Take back", "Fresh sheet"] + others).map(part => tab.bounding_box(part))
+    expect min(boxes[0].width, boxes[0].height) > 30
+    expect_in_view_and_apart(boxes, width, height)
+  }
+}
 
 test "the sheet, the aim, the counts, the verdict and its buttons are all in view, and the sheet stays put" {
   set_time_limit(20m)
@@ -23,35 +47,6 @@ test "the sheet, the aim, the counts, the verdict and its buttons are all in vie
     expect not tab.overflows_horizontally(css(".counts"))
     expect_in_view_and_apart(boxes, width, height)
   }
-}
-
-test "the counts follow the tools, and R or a lost GPU supplies the trial afresh" {
-  set_time_limit(20m)
-  bench = open_bench("Needle's eye")
-  tab = bench.tab
-  for way in ["r", "lost"] {
-    expect counts(tab) == ["0 of 2", "2", "4"]
-    tab.press("2")
-    bench.dab(0, 0)
-    tab.press("3")
-    bench.drag(from: (0, 40), to: (20, 40))
-    tab.press("4")
-    bench.drag(from: (0, 0), to: (0, 40))
-    expect counts(tab) == ["0 of 2", "1", "1"]
-    if way == "r" { tab.press("r") } else { tab.lose_gpu(missing_for: 1s) }
-    wait(if way == "r" { 600ms } else { 2500ms })
-  }
-
-  expect counts(tab) == ["0 of 2", "2", "4"] and sheet_title(tab) == "Needle's eye"
-  tab.press("e")
-  expect wait_for_verdict(tab) == "You lost. A flower burned."
-
-  tab.press("1")
-  expect hint_says(tab, "This try is over.")
-  tab.click("Try again")
-  wait(600ms)
-  expect verdict_text(tab) == "" and counts(tab) == ["0 of 2", "2", "4"]
-  expect tab.is_focused(css("canvas")) and tab.count(role(:button, "Try again")) == 0
 }
 
 // Each part is inside the window and clear of the others, and the whole footer is below the

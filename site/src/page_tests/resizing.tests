@@ -1,10 +1,10 @@
 // Changing the window's size while a tool is pressed.
 import test_tabs { BrowserTab, css, wait }
-import ./hand { Tool }
-import ./inspector { Inspector, NoInspector }
-import ./test_helpers/benches { OpenBench, bench_in, nook, open_bench }
-import ./test_helpers/readouts { drops_left, holes_left }
-import ./test_helpers/snapshots { Snapshot, last_hand, open_holes, take_snapshot }
+import ../hand { Tool }
+import ../inspector { Inspector, NoInspector }
+import ../test_helpers/benches { OpenBench, bench_in, nook, open_bench }
+import ../test_helpers/readouts { drops_left, holes_left }
+import ../test_helpers/snapshots { Snapshot, last_hand, open_holes, take_snapshot }
 
 with test_tabs, Inspector = NoInspector {}
 

@@ -1,6 +1,7 @@
+// How water darkens the embers and the afterglow in the picture.
 import test_tabs { TestColor, wait }
-import ./inspector { Inspector, NoInspector }
-import ./test_helpers/benches { OpenBench, open_drawn_bench }
+import ../inspector { Inspector, NoInspector }
+import ../test_helpers/benches { OpenBench, open_drawn_bench }
 
 with test_tabs, Inspector = NoInspector {}
 

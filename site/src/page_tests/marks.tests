@@ -1,7 +1,8 @@
+// How a trial's marks look in the picture.
 import test_tabs { TestColor }
-import ./mark { Mark }
-import ./test_helpers/benches { OpenBench, open_bench }
-import ./trial { Trial }
+import ../mark { Mark }
+import ../test_helpers/benches { OpenBench, open_bench }
+import ../trial { Trial }
 
 with test_tabs
 

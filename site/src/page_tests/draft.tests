@@ -1,8 +1,11 @@
+// The draft's slider and dial, and which draft each sheet has.
 import test_tabs { BrowserTab, css, open_tab, wait }
-import ./test_helpers/benches { choose_sheet }
-import ./test_helpers/readouts { dial_degrees, sheet_title }
+import ../draft { Draft }
+import ../inspector { Inspector, NoInspector }
+import ../test_helpers/benches { choose_sheet, open_bench, open_drawn_bench }
+import ../test_helpers/readouts { dial_degrees, sheet_title }
 
-with test_tabs
+with test_tabs, Inspector = NoInspector {}
 
 // A point of the dial that's this many quarter turns clockwise from its right.
 fn rim(tab: BrowserTab, quarters: Int) -> (F64, F64) {
@@ -19,6 +22,32 @@ fn put_finger(tab: BrowserTab, finger: Int, quarters: Int) {
 fn slide_finger(tab: BrowserTab, finger: Int, quarters: Int) {
   (x, y) = rim(tab, quarters)
   tab.finger_move(css(".dial"), x, y, finger: finger)
+}
+
+test "the draft is named by its strength, and the dial turns by keys and by the pointer" {
+  set_time_limit(5m)
+  tab = open_tab("/")
+  for (percent, name) in [("0", "still"), ("20", "faint"), ("45", "gentle"), ("100", "strong")] {
+    tab.type("Draft strength", percent)
+    expect tab.texts(css(".draft span")) == ["Draft: {name}"]
+  }
+
+  tab.press_in(css(".dial"), "left")
+  expect dial_degrees(tab) == 345
+
+  dial = tab.bounding_box(css(".dial"))
+  tab.point_at(css(".dial"), dial.width / 2, dial.height - 4)
+  tab.pointer_down()
+  expect dial_degrees(tab) == 90
+}
+
+test "a study works the dial until the viewer takes it over" {
+  set_time_limit(20m)
+  bench = open_drawn_bench("Dying wind")
+  expect bench.tab.texts(css(".draft b")) == ["strong"]
+  bench.tab.type("Draft strength", "0")
+  bench.skip(200ms)
+  expect bench.tab.texts(css(".draft b")) == ["still"]
 }
 
 test "a right click doesn't turn the dial" {
@@ -62,6 +91,48 @@ test "whatever a second finger does, the dial points to the first" {
     }
 
     expect dial_degrees(tab) == first % 4 * 90
+  }
+}
+
+// ## On a trial
+
+test "a locked draft says so, and can't be set by pointer or by key" {
+  set_time_limit(20m)
+  (title, strength, speed) = each(("Firebreak", "100", 512), ("Stepping stones", "0", 0))
+  tab = open_bench(title).tab
+  expect tab.texts(css(".draft span", text: "Draft: locked")).size == 1
+  expect tab.is_disabled("Draft strength") and tab.count(css(".padlock")) == 1
+
+  // A test isn't let point at a disabled control, so this points at where they are in their box.
+  around = tab.bounding_box(css(".draft"))
+  for control in [css(".dial"), css(".draft input")] {
+    box = tab.bounding_box(control)
+    (x, y) = (box.x - around.x + box.width / 2, box.y - around.y + box.height / 2 + 1)
+    tab.point_at(css(".draft"), x, y)
+    tab.pointer_down()
+    tab.pointer_up()
+    for key in ["left", "left", "right"] { tab.press(key) }
+  }
+
+  wait(500ms)
+  expect tab.value("Draft strength") == strength
+  expect dial_degrees(tab) == 0
+  draft = Inspector.hear_tick.calls.last()?.args.draft
+  expect draft?.across == speed and draft?.down == 0
+}
+
+test "a trial's own draft comes back with each try, and the keys go on working once it's locked" {
+  set_time_limit(20m)
+  tab = open_bench("Crosswind").tab
+  tab.type("Draft strength", "20")
+  wait(100ms)
+  expect tab.value("Draft strength") == "20" and tab.count(css(".padlock")) == 0
+
+  tab.focus("Draft strength")
+  for (key, strength) in [("r", "50"), ("n", "100"), ("n", "0"), ("n", "70")] {
+    tab.press(key)
+    wait(600ms)
+    expect tab.value("Draft strength") == strength
   }
 }
 

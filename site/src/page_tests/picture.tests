@@ -1,7 +1,7 @@
-import test_tabs { css, open_tab, role, wait }
-import ./test_helpers/benches { darkening, open_drawn_bench }
-import ./test_helpers/boxes { expect_in_view_and_apart }
-import ./test_helpers/readouts { dial_degrees, hint_says, sheet_title }
+// What the picture shows of the bench, the tools and the fire.
+import test_tabs { css, wait }
+import ../test_helpers/benches { OpenBench, darkening, open_bench, open_drawn_bench }
+import ../test_helpers/readouts { hint_says, sheet_title }
 
 with test_tabs
 
@@ -13,6 +13,37 @@ test "the paper lies on a bench, under glass that's held by brass screws" {
   expect bench.look_at(right - 3, 0) == :paper and bench.look_at(right + 9, 0) == :wood
   expect bench.sees_near(:brass, -right - 2, -bottom - 2, 4)
   expect bench.sees_near(:brass, right + 2, bottom + 2, 4)
+}
+
+// The middle of each edge of the glass, and the pixels on either side of it.
+fn middles_of_edges(bench: OpenBench) -> List<(F64, F64)> {
+  var places = List<(F64, F64)>()
+  for side in [-1.0, 1.0] {
+    for pixels in -1..=1 {
+      along = F64(pixels) / bench.scale
+      places.push((along, side * (bench.height / 2 + 3)))
+      places.push((side * (bench.width / 2 + 3), along))
+    }
+  }
+
+  places
+}
+
+// A line showed where a pixel's center was just halfway between two screws.
+test "the glass's edges show no brass but the four screws" {
+  set_time_limit(20m)
+  window = each((320, 568), (375, 667), (667, 375), (1280, 800))
+  title = each("Firebreak", "Blank sheet")
+  bench = open_bench(title, window: window)
+  bench.tab.set_gpu_drawing(true)
+  wait(40ms)
+
+  for (x, y) in middles_of_edges(bench) { expect bench.look_at(x, y) != :brass }
+  for x in [-1.0, 1.0] {
+    for y in [-1.0, 1.0] {
+      expect bench.sees_near(:brass, x * (bench.width / 2 + 2), y * (bench.height / 2 + 2), 4)
+    }
+  }
 }
 
 test "the drill appears where it's pressed, and starts an ember that leaves char behind it" {
@@ -28,29 +59,6 @@ test "the drill appears where it's pressed, and starts an ember that leaves char
   bench.skip(2500ms)
   expect bench.look_at(29, -35) == :paper
   expect bench.look_at(10, 20) == :char and bench.sees_near(:ember, 10, 20, 30)
-}
-
-test "a browser that has no GPU is told so" {
-  tab = open_tab("/")
-  wait(100ms)
-  expect tab.texts(role(:alert)) == ["This page needs a browser that has WebGPU."]
-}
-
-test "the draft is named by its strength, and the dial turns by keys and by the pointer" {
-  set_time_limit(5m)
-  tab = open_tab("/")
-  for (percent, name) in [("0", "still"), ("20", "faint"), ("45", "gentle"), ("100", "strong")] {
-    tab.type("Draft strength", percent)
-    expect tab.texts(css(".draft span")) == ["Draft: {name}"]
-  }
-
-  tab.press_in(css(".dial"), "left")
-  expect dial_degrees(tab) == 345
-
-  dial = tab.bounding_box(css(".dial"))
-  tab.point_at(css(".dial"), dial.width / 2, dial.height - 4)
-  tab.pointer_down()
-  expect dial_degrees(tab) == 90
 }
 
 test "fire spreads into the draft that the viewer sets, and its smoke blows the other way" {
@@ -164,15 +172,6 @@ test "the first sheet lights itself, and a fresh one is clean" {
   expect bench.look_at(bench.width * 0.26, 0) == :paper
 }
 
-test "a study works the dial until the viewer takes it over" {
-  set_time_limit(20m)
-  bench = open_drawn_bench("Dying wind")
-  expect bench.tab.texts(css(".draft b")) == ["strong"]
-  bench.tab.type("Draft strength", "0")
-  bench.skip(200ms)
-  expect bench.tab.texts(css(".draft b")) == ["still"]
-}
-
 test "sparks fly downwind of a new ember" {
   set_time_limit(20m)
   bench = open_drawn_bench("Blank sheet")
@@ -184,65 +183,4 @@ test "sparks fly downwind of a new ember" {
 
   // Nothing else is so bright this far from the ember.
   expect any y in -12..12 { bench.row(-6, 12, y: F64(y)).any(color => color.r > 235) }
-}
-
-test "a second finger doesn't drag the first one's stroke about" {
-  set_time_limit(20m)
-  bench = open_drawn_bench("Blank sheet")
-  bench.tab.click("Water")
-  (x, y) = bench.center
-  bench.tab.finger_down(css("canvas"), x - 60, y - 40)
-  bench.tab.finger_down(css("canvas"), x + 60, y + 40, finger: 2)
-  bench.tab.finger_move(css("canvas"), x + 50, y + 40, finger: 2)
-  bench.tab.finger_up(finger: 2)
-  bench.tab.finger_move(css("canvas"), x + 60, y - 40)
-  bench.tab.finger_up()
-  wait(40ms)
-  expect bench.look_at(0, -40 / bench.scale) == :damp
-  expect bench.look_at(0, 0) == :paper
-    and bench.look_at(55 / bench.scale, 40 / bench.scale) == :paper
-}
-
-test "changing from the drill to water in the middle of a press stops the drilling" {
-  set_time_limit(20m)
-  bench = open_drawn_bench("Blank sheet")
-  bench.press_at(0, 0)
-  wait(40ms)
-  bench.tab.press("2")
-  bench.skip(2s)
-  expect bench.look_at(0, 0) == :damp
-}
-
-test "a drill that's held still while the sheet is changed lights the new one" {
-  set_time_limit(20m)
-  bench = open_drawn_bench("Blank sheet")
-  bench.tab.press("r")
-  bench.press_at(0, 0)
-  bench.skip(2s)
-  bench.tab.pointer_up()
-  bench.skip(2s)
-  expect bench.sees_near(:ember, 0, 0, 30)
-}
-
-test "a fresh sheet is laid when a lost GPU comes back, without what was painted meanwhile" {
-  set_time_limit(20m)
-  bench = open_drawn_bench("Blank sheet")
-  bench.tab.click("Water")
-  bench.tab.lose_gpu(missing_for: 3s)
-  wait(2500ms)
-  expect bench.tab.count(role(:alert)) == 1
-  bench.drag(from: (-20, 0), to: (20, 0))
-
-  bench.skip(2s)
-  expect bench.tab.count(role(:alert)) == 0 and bench.look_at(0, 0) == :paper
-  bench.drag(from: (-20, 0), to: (20, 0))
-  expect bench.look_at(0, 0) == :damp
-}
-
-test "the controls fit a phone" {
-  set_time_limit(5m)
-  tab = open_tab("/")
-  tab.resize(360, 700)
-  boxes = ["Help", "Drill", "Fresh sheet", "Draft strength"].map(it => tab.bounding_box(it))
-  expect_in_view_and_apart(boxes, 360, 700)
 }

@@ -1,18 +1,80 @@
-// Whole trials, played on the page with the viewer's own controls.
-import test_tabs { becomes_true, css, wait }
-import ./draft { Draft }
-import ./inspector { Inspector, NoInspector }
-import ./sheet { sheet_of }
-import ./test_helpers/benches { OpenBench, bench_in, choose_sheet, open_bench }
-import ./test_helpers/games { plain_verdict, winning_presses }
-import ./test_helpers/readouts {
-  counts, dial_degrees, score_in, sheet_title, verdict_text, wait_for_verdict,
+// Trials, chosen and played with the viewer's own controls.
+import test_tabs { becomes_true, css, open_tab, role, wait }
+import ../draft { Draft }
+import ../inspector { Inspector, NoInspector }
+import ../sheet { sheet_of }
+import ../test_helpers/benches { OpenBench, bench_in, choose_sheet, open_bench }
+import ../test_helpers/games { plain_verdict, winning_presses }
+import ../test_helpers/readouts {
+  counts, dial_degrees, hint_says, score_in, sheet_title, verdict_text, wait_for_verdict,
 }
-import ./test_helpers/snapshots { take_snapshot }
-import ./trial { Trial }
-import ./trial_panel { percent }
+import ../test_helpers/snapshots { take_snapshot }
+import ../trial { Trial }
+import ../trial_panel { percent }
 
 with test_tabs, Inspector = NoInspector {}
+
+test "the menu lists the trials under their own heading, and N goes round them" {
+  tab = open_tab("/")
+  tab.click("Fresh sheet")
+  expect tab.is_visible(role(:group, "Trials"))
+  expect tab.count(css(".sheets [role=group] [role=menuitem]")) == 4
+  tab.click("Crosswind")
+  for title in ["Crosswind", "Firebreak", "Stepping stones", "Needle's eye", "Crosswind"] {
+    wait(1s)
+    expect sheet_title(tab) == title
+    tab.press("n")
+  }
+}
+
+test "a trial is laid cold, and E gives the same fire in any window" {
+  set_time_limit(20m)
+  fires = [(1280, 800), (375, 667)].map(window => {
+    tab = open_bench("Firebreak", window: window).tab
+    expect take_snapshot().cells.all(here => here.heat == 0)
+    tab.press("e")
+    pressed_at = Inspector.hear_tick.calls.size
+    wait(2s)
+    fire = take_snapshot()
+    tab.close()
+    (fire.ticks - pressed_at, fire.cells)
+  })
+
+  expect fires[0].1.size == 160 * 160 and fires[0].1[40 * 160 + 140].is_char()
+  expect fires[0].0 == fires[1].0
+  expect fires[0].1 == fires[1].1
+}
+
+test "the counts follow the tools, and R or a lost GPU supplies the trial afresh" {
+  set_time_limit(20m)
+  bench = open_bench("Needle's eye")
+  tab = bench.tab
+  for way in ["r", "lost"] {
+    expect counts(tab) == ["0 of 2", "2", "4"]
+    tab.press("2")
+    bench.dab(0, 0)
+    tab.press("3")
+    bench.drag(from: (0, 40), to: (20, 40))
+    tab.press("4")
+    bench.drag(from: (0, 0), to: (0, 40))
+    expect counts(tab) == ["0 of 2", "1", "1"]
+    if way == "r" { tab.press("r") } else { tab.lose_gpu(missing_for: 1s) }
+    wait(if way == "r" { 600ms } else { 2500ms })
+  }
+
+  expect counts(tab) == ["0 of 2", "2", "4"] and sheet_title(tab) == "Needle's eye"
+  tab.press("e")
+  expect wait_for_verdict(tab) == "You lost. A flower burned."
+
+  tab.press("1")
+  expect hint_says(tab, "This try is over.")
+  tab.click("Try again")
+  wait(600ms)
+  expect verdict_text(tab) == "" and counts(tab) == ["0 of 2", "2", "4"]
+  expect tab.is_focused(css("canvas")) and tab.count(role(:button, "Try again")) == 0
+}
+
+// ## Whole games
 
 fn prepare_to_win(bench: OpenBench, trial: Trial) {
   for (tool, path) in winning_presses(trial) {

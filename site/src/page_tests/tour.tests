@@ -1,6 +1,7 @@
+// The tour, which lays the next study when one has burned out, unless the viewer has worked on it.
 import test_tabs { becomes_true, css, wait }
-import ./test_helpers/benches { OpenBench, nook, open_drawn_bench }
-import ./test_helpers/readouts { hint_says, hint_text, sheet_title }
+import ../test_helpers/benches { OpenBench, nook, open_drawn_bench }
+import ../test_helpers/readouts { hint_says, hint_text, sheet_title }
 
 with test_tabs
 

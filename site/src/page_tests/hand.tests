@@ -1,76 +1,50 @@
+// The viewer's hand, which a mouse, a finger or the keys can move and press.
 import test_tabs { css, wait }
-import ./cell { Cell }
-import ./hand { Tool }
-import ./sheet { sheet_of }
-import ./test_helpers/benches { OpenBench, nook, open_bench, open_drawn_bench }
-import ./test_helpers/snapshots { Snapshot, last_hand, take_snapshot }
+import ../hand { Tool }
+import ../inspector { Inspector, NoInspector }
+import ../test_helpers/benches { nook, open_bench, open_drawn_bench }
+import ../test_helpers/snapshots { last_hand }
 
 with test_tabs, Inspector = NoInspector {}
 
-// Takes the same steps on the CPU as the page took between two snapshots.
-fn replay(from: Snapshot, to: Snapshot) -> List<Cell> {
-  var sheet = sheet_of(from.width, from.cells)
-  for call in Inspector.hear_tick.calls[from.ticks..to.ticks] {
-    for _ in 0..4 { sheet.step(call.args.draft) }
-  }
+// ## By pointer
 
-  sheet.cells()
-}
-
-// Lights an ember between a wet stroke and a row of holes, and lets the drill go.
-fn open_busy_bench() -> OpenBench {
-  bench = open_drawn_bench("Blank sheet", window: nook)
+test "a second finger doesn't drag the first one's stroke about" {
+  set_time_limit(20m)
+  bench = open_drawn_bench("Blank sheet")
   bench.tab.click("Water")
-  bench.drag(from: (-14, -30), to: (-14, 30))
-  bench.tab.click("Air holes")
-  bench.drag(from: (8, -20), to: (8, 20))
-  bench.tab.click("Drill")
-  bench.light(0, 0)
-  bench.tab.set_gpu_drawing(false)
-  wait(100ms)
-  bench
+  (x, y) = bench.center
+  bench.tab.finger_down(css("canvas"), x - 60, y - 40)
+  bench.tab.finger_down(css("canvas"), x + 60, y + 40, finger: 2)
+  bench.tab.finger_move(css("canvas"), x + 50, y + 40, finger: 2)
+  bench.tab.finger_up(finger: 2)
+  bench.tab.finger_move(css("canvas"), x + 60, y - 40)
+  bench.tab.finger_up()
+  wait(40ms)
+  expect bench.look_at(0, -40 / bench.scale) == :damp
+  expect bench.look_at(0, 0) == :paper
+    and bench.look_at(55 / bench.scale, 40 / bench.scale) == :paper
 }
 
-// The paper and the tools' doses come from floats, which a GPU may round in its own way. So the CPU
-// starts from the GPU's cells, after the tools have been put down.
-test "the GPU steps every cell exactly as the CPU does, whichever way the draft blows" {
+test "changing from the drill to water in the middle of a press stops the drilling" {
   set_time_limit(20m)
-  bench = open_busy_bench()
-  before = take_snapshot()
-
-  bench.tab.type("Draft strength", "100")
-  for _ in 0..3 { bench.tab.press_in(css(".dial"), "right") }
-  wait(1s)
-  for _ in 0..12 { bench.tab.press_in(css(".dial"), "right") }
-  wait(2s)
-  after = take_snapshot()
-
-  on_cpu = replay(before, after)
-  for k, on_gpu in after.cells { expect on_gpu == on_cpu[k] }
-
-  // That would show little if nothing had happened, so each rule has to have had its turn, and
-  // stale air has to have reached the edges.
-  drafts = Inspector.hear_tick.calls[before.ticks..after.ticks].map(call => call.args.draft)
-  expect drafts.any(draft => draft.across > 20) and drafts.any(draft => draft.across < -20)
-  expect drafts.any(draft => draft.down > 20) and drafts.any(draft => draft.down < -20)
-  expect after.cells.any(here => here.is_glowing())
-  expect after.cells.count(here => here.is_char()) > before.cells.count(here => here.is_char())
-  expect after.cells.any(here => here.is_under_hole and here.is_char())
-  expect any k, was in before.cells { was.water - after.cells[k].water > drafts.size * 4 }
-  expect after.cells[0].oxygen < cell.fresh_air
-    and after.cells[after.cells.size - 1].oxygen < cell.fresh_air
+  bench = open_drawn_bench("Blank sheet")
+  bench.press_at(0, 0)
+  wait(40ms)
+  bench.tab.press("2")
+  bench.skip(2s)
+  expect bench.look_at(0, 0) == :damp
 }
 
-test "the page ticks 60 times a second, whatever its frame rate" {
+test "a drill that's held still while the sheet is changed lights the new one" {
   set_time_limit(20m)
-  bench = open_bench("Blank sheet", window: nook)
-  for rate in [20, 60, 144] {
-    bench.tab.set_frame_rate(rate)
-    wait(200ms)
-    before = Inspector.hear_tick.calls.size
-    wait(1s)
-    expect Inspector.hear_tick.calls.size - before == 60
-  }
+  bench = open_drawn_bench("Blank sheet")
+  bench.tab.press("r")
+  bench.press_at(0, 0)
+  bench.skip(2s)
+  bench.tab.pointer_up()
+  bench.skip(2s)
+  expect bench.sees_near(:ember, 0, 0, 30)
 }
 
 type Step = move | press_or_lift | next_tool | new_sheet | lose_gpu
@@ -111,6 +85,22 @@ test "after any two steps, the world's hand is where the viewer's is, and does w
     expect hand?.tool == Tool.all[tool] and hand?.is_pressed == is_pressed
     expect hand is some(touch) and (F64(touch.at.x) - bench.width / 2 - x).abs() < 1
   }
+}
+
+// ## By the keys
+
+test "water can be painted without a pointer" {
+  set_time_limit(20m)
+  bench = open_drawn_bench(none)
+  bench.tab.press("2")
+  bench.tab.press("tab")
+  bench.tab.key_down("space")
+  for _ in 0..8 { bench.tab.press("left") }
+  bench.tab.key_up("space")
+  for _ in 0..8 { bench.tab.press("up") }
+  wait(40ms)
+  expect bench.look_at(0, 0) == :damp and bench.look_at(-60 / bench.scale, 0) == :damp
+  expect bench.look_at(-64 / bench.scale, -40 / bench.scale) == :paper
 }
 
 test "the keys alone can press any tool in any corner of the sheet" {

@@ -1,8 +1,9 @@
+// The best scores, as the page shows them and the browser keeps them.
 import test_tabs { BrowserTab, css, open_blank_tab }
-import ./test_helpers/benches { open_bench }
-import ./test_helpers/games { play_firebreak }
-import ./test_helpers/readouts { score_in, verdict_text }
-import ./trial { Trial }
+import ../test_helpers/benches { open_bench }
+import ../test_helpers/games { play_firebreak }
+import ../test_helpers/readouts { score_in, verdict_text }
+import ../trial { Trial }
 
 with test_tabs
 

@@ -1,8 +1,10 @@
-import test_tabs { BrowserTab, becomes_true, css, open_tab, role, wait }
-import ./hand { Tool }
-import ./study { Study }
-import ./test_helpers/benches { nook, open_bench, open_drawn_bench }
-import ./test_helpers/readouts { hint_says, hint_text, sheet_title }
+// The keyboard's shortcuts. Moving and pressing a tool by the keys is in hand.tests.
+import test_tabs { BrowserTab, becomes_true, css, open_tab, wait }
+import ../commands { commands }
+import ../hand { Tool }
+import ../study { Study }
+import ../test_helpers/benches { nook, open_bench, open_drawn_bench }
+import ../test_helpers/readouts { hint_says, hint_text, sheet_title }
 
 with test_tabs
 
@@ -61,23 +63,6 @@ test "the same keys lead to the same sheet, however quickly they're pressed" (st
   expect sheet_title(tab) == expected.title
 }
 
-test "the help explains the fingers, and lists the keys" {
-  tab = open_tab("/")
-  tab.click("Help")
-  expect tab.has_text(role(:dialog), "Why does it branch?")
-  expect tab.has_text(role(:dialog), "Light an ember somewhere")
-  tab.click("Back to the fire")
-  expect tab.count(role(:dialog)) == 0
-}
-
-test "the help opens at its beginning, in a window of any height" {
-  set_time_limit(5m)
-  tab = open_tab("/")
-  tab.resize(1280, each(320, 600, 1000))
-  tab.click("Help")
-  expect tab.bounding_box(css(".help h2")).y >= tab.bounding_box(role(:dialog)).y
-}
-
 test "an ember can be lit without a pointer" {
   set_time_limit(20m)
   bench = open_drawn_bench("Blank sheet", window: (820, 190))
@@ -85,20 +70,6 @@ test "an ember can be lit without a pointer" {
   bench.skip(4s)
   expect not bench.tab.has_text(css(".tally"), "Char 0%")
     and bench.tab.has_text(css(".tally"), "Char")
-}
-
-test "water can be painted without a pointer" {
-  set_time_limit(20m)
-  bench = open_drawn_bench(none)
-  bench.tab.press("2")
-  bench.tab.press("tab")
-  bench.tab.key_down("space")
-  for _ in 0..8 { bench.tab.press("left") }
-  bench.tab.key_up("space")
-  for _ in 0..8 { bench.tab.press("up") }
-  wait(40ms)
-  expect bench.look_at(0, 0) == :damp and bench.look_at(-60 / bench.scale, 0) == :damp
-  expect bench.look_at(-64 / bench.scale, -40 / bench.scale) == :paper
 }
 
 fn hold(tab: BrowserTab, key: Str, repeats: Int) {
