@@ -41,6 +41,24 @@ test "the draft is named by its strength, and the dial turns by keys and by the 
   expect dial_degrees(tab) == 90
 }
 
+test "the draft's name changes at strengths of 35, 55 and 80" {
+  set_time_limit(5m)
+  tab = open_tab("/")
+  choose_sheet(tab, "Blank sheet")
+  for (strength, name) in [
+    (1, "faint"),
+    (34, "faint"),
+    (35, "gentle"),
+    (54, "gentle"),
+    (55, "steady"),
+    (79, "steady"),
+    (80, "strong"),
+  ] {
+    tab.type("Draft strength", "{strength}")
+    expect (strength, tab.texts(css(".draft b"))) == (strength, [name])
+  }
+}
+
 test "a study works the dial until the viewer takes it over" {
   set_time_limit(20m)
   bench = open_drawn_bench("Dying wind")

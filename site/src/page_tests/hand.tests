@@ -3,6 +3,7 @@ import test_tabs { css, wait }
 import ../hand { Tool }
 import ../inspector { Inspector, NoInspector }
 import ../test_helpers/benches { nook, open_bench, open_drawn_bench }
+import ../test_helpers/readouts { drops_left }
 import ../test_helpers/snapshots { last_hand }
 
 with test_tabs, Inspector = NoInspector {}
@@ -144,4 +145,29 @@ test "the space bar and the mouse don't take the hand from each other, and leavi
   expect last_hand() == by_mouse
   bench.tab.press("tab")
   expect not last_hand().is_pressed
+}
+
+test "a right click presses nothing, and an arrow with Ctrl doesn't move the hand" {
+  set_time_limit(20m)
+  bench = open_bench("Firebreak", window: (375, 667))
+  tab = bench.tab
+  tab.press("2")
+  bench.point_at(0, 0)
+  tab.right_click(css("canvas"))
+  expect (last_hand().at - 80).length() < 1
+  expect drops_left(tab) == "8" and tab.is_disabled("Take back")
+
+  tab.focus(css("canvas"))
+  tab.key_down("space")
+  wait(40ms)
+  expect drops_left(tab) == "7"
+
+  for _ in 0..10 { tab.press("ctrl+right") }
+  wait(40ms)
+  expect drops_left(tab) == "7"
+
+  // Ten arrows come to about 41 cells, so the stroke has cost five drops in all.
+  for _ in 0..10 { tab.press("right") }
+  wait(40ms)
+  expect drops_left(tab) == "3"
 }

@@ -109,3 +109,20 @@ test "the hint says why a prick made no hole" {
   bench.drag(from: (-70, 60), to: (70, 60))
   expect holes_left(tab) == "0" and hint_says(tab, "no holes left")
 }
+
+test "E doesn't end the hint about a missed prick, and the cloth has a hint of its own" {
+  set_time_limit(20m)
+  bench = open_bench("Stepping stones")
+  tab = bench.tab
+  missed = "That was off the paper or too near another hole, so it cost nothing."
+  tab.press("3")
+  bench.dab(-85, 0)
+  expect hint_text(tab) == missed
+
+  tab.press("e")
+  wait(200ms)
+  expect hint_text(tab) == missed and holes_left(tab) == "12"
+
+  tab.click("Cloth")
+  expect hint_text(tab) == "Blot up water and plug holes. That gives no drops or holes back."
+}

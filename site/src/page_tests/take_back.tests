@@ -1,10 +1,11 @@
 // Taking back a stroke, with the viewer's own controls.
+import sim { always }
 import test_tabs { becomes_true, css, open_tab, wait }
 import ../hand { Tool }
 import ../inspector { Inspector, NoInspector }
 import ../test_helpers/benches { nook, open_bench }
 import ../test_helpers/readouts {
-  counts, drops_left, hint_says, hint_text, holes_left, sheet_title,
+  counts, drops_left, hint_says, hint_text, holes_left, sheet_title, verdict_text, wait_for_verdict,
 }
 import ../test_helpers/snapshots { cell_at, is_dry, open_holes, take_snapshot }
 
@@ -164,6 +165,31 @@ test "Z means the stroke before it, even if the next comes in the same frame" {
     and cell_at(seen, 40, 0).water > 0
 }
 
+test "drilling isn't a stroke, so Z takes back the water or the hole before it, and leaves the char" {
+  set_time_limit(20m)
+  tool = each("Water", "Air holes")
+  bench = open_bench("Blank sheet", window: nook)
+  tab = bench.tab
+  tab.set_frame_rate(30)
+  tab.click(tool)
+  bench.dab(8 - bench.width / 2, 8 - bench.height / 2)
+
+  tab.click("Drill")
+  bench.press_at(bench.width / 4, bench.height / 4)
+  always(() => tab.is_disabled("Take back"), () => wait(3s))
+  tab.pointer_up()
+  wait(100ms)
+  expect not tab.is_disabled("Take back")
+  expect (is_dry(), open_holes()) == if tool == "Water" { (false, 0) } else { (true, 1) }
+  burned = take_snapshot()
+  expect burned.cells.any(here => here.is_char())
+
+  bench.press_z()
+  expect is_dry() and open_holes() == 0
+  now = take_snapshot()
+  for k, was in burned.cells { expect not was.is_char() or now.cells[k].is_char() }
+}
+
 test "Z leaves a prepared sheet its walls, and its place on the tour" {
   set_time_limit(20m)
   bench = open_bench("Wet maze", window: nook)
@@ -197,6 +223,27 @@ test "a trial's holes are final once they've fed the fire, and a fresh slip far 
   expect drops_left(bench.tab) == "1"
   bench.tab.click("Take back")
   expect is_dry() and drops_left(bench.tab) == "2"
+}
+
+test "after a loss, a dab beside the paper costs a drop, Z gives that back, and the verdict stands" {
+  set_time_limit(20m)
+  bench = open_bench("Firebreak")
+  tab = bench.tab
+  tab.set_frame_rate(30)
+  tab.press("e")
+  lost = "You lost. A flower burned."
+  expect wait_for_verdict(tab) == lost
+
+  always(
+    () => verdict_text(tab) == lost,
+    () => {
+      tab.press("2")
+      bench.dab(-90, -90)
+      expect drops_left(tab) == "7"
+      bench.press_z()
+      expect drops_left(tab) == "8"
+    },
+  )
 }
 
 test "the hint gives its reason for five seconds, or until a tool is picked or pressed" {
