@@ -171,3 +171,15 @@ test "a right click presses nothing, and an arrow with Ctrl doesn't move the han
   wait(40ms)
   expect drops_left(tab) == "3"
 }
+
+test "a tool that's picked while the space bar is held is pressed, even if that's let go at once" {
+  set_time_limit(20m)
+  tab = open_bench("Firebreak").tab
+  tab.focus(css("canvas"))
+  tab.key_down("space")
+  wait(40ms)
+  tab.press("2")
+  tab.key_up("space")
+  wait(40ms)
+  expect drops_left(tab) == "7"
+}
