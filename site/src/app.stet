@@ -15,12 +15,15 @@ import ./hint
 import ./inspector { Inspector, NoInspector }
 import ./measure
 import ./picture { Picture, Viewing }
+import ./session
 import ./sheet { Sheet }
 import ./sheet_menu { SheetMenu }
+import ./take_back { TakeBack }
 import ./tally { Count }
-import ./tool_picker { TakeBack, ToolPicker }
+import ./tool_picker { ToolPicker }
 import ./tour
 import ./trial_panel { Brief, Outcome }
+import ./viewer_hand
 import ./world { World, tick_seconds }
 
 with Inspector = NoInspector {}
@@ -35,10 +38,10 @@ task find_gpu {
   loop {
     @has_gpu = await gpu.start()
     if @has_gpu == true {
-      controls.start_again()  // Nothing that was done without a GPU belongs on its sheet.
+      session.start_again()  // Nothing that was done without a GPU belongs on its sheet.
       await gpu.lost()
       @has_gpu = none
-      controls.note_latest(:unmade)  // The stroke has gone with its sheet.
+      session.note_latest(:unmade)  // The stroke has gone with its sheet.
     }
 
     await sleep(2s)
@@ -47,10 +50,10 @@ task find_gpu {
 
 task play {
   run while @has_gpu == true and @screen is some(canvas)
-  restart on controls.sheets_laid
+  restart on session.sheets_laid
 
   laid_at = await Window.next_frame()
-  var world = World(measure.layout().room, controls.plan, u16.wrap(Random.below(65_536)))
+  var world = World(measure.layout().room, session.plan, u16.wrap(Random.below(65_536)))
   await run_frames(edit world, canvas, laid_at)
 }
 
@@ -61,31 +64,31 @@ fn run_frames(edit world: World, canvas: HTMLCanvasElement, laid_at: F64) {
 
   var last_frame = laid_at, unspent = tick_seconds / 4, next_tally = 0.0
   var picture = Picture(world, viewing())
-  sheet_number = controls.sheets_laid
+  sheet_number = session.sheets_laid
   loop {
     now = await Window.next_frame()
-    controls.suggest_breeze(world.planned_breeze(), sheet_number)
+    session.suggest_breeze(world.planned_breeze(), sheet_number)
     await pass_input(edit world, edit picture)
 
     // Ticks are all the same length. On a slow GPU the fire slows down, and doesn't fall behind.
     unspent = min(unspent + F32(now - last_frame) / 1000, 4.25 * tick_seconds)
     last_frame = now
     while unspent >= tick_seconds {
-      world.tick(controls.breeze)
+      world.tick(session.breeze)
       await inspector.report_tick(world)
       unspent -= tick_seconds
     }
 
     if world.time >= next_tally {
       // The tally may be of an earlier stroke, but it saves waiting for the GPU every time.
-      if controls.tally?.is_stroke_used == true { await world.check_stroke() }
+      if session.tally?.is_stroke_used == true { await world.check_stroke() }
       tour.take_tally(Count(world), sheet_number)
       next_tally = world.time + tally_seconds
     }
 
-    controls.note_latest(world.latest)
+    session.note_latest(world.latest)
     if world.plan is :trial(trial) and world.referee is some(referee) {
-      controls.note_viewer(world.viewer)
+      session.note_viewer(world.viewer)
       attempt.hear(referee.ruling, trial, sheet_number)
     }
 
@@ -95,11 +98,11 @@ fn run_frames(edit world: World, canvas: HTMLCanvasElement, laid_at: F64) {
 }
 
 fn pass_input(edit world: World, edit picture: Picture) {
-  for move in controls.take_moves() {
+  for move in viewer_hand.take_moves() {
     match move {
       :touch(touch, layout) =>
         await world.touch(Touch { ..touch, at: layout.to_sheet(touch.at, world.sheet.size()) })
-      :take_back => controls.want_reason(not await world.take_back())
+      :take_back => session.want_reason(not await world.take_back())
       :light => world.light(vec2(F32(Random.below(80) + 10), F32(Random.below(80) + 10)) / 100)
     }
 
@@ -111,7 +114,8 @@ fn pass_input(edit world: World, edit picture: Picture) {
 // The wide tools show how far they reach. The keys have no cursor, so with those every tool does.
 fn viewing() -> Viewing {
   Viewing {
-    shows_brush: controls.is_aiming or (controls.is_pointing and controls.tool is :water | :cloth),
+    shows_brush: viewer_hand.is_aiming
+      or (viewer_hand.is_pointing and controls.tool is :water | :cloth),
     shows_oxygen: controls.shows_oxygen,
     is_lamp_low: controls.is_lamp_low,
   }
@@ -124,26 +128,26 @@ view Page() {
       role="application"
       tabindex="0"
       aria-label="A sheet of paper under glass, where embers leave branching trails of char."
-      class.changing={controls.is_changing_sheet}
+      class.changing={session.is_changing_sheet}
       on.mount={@screen = element}
-      on.pointerdown={controls.press(event)}
-      on.pointermove={controls.follow(event)}
-      on.pointerup={controls.lift(event)}
-      on.pointerleave={controls.leave()}
-      on.pointercancel={controls.lift(event)}
+      on.pointerdown={viewer_hand.press(event)}
+      on.pointermove={viewer_hand.follow(event)}
+      on.pointerup={viewer_hand.lift(event)}
+      on.pointerleave={viewer_hand.leave()}
+      on.pointercancel={viewer_hand.lift(event)}
       on.keydown={arrows.press(event)}
       on.keyup={arrows.release(event)}
-      on.blur={controls.stop_aiming()}
+      on.blur={viewer_hand.stop_aiming()}
     ></canvas>
     <Heading/>
-    <div class="stage" class.trial={controls.plan is :trial(_)}>
-      if controls.plan is :trial(trial) { <Brief trial={trial}/> }
+    <div class="stage" class.trial={session.plan is :trial(_)}>
+      if session.plan is :trial(trial) { <Brief trial={trial}/> }
       <div id="room">
         if @has_gpu == false {
           <p role="alert">"This page needs a browser that has WebGPU."</p>
         }
       </div>
-      if controls.plan is :trial(trial) { <Outcome trial={trial}/> }
+      if session.plan is :trial(trial) { <Outcome trial={trial}/> }
     </div>
     <footer>
       <p class="hint">{hint.text}</p>

@@ -3,8 +3,8 @@
 import gpu
 import storage
 import ./bests { Bests }
-import ./controls
 import ./ruling { Ruling, Score }
+import ./session
 import ./trial { Trial }
 
 live kept = storage.slot("best-scores", Bests(), shows_notice: false)
@@ -21,8 +21,8 @@ pub action hear(ruling: gpu.Buffer<Ruling>, trial: Trial, sheet_number: Int) {
   heard = (await ruling.read())[0]
 
   // A win counts toward the best even if its sheet has gone by the time that it's heard of.
-  is_news = controls.verdict is none or sheet_number != controls.sheets_laid
-  controls.note_ruling(heard, sheet_number)
+  is_news = session.verdict is none or sheet_number != session.sheets_laid
+  session.note_ruling(heard, sheet_number)
   if is_news and heard.verdict is some(verdict) and verdict is :won(_) {
     @kept.change(bests => bests.note(trial, verdict))
   }

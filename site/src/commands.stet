@@ -2,6 +2,8 @@
 import widgets/shortcuts { Command, Listener }
 import ./controls
 import ./hand { Tool }
+import ./session
+import ./take_back
 
 pub type Order =
   | pick(Tool)
@@ -34,10 +36,10 @@ pub fn hear(event: KeyEvent) {
   if event.repeat { return }
   match order {
     :pick(tool) => controls.pick(tool)
-    :take_back => controls.take_back()
-    :light => controls.ask_for_ember()
-    :next_sheet => controls.choose(controls.wanted_plan.next())
-    :same_sheet => controls.choose(controls.wanted_plan)
+    :take_back => take_back.ask()
+    :light => session.ask_for_ember()
+    :next_sheet => session.choose(session.wanted_plan.next())
+    :same_sheet => session.choose(session.wanted_plan)
     :toggle_oxygen => controls.toggle_oxygen()
     :toggle_lamp => controls.toggle_lamp()
     :help => controls.show_help(true)

@@ -1,16 +1,16 @@
 // The slider that sets the draft's strength, and the dial that turns it.
 import icons { Icon }
 import math { tau }
-import ./controls
 import ./grip { Grip }
+import ./session
 
 // The arrow keys turn the dial by this many degrees.
 const notch = 15
 
-live degrees = (controls.breeze.angle * 360 / tau).round().to_int_clamped().floor_mod(360)
-live percent = (controls.breeze.strength * 100).round().to_int_clamped()
+live degrees = (session.breeze.angle * 360 / tau).round().to_int_clamped().floor_mod(360)
+live percent = (session.breeze.strength * 100).round().to_int_clamped()
 
-fn turn_to(angle: F32) { controls.steer(:angle(angle)) }
+fn turn_to(angle: F32) { session.steer(:angle(angle)) }
 
 fn turn_by(change: Int) { turn_to(F32(@degrees + change) * tau / 360) }
 
@@ -19,26 +19,26 @@ fn turn_toward(event: PointerEvent) {
 }
 
 pub view DraftControls() {
-  <div class="draft" class.locked={controls.is_draft_locked}>
+  <div class="draft" class.locked={session.is_draft_locked}>
     <Dial/>
     <label>
       <span>
         "Draft: "
         <b>
-          if controls.is_draft_locked { "locked" } else { {controls.breeze.name()} }
+          if session.is_draft_locked { "locked" } else { {session.breeze.name()} }
         </b>
       </span>
       // The key replaces a slider that's locked while it has the focus, so the shortcuts still
       // work.
       <input
-        key={controls.is_draft_locked}
-        disabled={controls.is_draft_locked}
+        key={session.is_draft_locked}
+        disabled={session.is_draft_locked}
         type="range"
         aria-label="Draft strength"
         min="0"
         max="100"
         value={@percent}
-        on.input={controls.steer(:strength(F32(value) / 100))}
+        on.input={session.steer(:strength(F32(value) / 100))}
       />
     </label>
   </div>
@@ -59,7 +59,7 @@ view Dial() {
     aria-valuemin="0"
     aria-valuemax="359"
     aria-valuenow={@degrees}
-    aria-disabled={controls.is_draft_locked}
+    aria-disabled={session.is_draft_locked}
     on.pointerdown={
       @grip.press(event)
       follow(event)
@@ -76,6 +76,6 @@ view Dial() {
         d="M-6.5 0H6.5M2.5 -3.5L6.5 0L2.5 3.5M-5 -3.5H-1M-5 3.5H-1"
       />
     </svg>
-    if controls.is_draft_locked { <span class="padlock"><Icon name={icons.lock}/></span> }
+    if session.is_draft_locked { <span class="padlock"><Icon name={icons.lock}/></span> }
   </div>
 }

@@ -2,15 +2,16 @@
 import icons { Icon }
 import widgets/tooltips { Tooltips }
 import ./controls
+import ./session
 
 pub view Heading() {
   <header>
     <h1>"Embers Short of Air"</h1>
     <p class="caption">
-      <b>{controls.plan.title()}</b>
-      if controls.plan is :study(study) { <span class="wide-only">{study.caption}</span> }
+      <b>{session.plan.title()}</b>
+      if session.plan is :study(study) { <span class="wide-only">{study.caption}</span> }
     </p>
-    if controls.tally is some(tally) {
+    if session.tally is some(tally) {
       <p class="tally wide-only">"Char {tally.char_percent}% · Fresh air {tally.fresh_percent}%"</p>
     }
     <div class="switches">

@@ -1,18 +1,20 @@
 // The line under the sheet, which says what the tool does, or why something can't be done.
 import ./controls
 import ./hand { Tool }
+import ./session
+import ./take_back
 import ./tour
 import ./trial { Trial }
 
-pub live text = if controls.reason is some(reason) {
+pub live text = if take_back.reason is some(reason) {
   reason
-} else if controls.plan is :trial(trial) {
+} else if session.plan is :trial(trial) {
   on_trial(
     trial,
     controls.tool,
     @is_spent,
-    controls.missed == controls.tool,
-    controls.verdict is not none,
+    session.missed == controls.tool,
+    session.verdict is not none,
   )
 } else if tour.is_moving_on {
   "The fire is out. The next sheet is on its way."
@@ -23,8 +25,8 @@ pub live text = if controls.reason is some(reason) {
 }
 
 live is_spent = match controls.tool {
-  :water => controls.ration?.drops == 0
-  :awl => controls.ration?.holes == 0
+  :water => session.ration?.drops == 0
+  :awl => session.ration?.holes == 0
   :drill | :cloth => false
 }
 

@@ -2,7 +2,7 @@
 import icons { Icon }
 import widgets/menus { Menu, MenuItem }
 import ./attempt
-import ./controls
+import ./session
 import ./study { Study }
 import ./trial { Trial }
 import ./trial_panel { percent }
@@ -15,7 +15,7 @@ pub view SheetMenu() {
     }
 
     for study in Study.all {
-      <MenuItem aria-label={study.title} on.click={controls.choose(:study(study))}>
+      <MenuItem aria-label={study.title} on.click={session.choose(:study(study))}>
         <span>{study.title} <small class="muted">{study.caption}</small></span>
       </MenuItem>
     }
@@ -25,7 +25,7 @@ pub view SheetMenu() {
         <MenuItem
           aria-label={trial.title}
           aria-describedby="best-{trial.name}"
-          on.click={controls.choose(:trial(trial))}
+          on.click={session.choose(:trial(trial))}
         >
           <span>
             {trial.title}

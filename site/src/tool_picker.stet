@@ -1,4 +1,4 @@
-// The row of tools that the viewer can hold, and the button that takes back a stroke.
+// The row of tools that the viewer can hold.
 import icons { Icon }
 import ./controls
 import ./hand { Tool }
@@ -22,19 +22,4 @@ pub view ToolPicker() {
       </button>
     }
   </div>
-}
-
-// The key replaces a button that's disabled while it has the focus, so the shortcuts still work.
-pub view TakeBack() {
-  <button
-    key={controls.can_take_back}
-    disabled={not controls.can_take_back}
-    class="take-back"
-    aria-label="Take back"
-    data-tip="Take back"
-    on.click={controls.take_back()}
-  >
-    <Icon name={icons.undo_2}/>
-    <span>"Take back"</span>
-  </button>
 }

@@ -1,14 +1,14 @@
 // What's shown beside a trial's sheet: the aim, the counts and the verdict.
 import icons { Icon }
 import ./attempt
-import ./controls
 import ./plan { Plan }
 import ./ruling { Score, Verdict }
+import ./session
 import ./trial { Trial }
 
 pub view Brief(trial: Trial) {
   live rings = trial.rings().size
-  live reached = @rings - (controls.rings_left else @rings)
+  live reached = @rings - (session.rings_left else @rings)
 
   <section class="brief" aria-label="Aim">
     <p class="aim">{trial.aim()}</p>
@@ -19,11 +19,11 @@ pub view Brief(trial: Trial) {
       </div>
       <div>
         <dt><Icon name={icons.droplets}/>"Drops left"</dt>
-        <dd>"{controls.ration?.drops else trial.drops}"</dd>
+        <dd>"{session.ration?.drops else trial.drops}"</dd>
       </div>
       <div>
         <dt><Icon name={icons.circle_dot}/>"Holes left"</dt>
-        <dd>"{controls.ration?.holes else trial.holes}"</dd>
+        <dd>"{session.ration?.holes else trial.holes}"</dd>
       </div>
     </dl>
   </section>
@@ -41,7 +41,7 @@ fn explain(verdict: Verdict) -> Text {
 
 // These buttons go with the verdict, so they pass the focus to the sheet.
 fn play(trial: Trial) {
-  controls.choose(Plan.trial(trial))
+  session.choose(Plan.trial(trial))
   Window.focus("sheet")
 }
 
@@ -49,7 +49,7 @@ fn play(trial: Trial) {
 pub view Outcome(trial: Trial) {
   <section class="outcome" aria-label="Verdict">
     <p role="status">
-      if controls.verdict is some(verdict) {
+      if session.verdict is some(verdict) {
         <b class.won={verdict is :won(_)}>
           if verdict is :won(_) { "You won." } else { "You lost." }
         </b>
@@ -63,7 +63,7 @@ pub view Outcome(trial: Trial) {
         }
       }
     </p>
-    if controls.verdict is some(verdict) {
+    if session.verdict is some(verdict) {
       <div class="row">
         <button class.primary={verdict is not :won(_)} on.click={play(trial)}>"Try again"</button>
         <button class.primary={verdict is :won(_)} on.click={play(trial.next())}>
