@@ -17,7 +17,7 @@ pub fn press(event: KeyEvent) {
       move_by(Vec2.zero())
 
       // A key that repeats isn't pressed afresh, so it doesn't revive a press that has been ended.
-      if not event.repeat { viewer_hand.hold_by_key(true) }
+      if not event.repeat { viewer_hand.press_space_bar() }
     }
     else => return
   }
@@ -26,13 +26,13 @@ pub fn press(event: KeyEvent) {
 }
 
 pub fn release(event: KeyEvent) {
-  if event.key == " " { viewer_hand.hold_by_key(false) }
+  if event.key == " " { viewer_hand.lift_space_bar() }
 }
 
 // The hand starts in the middle of the sheet's room, and stays inside it.
 fn move_by(step: Vec2) {
   room = page.rect("#room") else panic("the page always has a room")
   (corner, size) = (vec2(F32(room.x), F32(room.y)), vec2(F32(room.width), F32(room.height)))
-  from = viewer_hand.hand_at else (corner + size / 2)
+  from = viewer_hand.at else (corner + size / 2)
   viewer_hand.aim((from + step).max(corner).min(corner + size))
 }

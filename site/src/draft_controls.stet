@@ -48,7 +48,7 @@ view Dial() {
   var grip = Grip()
 
   fn follow(event: PointerEvent) {
-    if @grip.is_held_by(event) { turn_toward(event) }
+    if @grip.is_held_by(:pointer(event.id)) { turn_toward(event) }
   }
 
   <div
@@ -61,12 +61,12 @@ view Dial() {
     aria-valuenow={@degrees}
     aria-disabled={session.is_draft_locked}
     on.pointerdown={
-      @grip.press(event)
+      @grip.press_pointer(event)
       follow(event)
     }
     on.pointermove={follow(event)}
-    on.pointerup={@grip.lift(event)}
-    on.pointercancel={@grip.lift(event)}
+    on.pointerup={@grip.lift(:pointer(event.id))}
+    on.pointercancel={@grip.lift(:pointer(event.id))}
     on.keydown.left={turn_by(-notch)}
     on.keydown.right={turn_by(notch)}
   >

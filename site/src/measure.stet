@@ -4,14 +4,13 @@ import shading { Vec2, vec2 }
 import ./bench { Layout }
 import ./world { cut_to_fit }
 
-// The canvas fills the window, and an empty element marks the room that's left for the sheet.
+// The canvas fills the window.
+pub fn window() -> Vec2 { size_of(box_of("#sheet")) }
+
+// An empty element marks the room that's left for the sheet.
 pub fn layout() -> Layout {
   room = box_of("#room")
-  Layout {
-    window: size_of(box_of("#sheet")),
-    room_at: vec2(F32(room.x), F32(room.y)),
-    room: size_of(room),
-  }
+  Layout { window: window(), room_at: vec2(F32(room.x), F32(room.y)), room: size_of(room) }
 }
 
 // The size in cells that a study would be cut to. Its room would be the whole stage, though a trial

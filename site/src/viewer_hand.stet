@@ -8,83 +8,106 @@ import ./hand { Touch }
 import ./measure
 import ./session
 
+// This is in CSS pixels, and so are the touches.
+pub var at: Vec2? = none
+
 // These say whether the pointer is over the bench, and whether the keys moved the hand last.
 pub var is_pointing = false
 pub var is_aiming = false
 
-// This is in CSS pixels, and so are the touches.
-pub var hand_at: Vec2? = none
-
-// Whichever of a pointer and the space bar presses first has the hand until it lifts.
 var grip = Grip()
-var is_held_by_key = false
 
-// This is the window's size when the hand was last noted.
-var window = Vec2.zero()
+pub live is_pressing = @grip.is_held()
 
-pub live is_pressing = @grip.is_held() or @is_held_by_key
-
-pub fn press(event: PointerEvent) {
-  note_hand()  // If the window has just changed, that ends the last press, and not this one.
-  if not @is_held_by_key { @grip.press(event) }
-  follow(event)
+// Every move since the last frame is kept, so that a quick tap isn't missed. The last touch is
+// always the hand as it is now, since the tool or the sheet can change while it keeps still.
+pub fn take_moves() -> List<Move> {
+  end_press_if_resized()
+  send_touch()
+  session.take_moves()
 }
 
-pub fn lift(event: PointerEvent) {
-  @grip.lift(event)
-  follow(event)
+fn send_touch() {
+  place = @at else return
+  touch = Touch { at: place, tool: controls.tool, is_pressed: @is_pressing }
+  session.touch(touch, measure.layout())
+}
+
+// ## By pointer
+
+pub fn press(event: PointerEvent) {
+  end_press_if_resized()
+  @grip.press_pointer(event)
+  move_to_pointer(event)
 }
 
 pub fn follow(event: PointerEvent) {
-  if @is_held_by_key or (@grip.is_held() and not @grip.is_held_by(event)) { return }
-  (@is_pointing, @is_aiming) = (true, false)
-  @hand_at = vec2(F32(event.x), F32(event.y))
-  note_hand()
+  end_press_if_resized()
+  move_to_pointer(event)
+}
+
+pub fn lift(event: PointerEvent) {
+  end_press_if_resized()
+  @grip.lift(:pointer(event.id))
+  move_to_pointer(event)
 }
 
 pub fn leave() { @is_pointing = false }
 
-pub fn aim(at: Vec2) {
-  if @grip.is_held() { return }
-  (@hand_at, @is_aiming) = (at, true)
-  note_hand()
+fn move_to_pointer(event: PointerEvent) {
+  if @grip.ignores(:pointer(event.id)) { return }
+  (@is_pointing, @is_aiming) = (true, false)
+  @at = vec2(F32(event.x), F32(event.y))
+  send_touch()
 }
 
-pub fn hold_by_key(is_down: Bool) {
-  note_hand()  // This is first for the same reason as in `press`.
-  @is_held_by_key = is_down and not @grip.is_held()
-  note_hand()
+// ## By the keys
+
+pub fn aim(place: Vec2) {
+  end_press_if_resized()
+  if @grip.ignores(:space_bar) { return }
+  (@at, @is_aiming) = (place, true)
+  send_touch()
+}
+
+pub fn press_space_bar() {
+  end_press_if_resized()
+  @grip.press(:space_bar)
+  send_touch()
+}
+
+// The press lasts right up to the lift, so it reaches a tool or a sheet that has only just come.
+pub fn lift_space_bar() {
+  end_press_if_resized()
+  if not @grip.is_held_by(:space_bar) { return }
+  send_touch()
+  @grip.lift(:space_bar)
+  send_touch()
 }
 
 // A key that's let go once the focus has left is never reported.
 pub fn stop_aiming() {
   @is_aiming = false
-  hold_by_key(false)
+  lift_space_bar()
 }
 
-// The sheet moves under the hand when the window changes size, so that ends any press. Every touch
-// checks for it here, since a browser may report a move before it reports the change.
-fn note_hand() {
-  layout = measure.layout()
-  if layout.window != @window {
-    (@window, @grip, @is_held_by_key) = (layout.window, Grip(), false)
-  }
+// ## When the window changes size
 
-  at = @hand_at else return
-  session.touch(Touch { at, tool: controls.tool, is_pressed: @is_pressing }, layout)
+var known_window = Vec2.zero()
+
+// The sheet moves under the hand when the window changes size, so that ends any press. Whatever
+// moves the hand begins with this, since a browser may report a move before it reports the change.
+fn end_press_if_resized() {
+  window = measure.window()
+  if window == @known_window { return }
+  (@known_window, @grip) = (window, Grip())
+  send_touch()
 }
 
 // The window could otherwise change and change back unnoticed, while there are no frames.
 task watch_window {
   loop {
     await Window.wait_for(["resize"])
-    note_hand()
+    end_press_if_resized()
   }
-}
-
-// Every move since the last frame is kept, so that a quick tap isn't missed. The last touch is
-// always the hand as it is now, since the tool or the sheet can change while it keeps still.
-pub fn take_moves() -> List<Move> {
-  note_hand()
-  session.take_moves()
 }
