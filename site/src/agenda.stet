@@ -1,14 +1,16 @@
-// Which sheet is on the bench, and which is to follow it. The viewer and the tour can both ask for
-// a change, and that waits here while the bench fades out.
+// All that the page knows of the bench:
+// - Which sheet is on it, and which is to follow. The viewer and the tour can both ask for a
+//   change, and that waits here while the bench fades out.
+// - What the viewer has done to that sheet: the draft that they've set, and their moves, which wait
+//   here for the next frame.
+// - What the world has reported of it.
+// These are in one type so that its claims can say that a new sheet inherits nothing from the last.
 import shading { Vec2 }
 import ./bench { Layout }
 import ./draft { Breeze }
-import ./hand { Hand, Tool, Touch }
-import ./latest { Latest }
+import ./hand { Touch }
+import ./news { News, Report, SheetId }
 import ./plan { Plan }
-import ./ration { Ration }
-import ./ruling { Ruling, Verdict }
-import ./tally { Tally }
 
 // Nothing takes the moves while there's no GPU, so they mustn't pile up.
 const most_moves = 500
@@ -20,21 +22,15 @@ pub type Move = touch(Touch, Layout) | take_back | light
 // A setting of one of the draft's two controls.
 pub type Steering = strength(F32) | angle(F32)
 
-// All that the page knows of one sheet. The `moves` wait here for the next frame, and the plan sets
-// the `breeze` until `is_breeze_chosen`. While it `wants_reason`, the hint says why the `latest`
-// stroke can't be taken back. What comes after `tally` is only for trials.
+// One sheet's time on the bench. The plan sets the `breeze` until `is_breeze_chosen`. While it
+// `wants_reason`, the hint says why the latest stroke can't be taken back.
 pub data Sitting {
   is_touched: Bool = false,
   breeze: Breeze = Breeze {},
   is_breeze_chosen: Bool = false,
   moves: List<Move> = [],
-  latest: Latest = :unmade,
   wants_reason: Bool = false,
-  tally: Tally? = none,
-  ration: Ration? = none,
-  missed: Tool? = none,
-  rings_left: Int? = none,
-  verdict: Verdict? = none,
+  news: News = News {},
 }
 
 pub type Change = chosen(Plan) | toured
@@ -42,7 +38,7 @@ pub type Change = chosen(Plan) | toured
 // `sheets_laid` goes up with each sheet, so that the same plan can be laid again.
 pub type Agenda {
   pub readonly plan: Plan = :study(:lace),
-  pub readonly sheets_laid: Int = 0,
+  sheets_laid: Int = 0,
   pub readonly sitting: Sitting = Sitting {},
   pub readonly change: Change? = none,
 }
@@ -76,12 +72,12 @@ pub type Agenda {
 
   // A try's verdict never changes, and only the referee gives one.
   claim every method {
-    if @sheets_laid == old @sheets_laid and old @sitting.verdict is not none {
-      @sitting.verdict == old @sitting.verdict
+    if @sheets_laid == old @sheets_laid and old @sitting.news.verdict is not none {
+      @sitting.news.verdict == old @sitting.news.verdict
     }
   }
-  claim every method except [note_ruling] {
-    @sitting.verdict is none or @sitting.verdict == old @sitting.verdict
+  claim every method except [hear] {
+    @sitting.news.verdict is none or @sitting.news.verdict == old @sitting.news.verdict
   }
 
   // Only these two lay a sheet, and each claims that it inherits nothing from the one before it.
@@ -90,7 +86,7 @@ pub type Agenda {
   }
 
   // From then on, only the viewer and the sheet's own plan change its draft.
-  claim every method except [lay, start_again, steer, suggest_breeze] {
+  claim every method except [lay, start_again, steer, hear] {
     identical(@sitting.breeze, old @sitting.breeze)
   }
 
@@ -105,6 +101,14 @@ spec fn Agenda.is_fresh(self, size: Vec2) -> Bool {
 }
 
 pub fn Agenda.new() -> Agenda { Agenda {} }
+
+// ## Which sheet is on the bench
+
+pub fn Agenda.sheet(self) -> SheetId {
+  claim result.number == @sheets_laid
+
+  SheetId { number: @sheets_laid }
+}
 
 fn Agenda.choice(self) -> Plan? {
   if @change is some(:chosen(plan)) { plan } else { none }
@@ -147,7 +151,11 @@ pub fn Agenda.lay(edit self, size: Vec2) {
   self = Agenda { plan, sheets_laid: @sheets_laid + 1, sitting }
 }
 
-// A lost GPU takes its sheet with it, so the same plan is laid again.
+// A lost GPU takes its sheet with it, so there's no stroke to take back. The rest of the news stays
+// on show until the sheet starts again.
+pub fn Agenda.lose_sheet(edit self) { @sitting.news.latest = :unmade }
+
+// Lays the same plan again, for a GPU that has just been found.
 pub fn Agenda.start_again(edit self, size: Vec2) {
   claim @plan == old @plan and @sheets_laid > old @sheets_laid and @is_fresh(size)
 
@@ -155,7 +163,7 @@ pub fn Agenda.start_again(edit self, size: Vec2) {
   @sitting = Sitting { breeze: @plan.breeze(size, 0) }
 }
 
-// ## What happens to the sheet
+// ## What the viewer does to it
 
 pub fn Agenda.touch(edit self, touch: Touch, layout: Layout) {
   claim @sitting.is_touched == (touch.is_pressed or old @sitting.is_touched)
@@ -172,6 +180,8 @@ pub fn Agenda.ask_to_take_back(edit self) {
   @sitting.wants_reason = true
   @add_move(:take_back)
 }
+
+pub fn Agenda.drop_reason(edit self) { @sitting.wants_reason = false }
 
 fn Agenda.add_move(edit self, move: Move) {
   if @sitting.moves.size >= most_moves { _ = @sitting.moves.remove(0) }
@@ -209,42 +219,42 @@ pub fn Agenda.steer(edit self, steering: Steering) {
   }
 }
 
-// `sheet_number` is what `sheets_laid` was when the sheet that calls for this draft was laid.
-pub fn Agenda.suggest_breeze(edit self, planned: Breeze, sheet_number: Int) {
-  // A plan never overrides the viewer, or sets another sheet's draft.
-  claim if old @sitting.is_breeze_chosen or sheet_number != @sheets_laid {
-    identical(self, old self)
-  } else {
-    identical(@sitting.breeze, planned)
+// ## What the world reports
+
+pub fn Agenda.hear(edit self, report: Report, about: SheetId) {
+  // A report belongs to its own sheet alone.
+  claim if about != @sheet() { identical(self, old self) }
+
+  // Only the plan sets the draft, and it never overrides the viewer.
+  claim match report {
+    :planned_breeze(planned) => if about == @sheet() and not old @sitting.is_breeze_chosen {
+      identical(@sitting.breeze, planned)
+    } else {
+      identical(self, old self)
+    }
+    else => identical(@sitting.breeze, old @sitting.breeze)
   }
 
-  if sheet_number == @sheets_laid and not @sitting.is_breeze_chosen { @sitting.breeze = planned }
-}
-
-// `sheet_number` is what `sheets_laid` was when the counted sheet was laid.
-pub fn Agenda.note_tally(edit self, tally: Tally, sheet_number: Int) {
-  claim @sitting.tally == if sheet_number == @sheets_laid { tally } else { old @sitting.tally }
-
-  if sheet_number == @sheets_laid { @sitting.tally = tally }
-}
-
-pub fn Agenda.note_latest(edit self, latest: Latest) { @sitting.latest = latest }
-
-pub fn Agenda.want_reason(edit self, is_wanted: Bool) { @sitting.wants_reason = is_wanted }
-
-pub fn Agenda.note_viewer(edit self, hand: Hand) {
-  (@sitting.ration, @sitting.missed) = (hand.ration, hand.missed)
-}
-
-// `sheet_number` is what `sheets_laid` was when the ruling's sheet was laid.
-pub fn Agenda.note_ruling(edit self, ruling: Ruling, sheet_number: Int) {
-  // A ruling belongs to its own try alone.
-  claim if sheet_number != @sheets_laid { identical(self, old self) }
-  claim if sheet_number == @sheets_laid and old @sitting.verdict is none {
-    @sitting.verdict == ruling.verdict
+  // Only the referee gives a verdict, and the first that it gives is kept.
+  claim @sitting.news.verdict == match report {
+    :ruling(ruling) if about == @sheet() and old @sitting.news.verdict is none => ruling.verdict
+    else => old @sitting.news.verdict
   }
 
-  if sheet_number != @sheets_laid { return }
-  @sitting.rings_left = ruling.rings_left
-  if @sitting.verdict is none { @sitting.verdict = ruling.verdict }
+  claim if about == @sheet() and report is :tally(tally) { @sitting.news.tally == tally }
+
+  if about != @sheet() { return }
+  edit news = @sitting.news
+  match report {
+    :planned_breeze(planned) => if not @sitting.is_breeze_chosen { @sitting.breeze = planned }
+    :viewer(latest, ration, missed) => news = News { ..news, latest, ration, missed }
+    :took_back => @sitting.wants_reason = false
+    :refused_to_take_back => @sitting.wants_reason = true
+    :tally(tally) => news.tally = tally
+    :stroke_use(is_used) => news.was_stroke_used = is_used
+    :ruling(ruling) => {
+      news.rings_left = ruling.rings_left
+      if news.verdict is none { news.verdict = ruling.verdict }
+    }
+  }
 }

@@ -4,7 +4,6 @@ import gpu
 import graphics
 import shading { vec2 }
 import ./arrows
-import ./attempt
 import ./commands
 import ./controls
 import ./draft_controls { DraftControls }
@@ -15,20 +14,17 @@ import ./hint
 import ./inspector { Inspector, NoInspector }
 import ./measure
 import ./picture { Picture, Viewing }
+import ./reports { Reporter }
 import ./session
 import ./sheet { Sheet }
 import ./sheet_menu { SheetMenu }
 import ./take_back { TakeBack }
-import ./tally { Count }
 import ./tool_picker { ToolPicker }
-import ./tour
 import ./trial_panel { Brief, Outcome }
 import ./viewer_hand
 import ./world { World, tick_seconds }
 
 with Inspector = NoInspector {}
-
-const tally_seconds = 0.5
 
 var screen: HTMLCanvasElement? = none
 var has_gpu: Bool? = none
@@ -41,7 +37,7 @@ task find_gpu {
       session.start_again()  // Nothing that was done without a GPU belongs on its sheet.
       await gpu.lost()
       @has_gpu = none
-      session.note_latest(:unmade)  // The stroke has gone with its sheet.
+      session.lose_sheet()
     }
 
     await sleep(2s)
@@ -50,7 +46,7 @@ task find_gpu {
 
 task play {
   run while @has_gpu == true and @screen is some(canvas)
-  restart on session.sheets_laid
+  restart on session.sheet
 
   laid_at = await Window.next_frame()
   var world = World(measure.layout().room, session.plan, u16.wrap(Random.below(65_536)))
@@ -62,13 +58,12 @@ fn run_frames(edit world: World, canvas: HTMLCanvasElement, laid_at: F64) {
   claim never uses World.new
   claim never uses Sheet.new
 
-  var last_frame = laid_at, unspent = tick_seconds / 4, next_tally = 0.0
-  var picture = Picture(world, viewing())
-  sheet_number = session.sheets_laid
+  var last_frame = laid_at, unspent = tick_seconds / 4
+  var picture = Picture(world, viewing()), reporter = Reporter()
   loop {
     now = await Window.next_frame()
-    session.suggest_breeze(world.planned_breeze(), sheet_number)
-    await pass_input(edit world, edit picture)
+    reporter.send(:planned_breeze(world.planned_breeze()))
+    await pass_input(edit world, edit picture, reporter)
 
     // Ticks are all the same length. On a slow GPU the fire slows down, and doesn't fall behind.
     unspent = min(unspent + F32(now - last_frame) / 1000, 4.25 * tick_seconds)
@@ -79,30 +74,19 @@ fn run_frames(edit world: World, canvas: HTMLCanvasElement, laid_at: F64) {
       unspent -= tick_seconds
     }
 
-    if world.time >= next_tally {
-      // The tally may be of an earlier stroke, but it saves waiting for the GPU every time.
-      if session.tally?.is_stroke_used == true { await world.check_stroke() }
-      tour.take_tally(Count(world), sheet_number)
-      next_tally = world.time + tally_seconds
-    }
-
-    session.note_latest(world.latest)
-    if world.plan is :trial(trial) and world.referee is some(referee) {
-      session.note_viewer(world.viewer)
-      attempt.hear(referee.ruling, trial, sheet_number)
-    }
-
+    await reporter.report_on(edit world)
     graphics.resize_to_display(canvas, most_pixels: 3_000_000)
     picture.draw(world, measure.layout(), viewing(), canvas)
   }
 }
 
-fn pass_input(edit world: World, edit picture: Picture) {
+fn pass_input(edit world: World, edit picture: Picture, reporter: Reporter) {
   for move in viewer_hand.take_moves() {
     match move {
       :touch(touch, layout) =>
         await world.touch(Touch { ..touch, at: layout.to_sheet(touch.at, world.sheet.size()) })
-      :take_back => session.want_reason(not await world.take_back())
+      :take_back =>
+        reporter.send(if await world.take_back() { :took_back } else { :refused_to_take_back })
       :light => world.light(vec2(F32(Random.below(80) + 10), F32(Random.below(80) + 10)) / 100)
     }
 

@@ -9,7 +9,7 @@ pub var shows_help = false
 
 pub fn pick(wanted: Tool) {
   @tool = wanted
-  session.want_reason(false)
+  session.drop_reason()
 }
 
 pub fn toggle_oxygen() { @shows_oxygen = not @shows_oxygen }

@@ -2,6 +2,7 @@
 import icons { Icon }
 import widgets/tooltips { Tooltips }
 import ./controls
+import ./reports
 import ./session
 
 pub view Heading() {
@@ -11,7 +12,7 @@ pub view Heading() {
       <b>{session.plan.title()}</b>
       if session.plan is :study(study) { <span class="wide-only">{study.caption}</span> }
     </p>
-    if session.tally is some(tally) {
+    if reports.tally is some(tally) {
       <p class="tally wide-only">"Char {tally.char_percent}% · Fresh air {tally.fresh_percent}%"</p>
     }
     <div class="switches">

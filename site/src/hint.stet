@@ -1,6 +1,7 @@
 // The line under the sheet, which says what the tool does, or why something can't be done.
 import ./controls
 import ./hand { Tool }
+import ./reports
 import ./session
 import ./take_back
 import ./tour
@@ -13,8 +14,8 @@ pub live text = if take_back.reason is some(reason) {
     trial,
     controls.tool,
     @is_spent,
-    session.missed == controls.tool,
-    session.verdict is not none,
+    reports.missed == controls.tool,
+    reports.verdict is not none,
   )
 } else if tour.is_moving_on {
   "The fire is out. The next sheet is on its way."
@@ -25,8 +26,8 @@ pub live text = if take_back.reason is some(reason) {
 }
 
 live is_spent = match controls.tool {
-  :water => session.ration?.drops == 0
-  :awl => session.ration?.holes == 0
+  :water => reports.ration?.drops == 0
+  :awl => reports.ration?.holes == 0
   :drill | :cloth => false
 }
 

@@ -1,7 +1,7 @@
 // The menu of fresh sheets.
 import icons { Icon }
 import widgets/menus { Menu, MenuItem }
-import ./attempt
+import ./saved_bests
 import ./session
 import ./study { Study }
 import ./trial { Trial }
@@ -30,7 +30,7 @@ pub view SheetMenu() {
           <span>
             {trial.title}
             <span id="best-{trial.name}" class="best">
-              if attempt.best_of(trial) is some(best) { "Best: {percent(best)}" }
+              if saved_bests.best_of(trial) is some(best) { "Best: {percent(best)}" }
             </span>
             <small class="muted">{trial.aim()}</small>
           </span>

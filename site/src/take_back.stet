@@ -1,11 +1,12 @@
 // The button and the key that take back a stroke, and the reason that's given if they can't.
 import icons { Icon }
+import ./reports
 import ./session
 import ./viewer_hand
 
-live is_possible = session.latest == :lifted and not viewer_hand.is_pressing
+live is_possible = reports.latest == :lifted and not viewer_hand.is_pressing
 
-pub live reason = if session.wants_reason { session.latest.why_not() } else { none }
+pub live reason = if session.wants_reason { reports.latest.why_not() } else { none }
 
 // The world decides, since the page may not have heard yet how the latest stroke stands.
 pub action ask() {
@@ -14,7 +15,7 @@ pub action ask() {
   if viewer_hand.is_pressing { return }
   session.ask_to_take_back()
   await sleep(5s)
-  session.want_reason(false)
+  session.drop_reason()
 }
 
 // The key replaces a button that's disabled while it has the focus, so the shortcuts still work.

@@ -5,7 +5,7 @@ import ./world { World }
 
 // The fire is out if there's char but no glow, and the attendant has finished. Air counts as
 // fresh while it has more than half of its oxygen.
-pub data Tally { is_out: Bool, char_percent: Int, fresh_percent: Int, is_stroke_used: Bool }
+pub data Tally { is_out: Bool, char_percent: Int, fresh_percent: Int }
 
 // Counts that the GPU is still working on.
 pub type Count {
@@ -14,7 +14,6 @@ pub type Count {
   glowing: gpu.Value<u32>,
   char: gpu.Value<u32>,
   fresh: gpu.Value<u32>,
-  used: gpu.Value<u32>,
 }
 
 pub fn Count.new(world: World) -> Count {
@@ -25,7 +24,6 @@ pub fn Count.new(world: World) -> Count {
     glowing: cells.count(here => here.is_glowing()),
     char: cells.count(here => here.is_char()),
     fresh: cells.count(here => here.oxygen > cell.fresh_air / 2),
-    used: world.sheet.count_used(),
   }
 }
 
@@ -35,7 +33,6 @@ pub fn Count.read(self) -> Tally {
     is_out: glowing == 0 and char > 0 and not @is_attended,
     char_percent: @percent(char),
     fresh_percent: @percent(fresh),
-    is_stroke_used: await @used.read() > 0,
   }
 }
 

@@ -8,8 +8,8 @@ fn tally_of(world: World) -> Tally { await Count(world).read() }
 test "the fire isn't out before it's lit, or while it glows, and then the tally matches the cells" {
   set_time_limit(120s)
   var world = study_world(:blank, room: vec2(87, 87))
-  expect tally_of(world)
-    == Tally { is_out: false, char_percent: 0, fresh_percent: 100, is_stroke_used: false }
+  expect tally_of(world) == Tally { is_out: false, char_percent: 0, fresh_percent: 100 }
+  expect await world.sheet.count_used().read() == 0
 
   world.touch(Touch { at: vec2(10, 10), tool: :drill, is_pressed: true })
   while not world.sheet.cells().any(here => here.is_char()) { world.tick(Breeze {}) }

@@ -1,14 +1,15 @@
 // What's shown beside a trial's sheet: the aim, the counts and the verdict.
 import icons { Icon }
-import ./attempt
 import ./plan { Plan }
+import ./reports
 import ./ruling { Score, Verdict }
+import ./saved_bests
 import ./session
 import ./trial { Trial }
 
 pub view Brief(trial: Trial) {
   live rings = trial.rings().size
-  live reached = @rings - (session.rings_left else @rings)
+  live reached = @rings - (reports.rings_left else @rings)
 
   <section class="brief" aria-label="Aim">
     <p class="aim">{trial.aim()}</p>
@@ -19,11 +20,11 @@ pub view Brief(trial: Trial) {
       </div>
       <div>
         <dt><Icon name={icons.droplets}/>"Drops left"</dt>
-        <dd>"{session.ration?.drops else trial.drops}"</dd>
+        <dd>"{reports.ration?.drops else trial.drops}"</dd>
       </div>
       <div>
         <dt><Icon name={icons.circle_dot}/>"Holes left"</dt>
-        <dd>"{session.ration?.holes else trial.holes}"</dd>
+        <dd>"{reports.ration?.holes else trial.holes}"</dd>
       </div>
     </dl>
   </section>
@@ -49,21 +50,21 @@ fn play(trial: Trial) {
 pub view Outcome(trial: Trial) {
   <section class="outcome" aria-label="Verdict">
     <p role="status">
-      if session.verdict is some(verdict) {
+      if reports.verdict is some(verdict) {
         <b class.won={verdict is :won(_)}>
           if verdict is :won(_) { "You won." } else { "You lost." }
         </b>
         " {explain(verdict)}"
-        if attempt.best_of(trial) is some(best) {
+        if saved_bests.best_of(trial) is some(best) {
           " "
           <span class="best">
             "Best: {percent(best)}"
-            if attempt.is_unsaved { " (not saved)" }
+            if saved_bests.is_unsaved { " (not saved)" }
           </span>
         }
       }
     </p>
-    if session.verdict is some(verdict) {
+    if reports.verdict is some(verdict) {
       <div class="row">
         <button class.primary={verdict is not :won(_)} on.click={play(trial)}>"Try again"</button>
         <button class.primary={verdict is :won(_)} on.click={play(trial.next())}>
