@@ -1,28 +1,23 @@
-// The page: it ticks the world 60 times a second, and draws it on each frame.
+// The page: it finds a GPU, makes a world for each sheet that's laid, and lays out the views.
 import browser
 import gpu
-import graphics
-import shading { vec2 }
 import ./arrows
 import ./commands
 import ./controls
 import ./draft_controls { DraftControls }
-import ./hand { Touch }
+import ./frames
 import ./heading { Heading }
 import ./help { Help }
 import ./hint
 import ./inspector { Inspector, NoInspector }
 import ./measure
-import ./picture { Picture, Viewing }
-import ./reports { Reporter }
 import ./session
-import ./sheet { Sheet }
 import ./sheet_menu { SheetMenu }
 import ./take_back { TakeBack }
 import ./tool_picker { ToolPicker }
 import ./trial_panel { Brief, Outcome }
 import ./viewer_hand
-import ./world { World, tick_seconds }
+import ./world { World }
 
 with Inspector = NoInspector {}
 
@@ -50,59 +45,7 @@ task play {
 
   laid_at = await Window.next_frame()
   var world = World(measure.layout().room, session.plan, u16.wrap(Random.below(65_536)))
-  await run_frames(edit world, canvas, laid_at)
-}
-
-fn run_frames(edit world: World, canvas: HTMLCanvasElement, laid_at: F64) {
-  // Neither the world nor its sheet is swapped for a new one while it's on the bench.
-  claim never uses World.new
-  claim never uses Sheet.new
-
-  var last_frame = laid_at, unspent = tick_seconds / 4
-  var picture = Picture(world, viewing()), reporter = Reporter()
-  loop {
-    now = await Window.next_frame()
-    reporter.send(:planned_breeze(world.planned_breeze()))
-    await pass_input(edit world, edit picture, reporter)
-
-    // Ticks are all the same length. On a slow GPU the fire slows down, and doesn't fall behind.
-    unspent = min(unspent + F32(now - last_frame) / 1000, 4.25 * tick_seconds)
-    last_frame = now
-    while unspent >= tick_seconds {
-      world.tick(session.breeze)
-      await inspector.report_tick(world)
-      unspent -= tick_seconds
-    }
-
-    await reporter.report_on(edit world)
-    graphics.resize_to_display(canvas, most_pixels: 3_000_000)
-    picture.draw(world, measure.layout(), viewing(), canvas)
-  }
-}
-
-fn pass_input(edit world: World, edit picture: Picture, reporter: Reporter) {
-  for move in viewer_hand.take_moves() {
-    match move {
-      :touch(touch, layout) =>
-        await world.touch(Touch { ..touch, at: layout.to_sheet(touch.at, world.sheet.size()) })
-      :take_back =>
-        reporter.send(if await world.take_back() { :took_back } else { :refused_to_take_back })
-      :light => world.light(vec2(F32(Random.below(80) + 10), F32(Random.below(80) + 10)) / 100)
-    }
-
-    // The water may be wiped off, taken back or boiled away before the next frame is drawn.
-    if world.viewer.is_using(:water) { picture.quench(world) }
-  }
-}
-
-// The wide tools show how far they reach. The keys have no cursor, so with those every tool does.
-fn viewing() -> Viewing {
-  Viewing {
-    shows_brush: viewer_hand.is_aiming
-      or (viewer_hand.is_pointing and controls.tool is :water | :cloth),
-    shows_oxygen: controls.shows_oxygen,
-    is_lamp_low: controls.is_lamp_low,
-  }
+  await frames.run(edit world, canvas, laid_at)
 }
 
 view Page() {
