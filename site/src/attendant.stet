@@ -34,7 +34,7 @@ pub fn Attendant.tick(edit self, seconds: F32, edit sheet: Sheet) {
   claim if not @hand.is_using(:awl) { has_no_new_holes(sheet, old sheet) }
 
   if @to_do.first() is some(gesture) {
-    @hand.move(gesture.touch_at(@elapsed), edit sheet)
+    @hand.move(gesture.touch_at(@elapsed), edit sheet, :permanent)
     prove @hand.is_using(:awl) or has_no_new_holes(sheet, old sheet)
     @elapsed += seconds
     if @elapsed > gesture.seconds + pause_seconds {

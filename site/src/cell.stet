@@ -37,6 +37,10 @@ pub type KindlingPoint = i32 where lowest_kindling_point <= it <= 12_000
 // A draft's speed along a row or a column. It's positive if it blows to the right, or downward.
 pub type Wind = i32 where -top_speed <= it <= top_speed
 
+// Water and holes that the viewer adds are part of their latest stroke, and so can be taken back.
+// Those that the attendant adds are permanent.
+pub type Permanence = permanent | can_be_taken_back
+
 // What the viewer's latest stroke has added to a cell. Drying takes as much from the water that was
 // there before as it does from the whole, so `water` needn't change as the cell dries. It
 // `is_used` once that water has taken any heat, or that hole has let in any air.
@@ -134,14 +138,15 @@ pub fn Cell.warm(edit self, heat: u16) { @heat = min(@heat + heat, most_heat) }
 
 // ## Water
 
-// The viewer's water is part of their latest stroke, and anyone else's is kept.
-pub fn Cell.soak(edit self, water: u16, is_viewers: Bool = false) {
+pub fn Cell.soak(edit self, water: u16, permanence: Permanence) {
   claim @water == max(old @water, min(water, 60_000))
-  claim @kept_water()
-    == if is_viewers { old @kept_water() } else { max(old @kept_water(), min(water, 60_000)) }
+  claim @kept_water() == match permanence {
+    :permanent => max(old @kept_water(), min(water, 60_000))
+    :can_be_taken_back => old @kept_water()
+  }
 
   dose = min(i32(water), most_water)
-  kept = if is_viewers { @kept_water() } else { max(@kept_water(), dose) }
+  kept = if permanence == :permanent { max(@kept_water(), dose) } else { @kept_water() }
   @water = max(@water, dose)
   @latest.water = u16(@water - kept)
 }
@@ -165,10 +170,12 @@ pub fn Cell.evaporate(edit self) {
 
 // ## Air holes
 
-pub fn Cell.set_hole(edit self, is_open: Bool, is_viewers: Bool = false) {
-  @latest.has_hole = is_open and is_viewers and not @has_kept_hole()
-  @is_under_hole = is_open
+pub fn Cell.open_hole(edit self, permanence: Permanence) {
+  @latest.has_hole = permanence == :can_be_taken_back and not @has_kept_hole()
+  @is_under_hole = true
 }
+
+pub fn Cell.plug_hole(edit self) { (@is_under_hole, @latest.has_hole) = (false, false) }
 
 // In each step, a hole makes up half of the oxygen that's missing under it.
 pub fn Cell.breathe(edit self) {

@@ -89,17 +89,17 @@ test "heat boils water away, and soaked paper dries by itself in 60,000 steps" {
   hot.evaporate()
   expect (hot.heat, hot.water) == (2000, 1499)
 
-  cold.soak(most_water)
+  cold.soak(most_water, :permanent)
   for _ in 1..60_000 { cold.evaporate() }
   expect cold.water == 1
 }
 
 test "an air hole freshens its own cell, until it's plugged" {
   var cell = Cell { ..hot_paper(), oxygen: 0 }
-  cell.set_hole(true)
+  cell.open_hole(:permanent)
   cell.breathe()
   expect cell.oxygen == 32_768
-  cell.set_hole(false)
+  cell.plug_hole()
   cell.breathe()
   expect cell.oxygen == 32_768
 }
@@ -120,10 +120,10 @@ test "taking back leaves the water of a cell that the latest stroke never wetted
   var cell = Cell(1000, 8000), spared = Cell(1000, 8000)
   for wetting in wettings {
     match wetting {
-      :by_latest(water) => cell.soak(water, is_viewers: true)
+      :by_latest(water) => cell.soak(water, :can_be_taken_back)
       :by_another(water) => {
-        cell.soak(water)
-        spared.soak(water)
+        cell.soak(water, :permanent)
+        spared.soak(water, :permanent)
       }
       :dry(steps) => for _ in 0..steps {
         cell.evaporate()

@@ -1,11 +1,12 @@
 // A hand that works on the sheet, and the tools that it can hold.
 import shading { Vec2 }
+import ./cell { Permanence }
 import ./drill { Drill }
 import ./mark { Mark }
 import ./ration { Ration }
 import ./sheet {
   Sheet, has_no_new_holes, has_no_new_water, has_same_heat, has_same_heat_outside,
-  has_same_paper_and_air, has_no_new_share, is_credited,
+  has_same_paper_and_air, has_no_new_share, is_added_as,
 }
 import ./stroke { Stroke }
 
@@ -47,8 +48,8 @@ pub spec fn Hand.is_within(self, start: Mark, drops: Int, holes: Int) -> Bool {
 
 pub fn Hand.new(ration: Ration? = none) -> Hand { Hand { ration } }
 
-// What the viewer's hand adds becomes part of their latest stroke.
-pub fn Hand.move(edit self, touch: Touch, edit sheet: Sheet, is_viewers: Bool = false) {
+// The `permanence` is that of any water or holes that the move adds.
+pub fn Hand.move(edit self, touch: Touch, edit sheet: Sheet, permanence: Permanence) {
   claim sheet.follows_from(old sheet)
   claim has_same_paper_and_air(sheet, old sheet) and has_same_heat(sheet, old sheet)
   claim if not (touch.tool == :awl and touch.is_pressed) { has_no_new_holes(sheet, old sheet) }
@@ -65,9 +66,9 @@ pub fn Hand.move(edit self, touch: Touch, edit sheet: Sheet, is_viewers: Bool = 
     sheet.holes.size + has.holes == old sheet.holes.size + had.holes
   }
 
-  // What the viewer adds can be taken back, and what anyone else adds can't.
-  claim touch.tool == :cloth or is_credited(is_viewers, sheet, old sheet)
-  claim is_viewers or has_no_new_share(sheet, old sheet)
+  // What it adds can all be taken back, or else none of it can.
+  claim touch.tool == :cloth or is_added_as(permanence, sheet, old sheet)
+  claim permanence == :can_be_taken_back or has_no_new_share(sheet, old sheet)
 
   // A hand that keeps still is reported on every frame, and has nothing more to paint.
   if @last == touch { return }
@@ -87,10 +88,10 @@ pub fn Hand.move(edit self, touch: Touch, edit sheet: Sheet, is_viewers: Bool = 
     }
     :drill => @drill.rub(stroke.length())
     :water => if @pay_for_water(stroke, is_beginning) is some(paid) {
-      sheet.dampen(paid, touch.tool.reach, is_viewers: is_viewers)
+      sheet.dampen(paid, touch.tool.reach, permanence)
     }
     :awl => {
-      for point in stroke.points() { @prick(point, edit sheet, is_viewers) }
+      for point in stroke.points() { @prick(point, edit sheet, permanence) }
     }
     :cloth => sheet.wipe(stroke, touch.tool.reach)
   }
@@ -131,10 +132,10 @@ fn Hand.pay_for_water(edit self, stroke: Stroke, is_beginning: Bool) -> Stroke? 
   if ration.begin_stroke() { stroke } else { none }
 }
 
-fn Hand.prick(edit self, at: Vec2, edit sheet: Sheet, is_viewers: Bool) {
+fn Hand.prick(edit self, at: Vec2, edit sheet: Sheet, permanence: Permanence) {
   if @ration?.holes == 0 { return }
   holes_before = sheet.holes.size
-  sheet.pierce(at, is_viewers: is_viewers)
+  sheet.pierce(at, permanence)
   if sheet.holes.size == holes_before { return }
   @missed = none
   if edit @ration is some(ration) { ration.spend_hole() }

@@ -4,7 +4,7 @@ must only panic explicitly
 import gpu
 import graphics { Extent, Grid }
 import shading { Vec2, noise, random, smoothstep, vec2 }
-import ./cell { Cell }
+import ./cell { Cell, Permanence }
 import ./draft { Draft }
 import ./ledger { Total, gained_along_columns, gained_along_rows, surplus }
 import ./mark { Mark }
@@ -120,9 +120,12 @@ pub spec fn keeps_the_same(now: Sheet, was: Sheet) -> Bool {
   }
 }
 
-// Whether what the viewer has added can all be taken back, or what anyone else has added can't be.
-pub spec fn is_credited(is_viewers: Bool, now: Sheet, was: Sheet) -> Bool {
-  if is_viewers { keeps_the_same(now, was) } else { has_no_new_share(now, was) }
+// Whether all that has been added since `was` has this permanence.
+pub spec fn is_added_as(permanence: Permanence, now: Sheet, was: Sheet) -> Bool {
+  match permanence {
+    :permanent => has_no_new_share(now, was)
+    :can_be_taken_back => keeps_the_same(now, was)
+  }
 }
 
 // Whether taking back on `marked` would leave just the water and holes that `plain` has.
@@ -155,11 +158,11 @@ pub fn Sheet.warm(edit self, spot: Vec2, radius: F32, heat: F32, within: Mark? =
   })
 }
 
-pub fn Sheet.dampen(edit self, stroke: Stroke, radius: F32, is_viewers: Bool = false) {
-  claim is_credited(is_viewers, self, old self)
+pub fn Sheet.dampen(edit self, stroke: Stroke, radius: F32, permanence: Permanence) {
+  claim is_added_as(permanence, self, old self)
 
   measure_water(edit @dose, stroke, radius)
-  @grid.update((x, y, edit here) => here.soak(@dose.at(x, y), is_viewers: is_viewers))
+  @grid.update((x, y, edit here) => here.soak(@dose.at(x, y), permanence))
 }
 
 // Whether `dampen` would leave any cell wetter. Only the GPU can tell, so this waits for it.
@@ -185,14 +188,14 @@ fn measure_water(edit doses: Grid<u16>, stroke: Stroke, radius: F32) {
 }
 
 // Makes an air hole in the glass, unless that's off the paper or too near another.
-pub fn Sheet.pierce(edit self, at: Vec2, is_viewers: Bool = false) {
+pub fn Sheet.pierce(edit self, at: Vec2, permanence: Permanence) {
   claim @holes.size == old @holes.size + 1 or identical(self, old self)
-  claim is_credited(is_viewers, self, old self)
+  claim is_added_as(permanence, self, old self)
 
   center = @room_for_hole(at) else return
   @holes.push(center)
-  if is_viewers { @latest_holes.push(center) }
-  set_hole(edit @grid, center, true, is_viewers: is_viewers)
+  if permanence == :can_be_taken_back { @latest_holes.push(center) }
+  edit_cell_at(edit @grid, center, (edit here) => here.open_hole(permanence))
 }
 
 // The center of the hole that a prick would make here, if it would make one.
@@ -219,16 +222,16 @@ pub fn Sheet.wipe(edit self, stroke: Stroke, radius: F32) {
     invariant has_no_new_holes(self, old self) and has_no_new_water(self, old self)
     invariant has_no_new_share(self, old self)
 
-    set_hole(edit @grid, hole, false)
+    edit_cell_at(edit @grid, hole, (edit here) => here.plug_hole())
   }
 
   @holes.retain(hole => not (stroke.distance_to(hole) < radius))
 }
 
-fn set_hole(edit grid: Grid<Cell>, center: Vec2, is_open: Bool, is_viewers: Bool = false) {
+fn edit_cell_at(edit grid: Grid<Cell>, center: Vec2, change: fn(edit Cell)) {
   (column, row) = (center.x.to_int_clamped(0, 16_384), center.y.to_int_clamped(0, 16_384))
   grid.update((x, y, edit here) => {
-    if x == column and y == row { here.set_hole(is_open, is_viewers: is_viewers) }
+    if x == column and y == row { change(edit here) }
   })
 }
 

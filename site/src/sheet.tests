@@ -99,7 +99,7 @@ test "a lone cell catches just above its kindling point" (seed: u16) {
 test "a damp line stops even a broad front" {
   set_time_limit(120s)
   var sheet = Sheet(64, 32, 4)
-  sheet.dampen(Stroke { from: vec2(25, 0), to: vec2(25, 32) }, 9)
+  sheet.dampen(Stroke { from: vec2(25, 0), to: vec2(25, 32) }, 9, :permanent)
   light(edit sheet, 56, 16)
   take_steps(edit sheet, Draft { across: cell.top_speed }, 1200)
   expect trails_across(sheet, 37) == [32] and trails_across(sheet, 25) == []
@@ -111,7 +111,7 @@ test "water puts out an ember at once" {
   light(edit sheet, 10, 10)
   take_steps(edit sheet, Draft {}, 5)
   expect sheet.grid.at(10, 10).is_glowing()
-  sheet.dampen(Stroke { from: vec2(10, 10), to: vec2(10, 10) }, 9)
+  sheet.dampen(Stroke { from: vec2(10, 10), to: vec2(10, 10) }, 9, :permanent)
   take_steps(edit sheet, Draft {}, 1)
   expect not sheet.cells().any(here => here.is_glowing())
 }
@@ -119,7 +119,7 @@ test "water puts out an ember at once" {
 test "air holes keep an ember alive on a sheet where it would have suffocated" {
   set_time_limit(120s)
   var sealed = Sheet(96, 16, 6), pierced = Sheet(96, 16, 6)
-  for x in 4..92 { pierced.pierce(vec2(F32(x), 8)) }
+  for x in 4..92 { pierced.pierce(vec2(F32(x), 8), :permanent) }
   expect pierced.holes.size == 11
 
   light(edit sealed, 88, 8)
@@ -139,7 +139,7 @@ fn is_within(k: Int, reach: F64) -> Bool {
 test "water wets only the cells near its stroke, and the cloth dries just those in its reach" {
   stroke = Stroke { from: vec2(10, 15), to: vec2(30, 15) }
   var sheet = Sheet(40, 30, 8)
-  sheet.dampen(stroke, 9)
+  sheet.dampen(stroke, 9, :permanent)
   for k, here in sheet.cells() {
     if is_within(k, 3) { expect here.water == 60_000 }
     if not is_within(k, 12.4) { expect here.water == 0 }
@@ -168,7 +168,7 @@ test "the list of holes always matches the cells, and the holes keep apart" (cho
   var sheet = Sheet(20, 20, 7)
   for chore in chores {
     match chore {
-      :pierce(x, y) => sheet.pierce(vec2(F32(x % 24), F32(y % 24)))
+      :pierce(x, y) => sheet.pierce(vec2(F32(x % 24), F32(y % 24)), :permanent)
       :wipe(x, y) => sheet.wipe(Stroke { from: vec2(F32(x % 24), F32(y % 24)), to: vec2(0, 0) }, 3)
     }
   }
@@ -185,23 +185,23 @@ test "taking back leaves the water and holes from before the latest stroke, and 
   across = Stroke { from: vec2(0, 15), to: vec2(40, 15) }
   down = Stroke { from: vec2(20, 0), to: vec2(20, 30) }
   var sheet = Sheet(40, 30, 8), spared = Sheet(40, 30, 8)
-  sheet.dampen(across, 9, is_viewers: true)
-  sheet.pierce(vec2(20, 15), is_viewers: true)
+  sheet.dampen(across, 9, :can_be_taken_back)
+  sheet.pierce(vec2(20, 15), :can_be_taken_back)
   sheet.settle()
-  spared.dampen(across, 9)
-  spared.pierce(vec2(20, 15))
+  spared.dampen(across, 9, :permanent)
+  spared.pierce(vec2(20, 15), :permanent)
 
   take_steps(edit sheet, Draft {}, 20)
   take_steps(edit spared, Draft {}, 20)
-  sheet.dampen(down, 9, is_viewers: true)
-  for point in down.points() { sheet.pierce(point, is_viewers: true) }
+  sheet.dampen(down, 9, :can_be_taken_back)
+  for point in down.points() { sheet.pierce(point, :can_be_taken_back) }
   expect sheet.holes.size == 3 and sheet.cells() != spared.cells()
 
   corner = Stroke { from: vec2(28, 2), to: vec2(38, 2) }
-  sheet.dampen(corner, 9)
-  spared.dampen(corner, 9)
-  sheet.pierce(corner.to)
-  spared.pierce(corner.to)
+  sheet.dampen(corner, 9, :permanent)
+  spared.dampen(corner, 9, :permanent)
+  sheet.pierce(corner.to, :permanent)
+  spared.pierce(corner.to, :permanent)
 
   sheet.take_back()
   expect sheet.cells() == spared.cells() and sheet.holes == spared.holes

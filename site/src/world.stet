@@ -151,7 +151,7 @@ pub fn World.touch(edit self, touch: Touch) {
     @latest = :growing
   }
 
-  @viewer.move(touch, edit @sheet, is_viewers: true)
+  @viewer.move(touch, edit @sheet, :can_be_taken_back)
 }
 
 // Takes back the viewer's latest stroke, and returns whether it could.
