@@ -247,7 +247,7 @@ pub fn Agenda.hear(edit self, report: Report, about: SheetId) {
   edit news = @sitting.news
   match report {
     :planned_breeze(planned) => if not @sitting.is_breeze_chosen { @sitting.breeze = planned }
-    :viewer(latest, ration, missed) => news = News { ..news, latest, ration, missed }
+    :viewer(latest, ration, miss) => news = News { ..news, latest, ration, miss }
     :took_back => @sitting.wants_reason = false
     :refused_to_take_back => @sitting.wants_reason = true
     :tally(tally) => news.tally = tally

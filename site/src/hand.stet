@@ -21,14 +21,17 @@ pub table Tool | label: Str  | reach: F32 | hint: Str {
 // Where a hand is on the sheet, what it holds, and whether it's pressing.
 pub data Touch { at: Vec2, tool: Tool, is_pressed: Bool }
 
-// A hand has a `ration` on a trial, and may do as it likes on any other sheet. `missed` is its
-// tool, if its latest press planted the drill where it can't heat, or has made no hole with the
-// awl.
+// How a press can come to nothing. The drill can't heat outside a trial's start mark, and the awl
+// makes no hole off the paper, too near another or with none left.
+pub type Miss = drill_outside_start | no_hole_made
+
+// A hand has a `ration` on a trial, and may do as it likes on any other sheet. `miss` is about its
+// latest press.
 pub type Hand {
   pub readonly last: Touch? = none,
   pub readonly drill: Drill = Drill {},
   pub readonly ration: Ration?,
-  pub readonly missed: Tool? = none,
+  pub readonly miss: Miss? = none,
 }
   // It keeps its ration, and only gets any of it back by taking back a stroke.
   claim every method { (@ration is none) == (old @ration is none) }
@@ -77,14 +80,15 @@ pub fn Hand.move(edit self, touch: Touch, edit sheet: Sheet, permanence: Permane
   @last = touch
   if not touch.is_pressed { return }
 
+  // A press of the awl counts as a miss until it makes a hole.
   if is_beginning {
-    @missed = if touch.tool == :awl { :awl } else { none }
+    @miss = if touch.tool == :awl { :no_hole_made } else { none }
   }
 
   match touch.tool {
     :drill if is_beginning => {
       @drill.plant(touch.at)
-      if not @is_heating() { @missed = :drill }
+      if not @is_heating() { @miss = :drill_outside_start }
     }
     :drill => @drill.rub(stroke.length())
     :water => if @pay_for_water(stroke, is_beginning) is some(paid) {
@@ -117,12 +121,12 @@ pub fn Hand.would_count(self, touch: Touch, edit sheet: Sheet) -> Bool {
 pub fn Hand.take_back(edit self, edit sheet: Sheet) {
   holes_before = sheet.holes.size
   sheet.take_back()
-  @missed = none
+  @miss = none
   if edit @ration is some(ration) { ration.refund(u8(holes_before - sheet.holes.size)) }
 }
 
 pub fn Hand.forget_missed_drill(edit self) {
-  if @missed == :drill { @missed = none }
+  if @miss == :drill_outside_start { @miss = none }
 }
 
 // Returns as much of a stroke as may be wetted.
@@ -137,7 +141,7 @@ fn Hand.prick(edit self, at: Vec2, edit sheet: Sheet, permanence: Permanence) {
   holes_before = sheet.holes.size
   sheet.pierce(at, permanence)
   if sheet.holes.size == holes_before { return }
-  @missed = none
+  @miss = none
   if edit @ration is some(ration) { ration.spend_hole() }
 }
 

@@ -1,7 +1,7 @@
 // All that the world can tell the page about a sheet. reports.stet sends it, and the Agenda keeps
 // it.
 import ./draft { Breeze }
-import ./hand { Tool }
+import ./hand { Miss }
 import ./latest { Latest }
 import ./ration { Ration }
 import ./ruling { Ruling, Verdict }
@@ -14,7 +14,7 @@ pub data SheetId { number: Int }
 // The last three come from the GPU, a moment after they were asked for.
 pub type Report =
   | planned_breeze(Breeze)
-  | viewer(latest: Latest, ration: Ration?, missed: Tool?)
+  | viewer(latest: Latest, ration: Ration?, miss: Miss?)
   | took_back
   | refused_to_take_back
   | tally(Tally)
@@ -28,7 +28,7 @@ pub data News {
   latest: Latest = :unmade,
   tally: Tally? = none,
   ration: Ration? = none,
-  missed: Tool? = none,
+  miss: Miss? = none,
   was_stroke_used: Bool = false,
   rings_left: Int? = none,
   verdict: Verdict? = none,

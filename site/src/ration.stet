@@ -11,7 +11,7 @@ type Credit = Int where 0 <= it <= parts_per_drop
 
 // `traveled` is the length of the latest stroke of water, in cells, and `credit` is how much
 // farther it can go on the last drop that it took. `drops_before` is how many there were before
-// the latest stroke that cost anything.
+// the latest stroke that cost anything, whether drops or holes. A refund goes back to that.
 pub type Ration {
   pub readonly start: Mark,
   pub readonly drops: u8,
@@ -32,6 +32,9 @@ pub fn Ration.new(start: Mark, drops: u8, holes: u8) -> Ration {
 
 pub fn Ration.spend_hole(edit self) {
   proved require @holes > 0
+
+  // This hole's stroke is now the latest, and has cost no drops. So taking it back mustn't refund
+  // those of an earlier stroke of water.
   claim @drops_before == @drops
 
   @holes -= 1

@@ -12,7 +12,7 @@ import ./world { World }
 pub live latest = session.news.latest
 pub live tally = session.news.tally
 pub live ration = session.news.ration
-pub live missed = session.news.missed
+pub live miss = session.news.miss
 pub live rings_left = session.news.rings_left
 pub live verdict = session.news.verdict
 
@@ -33,7 +33,7 @@ pub fn Reporter.report_on(edit self, edit world: World) {
     @next_count_at = world.time + seconds_between_counts
   }
 
-  @send(:viewer(world.latest, world.viewer.ration, world.viewer.missed))
+  @send(:viewer(world.latest, world.viewer.ration, world.viewer.miss))
   if world.plan is :trial(trial) and world.referee is some(referee) {
     read_ruling(referee.ruling, trial, @sheet)
   }

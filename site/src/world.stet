@@ -67,9 +67,7 @@ pub unique type World {
   claim every method except [touch, take_back] { has_no_new_share(@sheet, old @sheet) }
 
   // A miss that's over doesn't come back but by a touch.
-  claim every method except [touch] {
-    @viewer.missed is none or @viewer.missed == old @viewer.missed
-  }
+  claim every method except [touch] { @viewer.miss is none or @viewer.miss == old @viewer.miss }
 
   // A verdict never changes, and nor does a locked draft.
   claim every method {
@@ -191,7 +189,8 @@ pub fn World.check_stroke(edit self) {
 // trial, it drills in the start mark instead.
 pub fn World.light(edit self, place: Vec2) {
   // That's what the hint asks for after a missed drill, so the miss is over. A missed prick isn't.
-  claim @viewer.missed == if old @viewer.missed == :drill { none } else { old @viewer.missed }
+  claim @viewer.miss
+    == if old @viewer.miss == :drill_outside_start { none } else { old @viewer.miss }
 
   at = if @plan is :trial(trial) { trial.start().center() } else { place * @sheet.size() }
   @attendant.add(attendant.drill(at))
