@@ -153,7 +153,7 @@ pub fn Agenda.lay(edit self, size: Vec2) {
 
 // A lost GPU takes its sheet with it, so there's no stroke to take back. The rest of the news stays
 // on show until the sheet starts again.
-pub fn Agenda.lose_sheet(edit self) { @sitting.news.latest = :unmade }
+pub fn Agenda.lose_sheet(edit self) { @sitting.news.stroke_status = :unmade }
 
 // Lays the same plan again, for a GPU that has just been found.
 pub fn Agenda.start_again(edit self, size: Vec2) {
@@ -247,7 +247,7 @@ pub fn Agenda.hear(edit self, report: Report, about: SheetId) {
   edit news = @sitting.news
   match report {
     :planned_breeze(planned) => if not @sitting.is_breeze_chosen { @sitting.breeze = planned }
-    :viewer(latest, ration, miss) => news = News { ..news, latest, ration, miss }
+    :viewer(stroke_status, ration, miss) => news = News { ..news, stroke_status, ration, miss }
     :took_back => @sitting.wants_reason = false
     :refused_to_take_back => @sitting.wants_reason = true
     :tally(tally) => news.tally = tally

@@ -44,7 +44,7 @@ pub type Permanence = permanent | can_be_taken_back
 // What the viewer's latest stroke has added to a cell. Drying takes as much from the water that was
 // there before as it does from the whole, so `water` needn't change as the cell dries. It
 // `is_used` once that water has taken any heat, or that hole has let in any air.
-pub data Share { water: u16 = 0, has_hole: Bool = false, is_used: Bool = false }
+pub data StrokeShare { water: u16 = 0, has_hole: Bool = false, is_used: Bool = false }
 
 // `glow` is how many units of paper burned in the last step. The paper only burns while it's hotter
 // than its `kindling_point`, which varies with its fibers.
@@ -56,13 +56,15 @@ pub type Cell {
   pub readonly water: Water = 0,
   pub readonly glow: Fuel = 0,
   pub readonly is_under_hole: Bool = false,
-  pub readonly latest: Share = Share {},
+  pub readonly stroke_share: StrokeShare = StrokeShare {},
 }
   // Only burning changes the paper.
   claim every method except [burn] { @has_same_paper_as(old self) }
 
   // Nothing hides that the latest stroke has been used, while it's still the latest.
-  claim every method except [settle, take_back] { @latest.is_used or not old @latest.is_used }
+  claim every method except [settle, take_back] {
+    @stroke_share.is_used or not old @stroke_share.is_used
+  }
 
 pub fn Cell.new(fuel: Fuel, kindling_point: KindlingPoint) -> Cell { Cell { fuel, kindling_point } }
 
@@ -148,7 +150,7 @@ pub fn Cell.soak(edit self, water: u16, permanence: Permanence) {
   dose = min(i32(water), most_water)
   kept = if permanence == :permanent { max(@kept_water(), dose) } else { @kept_water() }
   @water = max(@water, dose)
-  @latest.water = u16(@water - kept)
+  @stroke_share.water = u16(@water - kept)
 }
 
 pub fn Cell.blot(edit self) { @water = 0 }
@@ -160,10 +162,11 @@ pub fn Cell.evaporate(edit self) {
   // The kept water dries just as it would alone, and takes all the heat until the rest is used.
   spec boiled_alone = old min(max(@heat - 2000, 0) / 8, @kept_water())
   claim @kept_water() == max(old @kept_water() - boiled_alone - 1, 0)
-  claim @latest.is_used == (old @latest.is_used or @heat != old @heat - boiled_alone * 8)
+  claim @stroke_share.is_used
+    == (old @stroke_share.is_used or @heat != old @heat - boiled_alone * 8)
 
   boiled = min(max(@heat - boiling_point, 0) / heat_per_drop, @water)
-  if boiled > @kept_water() { @latest.is_used = true }
+  if boiled > @kept_water() { @stroke_share.is_used = true }
   @heat -= boiled * heat_per_drop
   @water = max(@water - boiled - 1, 0)
 }
@@ -171,38 +174,38 @@ pub fn Cell.evaporate(edit self) {
 // ## Air holes
 
 pub fn Cell.open_hole(edit self, permanence: Permanence) {
-  @latest.has_hole = permanence == :can_be_taken_back and not @has_kept_hole()
+  @stroke_share.has_hole = permanence == :can_be_taken_back and not @has_kept_hole()
   @is_under_hole = true
 }
 
-pub fn Cell.plug_hole(edit self) { (@is_under_hole, @latest.has_hole) = (false, false) }
+pub fn Cell.plug_hole(edit self) { (@is_under_hole, @stroke_share.has_hole) = (false, false) }
 
 // In each step, a hole makes up half of the oxygen that's missing under it.
 pub fn Cell.breathe(edit self) {
-  claim @latest.is_used
-    == (old @latest.is_used or (@oxygen != old @oxygen and not @has_kept_hole()))
+  claim @stroke_share.is_used
+    == (old @stroke_share.is_used or (@oxygen != old @oxygen and not @has_kept_hole()))
 
   if not @is_under_hole { return }
-  if @latest.has_hole and @oxygen < fresh_air { @latest.is_used = true }
+  if @stroke_share.has_hole and @oxygen < fresh_air { @stroke_share.is_used = true }
   @oxygen += (fresh_air - @oxygen + 1) / 2
 }
 
 // ## Taking back
 
 // These are what the cell would have without the viewer's latest stroke.
-pub fn Cell.kept_water(self) -> Water { max(@water - i32(@latest.water), 0) }
+pub fn Cell.kept_water(self) -> Water { max(@water - i32(@stroke_share.water), 0) }
 
-pub fn Cell.has_kept_hole(self) -> Bool { @is_under_hole and not @latest.has_hole }
+pub fn Cell.has_kept_hole(self) -> Bool { @is_under_hole and not @stroke_share.has_hole }
 
 // Whether the latest stroke has no more of this cell than it had, and has been used if it had been.
 pub spec fn Cell.has_no_new_share(self, was: Cell) -> Bool {
-  @latest.water <= was.latest.water
-    and (was.latest.has_hole or not @latest.has_hole)
-    and (@latest.is_used or not was.latest.is_used)
+  @stroke_share.water <= was.stroke_share.water
+    and (was.stroke_share.has_hole or not @stroke_share.has_hole)
+    and (@stroke_share.is_used or not was.stroke_share.is_used)
 }
 
 // Makes all that the cell has its own to keep.
-pub fn Cell.settle(edit self) { @latest = Share {} }
+pub fn Cell.settle(edit self) { @stroke_share = StrokeShare {} }
 
 pub fn Cell.take_back(edit self) {
   (@water, @is_under_hole) = (@kept_water(), @has_kept_hole())

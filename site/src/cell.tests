@@ -1,8 +1,8 @@
 import ./inspector { Reading }
 
 pub fn cell_of(reading: Reading) -> Cell {
-  Reading { fuel, kindling_point, oxygen, heat, water, glow, is_under_hole, latest } = reading
-  Cell { fuel, kindling_point, oxygen, heat, water, glow, is_under_hole, latest }
+  Reading { fuel, kindling_point, oxygen, heat, water, glow, is_under_hole, stroke_share } = reading
+  Cell { fuel, kindling_point, oxygen, heat, water, glow, is_under_hole, stroke_share }
 }
 
 fn hot_paper() -> Cell { Cell { fuel: 1000, kindling_point: 8000, heat: 30_000 } }

@@ -4,10 +4,9 @@ import shading { Vec2, modulo, saturate }
 
 const fastest_spin: F32 = 1.5
 
-// `spin` settles at 1 if the drill is only held, and goes higher if it's rubbed. `stroke` is the
-// angle that the bow has reached in its cycle, and `presence` falls to 0 as the drill is lifted
-// away.
-pub data Drill { tip: Vec2 = Vec2.zero(), spin: F32 = 0, stroke: F32 = 0, presence: F32 = 0 }
+// `spin` settles at 1 if the drill is only held, and goes higher if it's rubbed. `bow_angle` is
+// how far the bow has got in its cycle, and `presence` falls to 0 as the drill is lifted away.
+pub data Drill { tip: Vec2 = Vec2.zero(), spin: F32 = 0, bow_angle: F32 = 0, presence: F32 = 0 }
 
 // Each fresh start loses the speed that the drill had.
 pub fn Drill.plant(edit self, tip: Vec2) { (@tip, @spin) = (tip, 0) }
@@ -17,7 +16,7 @@ pub fn Drill.rub(edit self, distance: F32) { @spin = min(@spin + distance * 0.01
 
 pub fn Drill.tick(edit self, seconds: F32, is_held: Bool) {
   @spin += (if is_held { 1 - @spin } else { @spin * -8 }) * seconds
-  @stroke = modulo(@stroke + @spin * seconds * 19, tau)
+  @bow_angle = modulo(@bow_angle + @spin * seconds * 19, tau)
   @presence = saturate(@presence + (if is_held { 9 } else { -4 }) * seconds)
 }
 

@@ -36,7 +36,7 @@ fn upright(from_tip: Vec2) -> Vec2 { vec2(from_tip.dot(lean.perpendicular()), fr
 
 // From here on, colors are scaled by their alpha, which makes them simple to lay over each other.
 fn parts(drill: Drill, at: Vec2, blur: F32) -> Rgba {
-  slide = sin(drill.stroke) * 22
+  slide = sin(drill.bow_angle) * 22
   on_bow = vec2(at.x - slide, at.y - cord_height)
   behind = over(bow(on_bow, blur), spindle(at, turn: slide * 0.2, blur))
   over(over(behind, cord(at, on_bow, blur)), cap(at, blur))

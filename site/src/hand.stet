@@ -4,11 +4,11 @@ import ./cell { Permanence }
 import ./drill { Drill }
 import ./mark { Mark }
 import ./ration { Ration }
+import ./segment { Segment }
 import ./sheet {
   Sheet, has_no_new_holes, has_no_new_water, has_same_heat, has_same_heat_outside,
   has_same_paper_and_air, has_no_new_share, is_added_as,
 }
-import ./stroke { Stroke }
 
 // `reach` is the radius that a tool works on, in cells.
 pub table Tool | label: Str  | reach: F32 | hint: Str {
@@ -76,7 +76,7 @@ pub fn Hand.move(edit self, touch: Touch, edit sheet: Sheet, permanence: Permane
   // A hand that keeps still is reported on every frame, and has nothing more to paint.
   if @last == touch { return }
 
-  (stroke, is_beginning) = (@stroke_to(touch), not @is_using(touch.tool))
+  (segment, is_beginning) = (@segment_to(touch), not @is_using(touch.tool))
   @last = touch
   if not touch.is_pressed { return }
 
@@ -90,30 +90,30 @@ pub fn Hand.move(edit self, touch: Touch, edit sheet: Sheet, permanence: Permane
       @drill.plant(touch.at)
       if not @is_heating() { @miss = :drill_outside_start }
     }
-    :drill => @drill.rub(stroke.length())
-    :water => if @pay_for_water(stroke, is_beginning) is some(paid) {
+    :drill => @drill.rub(segment.length())
+    :water => if @pay_for_water(segment, is_beginning) is some(paid) {
       sheet.dampen(paid, touch.tool.reach, permanence)
     }
     :awl => {
-      for point in stroke.points() { @prick(point, edit sheet, permanence) }
+      for point in segment.points() { @prick(point, edit sheet, permanence) }
     }
-    :cloth => sheet.wipe(stroke, touch.tool.reach)
+    :cloth => sheet.wipe(segment, touch.tool.reach)
   }
 }
 
-fn Hand.stroke_to(self, touch: Touch) -> Stroke {
+fn Hand.segment_to(self, touch: Touch) -> Segment {
   dragged_from = if @is_using(touch.tool) { @last?.at } else { none }
-  Stroke { from: dragged_from else touch.at, to: touch.at }
+  Segment { from: dragged_from else touch.at, to: touch.at }
 }
 
 // Whether this move would cost something, or add water or a hole, in a press that hasn't yet.
 pub fn Hand.would_count(self, touch: Touch, edit sheet: Sheet) -> Bool {
   if @last == touch or not touch.is_pressed { return false }
-  stroke = @stroke_to(touch)
+  segment = @segment_to(touch)
   match touch.tool {
     :water if @ration is some(ration) => ration.drops > 0
-    :water => await sheet.would_dampen(stroke, touch.tool.reach)
-    :awl => @ration?.holes != 0 and stroke.points().any(at => sheet.room_for_hole(at) is not none)
+    :water => await sheet.would_dampen(segment, touch.tool.reach)
+    :awl => @ration?.holes != 0 and segment.points().any(at => sheet.room_for_hole(at) is not none)
     :drill | :cloth => false
   }
 }
@@ -129,11 +129,11 @@ pub fn Hand.forget_missed_drill(edit self) {
   if @miss == :drill_outside_start { @miss = none }
 }
 
-// Returns as much of a stroke as may be wetted.
-fn Hand.pay_for_water(edit self, stroke: Stroke, is_beginning: Bool) -> Stroke? {
-  edit ration = @ration else return stroke
-  if not is_beginning { return ration.continue_stroke(stroke) }
-  if ration.begin_stroke() { stroke } else { none }
+// Returns as much of a segment as may be wetted.
+fn Hand.pay_for_water(edit self, segment: Segment, is_beginning: Bool) -> Segment? {
+  edit ration = @ration else return segment
+  if not is_beginning { return ration.continue_stroke(segment) }
+  if ration.begin_stroke() { segment } else { none }
 }
 
 fn Hand.prick(edit self, at: Vec2, edit sheet: Sheet, permanence: Permanence) {

@@ -1,6 +1,6 @@
 // Lets a test see the cells that the page's GPU has worked out. Outside a test, nobody asks for
 // them, so they never leave the GPU.
-import ./cell { Cell, Share }
+import ./cell { Cell, StrokeShare }
 import ./draft { Draft }
 import ./hand { Touch }
 import ./world { World }
@@ -14,12 +14,12 @@ pub data Reading {
   water: i32,
   glow: i32,
   is_under_hole: Bool,
-  latest: Share = Share {},
+  stroke_share: StrokeShare = StrokeShare {},
 }
 
 fn reading_of(here: Cell) -> Reading {
-  Cell { fuel, kindling_point, oxygen, heat, water, glow, is_under_hole, latest } = here
-  Reading { fuel, kindling_point, oxygen, heat, water, glow, is_under_hole, latest }
+  Cell { fuel, kindling_point, oxygen, heat, water, glow, is_under_hole, stroke_share } = here
+  Reading { fuel, kindling_point, oxygen, heat, water, glow, is_under_hole, stroke_share }
 }
 
 pub port Inspector {

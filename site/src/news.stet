@@ -2,9 +2,9 @@
 // it.
 import ./draft { Breeze }
 import ./hand { Miss }
-import ./latest { Latest }
 import ./ration { Ration }
 import ./ruling { Ruling, Verdict }
+import ./stroke_status { StrokeStatus }
 import ./tally { Tally }
 
 // Tells one sheet from another, even if both were laid for the same plan. The GPU may answer after
@@ -14,7 +14,7 @@ pub data SheetId { number: Int }
 // The last three come from the GPU, a moment after they were asked for.
 pub type Report =
   | planned_breeze(Breeze)
-  | viewer(latest: Latest, ration: Ration?, miss: Miss?)
+  | viewer(stroke_status: StrokeStatus, ration: Ration?, miss: Miss?)
   | took_back
   | refused_to_take_back
   | tally(Tally)
@@ -25,7 +25,7 @@ pub type Report =
 // trials. `was_stroke_used` says that the GPU last found the fire to have used the latest stroke,
 // though another may have become the latest since.
 pub data News {
-  latest: Latest = :unmade,
+  stroke_status: StrokeStatus = :unmade,
   tally: Tally? = none,
   ration: Ration? = none,
   miss: Miss? = none,

@@ -1,6 +1,6 @@
 // What a hand may use on a trial: where it may drill, and the water and holes that it has left.
 import ./mark { Mark }
-import ./stroke { Stroke }
+import ./segment { Segment }
 
 // Lengths are paid for in whole hundredths of a cell, so that a stroke of just 10 cells doesn't
 // cost a second drop for a float's rounding.
@@ -62,15 +62,15 @@ pub fn Ration.begin_stroke(edit self) -> Bool {
   true
 }
 
-// Pays for the next piece of a stroke, and returns as much of it as the drops cover.
-pub fn Ration.continue_stroke(edit self, piece: Stroke) -> Stroke? {
-  // Rounding the running total makes a stroke cost the same, however many pieces it comes in.
+// Pays for the next segment of a stroke, and returns as much of it as the drops cover.
+pub fn Ration.continue_stroke(edit self, segment: Segment) -> Segment? {
+  // Rounding the running total makes a stroke cost the same, however many segments it has.
   before = to_parts(@traveled)
-  @traveled += F64(piece.length())
+  @traveled += F64(segment.length())
   wanted = u32(to_parts(@traveled) - before)
   paid = @pay_for(wanted)
   if paid == 0 { return none }
-  Stroke { ..piece, to: piece.from.mix(piece.to, F32(paid) / F32(wanted)) }
+  Segment { ..segment, to: segment.from.mix(segment.to, F32(paid) / F32(wanted)) }
 }
 
 fn to_parts(cells: F64) -> Int { (cells * parts_per_cell).round().to_int_clamped() }

@@ -61,7 +61,7 @@ test "a stroke costs a drop for each 10 cells or part, in any direction and any 
     expect ration.begin_stroke() == (left > 0)
     var end = path[0]
     for k in 1..path.size {
-      if ration.continue_stroke(Stroke { from: path[k - 1], to: path[k] }) is some(paid) {
+      if ration.continue_stroke(Segment { from: path[k - 1], to: path[k] }) is some(paid) {
         end = paid.to
       }
     }

@@ -9,7 +9,7 @@ import ./tally { Count }
 import ./trial { Trial }
 import ./world { World }
 
-pub live latest = session.news.latest
+pub live stroke_status = session.news.stroke_status
 pub live tally = session.news.tally
 pub live ration = session.news.ration
 pub live miss = session.news.miss
@@ -33,7 +33,7 @@ pub fn Reporter.report_on(edit self, edit world: World) {
     @next_count_at = world.time + seconds_between_counts
   }
 
-  @send(:viewer(world.latest, world.viewer.ration, world.viewer.miss))
+  @send(:viewer(world.stroke_status, world.viewer.ration, world.viewer.miss))
   if world.plan is :trial(trial) and world.referee is some(referee) {
     read_ruling(referee.ruling, trial, @sheet)
   }

@@ -9,7 +9,7 @@ import ./draft { Draft }
 import ./ledger { Total, gained_along_columns, gained_along_rows, surplus }
 import ./mark { Mark }
 import ./passes { trade_along_columns_and_burn, trade_along_rows }
-import ./stroke { Stroke }
+import ./segment { Segment }
 import ./trio { cells_of, has_no_holes, in_column, in_row, is_cold }
 
 // The least fuel that a cell of a new sheet has.
@@ -19,14 +19,14 @@ pub const thinnest_paper = 800
 const hole_spacing: F32 = 8
 
 // `holes` lists the centers of the cells that are under air holes, since the CPU can't read those.
-// The viewer's latest stroke made the `latest_holes`. A step works out new cells from old ones, so
+// The viewer's latest stroke made the `stroke_holes`. A step works out new cells from old ones, so
 // it passes them to `spare` and back. A tool works out its `dose` for each cell in floats, and then
 // applies it in whole numbers, which proofs can follow. `gained` is only for proofs. It's all the
 // oxygen that has crossed the edges and come through the holes.
 pub type Sheet {
   pub readonly grid: Grid<Cell>,
   pub readonly holes: List<Vec2> = [],
-  latest_holes: List<Vec2> = [],
+  stroke_holes: List<Vec2> = [],
   spare: Grid<Cell>,
   dose: Grid<u16>,
   gained: ProofOnly<Total> = proof_only(Total { oxygen: 0 }),
@@ -158,18 +158,18 @@ pub fn Sheet.warm(edit self, spot: Vec2, radius: F32, heat: F32, within: Mark? =
   })
 }
 
-pub fn Sheet.dampen(edit self, stroke: Stroke, radius: F32, permanence: Permanence) {
+pub fn Sheet.dampen(edit self, segment: Segment, radius: F32, permanence: Permanence) {
   claim is_added_as(permanence, self, old self)
 
-  measure_water(edit @dose, stroke, radius)
+  measure_water(edit @dose, segment, radius)
   @grid.update((x, y, edit here) => here.soak(@dose.at(x, y), permanence))
 }
 
 // Whether `dampen` would leave any cell wetter. Only the GPU can tell, so this waits for it.
-pub fn Sheet.would_dampen(edit self, stroke: Stroke, radius: F32) -> Bool {
+pub fn Sheet.would_dampen(edit self, segment: Segment, radius: F32) -> Bool {
   claim identical(self, Sheet { ..old self, dose: @dose })
 
-  measure_water(edit @dose, stroke, radius)
+  measure_water(edit @dose, segment, radius)
   @dose.update((x, y, edit dose) => {
     if dose <= @grid.at(x, y).water { dose = 0 }
   })
@@ -178,11 +178,11 @@ pub fn Sheet.would_dampen(edit self, stroke: Stroke, radius: F32) -> Bool {
 }
 
 // Water wicks unevenly into the paper. It's thinnest at the edges, so a patch shrinks as it dries.
-fn measure_water(edit doses: Grid<u16>, stroke: Stroke, radius: F32) {
+fn measure_water(edit doses: Grid<u16>, segment: Segment, radius: F32) {
   doses.update((x, y, edit dose) => {
     at = center_of(x, y)
     reach = radius * (0.85 + noise(at * 0.13) * 0.4 + noise(at * 0.5) * 0.12)
-    share = smoothstep(reach, reach * 0.4, stroke.distance_to(at))
+    share = smoothstep(reach, reach * 0.4, segment.distance_to(at))
     dose = u16((share * cell.most_water).to_int_clamped(0, cell.most_water))
   })
 }
@@ -194,7 +194,7 @@ pub fn Sheet.pierce(edit self, at: Vec2, permanence: Permanence) {
 
   center = @room_for_hole(at) else return
   @holes.push(center)
-  if permanence == :can_be_taken_back { @latest_holes.push(center) }
+  if permanence == :can_be_taken_back { @stroke_holes.push(center) }
   edit_cell_at(edit @grid, center, (edit here) => here.open_hole(permanence))
 }
 
@@ -206,10 +206,10 @@ pub fn Sheet.room_for_hole(self, at: Vec2) -> Vec2? {
   if @holes.any(hole => (hole - center).length() < hole_spacing) { none } else { center }
 }
 
-// Blots up the water and plugs the holes along a stroke.
-pub fn Sheet.wipe(edit self, stroke: Stroke, radius: F32) {
+// Blots up the water and plugs the holes along a segment.
+pub fn Sheet.wipe(edit self, segment: Segment, radius: F32) {
   @dose.update((x, y, edit dose) => {
-    dose = if stroke.distance_to(center_of(x, y)) < radius { 1 } else { 0 }
+    dose = if segment.distance_to(center_of(x, y)) < radius { 1 } else { 0 }
   })
 
   @grid.update((x, y, edit here) => {
@@ -217,7 +217,7 @@ pub fn Sheet.wipe(edit self, stroke: Stroke, radius: F32) {
   })
 
   // The CPU alone decides which holes are plugged, since a GPU may round a distance another way.
-  for hole in @holes.filter(hole => stroke.distance_to(hole) < radius) {
+  for hole in @holes.filter(hole => segment.distance_to(hole) < radius) {
     invariant has_same_paper_and_air(self, old self) and has_same_heat(self, old self)
     invariant has_no_new_holes(self, old self) and has_no_new_water(self, old self)
     invariant has_no_new_share(self, old self)
@@ -225,7 +225,7 @@ pub fn Sheet.wipe(edit self, stroke: Stroke, radius: F32) {
     edit_cell_at(edit @grid, hole, (edit here) => here.plug_hole())
   }
 
-  @holes.retain(hole => not (stroke.distance_to(hole) < radius))
+  @holes.retain(hole => not (segment.distance_to(hole) < radius))
 }
 
 fn edit_cell_at(edit grid: Grid<Cell>, center: Vec2, change: fn(edit Cell)) {
@@ -242,18 +242,20 @@ pub fn Sheet.settle(edit self) {
   claim keeps_just(self, old self)
 
   @grid.update((_, _, edit here) => here.settle())
-  @latest_holes.clear()
+  @stroke_holes.clear()
 }
 
 // How many cells the latest stroke has made a difference to the heat or the air of.
-pub fn Sheet.count_used(self) -> gpu.Value<u32> { @grid.cells.count(here => here.latest.is_used) }
+pub fn Sheet.count_used(self) -> gpu.Value<u32> {
+  @grid.cells.count(here => here.stroke_share.is_used)
+}
 
 // Removes what the viewer has added since the sheet was last settled.
 pub fn Sheet.take_back(edit self) {
   claim keeps_just(old self, self)
 
   @grid.update((_, _, edit here) => here.take_back())
-  plugged = replace(edit @latest_holes, [])
+  plugged = replace(edit @stroke_holes, [])
   @holes.retain(hole => not plugged.has(hole))
 }
 

@@ -99,7 +99,7 @@ test "a lone cell catches just above its kindling point" (seed: u16) {
 test "a damp line stops even a broad front" {
   set_time_limit(120s)
   var sheet = Sheet(64, 32, 4)
-  sheet.dampen(Stroke { from: vec2(25, 0), to: vec2(25, 32) }, 9, :permanent)
+  sheet.dampen(Segment { from: vec2(25, 0), to: vec2(25, 32) }, 9, :permanent)
   light(edit sheet, 56, 16)
   take_steps(edit sheet, Draft { across: cell.top_speed }, 1200)
   expect trails_across(sheet, 37) == [32] and trails_across(sheet, 25) == []
@@ -111,7 +111,7 @@ test "water puts out an ember at once" {
   light(edit sheet, 10, 10)
   take_steps(edit sheet, Draft {}, 5)
   expect sheet.grid.at(10, 10).is_glowing()
-  sheet.dampen(Stroke { from: vec2(10, 10), to: vec2(10, 10) }, 9, :permanent)
+  sheet.dampen(Segment { from: vec2(10, 10), to: vec2(10, 10) }, 9, :permanent)
   take_steps(edit sheet, Draft {}, 1)
   expect not sheet.cells().any(here => here.is_glowing())
 }
@@ -130,23 +130,23 @@ test "air holes keep an ember alive on a sheet where it would have suffocated" {
   expect sealed.grid.at(80, 8).is_char() and trails_across(sealed, 5) == []
 }
 
-// The cells whose centers are within `reach` of a stroke from (10, 15) to (30, 15).
+// The cells whose centers are within `reach` of a segment from (10, 15) to (30, 15).
 fn is_within(k: Int, reach: F64) -> Bool {
   (x, y) = (F64(k % 40) + 0.5, F64(k / 40) + 0.5)
   (x - x.clamp(10, 30)).powi(2) + (y - 15).powi(2) < reach * reach
 }
 
-test "water wets only the cells near its stroke, and the cloth dries just those in its reach" {
-  stroke = Stroke { from: vec2(10, 15), to: vec2(30, 15) }
+test "water wets only the cells near its segment, and the cloth dries just those in its reach" {
+  segment = Segment { from: vec2(10, 15), to: vec2(30, 15) }
   var sheet = Sheet(40, 30, 8)
-  sheet.dampen(stroke, 9, :permanent)
+  sheet.dampen(segment, 9, :permanent)
   for k, here in sheet.cells() {
     if is_within(k, 3) { expect here.water == 60_000 }
     if not is_within(k, 12.4) { expect here.water == 0 }
   }
 
   wet = copy sheet
-  sheet.wipe(stroke, 5)
+  sheet.wipe(segment, 5)
   for k, here in sheet.cells() {
     expect here.water == if is_within(k, 5) { 0 } else { wet.cells()[k].water }
   }
@@ -169,7 +169,7 @@ test "the list of holes always matches the cells, and the holes keep apart" (cho
   for chore in chores {
     match chore {
       :pierce(x, y) => sheet.pierce(vec2(F32(x % 24), F32(y % 24)), :permanent)
-      :wipe(x, y) => sheet.wipe(Stroke { from: vec2(F32(x % 24), F32(y % 24)), to: vec2(0, 0) }, 3)
+      :wipe(x, y) => sheet.wipe(Segment { from: vec2(F32(x % 24), F32(y % 24)), to: vec2(0, 0) }, 3)
     }
   }
 
@@ -182,8 +182,8 @@ test "the list of holes always matches the cells, and the holes keep apart" (cho
 }
 
 test "taking back leaves the water and holes from before the latest stroke, and those made beside it" {
-  across = Stroke { from: vec2(0, 15), to: vec2(40, 15) }
-  down = Stroke { from: vec2(20, 0), to: vec2(20, 30) }
+  across = Segment { from: vec2(0, 15), to: vec2(40, 15) }
+  down = Segment { from: vec2(20, 0), to: vec2(20, 30) }
   var sheet = Sheet(40, 30, 8), spared = Sheet(40, 30, 8)
   sheet.dampen(across, 9, :can_be_taken_back)
   sheet.pierce(vec2(20, 15), :can_be_taken_back)
@@ -197,7 +197,7 @@ test "taking back leaves the water and holes from before the latest stroke, and 
   for point in down.points() { sheet.pierce(point, :can_be_taken_back) }
   expect sheet.holes.size == 3 and sheet.cells() != spared.cells()
 
-  corner = Stroke { from: vec2(28, 2), to: vec2(38, 2) }
+  corner = Segment { from: vec2(28, 2), to: vec2(38, 2) }
   sheet.dampen(corner, 9, :permanent)
   spared.dampen(corner, 9, :permanent)
   sheet.pierce(corner.to, :permanent)

@@ -4,9 +4,9 @@ import ./reports
 import ./session
 import ./viewer_hand
 
-live is_possible = reports.latest == :lifted and not viewer_hand.is_pressing
+live is_possible = reports.stroke_status == :lifted and not viewer_hand.is_pressing
 
-pub live reason = if session.wants_reason { reports.latest.why_not() } else { none }
+pub live reason = if session.wants_reason { reports.stroke_status.why_not() } else { none }
 
 // The world decides, since the page may not have heard yet how the latest stroke stands.
 pub action ask() {

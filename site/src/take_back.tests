@@ -57,7 +57,7 @@ test "what a prepared sheet paints or pricks stays, even if it does so over the 
 test "water that's off the paper, or wets only what's wetter, isn't the latest stroke on a study" {
   var world = study_world(:blank)
   press(edit world, :water, [vec2(-30, 20), vec2(-30, 40)])
-  expect world.latest == :unmade
+  expect world.stroke_status == :unmade
 
   press(edit world, :water, [vec2(0, 5), vec2(0, 50)])
   run(edit world, 1)
@@ -66,7 +66,7 @@ test "water that's off the paper, or wets only what's wetter, isn't the latest s
 
   // The brush reaches the paper from here.
   press(edit world, :water, [vec2(-6, 27)])
-  expect world.latest == :lifted
+  expect world.stroke_status == :lifted
 }
 
 test "water that's off the paper is the latest stroke on a trial, since it costs a drop" {
@@ -108,7 +108,7 @@ test "the holes that have led a trial's fire can't be had again, but a study's c
   expect world.take_back() == not is_trial
   expect world.sheet.holes.size == if is_trial { 12 } else { 0 }
   if not is_trial { return }
-  expect world.latest == :used and supplies(world) == (0, 0)
+  expect world.stroke_status == :used and supplies(world) == (0, 0)
 }
 
 // The other world is lit in the same way, and never has the stroke.

@@ -86,7 +86,7 @@ pub spec fn Trio.trades_into(self, now: Cell, wind: Wind) -> Bool {
   now.has_same_paper_as(@here)
     and now.is_under_hole == @here.is_under_hole
     and now.water == @here.water
-    and now.latest == @here.latest
+    and now.stroke_share == @here.stroke_share
     and now.oxygen == @oxygen_after_trade(wind)
     and now.heat == @heat_after_trade()
 }

@@ -3,7 +3,6 @@ import shading { Vec2, vec2 }
 import ./attendant { Attendant }
 import ./draft { Breeze, Draft }
 import ./hand { Hand, Touch }
-import ./latest { Latest }
 import ./ledger { surplus }
 import ./plan { Plan }
 import ./ration { Ration }
@@ -13,6 +12,7 @@ import ./sheet {
   Sheet, has_no_new_holes, has_no_new_share, has_same_heat, has_same_paper_and_air, keeps_just,
   keeps_the_same,
 }
+import ./stroke_status { StrokeStatus }
 import ./study { Study }
 import ./trial { Trial, side }
 import ./trio { has_no_holes, is_cold }
@@ -31,7 +31,7 @@ pub unique type World {
   pub readonly plan: Plan,
   pub readonly attendant: Attendant,
   pub readonly viewer: Hand = Hand(),
-  pub readonly latest: Latest = :unmade,
+  pub readonly stroke_status: StrokeStatus = :unmade,
   pub readonly referee: Referee? = none,
   pub readonly breeze: Vec2,
   pub readonly time: F64 = 0.0,
@@ -60,7 +60,7 @@ pub unique type World {
   }
 
   // A stroke only grows while its tool is pressed.
-  claim if @latest == :growing { @viewer.is_using(:water) or @viewer.is_using(:awl) }
+  claim if @stroke_status == :growing { @viewer.is_using(:water) or @viewer.is_using(:awl) }
 
   // Only a touch makes a stroke that can be taken back, or adds to one. So the attendant doesn't.
   claim every method except [touch] { old @has_stroke_open() or not @has_stroke_open() }
@@ -81,12 +81,12 @@ spec fn World.verdict(self) -> Verdict? {
   if @referee is some(referee) { referee.verdict() } else { none }
 }
 
-spec fn World.has_stroke_open(self) -> Bool { @latest is :growing | :lifted }
+spec fn World.has_stroke_open(self) -> Bool { @stroke_status is :growing | :lifted }
 
 // A study's sheet is cut to suit the `room` that there is for it on the screen, in CSS pixels. A
 // trial's is always the same, whatever the room and the seed.
 pub fn World.new(room: Vec2, plan: Plan, seed: u16) -> World {
-  claim result.latest == :unmade
+  claim result.stroke_status == :unmade
 
   match plan {
     :study(study) => for_study(room, study, seed)
@@ -125,8 +125,8 @@ pub fn World.planned_breeze(self) -> Breeze { @plan.breeze(@sheet.size(), F32(@t
 
 pub fn World.touch(edit self, touch: Touch) {
   // When a stroke begins, all that's on the sheet is kept. The rest of it changes nothing that is.
-  spec goes_on = old (@latest == :growing and @viewer.is_using(touch.tool))
-  claim if @latest == :growing and not goes_on {
+  spec goes_on = old (@stroke_status == :growing and @viewer.is_using(touch.tool))
+  claim if @stroke_status == :growing and not goes_on {
     keeps_just(@sheet, old @sheet)
   } else {
     touch.tool == :cloth or keeps_the_same(@sheet, old @sheet)
@@ -140,13 +140,15 @@ pub fn World.touch(edit self, touch: Touch) {
   claim if touch.is_pressed and touch.tool == :cloth { not @has_stroke_open() }
 
   is_same_press = touch.is_pressed and @viewer.is_using(touch.tool)
-  if @latest == :growing and not is_same_press { @latest = :lifted }
-  if @latest == :lifted and touch.is_pressed and touch.tool == :cloth { @latest = :wiped }
+  if @stroke_status == :growing and not is_same_press { @stroke_status = :lifted }
+  if @stroke_status == :lifted and touch.is_pressed and touch.tool == :cloth {
+    @stroke_status = :wiped
+  }
 
   // A press only becomes the latest stroke when it first costs or changes something.
-  if @latest != :growing and await @viewer.would_count(touch, edit @sheet) {
+  if @stroke_status != :growing and await @viewer.would_count(touch, edit @sheet) {
     @sheet.settle()
-    @latest = :growing
+    @stroke_status = :growing
   }
 
   @viewer.move(touch, edit @sheet, :can_be_taken_back)
@@ -155,10 +157,10 @@ pub fn World.touch(edit self, touch: Touch) {
 // Takes back the viewer's latest stroke, and returns whether it could.
 pub fn World.take_back(edit self) -> Bool {
   // Proofs can't follow a read from the GPU, so they don't say when a trial's stroke is `used`.
-  spec is_ready = old (@latest == :lifted and @viewer.last?.is_pressed != true)
-  claim result == (is_ready and not (@plan is :trial(_) and @latest == :used))
+  spec is_ready = old (@stroke_status == :lifted and @viewer.last?.is_pressed != true)
+  claim result == (is_ready and not (@plan is :trial(_) and @stroke_status == :used))
   claim if result {
-    @latest == :taken_back and keeps_just(old @sheet, @sheet)
+    @stroke_status == :taken_back and keeps_just(old @sheet, @sheet)
   } else {
     identical(@sheet, old @sheet) and identical(@viewer, old @viewer)
   }
@@ -171,17 +173,17 @@ pub fn World.take_back(edit self) -> Bool {
 
   if @viewer.last?.is_pressed == true { return false }
   await @check_stroke()
-  if @latest != :lifted { return false }
+  if @stroke_status != :lifted { return false }
   @viewer.take_back(edit @sheet)
-  @latest = :taken_back
+  @stroke_status = :taken_back
   true
 }
 
 // To refund what the fire has used would let the viewer use more than a trial allows, so this makes
 // such a stroke final. It waits for the GPU.
 pub fn World.check_stroke(edit self) {
-  if @plan is :trial(_) and @latest == :lifted and await @sheet.count_used().read() > 0 {
-    @latest = :used
+  if @plan is :trial(_) and @stroke_status == :lifted and await @sheet.count_used().read() > 0 {
+    @stroke_status = :used
   }
 }
 
