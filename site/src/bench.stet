@@ -61,8 +61,8 @@ pub fn Bench.lamplight(self, at: Vec2) -> Rgb {
 pub fn Bench.wood(self, at: Vec2) -> Rgb {
   plank = floor(at.y / 61)
   along = vec2(at.x + plank * 313, at.y)
-  rings = fract(noise(along * vec2(0.004, 0.05)) * 7)
-  grain = rings * 0.45 + noise(along * vec2(0.04, 1.4)) * 0.55
+  growth_lines = fract(noise(along * vec2(0.004, 0.05)) * 7)
+  grain = growth_lines * 0.45 + noise(along * vec2(0.04, 1.4)) * 0.55
   seam = smoothstep(0, 0.012, fract(at.y / 61))
   under_paper = smoothstep(2.5, -1, @outside_paper(at - shadow_direction))
   under_rim = smoothstep(3.5, 0, (@outside_glass(at - shadow_direction * 2.5) + 1).abs())

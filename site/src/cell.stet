@@ -20,10 +20,10 @@ const most_heat = 65_536
 pub const lowest_kindling_point = 5000
 
 // Soaked paper holds this much water, and loses one unit in each step. Any heat above the boiling
-// point goes into boiling more of it away.
+// point goes into boiling more of it away, and each unit takes `heat_to_boil`.
 pub const most_water = 60_000
 const boiling_point = 2000
-pub const heat_per_drop = 8
+pub const heat_to_boil = 8
 
 // In a step, a draft of speed 1 moves 1/4096 of each cell's air on to the next.
 pub const top_speed = 512
@@ -165,9 +165,9 @@ pub fn Cell.evaporate(edit self) {
   claim @stroke_share.is_used
     == (old @stroke_share.is_used or @heat != old @heat - boiled_alone * 8)
 
-  boiled = min(max(@heat - boiling_point, 0) / heat_per_drop, @water)
+  boiled = min(max(@heat - boiling_point, 0) / heat_to_boil, @water)
   if boiled > @kept_water() { @stroke_share.is_used = true }
-  @heat -= boiled * heat_per_drop
+  @heat -= boiled * heat_to_boil
   @water = max(@water - boiled - 1, 0)
 }
 

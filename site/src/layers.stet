@@ -6,8 +6,8 @@ import ./cell { Cell }
 import ./haze { Haze }
 import ./sheet { Sheet, thinnest_paper }
 
-// `marks` holds what each cell is like. `near` is a blurred copy of it, and `far` is blurred more.
-pub type Layers { size: Vec2, marks: Texture, near: Texture, far: Texture, haze: Texture }
+// `sharp` holds what each cell is like. `near` is a blurred copy of it, and `far` is blurred more.
+pub type Layers { size: Vec2, sharp: Texture, near: Texture, far: Texture, haze: Texture }
 
 // What there is to see at one place. Each number is 0 where there's none of it, and about 1 where
 // there's plenty. `scorch` surrounds char, `bloom` is an ember's glare, and `firelight` reaches
@@ -25,18 +25,18 @@ pub data Spot {
 
 pub fn Layers.render(edit frame: Frame, sheet: Sheet, haze: Haze) -> Layers {
   (grid, size) = (sheet.grid, sheet.size())
-  marks = frame.render_to_texture(grid.width, grid.height, transparent, (edit pass) => {
-    pass.fill_with_alpha(:replace, pixel => marks_of(grid.at(pixel.column(), pixel.row())))
+  sharp = frame.render_to_texture(grid.width, grid.height, transparent, (edit pass) => {
+    pass.fill_with_alpha(:replace, pixel => look_of(grid.at(pixel.column(), pixel.row())))
   })
 
-  near = blur(edit frame, marks, vec2(1, 1) / size)
+  near = blur(edit frame, sharp, vec2(1, 1) / size)
   far = blur(edit frame, near, vec2(5.5, 5.5) / size)
-  Layers { size, marks, near, far, haze: haze.texture }
+  Layers { size, sharp, near, far, haze: haze.texture }
 }
 
 // Paper darkens as it loses fuel. The darkest scorched paper looks black, though it isn't char and
 // can be lit again.
-fn marks_of(here: Cell) -> Rgba {
+fn look_of(here: Cell) -> Rgba {
   // A cell that's just been wetted only goes out at the next tick, and a frame may come first.
   glow = if here.water > 0 { 0 } else { here.glow }
   rgba(
@@ -76,11 +76,11 @@ pub fn Layers.spot(self, at: Vec2) -> Spot {
 
   // Sharp things are looked up a little way off, which frays their edges and hides the cells.
   frayed = uv + (vec2(noise(at * 1.1), noise(at * 1.1 + 71)) - 0.5) * 1.1 / @size
-  (marks, near) = (@marks.sample(frayed), @near.sample(uv))
+  (sharp, near) = (@sharp.sample(frayed), @near.sample(uv))
   Spot {
-    charred: marks.r,
-    glow: marks.g,
-    damp: marks.b,
+    charred: sharp.r,
+    glow: sharp.g,
+    damp: sharp.b,
     scorch: near.r,
     bloom: near.g,
     firelight: @far.sample(uv).g,
@@ -89,4 +89,4 @@ pub fn Layers.spot(self, at: Vec2) -> Spot {
   }
 }
 
-pub fn Layers.oxygen_at(self, at: Vec2) -> F32 { @marks.sample(at / @size).a }
+pub fn Layers.oxygen_at(self, at: Vec2) -> F32 { @sharp.sample(at / @size).a }

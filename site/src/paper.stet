@@ -20,7 +20,7 @@ fn fibers(at: Vec2) -> F32 {
 }
 
 // It's squared paper from a laboratory notebook, with every fifth line a little bolder.
-fn ruling(at: Vec2, bench: Bench) -> F32 {
+fn squares(at: Vec2, bench: Bench) -> F32 {
   from_center = at - bench.size / 2
   max(grid_lines(from_center, 8, bench) * 0.13, grid_lines(from_center, 40, bench) * 0.3)
 }
@@ -48,7 +48,7 @@ pub fn color(spot: Spot, at: Vec2, bench: Bench) -> Rgb {
 
   // Paper browns beside char, and just ahead of an ember.
   browning = saturate((spot.scorch + spot.bloom * 1.6) * (0.9 + grain * 0.9))
-  paper = (cream.mix(ink, ruling(at, bench)) * (0.82 + grain * 0.34) * stain(spot.damp, grain))
+  paper = (cream.mix(ink, squares(at, bench)) * (0.82 + grain * 0.34) * stain(spot.damp, grain))
     .mix(toast, smoothstep(0, 0.7, browning))
     .mix(umber, smoothstep(0.05, 0.6, spot.charred + spot.bloom * 0.9))
 

@@ -5,15 +5,16 @@ import graphics { Frame, RenderPass }
 import shading { Vec2, black, exp, fract, mix }
 import ./air { Mote }
 import ./bench { Bench, Layout }
+import ./brush { Brush }
 import ./drill { Drill }
 import ./drill_shape
 import ./hand { Hand }
 import ./haze { Haze, drift_speed }
+import ./hole_shape
 import ./ink
 import ./layers { Layers }
 import ./lighting { develop, develop_paint }
 import ./referee { Watch }
-import ./rings { Brush }
 import ./sparks { Spark }
 import ./world { World }
 
@@ -133,9 +134,9 @@ fn draw_holes(edit pass: RenderPass, holes: [Vec2], bench: Bench, layers: Layers
   pass.draw_quads(
     gpu.Buffer.of(holes),
     :alpha,
-    hole => rings.hole_quad(hole),
+    hole => hole_shape.quad(hole),
     (pixel, hole) => {
-      paint = rings.hole_color(pixel.position_2d() - hole, bench)
+      paint = hole_shape.color(pixel.position_2d() - hole, bench)
       develop_paint(paint, lighting.light_on_top(hole, bench, layers))
     },
   )

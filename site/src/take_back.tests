@@ -8,7 +8,7 @@ import ./test_helpers/worlds { press, run, study_world, trial_world }
 import ./world { World }
 
 // Each cell's water and hole, and the holes that are drawn.
-fn marks_on(sheet: Sheet) -> (List<(Int, Bool)>, List<Vec2>) {
+fn water_and_holes(sheet: Sheet) -> (List<(Int, Bool)>, List<Vec2>) {
   (sheet.cells().map(here => (Int(here.water), here.is_under_hole)), sheet.holes)
 }
 
@@ -33,7 +33,7 @@ test "a crossing stroke goes, and leaves each cell what the first alone would ha
   expect world.sheet.grid.at(27, 27).water == 57_600
 
   expect world.take_back()
-  expect marks_on(world.sheet) == marks_on(spared.sheet)
+  expect water_and_holes(world.sheet) == water_and_holes(spared.sheet)
     and world.sheet.grid.at(27, 27).water == 55_200
 }
 
@@ -50,8 +50,8 @@ test "what a prepared sheet paints or pricks stays, even if it does so over the 
   press(edit world, tool, path)
   run(edit world, 500)
   run(edit spared, 500)
-  expect marks_on(world.sheet) != marks_on(spared.sheet)
-  expect world.take_back() and marks_on(world.sheet) == marks_on(spared.sheet)
+  expect water_and_holes(world.sheet) != water_and_holes(spared.sheet)
+  expect world.take_back() and water_and_holes(world.sheet) == water_and_holes(spared.sheet)
 }
 
 test "water that's off the paper, or wets only what's wetter, isn't the latest stroke on a study" {
@@ -87,8 +87,8 @@ test "nothing is taken back while any tool is pressed" {
   var world = trial_world(:needles_eye)
   press(edit world, :water, [vec2(20, 20)])
   world.touch(Touch { at: vec2(-20, 90), tool: each(Tool.all), is_pressed: true })
-  before = (marks_on(world.sheet), supplies(world))
-  expect not world.take_back() and (marks_on(world.sheet), supplies(world)) == before
+  before = (water_and_holes(world.sheet), supplies(world))
+  expect not world.take_back() and (water_and_holes(world.sheet), supplies(world)) == before
 }
 
 test "the holes that have led a trial's fire can't be had again, but a study's can be plugged" {
@@ -128,8 +128,8 @@ test "a trial's stroke can be taken back just until it has made a difference to 
     run(edit spared, 1)
   }
 
-  before = (marks_on(world.sheet), supplies(world))
-  expect not world.take_back() and (marks_on(world.sheet), supplies(world)) == before
+  before = (water_and_holes(world.sheet), supplies(world))
+  expect not world.take_back() and (water_and_holes(world.sheet), supplies(world)) == before
 
   // A slip that's far from the fire can still be taken back.
   press(edit world, :water, [vec2(140, 20)])
@@ -180,11 +180,11 @@ test "taking back agrees with a plain model, on a study and on a trial" (deeds: 
       :take_back => {
         expect world.take_back() == (earlier is not none)
         (wanted, left) = earlier.take() else (sheet, had)
-        expect marks_on(world.sheet) == marks_on(wanted) and supplies(world) == left
+        expect water_and_holes(world.sheet) == water_and_holes(wanted) and supplies(world) == left
       }
     }
 
-    is_changed = marks_on(world.sheet) != marks_on(sheet) or supplies(world) != had
+    is_changed = water_and_holes(world.sheet) != water_and_holes(sheet) or supplies(world) != had
     if deed is :water(_, _) | :awl(_, _) and is_changed { earlier = (copy sheet, copy had) }
   }
 }

@@ -2,7 +2,7 @@
 // passes and the sheet are written in these terms. None of this is ever run.
 import graphics { Grid }
 import ./cell {
-  Cell, Wind, fresh_air, heat_flow, heat_per_drop, heat_per_unit, oxygen_flow, oxygen_per_unit,
+  Cell, Wind, fresh_air, heat_flow, heat_to_boil, heat_per_unit, oxygen_flow, oxygen_per_unit,
 }
 
 pub spec fn cells_of(grid: Grid<Cell>) -> [Cell] { grid.cells.items() }
@@ -76,7 +76,7 @@ pub spec fn Trio.can_burn(self, wind: Wind) -> Bool {
   @here.fuel > 0
     and not @here.is_char()
     and @oxygen_to_burn(wind) >= oxygen_per_unit
-    and @heat_after_trade() - @here.water * heat_per_drop > @here.kindling_point
+    and @heat_after_trade() - @here.water * heat_to_boil > @here.kindling_point
 }
 
 // ## The passes
