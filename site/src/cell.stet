@@ -1,6 +1,6 @@
 // The rules of smoldering, for one small square of paper and the air between it and the glass.
 // Everything here is a whole number, so a GPU gets exactly the same answers as the proofs, which
-// inspector.tests checks. Other modules can read a Cell, but can only change one through these
+// page_tests/gpu.tests checks. Other modules can read a Cell, but can only change one through these
 // functions.
 must not panic
 

@@ -145,6 +145,17 @@ test "the score is the winning tick's at any frame rate, shows within a second, 
   expect verdict_text(tab) == verdict
 }
 
+test "README.md's example wins Firebreak" {
+  set_time_limit(20m)
+  bench = open_bench("Firebreak")
+  bench.tab.set_frame_rate(30)
+  bench.tab.press("2")
+  bench.drag(from: (-4, -23), to: (80, -23))
+  bench.tab.press("e")
+  wait(7s)
+  expect "19.0%" <= score_in(verdict_text(bench.tab)) <= "27.0%"
+}
+
 test "the keys alone can choose a trial, win it and go on to the next" {
   set_time_limit(20m)
   tab = open_bench("Crosswind").tab
