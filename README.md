@@ -23,8 +23,8 @@ The page then says "You won.", and that between 19% and 27% of the sheet was cha
 
 These are the checks, with the time that each took on four cores:
 
-    stet prove --thorough            # about half a minute
-    stet test --thorough --scripts   # about 25 minutes
+    stet prove --thorough            # under a minute
+    stet test --thorough --scripts   # about half an hour
     stet test site/src/cell.tests    # one file: seconds for this one, and minutes for a page's
 
 The tests are slow because most of the page's run in Chromium, on a software GPU. They need node too.
